@@ -1,0 +1,27 @@
+# Notes
+
+## Open questions
+SPEC.md is a short brief. These were decided without the workshop, and each changes what gets cut.
+
+1. **How wide is a ribbon?** SPEC.md gives no width, so every size is measured on the ribbons' center
+   lines. The cutter has to take half a ribbon's width off each side of a piece.
+2. **Is a "ribbon length" a whole ribbon, or the part that shows?** Both are counted: whole ribbons,
+   and the straps that lie between one under and the next.
+3. **May a piece be flipped over?** Tiles are glazed on one side, so no. A shape and its mirror image
+   are counted apart.
+4. **Is a bend at a crossing allowed?** Yes. Wherever four arms meet, each ribbon leaves by the arm
+   that is second around from the one it came by. So a corner that touches a straight line makes a
+   crossing of two bent ribbons.
+5. **How wide is the wedge?** It's 22.5° and turned eight times, unless the design asks for 45° and
+   four turns, as a square panel needs.
+
+## Rules that must always hold
+1. Two points are the same only if their whole-number parts agree exactly, however close they lie.
+2. The panel is the wedge, mirrored and turned, with nothing lost and nothing added.
+3. A line is counted once, even if it lies on a mirror axis or is drawn twice.
+4. Every ribbon goes over and under by turns, and each crossing has one ribbon over and one under.
+5. A design that can't be woven is refused with the junction shown, and gives no list to cut from.
+   One that can be woven is never refused.
+6. The listed pieces fill the enclosed background exactly, and pieces that are counted together can
+   stand in for each other.
+7. The drawing never replaces the design.
