@@ -1,0 +1,145 @@
+// Exact arithmetic on numbers of the form a + b√2.
+import big
+
+// The number (whole + root·√2) / 2. The parts count halves, because that's where diagonals cross
+// and where a turn of 45° takes a whole number.
+//
+// Equal numbers have equal parts, so `==` is exact. Compare sizes with `is_below`.
+pub data Surd { whole: Int, root: Int }
+
+pub const zero = Surd { whole: 0, root: 0 }
+
+// Returns whole + root·√2.
+pub fn Surd.new(whole: Int, root: Int) -> Surd { Surd { whole: 2 * whole, root: 2 * root } }
+
+pub fn Surd.plus(self, other: Surd) -> Surd {
+  Surd { whole: @whole + other.whole, root: @root + other.root }
+}
+
+pub fn Surd.minus(self, other: Surd) -> Surd {
+  Surd { whole: @whole - other.whole, root: @root - other.root }
+}
+
+pub fn Surd.times(self, factor: Int) -> Surd {
+  Surd { whole: @whole * factor, root: @root * factor }
+}
+
+pub fn Surd.times_root_two(self) -> Surd { Surd { whole: 2 * @root, root: @whole } }
+
+pub fn Surd.over_root_two(self) -> Surd {
+  require @whole % 2 == 0
+  claim result.times_root_two() == self
+
+  Surd { whole: @root, root: @whole / 2 }
+}
+
+pub fn Surd.half(self) -> Surd {
+  require @whole % 2 == 0 and @root % 2 == 0
+
+  Surd { whole: @whole / 2, root: @root / 2 }
+}
+
+// The product of whole + root·√2 and whole - root·√2. It's positive if the first term is larger.
+fn Surd.norm(self) -> i128 { i128(@whole) * @whole - 2 * i128(@root) * @root }
+
+// Returns -1, 0 or 1.
+pub fn Surd.sign(self) -> Int {
+  // No number is too small to tell from zero.
+  claim (result == 0) == (self == zero)
+
+  // When the parts pull opposite ways, the one with the larger square wins.
+  if @whole.sign() * @root.sign() >= 0 { return (@whole.sign() + @root.sign()).sign() }
+  proof root_two_is_irrational(@whole.abs(), @root.abs())
+  @whole.sign() * Int(@norm().sign())
+}
+
+proof fn root_two_is_irrational(top: Int, bottom: Int) {
+  require top >= 0, bottom > 0
+  claim top * top != 2 * bottom * bottom
+  decreases bottom
+
+  // A fraction that equaled √2 would give another with a smaller denominator.
+  if bottom < top < 2 * bottom { root_two_is_irrational(2 * bottom - top, top - bottom) }
+}
+
+pub fn Surd.is_below(self, other: Surd) -> Bool { @minus(other).sign() < 0 }
+
+// Of two numbers that aren't the same, one is below the other, so a sort never mixes them up.
+pub proof fn different_numbers_are_in_order(a: Surd, b: Surd) {
+  claim (a == b) == (not a.is_below(b) and not b.is_below(a))
+  claim not (a.is_below(b) and b.is_below(a))
+}
+
+// For drawing only. Nothing is decided from a float.
+pub fn Surd.to_float(self) -> F64 {
+  whole = F64(@whole)
+  root = F64(@root) * F64(2).sqrt()
+  if @whole.sign() * @root.sign() >= 0 { return (whole + root) / 2.0 }
+
+  // Adding parts of opposite signs would cancel their leading digits.
+  F64(@norm()) / (whole - root) / 2.0
+}
+
+// A length or an area to print, which is (whole + root·√2) / 8. Its parts can hold a product.
+pub data Measure { whole: i128, root: i128 }
+
+pub fn Surd.measure(self) -> Measure { Measure { whole: 4 * i128(@whole), root: 4 * i128(@root) } }
+
+// The area of a right triangle with these two legs.
+pub fn half_product(a: Surd, b: Surd) -> Measure {
+  Measure {
+    whole: i128(a.whole) * b.whole + 2 * i128(a.root) * b.root,
+    root: i128(a.whole) * b.root + i128(a.root) * b.whole,
+  }
+}
+
+pub fn Measure.plus(self, other: Measure) -> Measure {
+  Measure { whole: @whole + other.whole, root: @root + other.root }
+}
+
+pub fn Measure.times(self, factor: Int) -> Measure {
+  Measure { whole: @whole * factor, root: @root * factor }
+}
+
+// Rounds to the nearest thousandth, in whole numbers, so that every digit is right.
+pub fn Measure.thousandths(self) -> i128 {
+  // With an eighth as 125 thousandths, only the root's part needs rounding. Twice its size is the
+  // square root of 2·(250·root)².
+  scaled = big.Integer.from_i128(@root).mul_int(250)
+  doubled = scaled.mul(scaled).mul_int(2).magnitude.sqrt().to_integer().to_i128()
+    else panic("a measure is far smaller than the largest i128")
+  125 * @whole + @root.sign() * ((doubled + 1) / 2)
+}
+
+// As in 2.414.
+pub fn Measure.decimal(self) -> Text {
+  rounded = @thousandths()
+  sign = if rounded < 0 { "-" } else { "" }
+  "{sign}{rounded.abs() / 1000}.{Int(rounded.abs() % 1000).zero_pad(3)}"
+}
+
+// In lowest terms, as in 1+√2 or (3-2√2)/2.
+Measure is Shown {
+  fn text(self) -> Text {
+    var whole = @whole, root = @root, denominator = 8
+    while denominator > 1 and whole % 2 == 0 and root % 2 == 0 {
+      whole /= 2
+      root /= 2
+      denominator /= 2
+    }
+
+    over = if denominator == 1 { "" } else { "/{denominator}" }
+    if root == 0 { return "{whole}{over}" }
+    roots = if root.abs() == 1 { "√2" } else { "{root.abs()}√2" }
+    if whole == 0 {
+      return if root < 0 { "-{roots}{over}" } else { "{roots}{over}" }
+    }
+
+    sum = if root < 0 { "{whole}-{roots}" } else { "{whole}+{roots}" }
+    if denominator == 1 { sum } else { "({sum}){over}" }
+  }
+}
+
+Surd is Shown {
+  fn text(self) -> Text { "{@measure()}" }
+}

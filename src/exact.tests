@@ -1,0 +1,33 @@
+test "the sign agrees with floats, where they're precise enough" (whole: i16, root: i16) {
+  value = F64(whole) + F64(root) * F64(2).sqrt()
+  expect Surd(whole, root).sign() == if value > 0.0 { 1 } else if value < 0.0 { -1 } else { 0 }
+}
+
+test "powers of √2 - 1 stay apart, long after floats would take them for zero" {
+  var power = Surd(1, 0), approximate = 1.0
+  for _ in 0..45 {
+    next = power.times_root_two().minus(power)
+    approximate *= F64(2).sqrt() - 1.0
+    expect zero.is_below(next) and next.is_below(power) and next.times(-1).is_below(zero)
+    expect (next.to_float() / approximate - 1.0).abs() < 1e-12
+    power = next
+  }
+}
+
+test "numbers print in lowest terms" {
+  expect "{zero} {Surd(3, 0)} {Surd(0, 1)} {Surd(0, -2)}" == "0 3 √2 -2√2"
+  expect "{Surd(1, 1)} {Surd(-3, -2)}" == "1+√2 -3-2√2"
+  expect "{Surd(1, 0).half()} {Surd(0, -1).half()} {Surd(2, -1).half()}" == "1/2 -√2/2 (2-√2)/2"
+  expect "{half_product(Surd(1, 0).half(), Surd(1, 1).half())}" == "(1+√2)/8"
+}
+
+test "decimals are the nearest thousandth" (whole: i16, root: i16) {
+  value = (F64(whole) + F64(root) * F64(2).sqrt()) / 8.0
+  expect (F64(Measure { whole, root }.thousandths()) - value * 1000.0).abs() <= 0.5
+}
+
+test "decimals keep their sign and all their digits" {
+  expect Surd(1, -1).measure().decimal() == "-0.414"
+  expect Surd(-665857, 470832).measure().decimal() == "0.000"
+  expect Surd(0, 1_000_000_000_000_000_000).measure().decimal() == "1414213562373095048.802"
+}
