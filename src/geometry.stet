@@ -1,0 +1,133 @@
+// Points and lines at multiples of 45°. The panel's center is the origin, and y points up.
+import ./exact { Surd }
+
+// Eighths of a turn, counterclockwise from east.
+pub type Direction = Int where 0 <= it < 8
+
+pub fn turn(direction: Direction, eighths: Int) -> Direction { (direction + eighths).floor_mod(8) }
+
+pub fn opposite(direction: Direction) -> Direction { turn(direction, 4) }
+
+// How far a walker turns left, in eighths. Doubling back is a turn to the right, which is how a
+// walker with the background on the left goes around a loose end.
+pub fn left_turn(before: Direction, after: Direction) -> Int {
+  (after - before + 4).floor_mod(8) - 4
+}
+
+const steps: List<(Int, Int)> = [
+  (1, 0),
+  (1, 1),
+  (0, 1),
+  (-1, 1),
+  (-1, 0),
+  (-1, -1),
+  (0, -1),
+  (1, -1),
+]
+
+// The condition is what keeps a point exact when it's turned by 45°. Every point that can be
+// entered meets it, and so do their turns, mirror images, differences and crossings.
+pub data Point { x: Surd, y: Surd } where (x.whole % 2 == 0) == (y.whole % 2 == 0)
+
+Point is Shown {
+  fn text(self) -> Text { "({@x}, {@y})" }
+}
+
+pub const origin = Point { x: exact.zero, y: exact.zero }
+
+pub fn Point.minus(self, other: Point) -> Point {
+  Point { x: @x.minus(other.x), y: @y.minus(other.y) }
+}
+
+// Mirrors in the x axis.
+pub fn Point.mirrored(self) -> Point { Point { x: @x, y: @y.times(-1) } }
+
+fn Point.turned_once(self) -> Point {
+  Point { x: @x.minus(@y).over_root_two(), y: @x.plus(@y).over_root_two() }
+}
+
+// Turns counterclockwise about the origin.
+pub fn Point.turned(self, eighths: Direction) -> Point {
+  var point = self
+  for _ in 0..eighths { point = point.turned_once() }
+  point
+}
+
+// The square of a point's distance from the origin, as its whole part and its part in √2.
+spec fn square_whole(p: Point) -> Int {
+  p.x.whole * p.x.whole + 2 * p.x.root * p.x.root + p.y.whole * p.y.whole + 2 * p.y.root * p.y.root
+}
+
+spec fn square_root_part(p: Point) -> Int { 2 * (p.x.whole * p.x.root + p.y.whole * p.y.root) }
+
+// A turn of 45° rounds nothing: two of them are a quarter turn, and no length changes.
+pub proof fn turning_is_exact(a: Point, b: Point) {
+  claim a.turned_once().turned_once() == Point { x: a.y.times(-1), y: a.x }
+  claim a.turned_once().minus(b.turned_once()) == a.minus(b).turned_once()
+  claim square_whole(a.turned_once()) == square_whole(a)
+  claim square_root_part(a.turned_once()) == square_root_part(a)
+}
+
+// From west to east, and then from south to north. This also orders the points along any line.
+pub fn Point.is_before(self, other: Point) -> Bool {
+  if @x == other.x { @y.is_below(other.y) } else { @x.is_below(other.x) }
+}
+
+// Returns none if the points are the same, or the way isn't at a multiple of 45°.
+pub fn Point.direction_to(self, other: Point) -> Direction? {
+  Point { x, y } = other.minus(self)
+  if x != exact.zero and y != exact.zero and x != y and x != y.times(-1) { return none }
+  Direction.of(try steps.find((x.sign(), y.sign())))
+}
+
+pub data Segment { from: Point, to: Point } where from.direction_to(to) is not none
+
+pub fn Segment.direction(self) -> Direction {
+  @from.direction_to(@to) else panic("a segment has a direction")
+}
+
+pub fn Segment.length(self) -> Surd {
+  Point { x, y } = @to.minus(@from)
+  if x == exact.zero { return y.times(y.sign()) }
+  width = x.times(x.sign())
+  if y == exact.zero { width } else { width.times_root_two() }
+}
+
+// The same segment, with its ends in the order of `is_before`.
+pub fn Segment.ordered(self) -> Segment {
+  if @from.is_before(@to) { self } else { Segment { from: @to, to: @from } }
+}
+
+pub fn Segment.track(self) -> Track { Track.through(@from, @direction() % 4) }
+
+pub fn Segment.has(self, point: Point) -> Bool {
+  Segment { from, to } = @ordered()
+  @track().has(point) and not point.is_before(from) and not to.is_before(point)
+}
+
+// The direction of a line, whichever way along it one goes.
+pub type Axis = Int where 0 <= it < 4
+
+// An endless line. Parallel ones are in the order of their offsets.
+pub data Track { axis: Axis, offset: Surd }
+
+pub fn Track.through(point: Point, axis: Axis) -> Track {
+  (east, north) = steps[axis]
+  Track { axis, offset: point.y.times(east).minus(point.x.times(north)) }
+}
+
+pub fn Track.has(self, point: Point) -> Bool { Track.through(point, @axis) == self }
+
+// The tracks have to come from lines between entered points, or their turns and mirror images.
+// Others may cross at a point that needs quarters.
+pub fn Track.crossing(self, other: Track) -> Point {
+  require @axis != other.axis
+  claim @has(result) and other.has(result)
+
+  (east, north) = steps[@axis]
+  (other_east, other_north) = steps[other.axis]
+  determinant = east * other_north - north * other_east
+  x = @offset.times(other_east).minus(other.offset.times(east)).times(determinant.sign())
+  y = @offset.times(other_north).minus(other.offset.times(north)).times(determinant.sign())
+  if determinant.abs() == 2 { Point { x: x.half(), y: y.half() } } else { Point { x, y } }
+}

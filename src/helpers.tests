@@ -1,0 +1,23 @@
+// Points and lines that several modules' tests are built from.
+import ./exact { Surd }
+import ./geometry { Point, Segment }
+
+pub fn at(x: Int, y: Int) -> Point { Point { x: Surd(x, 0), y: Surd(y, 0) } }
+
+pub type Small = Int where -3 <= it <= 3
+pub type Tiny = Int where -1 <= it <= 1
+
+// A line that could be entered. Its numbers are small, so that lines often meet and overlap.
+pub data Stroke { x: (Small, Tiny), y: (Small, Tiny), step: (Tiny, Tiny), reach: (Small, Tiny) }
+  where step != (0, 0) and reach != (0, 0)
+
+pub fn Stroke.segment(self) -> Segment {
+  from = Point { x: Surd(@x.0, @x.1), y: Surd(@y.0, @y.1) }
+  reach = Surd(@reach.0, @reach.1)
+  to = Point { x: from.x.plus(reach.times(@step.0)), y: from.y.plus(reach.times(@step.1)) }
+  Segment { from, to }
+}
+
+pub fn is_near(point: Point, x: F64, y: F64) -> Bool {
+  (point.x.to_float() - x).abs() < 1e-9 and (point.y.to_float() - y).abs() < 1e-9
+}
