@@ -1,0 +1,135 @@
+// Reads a design file. README.md describes the format.
+import scan
+import ./exact { Surd }
+import ./geometry { Point, Segment }
+import ./symmetry { Symmetry }
+
+// Turns, crossings and sums of numbers up to this size stay far inside an Int.
+const max_part = 1_000_000_000
+
+// A border closes off pieces at the panel's edge, and isn't woven.
+pub type Role = ribbon | border
+
+pub data Line { segment: Segment, role: Role, line_number: Int }
+pub data Design { symmetry: Symmetry, lines: List<Line> }
+
+pub type Mistake =
+  | unknown_word
+  | bad_turns
+  | turns_twice
+  | bad_point
+  | too_large
+  | too_few_points
+  | no_length(Point)
+  | bad_angle(from: Point, to: Point)
+
+pub type DesignError = on_line(line_number: Int, Mistake) | no_ribbons
+
+fn Mistake.message(self) -> Text {
+  match self {
+    :unknown_word => "expected `ribbon`, `border` or `turns`"
+    :bad_turns => "expected `turns 8` or `turns 4`"
+    :turns_twice => "`turns` is given twice"
+    :bad_point => "expected a point such as (1 2, 3 0), which is x = 1+2√2 and y = 3"
+    :too_large => "a number has to be within {max_part.with_commas()} of zero"
+    :too_few_points => "a line needs at least two points"
+    :no_length(point) => "the point {point} is given twice in a row"
+    :bad_angle(from, to) => "the line from {from} to {to} isn't at a multiple of 45°"
+  }
+}
+
+pub fn DesignError.message(self) -> Text {
+  match self {
+    :on_line(line_number, mistake) => "line {line_number}: {mistake.message()}"
+    :no_ribbons => "the design has no ribbons"
+  }
+}
+
+const number_characters = ascii_set("+-0123456789")
+const letters = ascii_set_where(c => c is 'a'..='z')
+
+fn parse_part(edit scanner: scan.Scanner) -> Int {
+  word = scanner.eat_word(number_characters)
+  digits = word.strip_prefix("-") else word.trim_prefix("+")
+  if digits.is_empty() or not digits.bytes.all(c => c.is_digit()) { fail Mistake.bad_point }
+  if word.to_int() is some(part) and -max_part <= part <= max_part { return part }
+  fail Mistake.too_large
+}
+
+fn parse_coordinate(edit scanner: scan.Scanner, before: Str) -> Surd {
+  if not scanner.eat_token(before) { fail Mistake.bad_point }
+  whole = parse_part(edit scanner)
+  root = parse_part(edit scanner)
+  Surd(whole, root)
+}
+
+fn parse_point(edit scanner: scan.Scanner) -> Point {
+  x = parse_coordinate(edit scanner, "(")
+  y = parse_coordinate(edit scanner, ",")
+  if not scanner.eat_token(")") { fail Mistake.bad_point }
+  Point { x, y }
+}
+
+// Reads the rest of the line as points, and joins each to the next.
+fn parse_segments(edit scanner: scan.Scanner) -> List<Segment> {
+  var points = List<Point>(), segments = List<Segment>()
+  while scanner.skip_to_token() is not none { points.push(parse_point(edit scanner)) }
+  if points.size < 2 { fail Mistake.too_few_points }
+  for index in 1..points.size {
+    (from, to) = (points[index - 1], points[index])
+    if from == to { fail Mistake.no_length(from) }
+    if from.direction_to(to) is none { fail Mistake.bad_angle(from, to) }
+    segments.push(Segment { from, to })
+  }
+
+  segments
+}
+
+fn parse_turns(edit scanner: scan.Scanner) -> Symmetry {
+  turns = scanner.eat_word(number_characters).to_int() else fail Mistake.bad_turns
+  if scanner.skip_to_token() is not none { fail Mistake.bad_turns }
+  Symmetry.all.first_where(symmetry => symmetry.turns == turns) else fail Mistake.bad_turns
+}
+
+pub fn parse(text: Str) -> Design {
+  var symmetry: Symmetry? = none, lines = List<Line>()
+
+  // Some editors begin a file with a byte-order mark.
+  for index, row in text.trim_prefix("\u{feff}").lines() {
+    line_number = index + 1
+    var scanner = scan.new(row, scan.Comments { line: "#" })
+    if scanner.skip_to_token() is none { continue }
+    word = scanner.eat_word(letters)
+    {
+      if word == "turns" {
+        if symmetry is not none { fail Mistake.turns_twice }
+        symmetry = parse_turns(edit scanner)
+      } else {
+        role = Role.from_name(word) else fail Mistake.unknown_word
+        for segment in parse_segments(edit scanner) {
+          lines.push(Line { segment, role, line_number })
+        }
+      }
+    } catch mistake {
+      fail DesignError.on_line(line_number, mistake)
+    }
+  }
+
+  if not lines.any(line => line.role is :ribbon) { fail DesignError.no_ribbons }
+  Design { symmetry: symmetry else :eightfold, lines }
+}
+
+// The panel's lines that have this role, with any repeats.
+pub fn Design.panel_lines(self, role: Role) -> List<Segment> {
+  @lines.filter(line => line.role == role).flat_map(line => @symmetry.images(line.segment))
+}
+
+// Where the file draws the ribbons that meet at a point of the panel.
+pub fn Design.line_numbers_at(self, point: Point) -> List<Int> {
+  var numbers = @lines
+    .filter(line => line.role is :ribbon)
+    .filter(line => @symmetry.images(line.segment).any(image => image.has(point)))
+    .map(line => line.line_number)
+  numbers.dedup()
+  numbers
+}

@@ -1,0 +1,69 @@
+import ./helpers { Stroke, at }
+
+fn complaint(text: Str) -> Text {
+  _ = parse(text) catch e { return e.message() }
+  "accepted"
+}
+
+test "a design may have comments, blank lines and loose spacing" {
+  design = parse("\u{feff}# A star\r\n\r\nribbon(1 0,0 0) ( +1 0 , 1 0 )\t(0 0, 2 0) # bent\r\n")
+  expect design.symmetry == :eightfold
+  expect design.lines == [
+    Line { segment: Segment { from: at(1, 0), to: at(1, 1) }, role: :ribbon, line_number: 3 },
+    Line { segment: Segment { from: at(1, 1), to: at(0, 2) }, role: :ribbon, line_number: 3 },
+  ]
+}
+
+test "what's written reads back the same" (stroke: Stroke, symmetry: Symmetry) {
+  segment = stroke.segment()
+  points = [segment.from, segment.to]
+    .map(p => {
+      "({p.x.whole / 2} {p.x.root / 2}, {p.y.whole / 2} {p.y.root / 2})"
+    })
+    .join(" ")
+  expect parse("ribbon {points}\nturns {symmetry.turns}\nborder {points}") == Design {
+    symmetry,
+    lines: [
+      Line { segment, role: :ribbon, line_number: 1 },
+      Line { segment, role: :border, line_number: 3 },
+    ],
+  }
+}
+
+test "each mistake is named, with its line" {
+  expect complaint("") == "the design has no ribbons"
+  expect complaint("border (0 0, 0 0) (1 0, 0 0)") == "the design has no ribbons"
+  expect complaint("\nstrap") == "line 2: expected `ribbon`, `border` or `turns`"
+  expect complaint(each("turns", "turns 6", "turns 4 4"))
+    == "line 1: expected `turns 8` or `turns 4`"
+  expect complaint("turns 4\nturns 4") == "line 2: `turns` is given twice"
+  expect complaint("ribbon (0 0, 0 0)") == "line 1: a line needs at least two points"
+  expect complaint("ribbon (0 1, 0 0) (0 1, 0 0)")
+    == "line 1: the point (√2, 0) is given twice in a row"
+  expect complaint("ribbon (0 0, 0 0) (99 0, 0 70)")
+    == "line 1: the line from (0, 0) to (99, 70√2) isn't at a multiple of 45°"
+}
+
+test "a point needs four whole numbers" {
+  point =
+    each("(1, 0)", "(1.5 0, 0 0)", "(1 0 0 0)", "(1 0, 0 0", "(1-1 0, 0 0)", "(- 0, 0 0)", "x")
+  expect parse("ribbon (0 0, 0 0) {point}") fails :on_line(1, :bad_point)
+}
+
+test "a number may be up to a billion" {
+  expect complaint("ribbon (0 0, 0 0) (1000000000 -1000000000, 0 0)") == "accepted"
+  part = each("1000000001", "-1000000001", "99999999999999999999")
+  expect complaint("ribbon (0 0, 0 0) ({part} 0, 0 0)")
+    == "line 1: a number has to be within 1,000,000,000 of zero"
+}
+
+test "a point of the panel leads back to the ribbons that were drawn through it" {
+  design = parse("""
+    ribbon (1 0, 0 0) (3 0, 0 0) (3 0, 1 0)
+    ribbon (5 0, 0 0) (5 0, 1 0)
+    ribbon (3 0, 0 0) (4 0, 1 0)
+    border (3 0, 0 0) (3 0, 1 0)
+    """)
+  expect design.line_numbers_at(at(0, -3)) == [1, 3]
+  expect design.panel_lines(:ribbon).size == 64 and design.panel_lines(:border).size == 16
+}
