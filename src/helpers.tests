@@ -4,6 +4,12 @@ import ./geometry { Point, Segment }
 
 pub fn at(x: Int, y: Int) -> Point { Point { x: Surd(x, 0), y: Surd(y, 0) } }
 
+// The lines from each point to the next.
+pub fn path(points: [(Int, Int)]) -> List<Segment> {
+  corners = points.map(((x, y)) => at(x, y))
+  List.filled_by(corners.size - 1, i => Segment { from: corners[i], to: corners[i + 1] })
+}
+
 pub type Small = Int where -3 <= it <= 3
 pub type Tiny = Int where -1 <= it <= 1
 
