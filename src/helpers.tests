@@ -1,6 +1,8 @@
-// Points and lines that several modules' tests are built from.
+// Points, lines and designs that several modules' tests are built from.
+import ./design { Design, Line }
 import ./exact { Surd }
 import ./geometry { Point, Segment }
+import ./symmetry { Symmetry }
 
 pub fn at(x: Int, y: Int) -> Point { Point { x: Surd(x, 0), y: Surd(y, 0) } }
 
@@ -26,4 +28,35 @@ pub fn Stroke.segment(self) -> Segment {
 
 pub fn is_near(point: Point, x: F64, y: F64) -> Bool {
   (point.x.to_float() - x).abs() < 1e-9 and (point.y.to_float() - y).abs() < 1e-9
+}
+
+// A line, or a rectangle with that line as a side. Rectangles make closed ribbons and islands.
+pub type Figure = line(Stroke) | box(Stroke, depth: Small)
+
+pub fn Figure.segments(self) -> List<Segment> {
+  match self {
+    :line(stroke) | :box(stroke, 0) => [stroke.segment()]
+    :box(stroke, depth) => {
+      Segment { from, to } = stroke.segment()
+      across = at(-stroke.step.1 * depth, stroke.step.0 * depth)
+      corners = [from, to, to.minus(across), from.minus(across), from]
+      List.filled_by(4, i => Segment { from: corners[i], to: corners[i + 1] })
+    }
+  }
+}
+
+// Few figures, since each is copied up to 16 times and more of them can seldom be woven.
+pub data Sketch { symmetry: Symmetry, first: Figure, second: Figure? }
+
+pub fn Sketch.design(self) -> Design {
+  var segments = @first.segments()
+  if @second is some(figure) { segments += figure.segments() }
+  design_of(@symmetry, segments)
+}
+
+pub fn design_of(symmetry: Symmetry, ribbons: [Segment]) -> Design {
+  Design {
+    symmetry,
+    lines: ribbons.map(segment => Line { segment, role: :ribbon, line_number: 1 }),
+  }
 }

@@ -67,3 +67,21 @@ test "ends that differ by a billionth don't meet" {
   lines = [Segment { from: at(0, 0), to: below }, Segment { from: above, to: at(999999999, 0) }]
   expect Network.of(lines).nodes.size == 4
 }
+
+test "a square with a tail has an inside and an outside" {
+  network = Network.of(path([(0, 0), (2, 0), (2, 2), (0, 2), (0, -1)]))
+  [inside] = network.walks().filter(walk => walk.encloses()) else panic("one inside")
+  [outside] = network.walks().filter(walk => not walk.encloses()) else panic("one outside")
+  expect network.corners(inside) == [at(0, 0), at(2, 0), at(2, 2), at(0, 2)]
+  expect network.corners(outside) == [at(0, 2), at(2, 2), at(2, 0), at(0, 0), at(0, -1)]
+}
+
+// Each connected set of lines has one outside, and Euler's formula says how many insides.
+test "the walks cover every arm, and enclose as many faces as there are" (strokes: List<Stroke>) {
+  network = Network.of(strokes.map(stroke => stroke.segment()))
+  walks = network.walks()
+  walked = walks.flat_map(walk => walk.arms)
+  expect walked.size == network.arms().size and Set.of(walked) == Set.of(network.arms())
+  insides = walks.count(walk => walk.encloses())
+  expect network.nodes.size - walked.size / 2 + insides == walks.size - insides
+}

@@ -1,0 +1,130 @@
+import graph
+import ./geometry { Segment }
+import ./helpers { Sketch, at, design_of, path }
+
+// A model from the spec's words. It ties "this arm is over" and "this arm is under" to what follows
+// from each, and a weave exists unless that ties an arm's two choices together.
+fn can_alternate(lines: Network) -> Bool {
+  if lines.nodes.any(node => node.directions().size is 3 | 5..=8) { return false }
+  crossing_arms = lines.arms().filter(arm => lines.nodes[arm.node].directions().size == 4)
+  var same = graph.UnionFind.new()
+  for arm in crossing_arms {
+    around = lines.nodes[arm.node].directions()
+    beside = Arm { ..arm, direction: around.first_where(d => d > arm.direction) else around[0] }
+    var next = lines.far_end(arm)
+    while lines.nodes[next.node].directions() is [a, b] {
+      next = lines.far_end(Arm { ..next, direction: if next.direction == a { b } else { a } })
+    }
+
+    for other in [beside, next] {
+      _ = same.union(choice(arm, :over), choice(other, :under))
+      _ = same.union(choice(arm, :under), choice(other, :over))
+    }
+  }
+
+  crossing_arms.all(arm => same.find(choice(arm, :over)) != same.find(choice(arm, :under)))
+}
+
+fn choice(arm: Arm, level: Level) -> Size { Int(arm.node) * 16 + arm.direction * 2 + Int(level) }
+
+fn edges_of(ribbon: Ribbon) -> List<Segment> {
+  points = ribbon.course()
+  List.filled_by(points.size - 1, i => Segment { from: points[i], to: points[i + 1] }.ordered())
+}
+
+test "a design is refused just when no weave exists, and else each edge is used once" (
+  sketch: Sketch,
+) {
+  lines = Network.of(sketch.design().panel_lines(:ribbon))
+  ribbons = weave(sketch.design()) catch junction {
+    expect not can_alternate(lines) and junction.directions.size >= 3
+    return
+  }
+
+  expect can_alternate(lines)
+  used = ribbons.flat_map(edges_of)
+  expect used.size * 2 == lines.arms().size
+  expect Set.of(used) == Set.of(lines.arms().map(arm => lines.edge(arm).ordered()))
+}
+
+test "the weave looks the same after a turn" (sketch: Sketch) {
+  ribbons = weave(sketch.design()) catch _ { return }
+  var on_top = Set<(Point, Point)>()
+  for ribbon in ribbons {
+    for index, stop in ribbon.stops {
+      // A crossing at the very center has to swap its levels in a quarter turn.
+      if stop.point == geometry.origin and stop.level is not none { return }
+      if stop.level != :over { continue }
+      for step in [-1, 1] {
+        on_top.add((stop.point, ribbon.stops[(index + step).floor_mod(ribbon.stops.size)].point))
+      }
+    }
+  }
+
+  eighths = sketch.symmetry.eighths_per_turn
+  expect on_top.all(((a, b)) => on_top.has((a.turned(eighths), b.turned(eighths))))
+}
+
+test "two squares make a star, each going over four times and under four times" {
+  ribbons = weave(design_of(:eightfold, path([(1, 0), (1, 1)])))
+  expect ribbons.size == 2
+  for ribbon in ribbons {
+    expect ribbon.is_closed and ribbon.stops.size == 12 and ribbon.levels().size == 8
+  }
+}
+
+test "lines on the mirror axes cross at the center" {
+  ribbons = weave(design_of(:fourfold, path([(0, 0), (1, 0)])))
+  expect ribbons.size == 2
+  expect Set.of(ribbons.flat_map(ribbon => ribbon.levels())) == Set.of([Level.over, Level.under])
+}
+
+test "a corner that touches a line crosses it" {
+  ribbons = weave(design_of(:fourfold, path([(3, 0), (3, 1)]) + path([(3, 0), (4, 1)])))
+  expect ribbons.size == 8
+  expect ribbons.any(ribbon => {
+    Set.of(ribbon.course()) == Set.of([at(3, -1), at(3, 0), at(4, 1)])
+  })
+}
+
+test "a ribbon that ends on another is refused there" {
+  design = design_of(:fourfold, path([(2, 0), (2, 2)]) + path([(2, 1), (3, 1)]))
+  expect weave(design) fails BadJunction { point, directions: [0, 2, 6], fault: :arm_count }
+    and point == at(2, 1)
+}
+
+test "four ribbons through one point are refused there" {
+  expect weave(design_of(:eightfold, path([(0, 0), (1, 0)]))) fails BadJunction {
+    point,
+    fault: :arm_count,
+    ..,
+  } and point == at(0, 0)
+}
+
+test "a ribbon that stops inside a piece is refused where it came in" {
+  // A box beside the center, and a line on the axis that goes into it.
+  box = path([(4, 0), (4, 1), (6, 1), (6, 0)])
+  expect weave(design_of(:fourfold, box + path([(5, 0), (7, 0)]))) fails BadJunction {
+    point,
+    fault: :loose_end(end),
+    ..,
+  }
+    and point == at(6, 0)
+    and end == at(5, 0)
+  expect weave(design_of(:fourfold, box + path([(3, 0), (7, 0)]))).size == 8
+}
+
+fn ribbon_of(levels: [Level], is_closed: Bool = false) -> Ribbon {
+  Ribbon {
+    stops: List.filled_by(levels.size, i => Stop { point: at(i, 0), level: levels[i] }),
+    is_closed,
+  }
+}
+
+test "the final check rejects each kind of wrong weave" {
+  (up, down) = (ribbon_of([:over, :under]), ribbon_of([:under, :over]))
+  expect is_woven([up, down])
+  expect not is_woven([up]) and not is_woven([up, up]) and not is_woven([up, down, down])
+  expect not is_woven([ribbon_of([:over, :over]), ribbon_of([:under, :under])])
+  expect not is_woven([ribbon_of([:over], is_closed: true), ribbon_of([:under])])
+}
