@@ -32,11 +32,9 @@ fn edges_of(ribbon: Ribbon) -> List<Segment> {
   List.filled_by(points.size - 1, i => Segment { from: points[i], to: points[i + 1] }.ordered())
 }
 
-test "a design is refused just when no weave exists, and else each edge is used once" (
-  sketch: Sketch,
-) {
-  lines = Network.of(sketch.design().panel_lines(:ribbon))
-  ribbons = weave(sketch.design()) catch junction {
+fn expect_like_model(design: Design) {
+  lines = Network.of(design.panel_lines(:ribbon))
+  ribbons = weave(design) catch junction {
     expect not can_alternate(lines) and junction.directions.size >= 3
     return
   }
@@ -45,6 +43,20 @@ test "a design is refused just when no weave exists, and else each edge is used 
   used = ribbons.flat_map(edges_of)
   expect used.size * 2 == lines.arms().size
   expect Set.of(used) == Set.of(lines.arms().map(arm => lines.edge(arm).ordered()))
+}
+
+test "a design is refused just when no weave exists, and else each edge is used once" (
+  sketch: Sketch,
+) {
+  expect_like_model(sketch.design())
+}
+
+// Generated sketches seldom leave an end inside a piece, and most of these do.
+test "the same holds for a short line laid anywhere on a star" {
+  star = path([(4, 0), (4, 4)]) + path([(0, 6), (6, 0)]) + path([(2, 0), (2, 8), (0, 8)])
+  (x, y) = (each(1..=7), each(0..=3))
+  (east, north) = each((2, 0), (0, 2), (2, 2), (2, -2))
+  expect_like_model(design_of(each(Symmetry.all), star + path([(x, y), (x + east, y + north)])))
 }
 
 test "the weave looks the same after a turn" (sketch: Sketch) {
@@ -87,31 +99,27 @@ test "a corner that touches a line crosses it" {
   })
 }
 
+fn refusal(symmetry: Symmetry, ribbons: [Segment]) -> BadJunction? {
+  _ = weave(design_of(symmetry, ribbons)) catch junction { return junction }
+  none
+}
+
 test "a ribbon that ends on another is refused there" {
-  design = design_of(:fourfold, path([(2, 0), (2, 2)]) + path([(2, 1), (3, 1)]))
-  expect weave(design) fails BadJunction { point, directions: [0, 2, 6], fault: :arm_count }
-    and point == at(2, 1)
+  expect refusal(:fourfold, path([(2, 0), (2, 2)]) + path([(2, 1), (3, 1)]))
+    == BadJunction { point: at(2, 1), directions: [0, 2, 6], fault: :arm_count }
 }
 
 test "four ribbons through one point are refused there" {
-  expect weave(design_of(:eightfold, path([(0, 0), (1, 0)]))) fails BadJunction {
-    point,
-    fault: :arm_count,
-    ..,
-  } and point == at(0, 0)
+  expect refusal(:eightfold, path([(0, 0), (1, 0)]))
+    == BadJunction { point: at(0, 0), directions: [0, 1, 2, 3, 4, 5, 6, 7], fault: :arm_count }
 }
 
 test "a ribbon that stops inside a piece is refused where it came in" {
-  // A box beside the center, and a line on the axis that goes into it.
+  // A box beside the center, and a line on the axis that goes into it or through it.
   box = path([(4, 0), (4, 1), (6, 1), (6, 0)])
-  expect weave(design_of(:fourfold, box + path([(5, 0), (7, 0)]))) fails BadJunction {
-    point,
-    fault: :loose_end(end),
-    ..,
-  }
-    and point == at(6, 0)
-    and end == at(5, 0)
-  expect weave(design_of(:fourfold, box + path([(3, 0), (7, 0)]))).size == 8
+  expect refusal(:fourfold, box + path([(5, 0), (7, 0)]))
+    == BadJunction { point: at(6, 0), directions: [0, 2, 4, 6], fault: :loose_end(at(5, 0)) }
+  expect refusal(:fourfold, box + path([(3, 0), (7, 0)])) is none
 }
 
 fn ribbon_of(levels: [Level], is_closed: Bool = false) -> Ribbon {
