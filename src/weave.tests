@@ -51,12 +51,26 @@ test "a design is refused just when no weave exists, and else each edge is used 
   expect_like_model(sketch.design())
 }
 
-// Generated sketches seldom leave an end inside a piece, and most of these do.
+// Generated sketches seldom leave an end inside a piece.
 test "the same holds for a short line laid anywhere on a star" {
-  star = path([(4, 0), (4, 4)]) + path([(0, 6), (6, 0)]) + path([(2, 0), (2, 8), (0, 8)])
-  (x, y) = (each(1..=7), each(0..=3))
-  (east, north) = each((2, 0), (0, 2), (2, 2), (2, -2))
-  expect_like_model(design_of(each(Symmetry.all), star + path([(x, y), (x + east, y + north)])))
+  symmetry = each(Symmetry.all)
+  star = path([(10, 0), (10, 10)]) + path([(16, 0), (8, 8)])
+  var woven = 0, loose = 0
+  for x in 7..=15 by 2 {
+    for y in 0..=7 {
+      for (east, north) in [(4, 0), (0, 4), (2, 2), (2, -2)] {
+        ribbons = star + path([(x, y), (x + east, y + north)])
+        expect_like_model(design_of(symmetry, ribbons))
+        match refusal(symmetry, ribbons)?.fault {
+          none => woven += 1
+          some(:loose_end(_)) => loose += 1
+          some(:arm_count) => {}
+        }
+      }
+    }
+  }
+
+  expect woven >= 5 and loose >= 5
 }
 
 test "the weave looks the same after a turn" (sketch: Sketch) {
