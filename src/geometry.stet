@@ -118,6 +118,13 @@ pub fn Track.through(point: Point, axis: Axis) -> Track {
 
 pub fn Track.has(self, point: Point) -> Bool { Track.through(point, @axis) == self }
 
+// Where a track that isn't level reaches a height.
+pub fn Track.x_at(self, y: Surd) -> Surd {
+  require @axis != 0
+
+  y.times(steps[@axis].0).minus(@offset)
+}
+
 // The tracks have to come from lines between entered points, or their turns and mirror images.
 // Others may cross at a point that needs quarters.
 pub fn Track.crossing(self, other: Track) -> Point {

@@ -1,0 +1,79 @@
+// Finds the pieces of background that lines enclose.
+import ./exact { Surd }
+import ./geometry { Point, Segment }
+import ./network { Network, Walk }
+import ./shape { Shape }
+
+// A connected set of lines. If it lies inside a piece, the walk around it is a hole in that piece.
+type Island { walk: Size, westmost: Point, shore: Shore? = none }
+
+// An edge that's due west of an island, followed downward, so that its walk is on the island's
+// side.
+type Shore { walk: Size, x: Surd, direction: geometry.Direction }
+
+// The search runs a hair above the island's westmost point, so that it never meets a node. Of edges
+// that come down to one point, it first meets the one that leans furthest east.
+fn Shore.is_nearer_than(self, other: Shore) -> Bool {
+  if @x == other.x { @direction < other.direction } else { other.x.is_below(@x) }
+}
+
+// Offers an edge to the islands that are level with it, which have to be in order of height.
+fn offer_shore(edit islands: [Island], edge: Segment, walk: Size) {
+  if not edge.to.y.is_below(edge.from.y) { return }
+  start = islands.partition_point(island => island.westmost.y.is_below(edge.to.y))
+  end = islands.partition_point(island => island.westmost.y.is_below(edge.from.y))
+  track = edge.track()
+  direction = edge.direction()
+  for edit island in islands[start..end] {
+    shore = Shore { walk, x: track.x_at(island.westmost.y), direction }
+    if not shore.x.is_below(island.westmost.x) { continue }
+    if island.shore is some(nearest) and not shore.is_nearer_than(nearest) { continue }
+    island.shore = shore
+  }
+}
+
+// Returns the islands from west to east, each with its nearest shore.
+fn find_islands(lines: Network, walks: [Walk]) -> List<Island> {
+  var islands = List<Island>()
+  for index, walk in walks {
+    if walk.encloses() { continue }
+    var westmost = lines.point(walk.arms[0].node)
+    for corner in lines.corners(walk) {
+      if corner.is_before(westmost) { westmost = corner }
+    }
+
+    islands.push(Island { walk: index, westmost })
+  }
+
+  islands.sort_with((a, b) => a.westmost.y.is_below(b.westmost.y))
+  for index, walk in walks {
+    for arm in walk.arms { offer_shore(edit islands, lines.edge(arm), index) }
+  }
+
+  islands.sort_with((a, b) => a.westmost.is_before(b.westmost))
+  islands
+}
+
+// Returns each piece where it lies in the panel.
+pub fn enclosed_by(segments: [Segment]) -> List<Shape> {
+  lines = Network.of(segments)
+  walks = lines.walks()
+
+  // The piece that's on the left of each walk, which is none for the open ground around the panel.
+  var pieces = List<Shape>(), piece_beside = List<Size?>.filled(walks.size, none)
+  for index, walk in walks {
+    if not walk.encloses() { continue }
+    piece_beside[index] = pieces.size
+    pieces.push(Shape { outline: lines.corners(walk), holes: [] })
+  }
+
+  // A shore is either a piece's outline or an island further west, which has been placed by now.
+  for island in find_islands(lines, walks) {
+    shore = island.shore else continue
+    piece = piece_beside[shore.walk] else continue
+    piece_beside[island.walk] = piece
+    pieces[piece].holes.push(lines.corners(walks[island.walk]))
+  }
+
+  pieces
+}
