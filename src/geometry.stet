@@ -105,6 +105,19 @@ pub fn Segment.has(self, point: Point) -> Bool {
   @track().has(point) and not point.is_before(from) and not to.is_before(point)
 }
 
+// The segments from each point to the next.
+pub fn joined(points: [Point]) -> List<Segment> {
+  require not points.is_empty()
+
+  List.filled_by(points.size - 1, i => Segment { from: points[i], to: points[i + 1] })
+}
+
+pub fn length_along(points: [Point]) -> Surd {
+  var total = exact.zero
+  for segment in joined(points) { total = total.plus(segment.length()) }
+  total
+}
+
 // The direction of a line, whichever way along it one goes.
 pub type Axis = Int where 0 <= it < 4
 

@@ -8,8 +8,7 @@ pub fn at(x: Int, y: Int) -> Point { Point { x: Surd(x, 0), y: Surd(y, 0) } }
 
 // The lines from each point to the next.
 pub fn path(points: [(Int, Int)]) -> List<Segment> {
-  corners = points.map(((x, y)) => at(x, y))
-  List.filled_by(corners.size - 1, i => Segment { from: corners[i], to: corners[i + 1] })
+  geometry.joined(points.map(((x, y)) => at(x, y)))
 }
 
 pub type Small = Int where -3 <= it <= 3
@@ -39,8 +38,7 @@ pub fn Figure.segments(self) -> List<Segment> {
     :box(stroke, depth) => {
       Segment { from, to } = stroke.segment()
       across = at(-stroke.step.1 * depth, stroke.step.0 * depth)
-      corners = [from, to, to.minus(across), from.minus(across), from]
-      List.filled_by(4, i => Segment { from: corners[i], to: corners[i + 1] })
+      geometry.joined([from, to, to.minus(across), from.minus(across), from])
     }
   }
 }

@@ -28,8 +28,7 @@ fn can_alternate(lines: Network) -> Bool {
 fn choice(arm: Arm, level: Level) -> Size { Int(arm.node) * 16 + arm.direction * 2 + Int(level) }
 
 fn edges_of(ribbon: Ribbon) -> List<Segment> {
-  points = ribbon.course()
-  List.filled_by(points.size - 1, i => Segment { from: points[i], to: points[i + 1] }.ordered())
+  geometry.joined(ribbon.course()).map(edge => edge.ordered())
 }
 
 fn expect_like_model(design: Design) {
