@@ -1,0 +1,50 @@
+import ./design
+import ./geometry { Segment }
+import ./helpers { Sketch, design_of, path }
+import ./weave
+
+fn list_for(design: Design) -> CutList { CutList.of(design, weave.weave(design)) }
+
+fn piece_counts(list: CutList) -> Text {
+  list.pieces.map(kind => "{kind.placed.size}×({kind.standard.area()})").join(" ")
+}
+
+test "two squares enclose an octagon and eight triangles" {
+  list = list_for(design_of(:eightfold, path([(1, 0), (1, 1)])))
+  expect list.crossings == 8
+  expect list.ribbons
+    == [Counted { kind: RibbonKind { length: Surd(8, 0), is_closed: true }, count: 2 }]
+  expect piece_counts(list) == "1×(-8+8√2) 8×(3-2√2)"
+}
+
+test "a border closes off the pieces at the edge, and adds no ribbon" {
+  ribbon = "turns 4\nribbon (2 0, 0 0) (1 0, 1 0)\n"
+  open = list_for(design.parse(ribbon))
+  framed = list_for(design.parse("{ribbon}border (2 0, 0 0) (2 0, 2 0)"))
+  expect piece_counts(open) == "1×(8)" and piece_counts(framed) == "1×(8) 4×(2)"
+  expect framed.ribbons == open.ribbons and framed.straps == open.straps and framed.crossings == 0
+}
+
+test "left-handed and right-handed pieces are counted apart" {
+  list = list_for(design_of(:fourfold, path([(5, 1), (7, 1), (8, 2), (6, 2), (5, 1)])))
+  expect piece_counts(list) == "4×(2) 4×(2)"
+  expect list.pieces[0].mirror == 1 and list.pieces[1].mirror == 0
+}
+
+test "drawing a copy of each line as well changes no count" (sketch: Sketch, which: u8) {
+  once = sketch.design()
+  copies = once.lines.map(line => {
+    images = once.symmetry.images(line.segment)
+    Segment { from, to } = images[Int(which) % images.size]
+    design.Line { ..line, segment: Segment { from: to, to: from } }
+  })
+
+  a = list_for(once) catch _ { return }
+  b = list_for(Design { ..once, lines: once.lines + copies })
+  expect a.crossings == b.crossings and Set.of(a.ribbons) == Set.of(b.ribbons)
+  expect Set.of(a.pieces.map(kind => (kind.standard, kind.placed.size)))
+    == Set.of(b.pieces.map(kind => (kind.standard, kind.placed.size)))
+  expect a.straps.sum(row => row.count) == b.straps.sum(row => row.count)
+}
+
+expect [label(0), label(25), label(26), label(27), label(702)] == ["A", "Z", "AA", "AB", "AAA"]
