@@ -72,13 +72,11 @@ test "the same holds for a short line laid anywhere on a star" {
   expect woven >= 5 and loose >= 5
 }
 
-test "the weave looks the same after a turn" (sketch: Sketch) {
-  ribbons = weave(sketch.design()) catch _ { return }
+// Each crossing, paired with the stops on either side along the ribbon that's over.
+fn arms_on_top(ribbons: [Ribbon]) -> Set<(Point, Point)> {
   var on_top = Set<(Point, Point)>()
   for ribbon in ribbons {
     for index, stop in ribbon.stops {
-      // A crossing at the very center has to swap its levels in a quarter turn.
-      if stop.point == geometry.origin and stop.level is not none { return }
       if stop.level != :over { continue }
       for step in [-1, 1] {
         on_top.add((stop.point, ribbon.stops[(index + step).floor_mod(ribbon.stops.size)].point))
@@ -86,6 +84,14 @@ test "the weave looks the same after a turn" (sketch: Sketch) {
     }
   }
 
+  on_top
+}
+
+test "the weave looks the same after a turn" (sketch: Sketch) {
+  on_top = arms_on_top(weave(sketch.design())) catch _ { return }
+
+  // A crossing at the very center has to swap its levels in a quarter turn.
+  if on_top.any(((crossing, _)) => crossing == geometry.origin) { return }
   eighths = sketch.symmetry.eighths_per_turn
   expect on_top.all(((a, b)) => on_top.has((a.turned(eighths), b.turned(eighths))))
 }
@@ -148,4 +154,12 @@ test "the final check rejects each kind of wrong weave" {
   expect not is_woven([up]) and not is_woven([up, up]) and not is_woven([up, down, down])
   expect not is_woven([ribbon_of([:over, :over]), ribbon_of([:under, :under])])
   expect not is_woven([ribbon_of([:over], is_closed: true), ribbon_of([:under])])
+}
+
+// Otherwise tidying a design file could mirror every strap that has been cut for it.
+test "the order of the design's lines doesn't change which ribbon is on top" (sketch: Sketch) {
+  design = sketch.design()
+  shuffled = design.lines.reversed().map(line => design.symmetry.images(line.segment)[3])
+  ribbons = weave(design) catch _ { return }
+  expect arms_on_top(weave(design_of(design.symmetry, shuffled))) == arms_on_top(ribbons)
 }
