@@ -3,6 +3,9 @@ import ./geometry { Segment }
 import ./helpers { Sketch, design_of, path }
 import ./weave
 
+const rosette: [u8] = embed "../examples/rosette.txt"
+const star_and_cross: [u8] = embed "../examples/star-and-cross.txt"
+
 fn list_for(design: Design) -> CutList { CutList.of(design, weave.weave(design)) }
 
 fn piece_counts(list: CutList) -> Text {
@@ -15,6 +18,23 @@ test "two squares enclose an octagon and eight triangles" {
   expect list.ribbons
     == [Counted { kind: RibbonKind { length: Surd(8, 0), is_closed: true }, count: 2 }]
   expect piece_counts(list) == "1×(-8+8√2) 8×(3-2√2)"
+}
+
+test "nine stars leave four crosses, eight halves and four quarters" {
+  list = list_for(design.parse(star_and_cross.utf8_lossy()))
+  expect list.crossings == 12
+  expect piece_counts(list) == "9×(16-8√2) 4×(-8+8√2) 8×(-4+4√2) 4×(-2+2√2)"
+}
+
+test "the rosette has nine stars with eight kites each, and its pieces fill its frame" {
+  list = list_for(design.parse(rosette.utf8_lossy()))
+  expect list.pieces.map(kind => kind.placed.size) == [8, 9, 16, 8, 8, 16, 8, 72]
+  var total = exact.zero.measure()
+  for kind in list.pieces {
+    total = total.plus(kind.standard.area().times(kind.placed.size))
+  }
+
+  expect total == exact.half_product(Surd(5, 3), Surd(1, 2)).times(16)
 }
 
 test "a border closes off the pieces at the edge, and adds no ribbon" {

@@ -101,6 +101,18 @@ pub fn Measure.times(self, factor: Int) -> Measure {
   Measure { whole: @whole * factor, root: @root * factor }
 }
 
+// For drawing only.
+pub fn Measure.to_float(self) -> F64 {
+  whole = F64(@whole)
+  root = F64(@root) * F64(2).sqrt()
+  if @whole.sign() * @root.sign() >= 0 { return (whole + root) / 8.0 }
+
+  // As for a Surd, but these squares may not fit in an i128.
+  (a, b) = (big.Integer.from_i128(@whole), big.Integer.from_i128(@root))
+  norm = a.mul(a).sub(b.mul(b).mul_int(2)).to_float() else panic("a float holds 256 bits")
+  norm / (whole - root) / 8.0
+}
+
 // Rounds to the nearest thousandth, in whole numbers, so that every digit is right.
 pub fn Measure.thousandths(self) -> i128 {
   // With an eighth as 125 thousandths, only the root's part needs rounding. Twice its size is the

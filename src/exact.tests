@@ -31,3 +31,8 @@ test "decimals keep their sign and all their digits" {
   expect Surd(-665857, 470832).measure().decimal() == "0.000"
   expect Surd(0, 1_000_000_000_000_000_000).measure().decimal() == "1414213562373095048.802"
 }
+
+test "an area's float is right even when its parts nearly cancel" {
+  side = Surd(768398401, -543339720)
+  expect (half_product(side, side).to_float() / side.to_float().powi(2) - 0.5).abs() < 1e-12
+}

@@ -1,35 +1,61 @@
-// strapwork DESIGN
+// strapwork DESIGN [--drawing FILE]
 //
 // Exits with 1 if the design is refused, 2 if the command line is wrong or the design can't be
 // read, and 3 if output was lost.
 import cli
+import error
 import io
 import ./cut_list { CutList }
 import ./design
+import ./drawing
 import ./report
 import ./weave
 
 // Mirrors and turns a drawn wedge into a panel, weaves its ribbons, and lists what to cut.
 data Options {
-  design: cli.File,  // the wedge, with lines such as: ribbon (1 0, 0 0) (1 0, -1 1)
+  design: cli.File,    // the wedge, with lines such as: ribbon (1 0, 0 0) (1 0, -1 1)
+  drawing: cli.File?,  // where to save the panel as an SVG picture
 }
 
-Options is cli.Cli { design as "DESIGN" }
+Options is cli.Cli { design as "DESIGN", drawing as "-d --drawing FILE" }
 
 type Failure = refused(Text) | cannot_start(Text) | output_lost(Text)
 
+fn read_design(options: Options) -> Text {
+  if options.drawing is some(file) and io.is_same_file(options.design.path(), file.path()) {
+    fail error.other("the drawing would replace the design")
+  }
+
+  io.read_text(options.design.path())
+}
+
 fn run(options: Options) {
-  text = io.read_text(options.design.path()) catch e { fail Failure.cannot_start("{e}") }
+  text = read_design(options) catch e { fail Failure.cannot_start("{e}") }
   wedge = design.parse(text) catch e { fail Failure.refused(e.message()) }
   ribbons = weave.weave(wedge) catch junction {
-    fail Failure.refused(report.refusal_text(wedge, junction))
+    var message = report.refusal_text(wedge, junction)
+    if options.drawing is some(file) {
+      save_drawing(file.path(), drawing.refusal(wedge, junction)) catch e {
+        message += "\nThe drawing of it wasn't saved: {e}"
+      }
+    }
+
+    fail Failure.refused(message)
   }
 
   list = CutList.of(wedge, ribbons)
+  if options.drawing is some(file) {
+    save_drawing(file.path(), drawing.panel(wedge, ribbons, list)) catch e {
+      fail Failure.output_lost("the drawing wasn't saved: {e}")
+    }
+  }
+
   io.with_stdout(print => print(report.cut_list_text(list))) catch e {
     fail Failure.output_lost("the list is incomplete: {e}")
   }
 }
+
+fn save_drawing(path: Path, svg: Str) { io.save_or_print(path, add => add(svg)) }
 
 fn main() -> u8 {
   options = cli.read<Options>("strapwork") catch e { return cli.report(e) }

@@ -1,5 +1,5 @@
 // These tests run the real main on a simulated machine.
-import server/scenarios { CommandResult, run_command, start_command }
+import server/scenarios { CommandResult, read_file, run_command, start_command }
 
 const star: [u8] = embed "../examples/star.txt"
 
@@ -115,6 +115,37 @@ test "a ribbon that stops inside a piece is shown" with scenarios {
     A ribbon leaves it and stops at (5, 0), inside a piece that has an odd number of such ends.
     The junction is near (6.000, 0.000), and comes from lines 2, 3 of the design.
     """)
+}
+
+test "the drawing is saved beside the same list" with scenarios {
+  with_star(() => {
+    expect run_command("design --drawing star.svg") == run_command("design")
+    expect read_file("star.svg") is some(svg) and svg.contains(">B × 8</text>")
+  })
+}
+
+test "a refused design's drawing shows the junction" with scenarios {
+  with_design("ribbon (0 0, 0 0) (1 0, 0 0)", () => {
+    expect run_command("design -d spokes.svg") == run_command("design")
+    expect read_file("spokes.svg") is some(svg) and svg.contains("Refused at the junction (0, 0)")
+    unsaved = run_command("design -d missing/spokes.svg")
+    expect unsaved.exit_code == 1 and unsaved.stderr.contains("The drawing of it wasn't saved")
+  })
+}
+
+test "the drawing never replaces the design" with scenarios {
+  with_star(() => {
+    expect run_command("design --drawing {each("design", "./design")}")
+      == CommandResult { exit_code: 2, stderr: "strapwork: the drawing would replace the design\n" }
+    expect read_file("design") == star.utf8()
+  })
+}
+
+test "a drawing that can't be saved exits with 3" with scenarios {
+  with_star(() => {
+    result = run_command("design --drawing missing/star.svg")
+    expect result.exit_code == 3 and result.stderr.contains("the drawing wasn't saved")
+  })
 }
 
 test "a mistake in the file is refused" with scenarios {
