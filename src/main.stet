@@ -21,6 +21,16 @@ Options is cli.Cli { design as "DESIGN", drawing as "-d --drawing FILE" }
 
 type Failure = refused(Text) | cannot_start(Text) | output_lost(Text)
 
+// There's no list to cut from unless the ribbons were woven.
+claim before report.cut_list_text(_) { weave.weave returned _ }
+
+// Nothing is saved but the drawing, and only to a file that was found not to be the design.
+claim before save_drawing(path, _) {
+  any io.read_text(source, _) returned _ { io.is_same_file(source, path) returned false }
+}
+
+claim never uses files except [files.read, save_drawing]
+
 fn read_design(options: Options) -> Text {
   if options.drawing is some(file) and io.is_same_file(options.design.path(), file.path()) {
     fail error.other("the drawing would replace the design")
