@@ -31,10 +31,10 @@ test "the rosette has nine stars with eight kites each, and its pieces fill its 
   expect list.pieces.map(kind => kind.placed.size) == [8, 9, 16, 8, 8, 16, 8, 72]
   var total = exact.zero.measure()
   for kind in list.pieces {
-    total = total.plus(kind.standard.area().times(kind.placed.size))
+    for _ in kind.placed { total = total.plus(kind.standard.area()) }
   }
 
-  expect total == exact.half_product(Surd(5, 3), Surd(1, 2)).times(16)
+  expect total == exact.half_product(Surd(5, 3).times(16), Surd(1, 2))
 }
 
 test "a border closes off the pieces at the edge, and adds no ribbon" {

@@ -120,11 +120,7 @@ pub fn Measure.plus(self, other: Measure) -> Measure {
   Measure { whole: @whole + other.whole, root: @root + other.root }
 }
 
-pub fn Measure.times(self, factor: Int) -> Measure {
-  Measure { whole: @whole * factor, root: @root * factor }
-}
-
-// For drawing only.
+// For drawing, and for the order in which pieces are listed.
 pub fn Measure.to_float(self) -> F64 {
   whole = F64(@whole)
   root = F64(@root) * F64(2).sqrt()
@@ -137,7 +133,7 @@ pub fn Measure.to_float(self) -> F64 {
 }
 
 // Rounds to the nearest thousandth, in whole numbers, so that every digit is right.
-pub fn Measure.thousandths(self) -> i128 {
+fn Measure.thousandths(self) -> i128 {
   // With an eighth as 125 thousandths, only the root's part needs rounding. Twice its size is the
   // square root of 2·(250·root)².
   scaled = big.Integer.from_i128(@root).mul_int(250)
