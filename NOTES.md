@@ -25,3 +25,23 @@ SPEC.md is a short brief. These were decided without the workshop, and each chan
 6. The listed pieces fill the enclosed background exactly, and pieces that are counted together can
    stand in for each other.
 7. The drawing never replaces the design.
+
+## Other rules
+- Each whole number in a design has to be within 1,000,000,000 of zero, which keeps the arithmetic
+  inside machine integers. A design needs at least one ribbon.
+- A line may run outside the wedge. It's mirrored and turned like any other.
+- Lines that meet end to end are one ribbon, even if they were entered apart.
+- A border doesn't trim a ribbon that runs past it, and plays no part in a refusal.
+- A refusal shows one junction, in or next to the wedge, even if there are others.
+- A panel has two weaves, with every over and under swapped, and the one that's chosen decides which
+  way the straps bend. It doesn't depend on the order of the design's lines, but a change to the
+  panel may swap it. Motifs that are turned copies of each other are woven alike.
+- Straps are counted together if their center lines match. How their ends are mitered is ignored.
+- A closed ribbon that crosses nothing is one strap, listed as a loop.
+- A ribbon that ends inside a piece is a slit in it, with an angle of 360° at its tip.
+- Lines that lie inside a piece without touching its sides make a hole in it. Such a piece is listed
+  with the panel coordinates of one of its copies.
+- Each part of the list has its largest kind first. The `about` column is the nearest thousandth.
+- The drawing chooses a ribbon width that leaves every crossing clear. Mirror-image pieces share a
+  color, and colors repeat after nine. The key has one scale, but enlarges what would be a speck.
+- A refusal at a junction replaces the drawing. A mistyped design leaves it alone.
