@@ -62,17 +62,18 @@ proof fn root_two_is_irrational(top: Int, bottom: Int) {
   if bottom < top < 2 * bottom { root_two_is_irrational(2 * bottom - top, top - bottom) }
 }
 
-// Take any fractions low/scale and high/scale on either side of √2. If a number is positive with
-// each of them in place of √2, its sign is 1, and if it's negative with each, its sign is -1.
-pub proof fn sign_agrees_with_fractions(n: Surd, low: Int, high: Int, scale: Int) {
+pub fn Surd.is_below(self, other: Surd) -> Bool { @minus(other).sign() < 0 }
+
+// Take any fractions low/scale and high/scale on either side of √2. If `a` is less than `b` with
+// each of them in place of √2, then it's below `b`.
+pub proof fn order_agrees_with_fractions(a: Surd, b: Surd, low: Int, high: Int, scale: Int) {
   require scale > 0, low > 0, high > 0, low * low < 2 * scale * scale < high * high
 
-  spec with_low = n.whole * scale + n.root * low
-  spec with_high = n.whole * scale + n.root * high
-  claim if with_low > 0 and with_high > 0 { n.sign() == 1 }
-  claim if with_low < 0 and with_high < 0 { n.sign() == -1 }
+  spec whole = b.whole - a.whole
+  spec root = b.root - a.root
+  claim if whole * scale + root * low > 0 and whole * scale + root * high > 0 { a.is_below(b) }
 
-  squares_keep_order(n.whole.abs(), n.root.abs(), low, high, scale)
+  squares_keep_order(whole.abs(), root.abs(), low, high, scale)
 }
 
 proof fn squares_keep_order(a: Int, b: Int, low: Int, high: Int, scale: Int) {
@@ -82,10 +83,7 @@ proof fn squares_keep_order(a: Int, b: Int, low: Int, high: Int, scale: Int) {
 
   prove if a * scale > b * high { (a * scale) * (a * scale) > (b * high) * (b * high) }
   prove if a * scale < b * low { (a * scale) * (a * scale) < (b * low) * (b * low) }
-  prove (b * b) * (low * low) <= (b * b) * (2 * scale * scale) <= (b * b) * (high * high)
 }
-
-pub fn Surd.is_below(self, other: Surd) -> Bool { @minus(other).sign() < 0 }
 
 // Of two numbers that aren't the same, one is below the other, so a sort never mixes them up.
 pub proof fn different_numbers_are_in_order(a: Surd, b: Surd) {

@@ -131,6 +131,14 @@ pub fn Track.through(point: Point, axis: Axis) -> Track {
 
 pub fn Track.has(self, point: Point) -> Bool { Track.through(point, @axis) == self }
 
+// A track has just the points of the line that it stands for.
+pub proof fn tracks_are_lines(a: Point, b: Point) {
+  claim Track.through(a, 0).has(b) == (a.y == b.y)
+  claim Track.through(a, 1).has(b) == (a.y.minus(a.x) == b.y.minus(b.x))
+  claim Track.through(a, 2).has(b) == (a.x == b.x)
+  claim Track.through(a, 3).has(b) == (a.y.plus(a.x) == b.y.plus(b.x))
+}
+
 // Where a track that isn't level reaches a height.
 pub fn Track.x_at(self, y: Surd) -> Surd {
   require @axis != 0
