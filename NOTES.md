@@ -35,7 +35,7 @@ SPEC.md is a short brief. These were decided without the workshop, and each chan
 - A refusal shows one junction, in or next to the wedge, even if there are others.
 - A panel has two weaves, with every over and under swapped, and the one that's chosen decides which
   way the straps bend. It doesn't depend on the order of the design's lines, but a change to the
-  panel may swap it. Motifs that are turned copies of each other are woven alike.
+  panel may swap it. The weave looks the same after a turn, if any weave of that panel does.
 - Straps are counted together if their center lines match. How their ends are mitered is ignored.
 - A closed ribbon that crosses nothing is one strap, listed as a loop.
 - A ribbon that ends inside a piece is a slit in it, with an angle of 360° at its tip.

@@ -3,8 +3,9 @@ import ./geometry { Segment }
 import ./helpers { Sketch, at, design_of, path }
 
 // A model from the spec's words. It ties "this arm is over" and "this arm is under" to what follows
-// from each, and a weave exists unless that ties an arm's two choices together.
-fn can_alternate(lines: Network) -> Bool {
+// from each, and a weave exists unless that ties an arm's two choices together. It can also ask for
+// a weave that looks the same after a turn.
+fn can_alternate(lines: Network, same_after: Direction = 0) -> Bool {
   if lines.nodes.any(node => node.directions().size is 3 | 5..=8) { return false }
   crossing_arms = lines.arms().filter(arm => lines.nodes[arm.node].directions().size == 4)
   var same = graph.UnionFind.new()
@@ -15,6 +16,10 @@ fn can_alternate(lines: Network) -> Bool {
     while lines.nodes[next.node].directions() is [a, b] {
       next = lines.far_end(Arm { ..next, direction: if next.direction == a { b } else { a } })
     }
+
+    node = lines.find(lines.point(arm.node).turned(same_after)) else panic("a symmetric panel")
+    turned = Arm { node, direction: geometry.turn(arm.direction, same_after) }
+    for level in Level.all { _ = same.union(choice(arm, level), choice(turned, level)) }
 
     for other in [beside, next] {
       _ = same.union(choice(arm, :over), choice(other, :under))
@@ -87,13 +92,22 @@ fn arms_on_top(ribbons: [Ribbon]) -> Set<(Point, Point)> {
   on_top
 }
 
-test "the weave looks the same after a turn" (sketch: Sketch) {
-  on_top = arms_on_top(weave(sketch.design())) catch _ { return }
+fn looks_the_same_after_a_turn(design: Design) -> Bool {
+  on_top = arms_on_top(weave(design))
+  eighths = design.symmetry.eighths_per_turn
+  on_top.all(((a, b)) => on_top.has((a.turned(eighths), b.turned(eighths))))
+}
 
-  // A crossing at the very center has to swap its levels in a quarter turn.
-  if on_top.any(((crossing, _)) => crossing == geometry.origin) { return }
-  eighths = sketch.symmetry.eighths_per_turn
-  expect on_top.all(((a, b)) => on_top.has((a.turned(eighths), b.turned(eighths))))
+test "the weave looks the same after a turn, if any weave does" (sketch: Sketch) {
+  is_same = looks_the_same_after_a_turn(sketch.design()) catch _ { return }
+  lines = Network.of(sketch.design().panel_lines(:ribbon))
+  expect is_same == can_alternate(lines, same_after: sketch.symmetry.eighths_per_turn)
+}
+
+test "a turn has to swap the levels around a central piece with one loose end on each side" {
+  design = design_of(:fourfold, path([(1, 0), (3, 0)]) + path([(2, 0), (2, 3)]))
+  expect not looks_the_same_after_a_turn(design)
+  expect not can_alternate(Network.of(design.panel_lines(:ribbon)), same_after: 2)
 }
 
 test "two squares make a star, each going over four times and under four times" {
