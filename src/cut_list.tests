@@ -59,7 +59,7 @@ test "drawing a copy of each line as well changes no count" (sketch: Sketch, whi
     design.Line { ..line, segment: Segment { from: to, to: from } }
   })
 
-  a = list_for(once) catch _ { return }
+  a = list_for(once)
   b = list_for(Design { ..once, lines: once.lines + copies })
   expect a.crossings == b.crossings and Set.of(a.ribbons) == Set.of(b.ribbons)
   expect Set.of(a.pieces.map(kind => (kind.standard, kind.placed.size)))

@@ -30,9 +30,10 @@ test "north is up, and a junction and its loose end are marked where they are" {
 }
 
 test "every piece and every crossing is drawn once, on the page" (sketch: Sketch) {
-  ribbons = weave.weave(sketch.design()) catch _ { return }
-  list = CutList.of(sketch.design(), ribbons)
-  svg = panel(sketch.design(), ribbons, list)
+  design = sketch.design()
+  ribbons = weave.weave(design)
+  list = CutList.of(design, ribbons)
+  svg = panel(design, ribbons, list)
   rings = list.pieces.sum(kind => (kind.placed.size + 1) * (1 + kind.standard.holes.size))
   expect paths_with(svg, "fill='#").sum(outline => outline.count("M")) == rings
   expect paths_with(svg, "'butt'").map(outline => outline.count("M")) == [list.crossings; 2]

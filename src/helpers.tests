@@ -1,8 +1,9 @@
 // Points, lines and designs that several modules' tests are built from.
-import ./design { Design, Line }
+import ./design { Design, Line, Role }
 import ./exact { Surd }
 import ./geometry { Point, Segment }
 import ./symmetry { Symmetry }
+import ./weave
 
 pub fn at(x: Int, y: Int) -> Point { Point { x: Surd(x, 0), y: Surd(y, 0) } }
 
@@ -29,27 +30,74 @@ pub fn is_near(point: Point, x: F64, y: F64) -> Bool {
   (point.x.to_float() - x).abs() < 1e-9 and (point.y.to_float() - y).abs() < 1e-9
 }
 
-// A line, or a rectangle with that line as a side. Rectangles make closed ribbons and islands.
-pub type Figure = line(Stroke) | box(Stroke, depth: Small)
+// A line, a rectangle with that line as a side, or a zigzag of three legs that starts with it.
+// Rectangles make closed ribbons and islands.
+pub type Figure = line(Stroke) | box(Stroke, depth: Small) | zigzag(Stroke, depth: Small)
 
 pub fn Figure.segments(self) -> List<Segment> {
   match self {
-    :line(stroke) | :box(stroke, 0) => [stroke.segment()]
+    :line(stroke) | :box(stroke, 0) | :zigzag(stroke, 0) => [stroke.segment()]
     :box(stroke, depth) => {
       Segment { from, to } = stroke.segment()
-      across = at(-stroke.step.1 * depth, stroke.step.0 * depth)
+      across = stroke.across(depth)
       geometry.joined([from, to, to.minus(across), from.minus(across), from])
+    }
+    :zigzag(stroke, depth) => {
+      Segment { from, to } = stroke.segment()
+      bend = to.minus(stroke.across(depth))
+      geometry.joined([from, to, bend, bend.minus(from.minus(to))])
     }
   }
 }
 
-// Few figures, since each is copied up to 16 times and more of them can seldom be woven.
-pub data Sketch { symmetry: Symmetry, first: Figure, second: Figure? }
+fn Stroke.across(self, depth: Small) -> Point { at(-@step.1 * depth, @step.0 * depth) }
 
+// A figure at the center meets most of its copies. Further out, it makes separate motifs.
+pub table Spot | east: Int | north: Int {
+  center       | 0         | 0
+  on_axis      | 9         | 0
+  off_axis     | 12        | 4
+}
+
+pub data Part { figure: Figure, spot: Spot }
+pub type Parts = List<Part> where it.size <= 3
+
+fn Part.lines(self, role: Role) -> List<Line> {
+  shift = at(-@spot.east, -@spot.north)
+  @figure.segments().map(line => {
+    segment = Segment { from: line.from.minus(shift), to: line.to.minus(shift) }
+    Line { segment, role, line_number: 1 }
+  })
+}
+
+// Up to four figures of ribbon and three of border, and perhaps a frame around them.
+pub data Sketch { symmetry: Symmetry, first: Part, others: Parts, borders: Parts, is_framed: Bool }
+
+pub fn can_be_woven(design: Design) -> Bool {
+  _ = weave.weave(design) catch _ { return false }
+  true
+}
+
+// Many figures can seldom be woven together. So each draft adds one figure to the last draft that
+// could be woven.
+pub fn Sketch.drafts(self) -> List<Design> {
+  var drafts = List<Design>(), kept = @borders.flat_map(part => part.lines(:border))
+  if @is_framed {
+    kept.push(Line { segment: path([(24, 0), (24, 24)])[0], role: :border, line_number: 1 })
+  }
+
+  for part in [@first] + @others {
+    draft = Design { symmetry: @symmetry, lines: kept + part.lines(:ribbon) }
+    if can_be_woven(draft) { kept = draft.lines }
+    drafts.push(draft)
+  }
+
+  drafts
+}
+
+// The last draft that can be woven, or else a plain star.
 pub fn Sketch.design(self) -> Design {
-  var segments = @first.segments()
-  if @second is some(figure) { segments += figure.segments() }
-  design_of(@symmetry, segments)
+  @drafts().last_where(can_be_woven) else design_of(:eightfold, path([(1, 0), (1, 1)]))
 }
 
 pub fn design_of(symmetry: Symmetry, ribbons: [Segment]) -> Design {

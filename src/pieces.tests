@@ -63,7 +63,9 @@ test "inside a frame, the pieces have no gap and no overlap" (figures: List<Figu
 }
 
 test "a whole panel's pieces have no gap and no overlap" (sketch: Sketch) {
-  pieces = enclosed_by(square(-30, -30, 60) + sketch.design().panel_lines(:ribbon))
+  design = sketch.drafts().last() else panic("a sketch has a figure")
+  drawn = design.panel_lines(:ribbon) + design.panel_lines(:border)
+  pieces = enclosed_by(square(-40, -40, 80) + drawn)
   var total = exact.zero.measure()
   for piece in pieces {
     total = total.plus(piece.area())
@@ -71,7 +73,7 @@ test "a whole panel's pieces have no gap and no overlap" (sketch: Sketch) {
     expect is_inside(piece, x, y) and pieces.count(other => is_inside(other, x, y)) == 1
   }
 
-  expect "{total}" == "3600"
+  expect "{total}" == "6400"
 }
 
 // The model cuts each square of a grid into four triangles along its diagonals, and joins those

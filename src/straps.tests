@@ -30,7 +30,7 @@ test "a ring that crosses nothing is one loop" {
 }
 
 test "a ribbon's straps add up to its length, with a cut for each under" (sketch: Sketch) {
-  ribbons = weave.weave(sketch.design()) catch _ { return }
+  ribbons = weave.weave(sketch.design())
   for ribbon in ribbons {
     straps = cut(ribbon)
     var total = exact.zero

@@ -1,4 +1,5 @@
 import graph
+import ./design { Line }
 import ./geometry { Segment }
 import ./helpers { Sketch, at, design_of, path }
 
@@ -52,7 +53,7 @@ fn expect_like_model(design: Design) {
 test "a design is refused just when no weave exists, and else each edge is used once" (
   sketch: Sketch,
 ) {
-  expect_like_model(sketch.design())
+  for draft in sketch.drafts() { expect_like_model(draft) }
 }
 
 // Generated sketches seldom leave an end inside a piece.
@@ -99,9 +100,10 @@ fn looks_the_same_after_a_turn(design: Design) -> Bool {
 }
 
 test "the weave looks the same after a turn, if any weave does" (sketch: Sketch) {
-  is_same = looks_the_same_after_a_turn(sketch.design()) catch _ { return }
-  lines = Network.of(sketch.design().panel_lines(:ribbon))
-  expect is_same == can_alternate(lines, same_after: sketch.symmetry.eighths_per_turn)
+  design = sketch.design()
+  lines = Network.of(design.panel_lines(:ribbon))
+  expect looks_the_same_after_a_turn(design)
+    == can_alternate(lines, same_after: design.symmetry.eighths_per_turn)
 }
 
 test "a turn has to swap the levels around a central piece with one loose end on each side" {
@@ -173,7 +175,9 @@ test "the final check rejects each kind of wrong weave" {
 // Otherwise tidying a design file could mirror every strap that has been cut for it.
 test "the order of the design's lines doesn't change which ribbon is on top" (sketch: Sketch) {
   design = sketch.design()
-  shuffled = design.lines.reversed().map(line => design.symmetry.images(line.segment)[3])
-  ribbons = weave(design) catch _ { return }
-  expect arms_on_top(weave(design_of(design.symmetry, shuffled))) == arms_on_top(ribbons)
+  shuffled = design.lines.reversed().map(line => {
+    Line { ..line, segment: design.symmetry.images(line.segment)[3] }
+  })
+
+  expect arms_on_top(weave(Design { ..design, lines: shuffled })) == arms_on_top(weave(design))
 }
