@@ -1,6 +1,7 @@
 import ./design
 import ./geometry { Segment }
-import ./helpers { Sketch, design_of, path }
+import ./helpers { Sketch, design_of, path, square }
+import ./tiles { fits, flipped }
 import ./weave
 
 const rosette: [u8] = embed "../examples/rosette.txt"
@@ -49,6 +50,39 @@ test "left-handed and right-handed pieces are counted apart" {
   list = list_for(design_of(:fourfold, path([(5, 1), (7, 1), (8, 2), (6, 2), (5, 1)])))
   expect piece_counts(list) == "4×(2) 4×(2)"
   expect list.pieces[0].mirror == 1 and list.pieces[1].mirror == 0
+}
+
+fn expect_sorted_by_fit(design: Design) {
+  kinds = list_for(design).pieces
+  found = pieces.enclosed_by(design.panel_lines(:ribbon) + design.panel_lines(:border))
+  placed = kinds.flat_map(kind => kind.placed)
+  expect placed.size == found.size and Set.of(placed) == Set.of(found)
+
+  for index, kind in kinds {
+    expect kind.placed.all(piece => fits(kind.standard, piece))
+    expect kinds.count(other => fits(kind.standard, other.standard)) == 1
+    expect fits(flipped(kind.standard), kinds[kind.mirror else index].standard)
+    expect kind.mirror != index
+  }
+}
+
+test "pieces are counted together just when one can stand in for another" (sketch: Sketch) {
+  expect_sorted_by_fit(sketch.design())
+}
+
+// These have the same outline, area and number of holes, so only where the holes lie tells them
+// apart.
+test "the same holds for two squares with a hole anywhere in each" (
+  a: (Inside, Inside),
+  b: (Inside, Inside),
+) {
+  expect_sorted_by_fit(design_of(:fourfold, pierced_square(10, a) + pierced_square(20, b)))
+}
+
+type Inside = Int where 1 <= it <= 4
+
+fn pierced_square(west: Int, hole: (Inside, Inside)) -> List<Segment> {
+  square(west, 1, 6) + square(west + hole.0, 1 + hole.1, 1)
 }
 
 test "drawing a copy of each line as well changes no count" (sketch: Sketch, which: u8) {

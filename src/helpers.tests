@@ -12,6 +12,10 @@ pub fn path(points: [(Int, Int)]) -> List<Segment> {
   geometry.joined(points.map(((x, y)) => at(x, y)))
 }
 
+pub fn square(x: Int, y: Int, side: Int) -> List<Segment> {
+  path([(x, y), (x + side, y), (x + side, y + side), (x, y + side), (x, y)])
+}
+
 pub type Small = Int where -3 <= it <= 3
 pub type Tiny = Int where -1 <= it <= 1
 

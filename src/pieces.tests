@@ -1,9 +1,5 @@
 import graph
-import ./helpers { Figure, Sketch, path }
-
-fn square(x: Int, y: Int, side: Int) -> List<Segment> {
-  path([(x, y), (x + side, y), (x + side, y + side), (x, y + side), (x, y)])
-}
+import ./helpers { Figure, Sketch, path, square }
 
 // Each piece's area and number of holes.
 fn summary(lines: [Segment]) -> Text {
