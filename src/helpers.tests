@@ -110,3 +110,26 @@ pub fn design_of(symmetry: Symmetry, ribbons: [Segment]) -> Design {
     lines: ribbons.map(segment => Line { segment, role: :ribbon, line_number: 1 }),
   }
 }
+
+const examples = embed "../examples/"
+
+// The examples, and a design with what they lack: slits, holes, loops and open ribbons.
+pub fn samples() -> List<Design> {
+  odds_and_ends = """
+    turns 4
+    border (20 0, 0 0) (20 0, 20 0)
+    ribbon (18 0, 0 0) (20 0, 0 0)
+    ribbon (0 0, 0 0) (3 0, 0 0)
+    ribbon (2 0, 0 0) (2 0, 1 0) (1 0, 1 0) (1 0, 0 0)
+    ribbon (5 0, 1 0) (7 0, 1 0) (8 0, 2 0) (6 0, 2 0) (5 0, 1 0)
+    ribbon (9 0, 1 0) (12 0, 1 0) (12 0, 3 0) (13 0, 3 0)
+    ribbon (10 0, 5 0) (18 0, 5 0) (18 0, 9 0) (10 0, 9 0) (10 0, 5 0)
+    ribbon (11 0, 6 0) (12 0, 7 0)
+    ribbon (13 0, 6 0) (13 1, 6 0) (13 1, 6 1) (13 0, 6 0)
+    ribbon (15 0, 3 0) (15 0, 7 0) (19 0, 7 0)
+    ribbon (16 0, 3 0) (16 0, 10 0) (17 0, 10 0) (17 0, 8 0) (19 0, 8 0)
+    """
+  texts =
+    examples.filter(((name, _)) => name.ends_with(".txt")).map(((_, text)) => text.utf8_lossy())
+  texts.map(text => design.parse(text)) + [design.parse(odds_and_ends)]
+}
