@@ -1,4 +1,4 @@
-import ./helpers { Sketch, design_of, path }
+import ./helpers { Sketch, design_of, path, samples, square }
 import ./weave
 import ./exact
 
@@ -41,6 +41,202 @@ test "every piece and every crossing is drawn once, on the page" (sketch: Sketch
   for outline in paths_with(svg, "fill='none'") {
     for word in outline.split_in(ascii_set("MLZ ")) {
       expect word.is_empty() or (word.to_float() is some(place) and 0.0 < place < 1000.0)
+    }
+  }
+}
+
+// The tests from here on read the picture back, and compare it with the weave and the list.
+
+type Place = (F64, F64)
+data Outline { places: List<Place>, is_closed: Bool }
+
+fn attribute(element: Str, name: Str) -> Str {
+  from element
+
+  (element.cut_text(" {name}='").1 else panic("expected an attribute")).cut('\'').0
+}
+
+fn read_number(text: Str) -> F64 { text.to_float() else panic("expected a number") }
+
+fn outlines(element: Str) -> List<Outline> {
+  attribute(element, "d").split('M').filter(part => not part.is_empty()).map(part => Outline {
+    places: part.trim_suffix("Z").split('L').map(pair => {
+      (x, some(y)) = pair.cut(' ') else panic("expected two numbers")
+      (read_number(x), read_number(y))
+    }),
+    is_closed: part.ends_with("Z"),
+  })
+}
+
+fn distance(a: Place, b: Place) -> F64 { ((a.0 - b.0).powi(2) + (a.1 - b.1).powi(2)).sqrt() }
+
+// The picture has three decimals.
+fn is_at(a: Place, b: Place) -> Bool { distance(a, b) < 0.003 }
+
+// A panel is symmetric, so its center is the page's, and its furthest end is at the margin.
+fn panel_view(design: Design) -> View {
+  lines = design.panel_lines(:ribbon) + design.panel_lines(:border)
+  reach = lines.map(line => max(line.from.x.to_float(), line.to.x.to_float())).max()
+  View { origin_x: 500.0, origin_y: 500.0, scale: 460.0 / (reach else panic("a design has lines")) }
+}
+
+fn View.shows(self, point: Point, place: Place) -> Bool {
+  x = @origin_x + @scale * point.x.to_float()
+  is_at(place, (x, @origin_y - @scale * point.y.to_float()))
+}
+
+fn View.expect_outline(self, outline: Outline, points: [Point], is_closed: Bool) {
+  expect outline.is_closed == is_closed and outline.places.size == points.size
+  for index, point in points { expect @shows(point, outline.places[index]) }
+}
+
+fn View.expect_pieces(self, element: Str, pieces: [Shape]) {
+  rings = pieces.flat_map(piece => [piece.outline] + piece.holes)
+  drawn = outlines(element)
+  expect drawn.size == rings.size
+  for index, ring in rings { @expect_outline(drawn[index], ring, is_closed: true) }
+}
+
+fn View.expect_lines(self, element: Str, lines: [Segment]) {
+  once = Set.of(lines.map(line => line.ordered())).keys()
+  drawn = outlines(element)
+  expect drawn.size == once.size
+  for index, line in once {
+    @expect_outline(drawn[index], [line.from, line.to], is_closed: false)
+  }
+}
+
+// An overpass has to run along the ribbon that's over, far enough to cover the one that's under,
+// and stop short of halfway to the next crossing or bend.
+fn View.expect_overpasses(self, element: Str, ribbons: [Ribbon], width: F64) {
+  drawn = outlines(element)
+  var count = 0
+  for ribbon in ribbons {
+    points = ribbon.stops.map(stop => stop.point)
+    around = points.last_items(1) + points + points.first_items(1)
+    for index, stop in ribbon.stops {
+      if stop.level != :over { continue }
+      [start, middle, end] = drawn[count].places else panic("an overpass has three points")
+      expect @shows(stop.point, middle) and not drawn[count].is_closed
+      for (tip, neighbor) in [(start, around[index]), (end, around[index + 2])] {
+        (reach, rest) = (distance(middle, tip), distance(tip, @place(neighbor)))
+        expect (reach + rest - distance(middle, @place(neighbor))).abs() < 0.003
+        expect 1.21 * width - 0.003 < reach < rest + 0.003
+      }
+
+      count += 1
+    }
+  }
+
+  expect drawn.size == count
+}
+
+// Later layers cover earlier ones, so their order matters.
+fn View.expect_ribbons(self, layers: [Str], ribbons: [Ribbon]) {
+  expect layers.map(layer => Text(attribute(layer, "stroke"))) == [ink, ivory, ink, ivory]
+  widths = layers.map(layer => read_number(attribute(layer, "stroke-width")))
+  expect widths[0] > widths[1] > 0.0 and widths[2..] == widths[..2]
+  for layer in layers[..2] {
+    drawn = outlines(layer)
+    expect drawn.size == ribbons.size
+    for index, ribbon in ribbons {
+      @expect_outline(drawn[index], ribbon.stops.map(stop => stop.point), ribbon.is_closed)
+    }
+  }
+
+  for layer in layers[2..] { @expect_overpasses(layer, ribbons, widths[0]) }
+}
+
+// The key has the piece's own shape, not flipped, above its caption and in a cell of its own.
+// Returns the scale.
+fn expect_in_key(element: Str, caption: Str, index: Size, kind: PieceKind) -> F64 {
+  expect caption.ends_with(">{cut_list.label(index)} × {kind.placed.size}</text>")
+  places = outlines(element)[0].places
+  (west, east) = span(places.map(place => place.0))
+  (left, right) = span(kind.standard.outline.map(point => point.x.to_float()))
+  (top, bottom) = span(places.map(place => place.1))
+  (low, high) = span(kind.standard.outline.map(point => point.y.to_float()))
+  scale = max(east - west, bottom - top) / max(right - left, high - low)
+  View { origin_x: west - scale * left, origin_y: bottom + scale * low, scale }.expect_pieces(
+    element,
+    [kind.standard],
+  )
+
+  (x, y) = (read_number(attribute(caption, "x")), read_number(attribute(caption, "y")))
+  cell = (margin + key_cell * F64(index % 6), page_width + key_cell * F64(index / 6))
+  expect cell.0 < west < x < east < cell.0 + key_cell
+  expect cell.1 < top < bottom < y < cell.1 + key_cell
+  expect max(east - west, bottom - top) > 25.0
+  scale
+}
+
+fn expect_colors(colors: [Str], kinds: [PieceKind]) {
+  var seen = List<Str>()
+  for index, kind in kinds {
+    if kind.mirror is some(other) { expect colors[index] == colors[other] }
+    if (kind.mirror else index) < index { continue }
+    expect not seen.last_items(8).has(colors[index])
+    seen.push(colors[index])
+  }
+}
+
+fn expect_drawn_as_listed(design: Design) {
+  ribbons = weave.weave(design)
+  list = CutList.of(design, ribbons)
+  kinds = list.pieces
+  svg = panel(design, ribbons, list)
+  view = panel_view(design)
+
+  // Between the paper and the closing tag come the pieces, the border, the ribbons and the key.
+  elements = svg.lines()
+  expect elements.size == 2 + kinds.size + 5 + 2 * kinds.size + 1
+  fills = elements[2..][..kinds.size]
+  strokes = elements[2 + kinds.size..][..5]
+  entries = elements[7 + kinds.size..]
+  view.expect_lines(strokes[0], design.panel_lines(:border))
+  view.expect_ribbons(strokes[1..], ribbons)
+  expect_colors(fills.map(fill => attribute(fill, "fill")), kinds)
+
+  height = read_number(attribute(elements[0], "viewBox").trim_prefix("0 0 1000 "))
+  var scales = List<F64>()
+  for index, kind in kinds {
+    (entry, caption) = (entries[2 * index], entries[2 * index + 1])
+    view.expect_pieces(fills[index], kind.placed)
+    expect attribute(entry, "fill") == attribute(fills[index], "fill")
+    expect read_number(attribute(caption, "y")) < height
+    scales.push(expect_in_key(entry, caption, index, kind))
+  }
+
+  // Only a piece that would be a speck has a scale of its own.
+  for index, scale in scales {
+    is_shared = scales.all(other => scale < 1.001 * other)
+    expect is_shared or scale * extent(kinds[index].standard.outline) < 27.0
+  }
+}
+
+test "the picture shows the weave and the pieces that are listed" (sketch: Sketch) {
+  expect_drawn_as_listed(sketch.design())
+}
+
+test "so does each sample's" { expect_drawn_as_listed(samples()[each(0..samples().size)]) }
+
+test "colors repeat only after nine kinds" {
+  var squares = List<Segment>()
+  for side in 1..=11 { squares += square(-side, -side, 2 * side) }
+  design = design_of(:fourfold, squares)
+  expect_drawn_as_listed(design)
+  colors = glazes_of(CutList.of(design, weave.weave(design)).pieces)
+  expect colors.size == 11 and Set.of(colors).size == 9
+}
+
+test "a refused design is drawn whole, with the ring on its junction" (sketch: Sketch) {
+  for design in sketch.drafts() {
+    _ = weave.weave(design) catch junction {
+      elements = refusal(design, junction).lines().map(line => Text(line))
+      view = panel_view(design)
+      view.expect_lines(elements[2], design.panel_lines(:ribbon))
+      ring = (read_number(attribute(elements[3], "cx")), read_number(attribute(elements[3], "cy")))
+      expect view.shows(junction.point, ring)
     }
   }
 }
