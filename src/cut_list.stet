@@ -43,8 +43,8 @@ fn sort_pieces(placed: [Shape]) -> List<PieceKind> {
   var by_shape = Map<Shape, List<Shape>>()
   for piece in placed { by_shape.get_or_insert(piece.standard(), []).push(piece) }
 
-  var groups = by_shape.map((standard, group) => (standard.area().to_float(), standard, group))
-  groups.sort_by(group => -group.0)
+  var groups = by_shape.map((standard, group) => (standard.area(), standard, group))
+  groups.sort_with((a, b) => b.0.is_below(a.0))
   var positions = Map<Shape, Size>()
   for index, group in groups { positions[group.1] = index }
 

@@ -102,3 +102,15 @@ test "drawing a copy of each line as well changes no count" (sketch: Sketch, whi
 }
 
 expect [label(0), label(25), label(26), label(27), label(702)] == ["A", "Z", "AA", "AB", "AAA"]
+
+test "pieces are in order of area, even where floats can't tell" {
+  // 543,339,720√2 is a billionth less than 768,398,401.
+  (larger, smaller) = ("768398401 0", "0 543339720")
+  (near, far) = each((larger, smaller), (smaller, larger))
+  list = list_for(design.parse("""
+    turns 4
+    ribbon (0 0, 900000000 0) ({near}, 900000000 0) ({near}, 900000001 0) (0 0, 900000001 0)
+    ribbon (0 0, 900000002 0) ({far}, 900000002 0) ({far}, 900000003 0) (0 0, 900000003 0)
+    """))
+  expect piece_counts(list) == "4×(1536796802) 4×(1086679440√2)"
+}

@@ -118,15 +118,25 @@ pub fn Measure.plus(self, other: Measure) -> Measure {
   Measure { whole: @whole + other.whole, root: @root + other.root }
 }
 
-// For drawing, and for the order in which pieces are listed.
+// As for a Surd, but these squares may not fit in an i128.
+fn Measure.norm(self) -> big.Integer {
+  (whole, root) = (big.Integer.from_i128(@whole), big.Integer.from_i128(@root))
+  whole.mul(whole).sub(root.mul(root).mul_int(2))
+}
+
+pub fn Measure.is_below(self, other: Measure) -> Bool {
+  gap = Measure { whole: @whole - other.whole, root: @root - other.root }
+  if gap.whole.sign() * gap.root.sign() >= 0 { return gap.whole < 0 or gap.root < 0 }
+  gap.whole.sign() * gap.norm().sign() < 0
+}
+
+// For drawing only.
 pub fn Measure.to_float(self) -> F64 {
   whole = F64(@whole)
   root = F64(@root) * F64(2).sqrt()
   if @whole.sign() * @root.sign() >= 0 { return (whole + root) / 8.0 }
 
-  // As for a Surd, but these squares may not fit in an i128.
-  (a, b) = (big.Integer.from_i128(@whole), big.Integer.from_i128(@root))
-  norm = a.mul(a).sub(b.mul(b).mul_int(2)).to_float() else panic("a float holds 256 bits")
+  norm = @norm().to_float() else panic("a float holds 256 bits")
   norm / (whole - root) / 8.0
 }
 

@@ -36,3 +36,10 @@ test "an area's float is right even when its parts nearly cancel" {
   side = Surd(768398401, -543339720)
   expect (half_product(side, side).to_float() / side.to_float().powi(2) - 0.5).abs() < 1e-12
 }
+
+test "measures are in the same order as numbers, however large" (a: (i32, i32), b: (i32, i32)) {
+  (first, second) = (Surd(a.0, a.1), Surd(b.0, b.1))
+  factor = each(Surd(1, 0), Surd(1_000_000_000_000_000_000, -7), Surd(768398401, -543339720))
+  expect half_product(first, factor).is_below(half_product(second, factor))
+    == first.is_below(second)
+}

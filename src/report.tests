@@ -110,7 +110,7 @@ fn expect_pieces(list: Str, gaps: [Shape]) {
     expect row[0] == cut_list.label(index)
     expect read_int(row[1]) == gaps.count(gap => fits(tile, gap))
     expect_size(row[2], row[3], tile.area())
-    expect index == 0 or tile.area().to_float() <= made[index - 1].area().to_float()
+    expect index == 0 or not made[index - 1].area().is_below(tile.area())
     expect tile.holes.is_empty() or gaps.has(tile)
 
     mirror = row[4].cut_text("; mirror image of ").1
