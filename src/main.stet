@@ -24,6 +24,47 @@ type Failure = refused(Text) | cannot_start(Text) | output_lost(Text)
 // There's no list to cut from unless the ribbons were woven.
 claim before report.cut_list_text(_) { weave.weave returned _ }
 
+// Each stage is given just what the one before it returned. So the list and the drawing are both
+// of one weave, which is that of the design that was read.
+claim before design.parse(text) {
+  any io.read_text(_, _) returned read { read == text }
+}
+
+claim before weave.weave(wedge) {
+  any design.parse(_) returned parsed { parsed == wedge }
+}
+
+claim before CutList.of(wedge, ribbons) {
+  any weave.weave(source) returned woven { source == wedge and woven == ribbons }
+}
+
+claim before report.cut_list_text(list) {
+  any CutList.of(_, _) returned made { made == list }
+}
+
+claim before print_list(text) {
+  any report.cut_list_text(_) returned worded { worded == text }
+}
+
+claim before drawing.panel(wedge, ribbons, list) {
+  any CutList.of(source, woven) returned made {
+    source == wedge and woven == ribbons and made == list
+  }
+}
+
+claim before drawing.refusal(wedge, junction) {
+  any weave.weave(source) failed found { source == wedge and found == junction }
+}
+
+claim before report.refusal_text(wedge, junction) {
+  any weave.weave(source) failed found { source == wedge and found == junction }
+}
+
+claim before save_drawing(_, svg) {
+  any drawing.panel(_, _, _) returned drawn { drawn == svg }
+    or any drawing.refusal(_, _) returned drawn { drawn == svg }
+}
+
 // Nothing is saved but the drawing, and only to a file that was found not to be the design.
 claim before save_drawing(path, _) {
   any io.read_text(source, _) returned _ { io.is_same_file(source, path) returned false }
@@ -40,6 +81,14 @@ fn read_design(options: Options) -> Text {
 }
 
 fn run(options: Options) {
+  claim before io.read_text(source, _) { source == options.design.path() }
+  claim weave.weave.calls.size <= 1
+  claim never uses Stdout except [print_list, save_drawing]
+
+  // A run that succeeds has printed the list, and has saved the drawing if one was asked for.
+  claim if succeeds { print_list returned _ }
+  claim if succeeds and options.drawing is some(file) { save_drawing(path: file.path()) returned _ }
+
   text = read_design(options) catch e { fail Failure.cannot_start("{e}") }
   wedge = design.parse(text) catch e { fail Failure.refused(e.message()) }
   ribbons = weave.weave(wedge) catch junction {
@@ -60,9 +109,15 @@ fn run(options: Options) {
     }
   }
 
-  io.with_stdout(print => print(report.cut_list_text(list))) catch e {
+  print_list(report.cut_list_text(list)) catch e {
     fail Failure.output_lost("the list is incomplete: {e}")
   }
+}
+
+fn print_list(text: Str) {
+  claim if succeeds { io.printed() == text.bytes }
+
+  io.with_stdout(print => print(text))
 }
 
 fn save_drawing(path: Path, svg: Str) { io.save_or_print(path, add => add(svg)) }
