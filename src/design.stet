@@ -121,6 +121,13 @@ pub fn parse(text: Str) -> Design {
 
 // The panel's lines that have this role, with any repeats.
 pub fn Design.panel_lines(self, role: Role) -> List<Segment> {
+  // The panel is the wedge's mirrors and turns, with nothing lost and nothing added.
+  claim every image: Segment {
+    result.has(image) == any line in @lines {
+      line.role == role and @symmetry.is_image(line.segment, image)
+    }
+  }
+
   @lines.filter(line => line.role == role).flat_map(line => @symmetry.images(line.segment))
 }
 

@@ -9,6 +9,19 @@ pub data Surd { whole: Int, root: Int }
 
 pub const zero = Surd { whole: 0, root: 0 }
 
+// What claims calculate with. It's whole + root·√2, and its parts have no limit.
+pub spec data Value { whole: Int, root: Int }
+
+pub spec fn Surd.halves(self) -> Value { Value { whole: @whole, root: @root } }
+
+pub spec fn Value.plus(self, other: Value) -> Value {
+  Value { whole: @whole + other.whole, root: @root + other.root }
+}
+
+pub spec fn Value.negated(self) -> Value { Value { whole: -@whole, root: -@root } }
+
+pub spec fn Value.minus(self, other: Value) -> Value { @plus(other.negated()) }
+
 // Returns whole + root·√2.
 pub fn Surd.new(whole: Int, root: Int) -> Surd { Surd { whole: 2 * whole, root: 2 * root } }
 

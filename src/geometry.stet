@@ -1,5 +1,5 @@
 // Points and lines at multiples of 45°. The panel's center is the origin, and y points up.
-import ./exact { Surd }
+import ./exact { Surd, Value }
 
 // Eighths of a turn, counterclockwise from east.
 pub type Direction = Int where 0 <= it < 8
@@ -46,10 +46,35 @@ fn Point.turned_once(self) -> Point {
   Point { x: @x.minus(@y).over_root_two(), y: @x.plus(@y).over_root_two() }
 }
 
+// Twice the product of a number and the cosine of some eighths of a turn.
+spec fn times_two_cosines(value: Value, eighths: Int) -> Value {
+  match eighths.floor_mod(8) {
+    0 => value.plus(value)
+    1 | 7 => Value { whole: 2 * value.root, root: value.whole }
+    2 | 6 => Value { whole: 0, root: 0 }
+    3 | 5 => Value { whole: 2 * value.root, root: value.whole }.negated()
+    else => value.plus(value).negated()
+  }
+}
+
+// Whether turning (x, y) counterclockwise gives this point: (x cos - y sin, x sin + y cos).
+pub spec fn Point.is_turn_of(self, x: Value, y: Value, eighths: Int) -> Bool {
+  (new_x, new_y) = (@x.halves(), @y.halves())
+  new_x.plus(new_x) == times_two_cosines(x, eighths).minus(times_two_cosines(y, eighths - 2))
+    and new_y.plus(new_y) == times_two_cosines(x, eighths - 2).plus(times_two_cosines(y, eighths))
+}
+
 // Turns counterclockwise about the origin.
 pub fn Point.turned(self, eighths: Direction) -> Point {
+  claim result.is_turn_of(@x.halves(), @y.halves(), eighths)
+
   var point = self
-  for _ in 0..eighths { point = point.turned_once() }
+  for done in 0..eighths {
+    invariant point.is_turn_of(@x.halves(), @y.halves(), done)
+
+    point = point.turned_once()
+  }
+
   point
 }
 
