@@ -1,4 +1,6 @@
 // Exact arithmetic on numbers of the form a + b√2.
+part proofs/exact
+
 import big
 
 // The number (whole + root·√2) / 2. The parts count halves, because that's where diagonals cross
@@ -75,7 +77,32 @@ proof fn root_two_is_irrational(top: Int, bottom: Int) {
   if bottom < top < 2 * bottom { root_two_is_irrational(2 * bottom - top, top - bottom) }
 }
 
-pub fn Surd.is_below(self, other: Surd) -> Bool { @minus(other).sign() < 0 }
+// When the parts pull opposite ways, the one with the larger square wins.
+pub spec fn Value.is_positive(self) -> Bool {
+  opaque
+  (@whole > 0 and (@root >= 0 or @whole * @whole > 2 * @root * @root))
+    or (@root > 0 and (@whole >= 0 or 2 * @root * @root > @whole * @whole))
+}
+
+pub spec fn Value.is_less(self, other: Value) -> Bool { other.minus(self).is_positive() }
+
+pub fn Surd.is_below(self, other: Surd) -> Bool {
+  claim result == @halves().is_less(other.halves()) by {
+    unfold other.halves().minus(@halves()).is_positive()
+  }
+
+  @minus(other).sign() < 0
+}
+
+// Sorting and searching by `is_below` are sound, since it's a total order.
+pub proof fn order_is_total(a: Value, b: Value, c: Value) {
+  claim (a == b) == (not a.is_less(b) and not b.is_less(a))
+  claim not (a.is_less(b) and b.is_less(a))
+  claim if a.is_less(b) and b.is_less(c) { a.is_less(c) }
+
+  has_one_sign(b.minus(a))
+  sum_is_positive(b.minus(a), c.minus(b))
+}
 
 // Take any fractions low/scale and high/scale on either side of √2. If `a` is less than `b` with
 // each of them in place of √2, then it's below `b`.

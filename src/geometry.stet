@@ -93,8 +93,52 @@ pub proof fn turning_is_exact(a: Point, b: Point) {
   claim square_root_part(a.turned_once()) == square_root_part(a)
 }
 
+pub spec fn Point.precedes(self, other: Point) -> Bool {
+  opaque
+  @x.halves().is_less(other.x.halves()) or (@x == other.x and @y.halves().is_less(other.y.halves()))
+}
+
+pub proof fn points_are_in_order() {
+  claim every a: Point {
+    every b: Point { (a == b) == (not a.precedes(b) and not b.precedes(a)) }
+  } by {
+    order_of_three(a, b, a)
+  }
+
+  claim every a: Point {
+    every b: Point { not (a.precedes(b) and b.precedes(a)) }
+  } by {
+    order_of_three(a, b, a)
+  }
+
+  claim every a: Point {
+    every b: Point {
+      every c: Point {
+        if a.precedes(b) and b.precedes(c) { a.precedes(c) }
+      }
+    }
+  } by {
+    order_of_three(a, b, c)
+  }
+}
+
+proof fn order_of_three(a: Point, b: Point, c: Point) {
+  claim (a == b) == (not a.precedes(b) and not b.precedes(a))
+  claim not (a.precedes(b) and b.precedes(a))
+  claim if a.precedes(b) and b.precedes(c) { a.precedes(c) }
+
+  exact.order_is_total(a.x.halves(), b.x.halves(), c.x.halves())
+  exact.order_is_total(a.y.halves(), b.y.halves(), c.y.halves())
+}
+
 // From west to east, and then from south to north. This also orders the points along any line.
 pub fn Point.is_before(self, other: Point) -> Bool {
+  claim result == @precedes(other) by {
+    unfold @precedes(other)
+    order_of_three(self, other, self)
+    exact.order_is_total(@x.halves(), other.x.halves(), other.x.halves())
+  }
+
   if @x == other.x { @y.is_below(other.y) } else { @x.is_below(other.x) }
 }
 
