@@ -1,16 +1,15 @@
 // Reads a design file. README.md describes the format.
 import scan
 import ./exact { Surd }
-import ./geometry { Point, Segment }
+import ./geometry { Point, Segment, max_part }
 import ./symmetry { Symmetry }
-
-// Turns, crossings and sums of numbers up to this size stay far inside an Int.
-const max_part = 1_000_000_000
 
 // A border closes off pieces at the panel's edge, and isn't woven.
 pub type Role = ribbon | border
 
 pub data Line { segment: Segment, role: Role, line_number: Int }
+  where segment.from.can_end_line() and segment.to.can_end_line()
+
 pub data Design { symmetry: Symmetry, lines: List<Line> }
 
 pub type Mistake =
@@ -64,6 +63,9 @@ fn parse_coordinate(edit scanner: scan.Scanner, before: Str) -> Surd {
 }
 
 fn parse_point(edit scanner: scan.Scanner) -> Point {
+  claim never panics
+  claim if succeeds { result.can_end_line() }
+
   x = parse_coordinate(edit scanner, "(")
   y = parse_coordinate(edit scanner, ",")
   if not scanner.eat_token(")") { fail Mistake.bad_point }
@@ -72,8 +74,18 @@ fn parse_point(edit scanner: scan.Scanner) -> Point {
 
 // Reads the rest of the line as points, and joins each to the next.
 fn parse_segments(edit scanner: scan.Scanner) -> List<Segment> {
+  claim never panics
+  claim if succeeds {
+    every segment in result { segment.is_within_limit() }
+  }
+
   var points = List<Point>(), segments = List<Segment>()
-  while scanner.skip_to_token() is not none { points.push(parse_point(edit scanner)) }
+  while scanner.skip_to_token() is not none {
+    invariant every point in points { point.can_end_line() }
+
+    points.push(parse_point(edit scanner))
+  }
+
   if points.size < 2 { fail Mistake.too_few_points }
   for index in 1..points.size {
     (from, to) = (points[index - 1], points[index])
@@ -92,6 +104,8 @@ fn parse_turns(edit scanner: scan.Scanner) -> Symmetry {
 }
 
 pub fn parse(text: Str) -> Design {
+  claim never panics
+
   var symmetry: Symmetry? = none, lines = List<Line>()
 
   // Some editors begin a file with a byte-order mark.
@@ -121,6 +135,9 @@ pub fn parse(text: Str) -> Design {
 
 // The panel's lines that have this role, with any repeats.
 pub fn Design.panel_lines(self, role: Role) -> List<Segment> {
+  claim never panics
+  claim every line in result { line.is_within_limit() }
+
   // The panel is the wedge's mirrors and turns, with nothing lost and nothing added.
   claim every image: Segment {
     result.has(image) == any line in @lines {
@@ -128,7 +145,19 @@ pub fn Design.panel_lines(self, role: Role) -> List<Segment> {
     }
   }
 
-  @lines.filter(line => line.role == role).flat_map(line => @symmetry.images(line.segment))
+  var segments = List<Segment>()
+  for done, line in @lines {
+    invariant every segment in segments { segment.is_within_limit() }
+    invariant every image: Segment {
+      segments.has(image) == any earlier in @lines[..done] {
+        earlier.role == role and @symmetry.is_image(earlier.segment, image)
+      }
+    }
+
+    if line.role == role { segments += @symmetry.images(line.segment) }
+  }
+
+  segments
 }
 
 // Where the file draws the ribbons that meet at a point of the panel.

@@ -55,10 +55,25 @@ pub fn Surd.half(self) -> Surd {
 }
 
 // The product of whole + root·√2 and whole - root·√2. It's positive if the first term is larger.
-fn Surd.norm(self) -> i128 { i128(@whole) * @whole - 2 * i128(@root) * @root }
+fn Surd.norm(self) -> i128 {
+  claim never panics
+  claim result == @whole * @whole - 2 * @root * @root
+
+  // Twice the root's square may not fit, so it's taken off in two steps.
+  square(@whole) - square(@root) - square(@root)
+}
+
+fn square(number: Int) -> i128 {
+  claim result == number * number
+  claim 0 <= result <= 1 << 126
+
+  i128(number) * number
+}
 
 // Returns -1, 0 or 1.
 pub fn Surd.sign(self) -> Int {
+  claim never panics
+
   // No number is too small to tell from zero.
   claim (result == 0) == (self == zero)
 
@@ -106,13 +121,14 @@ pub proof fn order_is_total(a: Value, b: Value, c: Value) {
 
 // Take any fractions low/scale and high/scale on either side of √2. If `a` is less than `b` with
 // each of them in place of √2, then it's below `b`.
-pub proof fn order_agrees_with_fractions(a: Surd, b: Surd, low: Int, high: Int, scale: Int) {
+pub proof fn order_agrees_with_fractions(a: Value, b: Value, low: Int, high: Int, scale: Int) {
   require scale > 0, low > 0, high > 0, low * low < 2 * scale * scale < high * high
 
   spec whole = b.whole - a.whole
   spec root = b.root - a.root
-  claim if whole * scale + root * low > 0 and whole * scale + root * high > 0 { a.is_below(b) }
+  claim if whole * scale + root * low > 0 and whole * scale + root * high > 0 { a.is_less(b) }
 
+  unfold b.minus(a).is_positive()
   squares_keep_order(whole.abs(), root.abs(), low, high, scale)
 }
 
@@ -123,12 +139,6 @@ proof fn squares_keep_order(a: Int, b: Int, low: Int, high: Int, scale: Int) {
 
   prove if a * scale > b * high { (a * scale) * (a * scale) > (b * high) * (b * high) }
   prove if a * scale < b * low { (a * scale) * (a * scale) < (b * low) * (b * low) }
-}
-
-// Of two numbers that aren't the same, one is below the other, so a sort never mixes them up.
-pub proof fn different_numbers_are_in_order(a: Surd, b: Surd) {
-  claim (a == b) == (not a.is_below(b) and not b.is_below(a))
-  claim not (a.is_below(b) and b.is_below(a))
 }
 
 // For drawing only. Nothing is decided from a float.

@@ -35,6 +35,27 @@ Point is Shown {
 
 pub const origin = Point { x: exact.zero, y: exact.zero }
 
+// The limit on each whole number that's entered.
+pub const max_part = 1_000_000_000
+
+// The size of a point's parts, in halves. Neither a turn nor a mirror changes it.
+pub spec fn Point.reach(self) -> Int {
+  max(max(@x.whole.abs(), @y.whole.abs()), @x.root.abs() + @y.root.abs())
+}
+
+// Lines between such points cross at a point that needs no quarters.
+pub spec fn Point.is_regular(self) -> Bool { @x.whole % 2 == 0 and (@x.root + @y.root) % 2 == 0 }
+
+// This is true of every point that can be entered, and of its mirrors and turns.
+pub fn Point.can_end_line(self) -> Bool {
+  claim never panics
+  claim result == (@reach() <= 4 * max_part and @is_regular())
+
+  roots = i128(@x.root).abs() + i128(@y.root).abs()
+  largest = max(max(i128(@x.whole).abs(), i128(@y.whole).abs()), roots)
+  largest <= 4 * max_part and @x.whole % 2 == 0 and roots % 2 == 0
+}
+
 pub fn Point.minus(self, other: Point) -> Point {
   Point { x: @x.minus(other.x), y: @y.minus(other.y) }
 }
@@ -67,10 +88,12 @@ pub spec fn Point.is_turn_of(self, x: Value, y: Value, eighths: Int) -> Bool {
 // Turns counterclockwise about the origin.
 pub fn Point.turned(self, eighths: Direction) -> Point {
   claim result.is_turn_of(@x.halves(), @y.halves(), eighths)
+  claim result.reach() == @reach() and result.is_regular() == @is_regular()
 
   var point = self
   for done in 0..eighths {
     invariant point.is_turn_of(@x.halves(), @y.halves(), done)
+    invariant point.reach() == @reach() and point.is_regular() == @is_regular()
 
     point = point.turned_once()
   }
@@ -142,14 +165,24 @@ pub fn Point.is_before(self, other: Point) -> Bool {
   if @x == other.x { @y.is_below(other.y) } else { @x.is_below(other.x) }
 }
 
+// Whether the points differ, and the way between them is at a multiple of 45°.
+pub spec fn Point.is_in_line_with(self, other: Point) -> Bool {
+  (x, y) = (other.x.halves().minus(@x.halves()), other.y.halves().minus(@y.halves()))
+  self != other and (@x == other.x or @y == other.y or x == y or x == y.negated())
+}
+
 // Returns none if the points are the same, or the way isn't at a multiple of 45°.
 pub fn Point.direction_to(self, other: Point) -> Direction? {
+  claim (result is not none) == @is_in_line_with(other)
+
   Point { x, y } = other.minus(self)
   if x != exact.zero and y != exact.zero and x != y and x != y.times(-1) { return none }
   Direction.of(try steps.find((x.sign(), y.sign())))
 }
 
 pub data Segment { from: Point, to: Point } where from.direction_to(to) is not none
+
+pub spec fn Segment.is_within_limit(self) -> Bool { @from.can_end_line() and @to.can_end_line() }
 
 pub fn Segment.direction(self) -> Direction {
   @from.direction_to(@to) else panic("a segment has a direction")

@@ -20,48 +20,70 @@ spec fn lands_on(point: Point, is_mirrored: Bool, eighths: Int, image: Point) ->
 }
 
 spec fn is_moved(line: Segment, is_mirrored: Bool, eighths: Int, image: Segment) -> Bool {
+  opaque
   lands_on(line.from, is_mirrored, eighths, image.from)
     and lands_on(line.to, is_mirrored, eighths, image.to)
 }
 
 // An eightfold panel has every turn of 45°, and a fourfold one has every quarter turn.
 pub spec fn Symmetry.is_image(self, line: Segment, image: Segment) -> Bool {
+  opaque
   any eighths in 0..8 {
     (self is :eightfold or eighths % 2 == 0)
       and (is_moved(line, false, eighths, image) or is_moved(line, true, eighths, image))
   }
 }
 
+fn moved(line: Segment, is_mirrored: Bool, eighths: geometry.Direction) -> Segment {
+  proved require line.is_within_limit()
+  claim never panics
+  claim result.is_within_limit()
+  claim is_moved(line, is_mirrored, eighths, result) by {
+    unfold is_moved(line, is_mirrored, eighths, result)
+  }
+
+  claim every image: Segment {
+    if is_moved(line, is_mirrored, eighths, image) { image == result }
+  } by {
+    unfold is_moved(line, is_mirrored, eighths, image)
+  }
+
+  (from, to) = if is_mirrored {
+    (line.from.mirrored(), line.to.mirrored())
+  } else {
+    (line.from, line.to)
+  }
+
+  prove from.is_in_line_with(to)
+  (new_from, new_to) = (from.turned(eighths), to.turned(eighths))
+  prove new_from.is_in_line_with(new_to) by { cases eighths }
+  prove new_from.can_end_line() and new_to.can_end_line()
+  prove new_from.direction_to(new_to) returns _
+  prove new_from.direction_to(new_to) is not none
+  Segment { from: new_from, to: new_to }
+}
+
 // Every copy of a line in the panel. Copies of a line on a mirror axis coincide.
 pub fn Symmetry.images(self, line: Segment) -> List<Segment> {
-  claim every image: Segment { result.has(image) == @is_image(line, image) }
+  proved require line.is_within_limit()
+  claim never panics
+  claim every image in result { image.is_within_limit() }
+  claim every image: Segment { result.has(image) == @is_image(line, image) } by {
+    unfold @is_image(line, image)
+  }
 
   var images = List<Segment>()
   for done, eighths in @rotations() {
-    invariant images.size == 2 * done
-    invariant every step in 0..done {
-      is_moved(line, false, step * @eighths_per_turn, images[2 * step])
-        and is_moved(line, true, step * @eighths_per_turn, images[2 * step + 1])
-    }
-
-    for (from, to) in [(line.from, line.to), (line.from.mirrored(), line.to.mirrored())] {
-      images.push(Segment { from: from.turned(eighths), to: to.turned(eighths) })
-    }
-  }
-
-  prove every eighths in 0..8 {
-    every image: Segment {
-      if (self is :eightfold or eighths % 2 == 0)
-          and (is_moved(line, false, eighths, image) or is_moved(line, true, eighths, image)) {
-        images.has(image)
+    invariant every image in images { image.is_within_limit() }
+    invariant every image: Segment {
+      images.has(image) == any earlier in 0..done * @eighths_per_turn {
+        (self is :eightfold or earlier % 2 == 0)
+          and (is_moved(line, false, earlier, image) or is_moved(line, true, earlier, image))
       }
     }
-  } by {
-    step = if self is :eightfold { eighths } else { eighths / 2 }
-    prove if self is :eightfold or eighths % 2 == 0 {
-      is_moved(line, false, eighths, images[2 * step])
-        and is_moved(line, true, eighths, images[2 * step + 1])
-    }
+
+    images.push(moved(line, false, eighths))
+    images.push(moved(line, true, eighths))
   }
 
   images
