@@ -7,7 +7,10 @@ import big
 // and where a turn of 45° takes a whole number.
 //
 // Equal numbers have equal parts, so `==` is exact. Compare sizes with `is_below`.
-pub data Surd { whole: Int, root: Int }
+pub data Surd { whole: Part, root: Part }
+
+// The difference of two parts fits in an Int, so any two numbers can be compared.
+type Part = Int where -(1 << 62) < it < 1 << 62
 
 pub const zero = Surd { whole: 0, root: 0 }
 
@@ -55,12 +58,12 @@ pub fn Surd.half(self) -> Surd {
 }
 
 // The product of whole + root·√2 and whole - root·√2. It's positive if the first term is larger.
-fn Surd.norm(self) -> i128 {
+fn norm(whole: Int, root: Int) -> i128 {
   claim never panics
-  claim result == @whole * @whole - 2 * @root * @root
+  claim result == whole * whole - 2 * root * root
 
   // Twice the root's square may not fit, so it's taken off in two steps.
-  square(@whole) - square(@root) - square(@root)
+  square(whole) - square(root) - square(root)
 }
 
 fn square(number: Int) -> i128 {
@@ -70,17 +73,22 @@ fn square(number: Int) -> i128 {
   i128(number) * number
 }
 
+fn sign_of(whole: Int, root: Int) -> Int {
+  claim never panics
+  claim (result == 0) == (whole == 0 and root == 0)
+
+  // When the parts pull opposite ways, the one with the larger square wins.
+  if whole.sign() * root.sign() >= 0 { return (whole.sign() + root.sign()).sign() }
+  proof root_two_is_irrational(whole.abs(), root.abs())
+  whole.sign() * Int(norm(whole, root).sign())
+}
+
 // Returns -1, 0 or 1.
 pub fn Surd.sign(self) -> Int {
-  claim never panics
-
   // No number is too small to tell from zero.
   claim (result == 0) == (self == zero)
 
-  // When the parts pull opposite ways, the one with the larger square wins.
-  if @whole.sign() * @root.sign() >= 0 { return (@whole.sign() + @root.sign()).sign() }
-  proof root_two_is_irrational(@whole.abs(), @root.abs())
-  @whole.sign() * Int(@norm().sign())
+  sign_of(@whole, @root)
 }
 
 proof fn root_two_is_irrational(top: Int, bottom: Int) {
@@ -102,11 +110,12 @@ pub spec fn Value.is_positive(self) -> Bool {
 pub spec fn Value.is_less(self, other: Value) -> Bool { other.minus(self).is_positive() }
 
 pub fn Surd.is_below(self, other: Surd) -> Bool {
+  claim never panics
   claim result == @halves().is_less(other.halves()) by {
     unfold other.halves().minus(@halves()).is_positive()
   }
 
-  @minus(other).sign() < 0
+  sign_of(@whole - other.whole, @root - other.root) < 0
 }
 
 // Sorting and searching by `is_below` are sound, since it's a total order.
@@ -148,7 +157,7 @@ pub fn Surd.to_float(self) -> F64 {
   if @whole.sign() * @root.sign() >= 0 { return (whole + root) / 2.0 }
 
   // Adding parts of opposite signs would cancel their leading digits.
-  F64(@norm()) / (whole - root) / 2.0
+  F64(norm(@whole, @root)) / (whole - root) / 2.0
 }
 
 // A length or an area to print, which is (whole + root·√2) / 8. Its parts can hold a product.
@@ -186,8 +195,8 @@ pub fn Measure.to_float(self) -> F64 {
   root = F64(@root) * F64(2).sqrt()
   if @whole.sign() * @root.sign() >= 0 { return (whole + root) / 8.0 }
 
-  norm = @norm().to_float() else panic("a float holds 256 bits")
-  norm / (whole - root) / 8.0
+  product = @norm().to_float() else panic("a float holds 256 bits")
+  product / (whole - root) / 8.0
 }
 
 // Rounds to the nearest thousandth, in whole numbers, so that every digit is right.

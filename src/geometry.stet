@@ -110,10 +110,21 @@ spec fn square_root_part(p: Point) -> Int { 2 * (p.x.whole * p.x.root + p.y.whol
 
 // A turn of 45° rounds nothing: two of them are a quarter turn, and no length changes.
 pub proof fn turning_is_exact(a: Point, b: Point) {
-  claim a.turned_once().turned_once() == Point { x: a.y.times(-1), y: a.x }
-  claim a.turned_once().minus(b.turned_once()) == a.minus(b).turned_once()
-  claim square_whole(a.turned_once()) == square_whole(a)
-  claim square_root_part(a.turned_once()) == square_root_part(a)
+  claim if a.turned_once() returns once and once.turned_once() returns twice {
+    twice.x.halves() == a.y.halves().negated() and twice.y == a.x
+  }
+
+  claim if a.turned_once() returns new_a
+      and b.turned_once() returns new_b
+      and a.minus(b) returns gap
+      and gap.turned_once() returns new_gap {
+    new_gap.x.halves() == new_a.x.halves().minus(new_b.x.halves())
+      and new_gap.y.halves() == new_a.y.halves().minus(new_b.y.halves())
+  }
+
+  claim if a.turned_once() returns once {
+    square_whole(once) == square_whole(a) and square_root_part(once) == square_root_part(a)
+  }
 }
 
 pub spec fn Point.precedes(self, other: Point) -> Bool {
@@ -156,6 +167,7 @@ proof fn order_of_three(a: Point, b: Point, c: Point) {
 
 // From west to east, and then from south to north. This also orders the points along any line.
 pub fn Point.is_before(self, other: Point) -> Bool {
+  claim never panics
   claim result == @precedes(other) by {
     unfold @precedes(other)
     order_of_three(self, other, self)
@@ -166,9 +178,11 @@ pub fn Point.is_before(self, other: Point) -> Bool {
 }
 
 // Whether the points differ, and the way between them is at a multiple of 45°.
-pub spec fn Point.is_in_line_with(self, other: Point) -> Bool {
-  (x, y) = (other.x.halves().minus(@x.halves()), other.y.halves().minus(@y.halves()))
-  self != other and (@x == other.x or @y == other.y or x == y or x == y.negated())
+pub fn Point.is_in_line_with(self, other: Point) -> Bool {
+  east = (other.x.whole - @x.whole, other.x.root - @x.root)
+  north = (other.y.whole - @y.whole, other.y.root - @y.root)
+  self != other
+    and (east == (0, 0) or north == (0, 0) or east == north or east == (-north.0, -north.1))
 }
 
 // Returns none if the points are the same, or the way isn't at a multiple of 45°.
@@ -180,9 +194,22 @@ pub fn Point.direction_to(self, other: Point) -> Direction? {
   Direction.of(try steps.find((x.sign(), y.sign())))
 }
 
-pub data Segment { from: Point, to: Point } where from.direction_to(to) is not none
+pub data Segment { from: Point, to: Point } where from.is_in_line_with(to)
 
-pub spec fn Segment.is_within_limit(self) -> Bool { @from.can_end_line() and @to.can_end_line() }
+pub spec fn Segment.is_within_limit(self) -> Bool {
+  @from.reach() <= 4 * max_part
+    and @from.is_regular()
+    and @to.reach() <= 4 * max_part
+    and @to.is_regular()
+}
+
+// Whether a point of the segment's track is between its ends, or is one of them.
+pub spec fn Segment.reaches(self, point: Point) -> Bool {
+  (not point.precedes(@from) and not @to.precedes(point))
+    or (not point.precedes(@to) and not @from.precedes(point))
+}
+
+pub spec fn Segment.lies_on(self, track: Track) -> Bool { track.holds(@from) and track.holds(@to) }
 
 pub fn Segment.direction(self) -> Direction {
   @from.direction_to(@to) else panic("a segment has a direction")
@@ -200,7 +227,12 @@ pub fn Segment.ordered(self) -> Segment {
   if @from.is_before(@to) { self } else { Segment { from: @to, to: @from } }
 }
 
-pub fn Segment.track(self) -> Track { Track.through(@from, @direction() % 4) }
+pub fn Segment.track(self) -> Track {
+  claim if @is_within_limit() { result.is_within_limit() }
+  claim every track: Track { @lies_on(track) == (track == result) }
+
+  Track.through(@from, @direction() % 4)
+}
 
 pub fn Segment.has(self, point: Point) -> Bool {
   Segment { from, to } = @ordered()
@@ -226,7 +258,28 @@ pub type Axis = Int where 0 <= it < 4
 // An endless line. Parallel ones are in the order of their offsets.
 pub data Track { axis: Axis, offset: Surd }
 
+// This is true of the track of any line that's within the limit.
+pub spec fn Track.is_within_limit(self) -> Bool {
+  @offset.whole.abs() <= 8 * max_part
+    and @offset.root.abs() <= 4 * max_part
+    and @offset.whole % 2 == 0
+    and (@axis % 2 == 0 or @offset.root % 2 == 0)
+}
+
+// The equation of the line.
+pub spec fn Track.holds(self, point: Point) -> Bool {
+  (x, y) = (point.x.halves(), point.y.halves())
+  @offset.halves() == match @axis {
+    0 => y
+    1 => y.minus(x)
+    2 => x.negated()
+    else => y.plus(x).negated()
+  }
+}
+
 pub fn Track.through(point: Point, axis: Axis) -> Track {
+  claim result.axis == axis and result.holds(point)
+
   (east, north) = steps[axis]
   Track { axis, offset: point.y.times(east).minus(point.x.times(north)) }
 }
@@ -236,9 +289,14 @@ pub fn Track.has(self, point: Point) -> Bool { Track.through(point, @axis) == se
 // A track has just the points of the line that it stands for.
 pub proof fn tracks_are_lines(a: Point, b: Point) {
   claim Track.through(a, 0).has(b) == (a.y == b.y)
-  claim Track.through(a, 1).has(b) == (a.y.minus(a.x) == b.y.minus(b.x))
+  claim if Track.through(a, 1) returns track and track.has(b) returns is_on {
+    is_on == (a.y.halves().minus(a.x.halves()) == b.y.halves().minus(b.x.halves()))
+  }
+
   claim Track.through(a, 2).has(b) == (a.x == b.x)
-  claim Track.through(a, 3).has(b) == (a.y.plus(a.x) == b.y.plus(b.x))
+  claim if Track.through(a, 3) returns track and track.has(b) returns is_on {
+    is_on == (a.y.halves().plus(a.x.halves()) == b.y.halves().plus(b.x.halves()))
+  }
 }
 
 // Where a track that isn't level reaches a height.

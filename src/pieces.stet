@@ -56,6 +56,8 @@ fn find_islands(lines: Network, walks: [Walk]) -> List<Island> {
 
 // Returns each piece where it lies in the panel.
 pub fn enclosed_by(segments: [Segment]) -> List<Shape> {
+  proved require every segment in segments { segment.is_within_limit() }
+
   lines = Network.of(segments)
   walks = lines.walks()
 

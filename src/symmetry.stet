@@ -57,9 +57,6 @@ fn moved(line: Segment, is_mirrored: Bool, eighths: geometry.Direction) -> Segme
   prove from.is_in_line_with(to)
   (new_from, new_to) = (from.turned(eighths), to.turned(eighths))
   prove new_from.is_in_line_with(new_to) by { cases eighths }
-  prove new_from.can_end_line() and new_to.can_end_line()
-  prove new_from.direction_to(new_to) returns _
-  prove new_from.direction_to(new_to) is not none
   Segment { from: new_from, to: new_to }
 }
 
