@@ -128,6 +128,15 @@ pub proof fn order_is_total(a: Value, b: Value, c: Value) {
   sum_is_positive(b.minus(a), c.minus(b))
 }
 
+pub proof fn doubling_keeps_order(a: Value, b: Value) {
+  claim a.is_less(b) == a.plus(a).is_less(b.plus(b))
+
+  has_one_sign(b.minus(a))
+  has_one_sign(b.plus(b).minus(a.plus(a)))
+  sum_is_positive(b.minus(a), b.minus(a))
+  sum_is_positive(a.minus(b), a.minus(b))
+}
+
 // Take any fractions low/scale and high/scale on either side of √2. If `a` is less than `b` with
 // each of them in place of √2, then it's below `b`.
 pub proof fn order_agrees_with_fractions(a: Value, b: Value, low: Int, high: Int, scale: Int) {

@@ -46,6 +46,9 @@ pub spec fn Point.reach(self) -> Int {
 // Lines between such points cross at a point that needs no quarters.
 pub spec fn Point.is_regular(self) -> Bool { @x.whole % 2 == 0 and (@x.root + @y.root) % 2 == 0 }
 
+// This is true of every end, bend and crossing in a panel.
+pub spec fn Point.is_within_limit(self) -> Bool { @reach() <= 16 * max_part }
+
 // This is true of every point that can be entered, and of its mirrors and turns.
 pub fn Point.can_end_line(self) -> Bool {
   claim never panics
@@ -266,15 +269,45 @@ pub spec fn Track.is_within_limit(self) -> Bool {
     and (@axis % 2 == 0 or @offset.root % 2 == 0)
 }
 
-// The equation of the line.
-pub spec fn Track.holds(self, point: Point) -> Bool {
-  (x, y) = (point.x.halves(), point.y.halves())
-  @offset.halves() == match @axis {
+// The offset of the track through this point.
+pub spec fn Point.offset(self, axis: Axis) -> Value {
+  (x, y) = (@x.halves(), @y.halves())
+  match axis {
     0 => y
     1 => y.minus(x)
     2 => x.negated()
     else => y.plus(x).negated()
   }
+}
+
+pub spec fn Track.holds(self, point: Point) -> Bool { @offset.halves() == point.offset(@axis) }
+
+// Whether the offsets of the tracks on one axis grow as one goes along a track on another.
+pub spec fn offsets_grow(along: Axis, across: Axis) -> Bool {
+  match along {
+    0 => false
+    1 => across == 0
+    2 => across < 2
+    else => false
+  }
+}
+
+// Going along a track, one meets the tracks of another axis in order.
+pub proof fn offsets_follow_points(track: Track, across: Axis, a: Point, b: Point) {
+  require across != track.axis, track.holds(a), track.holds(b)
+  claim a.precedes(b)
+      == if offsets_grow(track.axis, across) {
+        a.offset(across).is_less(b.offset(across))
+      } else {
+        b.offset(across).is_less(a.offset(across))
+      } by {
+    unfold a.precedes(b)
+    cases track.axis, across
+  }
+
+  exact.doubling_keeps_order(a.x.halves(), b.x.halves())
+  exact.order_is_total(a.x.halves(), b.x.halves(), a.x.halves())
+  exact.order_is_total(a.y.halves(), b.y.halves(), a.y.halves())
 }
 
 pub fn Track.through(point: Point, axis: Axis) -> Track {
@@ -310,7 +343,11 @@ pub fn Track.x_at(self, y: Surd) -> Surd {
 // Others may cross at a point that needs quarters.
 pub fn Track.crossing(self, other: Track) -> Point {
   require @axis != other.axis
+  proved require @is_within_limit() and other.is_within_limit()
+  claim never panics
   claim @has(result) and other.has(result)
+  claim every point: Point { (point == result) == (@holds(point) and other.holds(point)) }
+  claim result.is_within_limit()
 
   (east, north) = steps[@axis]
   (other_east, other_north) = steps[other.axis]

@@ -47,17 +47,19 @@ pub fn Network.of(lines: [Segment]) -> Network {
   by_axis = drawn_tracks(lines)
   var network = Network { nodes: [], ids: Map() }
   for parallel in by_axis {
-    for span in parallel.flat_map(drawn => drawn.spans) {
-      direction = span.direction()
-      var previous: NodeId? = none
-      for point in stops(span, by_axis) {
-        node = network.node_at(point)
-        if previous is some(before) {
-          network.nodes[before].neighbors[direction] = node
-          network.nodes[node].neighbors[geometry.opposite(direction)] = before
-        }
+    for drawn in parallel {
+      for span in drawn.spans {
+        direction = span.direction()
+        var previous: NodeId? = none
+        for point in stops(drawn.track, span, by_axis) {
+          node = network.node_at(point)
+          if previous is some(before) {
+            network.nodes[before].neighbors[direction] = node
+            network.nodes[node].neighbors[geometry.opposite(direction)] = before
+          }
 
-        previous = node
+          previous = node
+        }
       }
     }
   }

@@ -1,5 +1,5 @@
 // Merges lines that overlap into spans, and finds where the spans meet.
-import ./exact
+import ./exact { Surd, Value }
 import ./geometry { Axis, Point, Segment, Track }
 
 // The drawn parts of a track, in order, with a gap between each and the next.
@@ -8,25 +8,39 @@ pub type Drawn { pub readonly track: Track, pub readonly spans: List<Segment> }
   claim @track.is_within_limit() and are_apart(@spans)
 
 fn Drawn.has(self, point: Point) -> Bool {
+  claim never panics
+  claim result == cover(@spans, point)
+
+  proof geometry.points_are_in_order()
+  prove every span in @spans {
+    span.from.precedes(span.to) and span.to.is_before(point) == span.to.precedes(point)
+  }
+
+  prove every later in 0..@spans.size {
+    every earlier in 0..later { @spans[earlier].to.precedes(@spans[later].to) }
+  }
+
+  prove @spans.is_partitioned(span => span.to.is_before(point))
   at = @spans.partition_point(span => span.to.is_before(point))
+  prove every index, span in @spans { (index < at) == span.to.precedes(point) }
   @spans.get(at) is some(span) and not point.is_before(span.from)
 }
 
-spec fn is_span_of(track: Track, line: Segment) -> Bool {
+pub spec fn is_span_of(track: Track, line: Segment) -> Bool {
   line.is_within_limit() and line.lies_on(track) and line.from.precedes(line.to)
 }
 
-spec fn are_apart(spans: [Segment]) -> Bool {
+pub spec fn are_apart(spans: [Segment]) -> Bool {
   every later in 0..spans.size {
     every earlier in 0..later { spans[earlier].to.precedes(spans[later].from) }
   }
 }
 
-spec fn covers(span: Segment, point: Point) -> Bool {
+pub spec fn covers(span: Segment, point: Point) -> Bool {
   not point.precedes(span.from) and not span.to.precedes(point)
 }
 
-spec fn cover(spans: [Segment], point: Point) -> Bool {
+pub spec fn cover(spans: [Segment], point: Point) -> Bool {
   any span in spans { covers(span, point) }
 }
 
@@ -107,8 +121,41 @@ fn merge(track: Track, take lines: List<Segment>) -> Drawn {
   drawn
 }
 
+spec fn is_between(a: Value, middle: Value, b: Value) -> Bool {
+  (not middle.is_less(a) and not b.is_less(middle))
+    or (not middle.is_less(b) and not a.is_less(middle))
+}
+
+pub spec fn are_in_order(points: [Point]) -> Bool {
+  every later in 0..points.size {
+    every earlier in 0..later { points[earlier].precedes(points[later]) }
+  }
+}
+
+// The tracks are in the order of their offsets, so none is there twice.
+pub spec fn are_parallel(parallel: [Drawn], axis: Int) -> Bool {
+  every later, drawn in parallel {
+    drawn.track.axis == axis and every earlier in 0..later {
+      parallel[earlier].track.offset.halves().is_less(drawn.track.offset.halves())
+    }
+  }
+}
+
+pub spec fn are_by_axis(by_axis: [List<Drawn>]) -> Bool {
+  by_axis.size == 4 and every axis, parallel in by_axis { are_parallel(parallel, axis) }
+}
+
+pub spec fn is_on_any(parallel: [Drawn], point: Point) -> Bool {
+  any drawn in parallel { drawn.track.holds(point) and cover(drawn.spans, point) }
+}
+
+// Whether a span that isn't parallel to the track has this point.
+pub spec fn is_met(by_axis: [List<Drawn>], track: Track, point: Point) -> Bool {
+  any axis, parallel in by_axis { axis != track.axis and is_on_any(parallel, point) }
+}
+
 // Whether one of the lines runs along the track, and through this point of it.
-spec fn is_drawn(lines: [Segment], track: Track, point: Point) -> Bool {
+pub spec fn is_drawn(lines: [Segment], track: Track, point: Point) -> Bool {
   any line in lines { line.lies_on(track) and line.reaches(point) }
 }
 
@@ -192,17 +239,7 @@ fn parallel_tracks(by_track: Map<Track, List<Segment>>, axis: Axis) -> List<Draw
   }
 
   claim never panics
-  claim every drawn in result { drawn.track.axis == axis }
-  claim every later in 0..result.size {
-    every earlier in 0..later { result[earlier].track != result[later].track }
-  }
-
-  claim every later in 0..result.size {
-    every earlier in 0..later {
-      not result[later].track.offset.halves().is_less(result[earlier].track.offset.halves())
-    }
-  }
-
+  claim are_parallel(result, axis)
   claim every track, _ in by_track {
     track.axis != axis or any drawn in result { drawn.track == track }
   }
@@ -234,6 +271,23 @@ fn parallel_tracks(by_track: Map<Track, List<Segment>>, axis: Axis) -> List<Draw
   }
 
   sort_by_offset(edit parallel)
+  prove every later in 0..parallel.size {
+    every earlier in 0..later { parallel[earlier].track != parallel[later].track }
+  }
+
+  prove every drawn in parallel { drawn.track.axis == axis }
+  prove every later in 0..parallel.size {
+    every earlier in 0..later {
+      parallel[earlier].track.offset.halves().is_less(parallel[later].track.offset.halves())
+    }
+  } by {
+    exact.order_is_total(
+      parallel[earlier].track.offset.halves(),
+      parallel[later].track.offset.halves(),
+      exact.zero.halves(),
+    )
+  }
+
   parallel
 }
 
@@ -241,17 +295,9 @@ fn parallel_tracks(by_track: Map<Track, List<Segment>>, axis: Axis) -> List<Draw
 pub fn drawn_tracks(lines: [Segment]) -> List<List<Drawn>> {
   proved require every line in lines { line.is_within_limit() }
   claim never panics
-  claim result.size == 4 and every axis, parallel in result {
-    every drawn in parallel { drawn.track.axis == axis }
-  }
 
   // No track is there twice, and its spans are apart. So what's drawn is there just once.
-  claim every parallel in result {
-    every later in 0..parallel.size {
-      every earlier in 0..later { parallel[earlier].track != parallel[later].track }
-    }
-  }
-
+  claim are_by_axis(result)
   claim every track: Track {
     every point: Point {
       is_drawn(lines, track, point)
@@ -265,27 +311,186 @@ pub fn drawn_tracks(lines: [Segment]) -> List<List<Drawn>> {
 
 // Those of the parallel tracks that pass between the span's ends, or through one.
 fn tracks_across(span: Segment, axis: Axis, parallel: [Drawn]) -> [Drawn] {
-  a = Track.through(span.from, axis).offset
-  b = Track.through(span.to, axis).offset
-  (low, high) = if a.is_below(b) { (a, b) } else { (b, a) }
-  start = parallel.partition_point(drawn => drawn.track.offset.is_below(low))
-  end = parallel.partition_point(drawn => not high.is_below(drawn.track.offset))
-  parallel[start..end]
-}
+  proved require span.is_within_limit() and are_parallel(parallel, axis)
+  claim never panics
+  claim every drawn in result {
+    parallel.has(drawn)
+      and is_between(span.from.offset(axis), drawn.track.offset.halves(), span.to.offset(axis))
+  }
 
-// A span's ends and the points where other lines meet it, in order.
-pub fn stops(span: Segment, by_axis: [List<Drawn>]) -> List<Point> {
-  track = span.track()
-  var points: List<Point> = [span.from, span.to]
-  for axis, parallel in by_axis {
-    if axis == track.axis { continue }
-    for other in tracks_across(span, axis, parallel) {
-      point = track.crossing(other.track)
-      if other.has(point) { points.push(point) }
+  claim every drawn in parallel {
+    if is_between(span.from.offset(axis), drawn.track.offset.halves(), span.to.offset(axis)) {
+      result.has(drawn)
     }
   }
 
-  points.sort_with((a, b) => a.is_before(b))
-  points.dedup()
+  a = Track.through(span.from, axis).offset
+  b = Track.through(span.to, axis).offset
+  (low, high) = if a.is_below(b) { (a, b) } else { (b, a) }
+  prove every offset: Surd {
+    is_between(a.halves(), offset.halves(), b.halves())
+        == (not offset.is_below(low) and not high.is_below(offset))
+      and not (offset.is_below(low) and high.is_below(offset))
+  } by {
+    exact.order_is_total(a.halves(), offset.halves(), b.halves())
+    exact.order_is_total(b.halves(), offset.halves(), a.halves())
+    exact.order_is_total(a.halves(), b.halves(), offset.halves())
+    exact.order_is_total(offset.halves(), a.halves(), b.halves())
+    exact.order_is_total(offset.halves(), b.halves(), a.halves())
+    exact.order_is_total(b.halves(), a.halves(), offset.halves())
+  }
+
+  prove every later in 0..parallel.size {
+    every earlier in 0..later {
+      (parallel[earlier].track.offset.is_below(low)
+          or not parallel[later].track.offset.is_below(low))
+        and (not high.is_below(parallel[earlier].track.offset)
+          or high.is_below(parallel[later].track.offset))
+    }
+  } by {
+    (first, second) =
+      (parallel[earlier].track.offset.halves(), parallel[later].track.offset.halves())
+    exact.order_is_total(first, second, low.halves())
+    exact.order_is_total(high.halves(), first, second)
+  }
+
+  start = parallel.partition_point(drawn => drawn.track.offset.is_below(low))
+  end = parallel.partition_point(drawn => not high.is_below(drawn.track.offset))
+  prove every at, drawn in parallel {
+    (at < start) == drawn.track.offset.is_below(low)
+      and (at >= end) == high.is_below(drawn.track.offset)
+  }
+
+  prove every at in start..end { parallel[start..end][at - start] == parallel[at] }
+  parallel[start..end]
+}
+
+// The points where lines on one axis meet a span.
+fn meetings(track: Track, span: Segment, axis: Axis, parallel: [Drawn]) -> List<Point> {
+  proved require track.is_within_limit()
+    and is_span_of(track, span)
+    and axis != track.axis
+    and are_parallel(parallel, axis)
+  claim never panics
+  claim every point in result { point.is_within_limit() }
+  claim every point: Point {
+    result.has(point) == (track.holds(point) and covers(span, point) and is_on_any(parallel, point))
+  }
+
+  prove every point: Point {
+    if track.holds(point) {
+      covers(span, point)
+        == is_between(span.from.offset(axis), point.offset(axis), span.to.offset(axis))
+    }
+  } by {
+    geometry.offsets_follow_points(track, axis, point, span.from)
+    geometry.offsets_follow_points(track, axis, span.to, point)
+    geometry.offsets_follow_points(track, axis, span.from, point)
+    geometry.offsets_follow_points(track, axis, point, span.to)
+    geometry.points_are_in_order()
+  }
+
+  across = tracks_across(span, axis, parallel)
+  var points = List<Point>()
+  for done, other in across {
+    invariant every point in points { point.is_within_limit() }
+    invariant every point: Point {
+      points.has(point) == (track.holds(point) and is_on_any(across[..done], point))
+    }
+
+    point = track.crossing(other.track)
+    if other.has(point) { points.push(point) }
+  }
+
+  points
+}
+
+spec fn never_go_back(points: [Point]) -> Bool {
+  every later in 0..points.size {
+    every earlier in 0..later { not points[later].precedes(points[earlier]) }
+  }
+}
+
+// The prover follows a sort of these, but not one of bare points.
+data Stop { point: Point }
+
+fn sort_stops(edit wrapped: [Stop]) {
+  claim never panics
+  claim every stop in wrapped { (old wrapped).has(stop) }
+  claim every stop in old wrapped { wrapped.has(stop) }
+  claim every later in 0..wrapped.size {
+    every earlier in 0..later { not wrapped[later].point.precedes(wrapped[earlier].point) }
+  }
+
+  proof geometry.points_are_in_order()
+  prove every a in wrapped {
+    every b in wrapped { a.point.is_before(b.point) == a.point.precedes(b.point) }
+  }
+
+  prove is_strict_weak_order(wrapped, (a, b) => a.point.is_before(b.point))
+  wrapped.sort_with((a, b) => a.point.is_before(b.point))
+  prove wrapped.sorted((a, b) => a.point.is_before(b.point))
+}
+
+fn in_order(points: [Point]) -> List<Point> {
+  claim never panics
+  claim are_in_order(result)
+  claim every point: Point { result.has(point) == points.has(point) }
+
+  var wrapped = points.map(point => Stop { point })
+  prove every at, point in points { wrapped[at].point == point }
+  sort_stops(edit wrapped)
+  var sorted = wrapped.map(stop => stop.point)
+  prove every at, stop in wrapped { sorted[at] == stop.point }
+  prove every point: Point { sorted.has(point) == points.has(point) }
+  proof repeats_are_neighbors(sorted)
+  sorted.dedup()
+  sorted
+}
+
+proof fn repeats_are_neighbors(points: [Point]) {
+  require never_go_back(points)
+  claim are_in_order(points.deduped())
+  claim every point in points.deduped() { points.has(point) }
+  decreases points.size
+
+  geometry.points_are_in_order()
+  unfold points.deduped()
+  if points.size > 0 { repeats_are_neighbors(points[..points.size - 1]) }
+}
+
+// A span's ends and the points where other lines meet it, in order.
+pub fn stops(track: Track, span: Segment, by_axis: [List<Drawn>]) -> List<Point> {
+  proved require track.is_within_limit() and is_span_of(track, span) and are_by_axis(by_axis)
+  claim never panics
+  claim are_in_order(result)
+  claim every point in result { point.is_within_limit() and track.holds(point) }
+  claim result.size >= 2 and result[0] == span.from and result[result.size - 1] == span.to
+  claim every point: Point {
+    result.has(point)
+      == (point == span.from
+        or point == span.to
+        or (track.holds(point) and covers(span, point) and is_met(by_axis, track, point)))
+  }
+
+  var points: List<Point> = [span.from, span.to]
+  for axis, parallel in by_axis {
+    invariant every point in points { point.is_within_limit() }
+    invariant every point: Point {
+      points.has(point)
+        == (point == span.from
+          or point == span.to
+          or (track.holds(point)
+            and covers(span, point)
+            and any other in 0..axis { other != track.axis and is_on_any(by_axis[other], point) }))
+    }
+
+    if axis != track.axis { points += meetings(track, span, axis, parallel) }
+  }
+
+  points = in_order(points)
+  proof geometry.points_are_in_order()
+  prove points.has(span.from) and points.has(span.to)
+  prove every point in points { covers(span, point) }
   points
 }
