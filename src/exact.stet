@@ -87,6 +87,13 @@ fn sign_of(whole: Int, root: Int) -> Int {
 pub fn Surd.sign(self) -> Int {
   // No number is too small to tell from zero.
   claim (result == 0) == (self == zero)
+  claim result == if @halves().is_positive() { 1 } else if self == zero { 0 } else { -1 } by {
+    unfold @halves().is_positive()
+  }
+
+  claim (result < 0) == @halves().negated().is_positive() by {
+    unfold @halves().negated().is_positive()
+  }
 
   sign_of(@whole, @root)
 }

@@ -317,6 +317,23 @@ pub fn Track.through(point: Point, axis: Axis) -> Track {
   Track { axis, offset: point.y.times(east).minus(point.x.times(north)) }
 }
 
+// The direction in which a track's points are in the order of `is_before`.
+pub fn Track.forward(self) -> Direction {
+  if @axis == 3 { 7 } else { @axis }
+}
+
+pub proof fn forward_is_onward(track: Track, a: Point, b: Point) {
+  require track.holds(a), track.holds(b), a.precedes(b)
+  claim if a.direction_to(b) returns direction { direction == track.forward() }
+
+  unfold a.precedes(b)
+  unfold b.x.halves().minus(a.x.halves()).is_positive()
+  unfold b.y.halves().minus(a.y.halves()).is_positive()
+  unfold a.y.halves().minus(b.y.halves()).is_positive()
+  exact.order_is_total(a.x.halves(), b.x.halves(), a.x.halves())
+  cases track.axis
+}
+
 pub fn Track.has(self, point: Point) -> Bool { Track.through(point, @axis) == self }
 
 // A track has just the points of the line that it stands for.

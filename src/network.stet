@@ -1,6 +1,9 @@
 // Joins lines into a plane graph. Lines that overlap are merged, so each stretch is in it once.
-import ./geometry { Direction, Point, Segment }
-import ./tracks { drawn_tracks, stops }
+part proofs/network
+
+import ./exact
+import ./geometry { Direction, Point, Segment, Track }
+import ./tracks { Drawn, cover, covers, is_drawn, is_met }
 
 pub type NodeId = index of Network.nodes
 
@@ -8,6 +11,16 @@ pub type NodeId = index of Network.nodes
 pub type Node { pub readonly point: Point, neighbors: [NodeId?; 8] = [none; 8] }
 
 pub type Network { pub readonly nodes: List<Node>, ids: Map<Point, NodeId> }
+  // Points coincide only if they're equal, and each has one node.
+  claim every id: NodeId, node in @nodes {
+    @ids.get(node.point) == id and node.point.is_within_limit()
+  }
+  claim every point, id in @ids { @nodes.get(Int(id)) is some(node) and node.point == point }
+  claim every node in @nodes {
+    every next in node.neighbors {
+      if next is some(id) { 0 <= Int(id) < @nodes.size }
+    }
+  }
 
 // One of the ways out of a node.
 pub data Arm { node: NodeId, direction: Direction }
@@ -32,36 +45,304 @@ pub fn Network.far_end(self, arm: Arm) -> Arm {
   Arm { node, direction: geometry.opposite(arm.direction) }
 }
 
+// Four billion nodes would take hundreds of gigabytes.
+fn too_many_nodes() -> never { panic("the panel has too many points") }
+
 // Finds or adds the node at exactly this point.
 fn Network.node_at(edit self, point: Point) -> NodeId {
+  proved require point.is_within_limit()
+  claim never panics except [too_many_nodes]
+  claim @ids.get(point) == result
+  claim every other: Point {
+    other == point or @ids.get(other) == (old self).ids.get(other)
+  }
+
+  claim every link: Link { @links(link) == (old self).links(link) }
+
   if @find(point) is some(id) { return id }
+  if @nodes.size >= u32.max_value() { too_many_nodes() }
   @nodes.push(Node { point })
   id = NodeId.at(@nodes, @nodes.size - 1)
   @ids[point] = id
   id
 }
 
+fn Network.link(edit self, start: NodeId, way: Direction, end: NodeId) {
+  proved require 0 <= Int(start) < @nodes.size and 0 <= Int(end) < @nodes.size
+  claim never panics
+  claim identical(@ids, old @ids)
+  claim every link: Link {
+    @links(link)
+      == if @ids.get(link.from) == start and link.direction == way {
+        @ids.get(link.to) == end
+      } else {
+        (old self).links(link)
+      }
+  }
+
+  @nodes[start].neighbors[way] = end
+}
+
+// Adds an edge beyond those that the track already has.
+fn Network.join(edit self, track: Track, start: NodeId, end: NodeId) {
+  proved require 0 <= Int(start) < @nodes.size and 0 <= Int(end) < @nodes.size
+  spec a = (old self).nodes[start].point
+  spec b = (old self).nodes[end].point
+  proved require @is_tidy() and track.holds(a) and track.holds(b) and a.precedes(b)
+  proved require @ends_by(track, a)
+  claim never panics
+  claim @is_tidy() and identical(@ids, old @ids)
+  claim every edge: Edge {
+    @has(edge) == ((old self).has(edge) or edge == Edge { track, from: a, to: b })
+  }
+
+  proof geometry.points_are_in_order()
+  spec ahead = Link { from: a, direction: track.forward(), to: b }
+  prove @ids.get(a) == start and @ids.get(b) == end
+
+  // Neither link replaces one that was there.
+  prove every to: Point { not @links(Link { ..ahead, to }) } by {
+    prove not @has(Edge { track, from: a, to })
+  }
+
+  prove every from: Point { not @links(Link { ..ahead, from }.reversed()) } by {
+    if @links(Link { ..ahead, from }.reversed()) {
+      prove @links(Link { ..ahead, from })
+      prove @has(Edge { track: Track.through(from, track.axis), from, to: b })
+      prove Track.through(from, track.axis) == track
+    }
+  }
+
+  @link(start, track.forward(), end)
+  @link(end, geometry.opposite(track.forward()), start)
+  prove every link: Link {
+    @links(link) == ((old self).links(link) or link == ahead or link == ahead.reversed())
+  }
+
+  prove every edge: Edge {
+    @has(edge) == ((old self).has(edge) or edge == Edge { track, from: a, to: b })
+  }
+}
+
+// Joins each of a track's points to the next.
+fn Network.add_path(edit self, track: Track, points: [Point]) {
+  proved require @is_tidy() and tracks.are_in_order(points) and points.size >= 2
+  proved require every point in points { point.is_within_limit() and track.holds(point) }
+  proved require @ends_by(track, points[0])
+  claim never panics except [too_many_nodes]
+  claim @is_tidy()
+  claim every edge: Edge {
+    @has(edge)
+      == ((old self).has(edge) or any at in 1..points.size { edge == step(track, points, at) })
+  }
+
+  var previous = @node_at(points[0])
+  for next in 1..points.size {
+    invariant @is_tidy() and @ids.get(points[next - 1]) == previous
+    invariant every edge: Edge {
+      @has(edge) == ((old self).has(edge) or any at in 1..next { edge == step(track, points, at) })
+    }
+
+    node = @node_at(points[next])
+    prove @ends_by(track, points[next - 1]) by { geometry.points_are_in_order() }
+    prove @nodes[previous].point == points[next - 1] and @nodes[node].point == points[next]
+    @join(track, previous, node)
+    previous = node
+  }
+}
+
+fn Network.add_span(edit self, track: Track, span: Segment, by_axis: [List<Drawn>]) {
+  proved require @is_tidy()
+    and track.is_within_limit()
+    and tracks.is_span_of(track, span)
+    and tracks.are_by_axis(by_axis)
+  proved require @ends_by(track, span.from)
+  claim never panics except [too_many_nodes]
+  claim @is_tidy()
+  claim every edge: Edge {
+    if (old self).has(edge) {
+      @has(edge)
+    } else if @has(edge) {
+      edge.track == track and edge.is_in(span) and is_unmet(by_axis, edge)
+    } else {
+      true
+    }
+  }
+
+  claim every point: Point {
+    if covers(span, point) { @covers(track, point) }
+  }
+
+  points = tracks.stops(track, span, by_axis)
+  prove every point in points { covers(span, point) } by { geometry.points_are_in_order() }
+  prove every at in 1..points.size {
+    every point in points {
+      not (points[at - 1].precedes(point) and point.precedes(points[at]))
+    }
+  } by {
+    geometry.points_are_in_order()
+  }
+
+  prove every at in 1..points.size { is_unmet(by_axis, step(track, points, at)) } by {
+    geometry.points_are_in_order()
+    prove every point: Point {
+      if points[at - 1].precedes(point) and point.precedes(points[at]) {
+        covers(span, point) and not points.has(point)
+      }
+    }
+  }
+
+  @add_path(track, points)
+  prove every at in 1..points.size { @has(step(track, points, at)) }
+  prove every point: Point {
+    if covers(span, point) { @covers(track, point) }
+  } by {
+    steps_cover_path(points, point)
+  }
+}
+
+fn Network.add_track(edit self, drawn: Drawn, by_axis: [List<Drawn>]) {
+  proved require @is_tidy() and tracks.are_by_axis(by_axis)
+  proved require every edge: Edge {
+    if @has(edge) { edge.track != drawn.track }
+  }
+
+  claim never panics except [too_many_nodes]
+  claim @is_tidy()
+  claim every edge: Edge {
+    if edge.track != drawn.track { @has(edge) == (old self).has(edge) }
+  }
+
+  claim every edge: Edge {
+    if @has(edge) and edge.track == drawn.track { is_unmet(by_axis, edge) }
+  }
+
+  claim every point: Point { @covers(drawn.track, point) == cover(drawn.spans, point) }
+
+  for done, span in drawn.spans {
+    invariant @is_tidy()
+    invariant every edge: Edge {
+      if edge.track != drawn.track { @has(edge) == (old self).has(edge) }
+    }
+
+    invariant every edge: Edge {
+      if @has(edge) and edge.track == drawn.track {
+        is_unmet(by_axis, edge) and any at in 0..done { edge.is_in(drawn.spans[at]) }
+      }
+    }
+
+    invariant every at in 0..done {
+      every point: Point {
+        if covers(drawn.spans[at], point) { @covers(drawn.track, point) }
+      }
+    }
+
+    prove @ends_by(drawn.track, span.from) by { geometry.points_are_in_order() }
+    @add_span(drawn.track, span, by_axis)
+  }
+
+  prove every point: Point {
+    if @covers(drawn.track, point) { cover(drawn.spans, point) }
+  } by {
+    geometry.points_are_in_order()
+  }
+}
+
 pub fn Network.of(lines: [Segment]) -> Network {
   proved require every line in lines { line.is_within_limit() }
+  claim never panics except [too_many_nodes]
 
-  by_axis = drawn_tracks(lines)
-  var network = Network { nodes: [], ids: Map() }
-  for parallel in by_axis {
-    for drawn in parallel {
-      for span in drawn.spans {
-        direction = span.direction()
-        var previous: NodeId? = none
-        for point in stops(drawn.track, span, by_axis) {
-          node = network.node_at(point)
-          if previous is some(before) {
-            network.nodes[before].neighbors[direction] = node
-            network.nodes[node].neighbors[geometry.opposite(direction)] = before
+  // The edges cover just what the lines do, and no two overlap, so each line is counted once.
+  claim result.is_tidy()
+  claim every track: Track {
+    every point: Point { result.covers(track, point) == is_drawn(lines, track, point) }
+  }
+
+  // No crossing is missed: an edge stops wherever another line meets it.
+  claim every edge: Edge {
+    if result.has(edge) {
+      every other: Track {
+        every point: Point {
+          if other != edge.track and other.holds(point) and is_drawn(lines, other, point) {
+            not edge.passes(point)
           }
-
-          previous = node
         }
       }
     }
+  }
+
+  by_axis = tracks.drawn_tracks(lines)
+  var network = Network { nodes: [], ids: Map() }
+  for axis, parallel in by_axis {
+    invariant network.is_tidy()
+    invariant every edge: Edge {
+      if network.has(edge) { edge.track.axis < axis and is_unmet(by_axis, edge) }
+    }
+
+    invariant every track: Track {
+      every point: Point {
+        if track.axis < axis {
+          network.covers(track, point) == is_drawn(lines, track, point)
+        }
+      }
+    }
+
+    for done, drawn in parallel {
+      invariant network.is_tidy()
+      invariant every edge: Edge {
+        if network.has(edge) {
+          (edge.track.axis < axis or any at in 0..done { parallel[at].track == edge.track })
+            and is_unmet(by_axis, edge)
+        }
+      }
+
+      invariant every track: Track {
+        every point: Point {
+          if track.axis < axis {
+            network.covers(track, point) == is_drawn(lines, track, point)
+          }
+        }
+      }
+
+      invariant every at in 0..done {
+        every point: Point {
+          network.covers(parallel[at].track, point) == cover(parallel[at].spans, point)
+        }
+      }
+
+      prove drawn.track.axis == axis
+      prove every at in 0..done { parallel[at].track != drawn.track } by {
+        exact.order_is_total(
+          drawn.track.offset.halves(),
+          drawn.track.offset.halves(),
+          drawn.track.offset.halves(),
+        )
+      }
+
+      spec before = network
+      network.add_track(drawn, by_axis)
+      prove every track: Track {
+        every point: Point {
+          if track != drawn.track { network.covers(track, point) == before.covers(track, point) }
+        }
+      }
+    }
+  }
+
+  prove every track: Track {
+    every other: Track {
+      every point: Point {
+        if other != track
+            and track.holds(point)
+            and other.holds(point)
+            and is_drawn(lines, other, point) {
+          is_met(by_axis, track, point)
+        }
+      }
+    }
+  } by {
+    prove other.axis != track.axis
+    prove tracks.is_on_any(by_axis[other.axis], point)
   }
 
   network

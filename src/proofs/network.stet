@@ -1,0 +1,93 @@
+// The terms in which claims describe a Network.
+part of network
+
+// The way from one node to its neighbor.
+pub spec data Link { from: Point, direction: Direction, to: Point }
+
+pub spec fn Link.reversed(self) -> Link {
+  Link { from: @to, direction: geometry.opposite(@direction), to: @from }
+}
+
+pub spec fn Network.links(self, link: Link) -> Bool {
+  @ids.get(link.from) is some(a)
+    and @ids.get(link.to) is some(b)
+    and @nodes.get(Int(a)) is some(node)
+    and node.neighbors[link.direction] == b
+}
+
+// A link that goes forward along a track. Each pair of neighbors has one.
+pub spec data Edge { track: Track, from: Point, to: Point }
+
+pub spec fn Network.has(self, edge: Edge) -> Bool {
+  edge.track.holds(edge.from)
+    and @links(Link { from: edge.from, direction: edge.track.forward(), to: edge.to })
+}
+
+// Whether the point is on the edge, and isn't one of its ends.
+pub spec fn Edge.passes(self, point: Point) -> Bool {
+  @track.holds(point) and @from.precedes(point) and point.precedes(@to)
+}
+
+// Whether an edge along the track has this point of it.
+pub spec fn Network.covers(self, track: Track, point: Point) -> Bool {
+  any edge: Edge {
+    @has(edge)
+      and edge.track == track
+      and not point.precedes(edge.from)
+      and not edge.to.precedes(point)
+  }
+}
+
+// Each edge can be followed both ways, keeps to its track, and overlaps no other.
+pub spec fn Network.is_tidy(self) -> Bool {
+  (every link: Link {
+    if @links(link) { @links(link.reversed()) }
+  })
+    and (every edge: Edge {
+      if @has(edge) { edge.track.holds(edge.to) and edge.from.precedes(edge.to) }
+    })
+    and (every edge: Edge {
+      every other: Edge {
+        if @has(edge) and @has(other) and other.track == edge.track { not edge.passes(other.from) }
+      }
+    })
+}
+
+// Whether no edge along the track goes beyond this point.
+spec fn Network.ends_by(self, track: Track, point: Point) -> Bool {
+  every edge: Edge {
+    if @has(edge) and edge.track == track { not point.precedes(edge.to) }
+  }
+}
+
+spec fn Edge.is_in(self, span: Segment) -> Bool { covers(span, @from) and covers(span, @to) }
+
+// Whether no other line meets the edge between its ends.
+spec fn is_unmet(by_axis: [List<Drawn>], edge: Edge) -> Bool {
+  every point: Point {
+    if edge.passes(point) { not is_met(by_axis, edge.track, point) }
+  }
+}
+
+// The edge that leads to the point with this index.
+spec fn step(track: Track, points: [Point], at: Int) -> Edge {
+  require 1 <= at < points.size
+
+  Edge { track, from: points[at - 1], to: points[at] }
+}
+
+proof fn steps_cover_path(points: [Point], point: Point) {
+  require points.size >= 2,
+    not point.precedes(points[0]),
+    not points[points.size - 1].precedes(point)
+  claim any at in 1..points.size {
+    not point.precedes(points[at - 1]) and not points[at].precedes(point)
+  }
+
+  decreases points.size
+
+  geometry.points_are_in_order()
+  if points.size > 2 and point.precedes(points[points.size - 2]) {
+    steps_cover_path(points[..points.size - 1], point)
+  }
+}
