@@ -27,8 +27,16 @@ pub data Arm { node: NodeId, direction: Direction }
 
 // The directions that lines take from here, counterclockwise from east.
 pub fn Node.directions(self) -> List<Direction> {
+  claim result.size == @neighbors.count(next => next is not none)
+  claim every direction: Direction { result.has(direction) == (@neighbors[direction] is not none) }
+
   var directions = List<Direction>()
   for direction in 0..8 {
+    invariant directions.size == @neighbors[..direction].count(next => next is not none)
+    invariant every other: Direction {
+      directions.has(other) == (other < direction and @neighbors[other] is not none)
+    }
+
     if @neighbors[direction] is not none { directions.push(direction) }
   }
 
@@ -350,9 +358,24 @@ pub fn Network.of(lines: [Segment]) -> Network {
 
 // Every edge appears twice, once from each end.
 pub fn Network.arms(self) -> List<Arm> {
+  claim every arm: Arm {
+    if @has_arm(arm) { result.has(arm) }
+  }
+
   var arms = List<Arm>()
   for node: NodeId, each in @nodes {
-    for direction in each.directions() { arms.push(Arm { node, direction }) }
+    invariant every arm: Arm {
+      if @has_arm(arm) and Int(arm.node) < Int(node) { arms.has(arm) }
+    }
+
+    spec before = arms
+    directions = each.directions()
+    for done, direction in directions {
+      invariant every arm in before { arms.has(arm) }
+      invariant every at in 0..done { arms.has(Arm { node, direction: directions[at] }) }
+
+      arms.push(Arm { node, direction })
+    }
   }
 
   arms

@@ -1,7 +1,7 @@
 // Follows each ribbon through its crossings, and assigns overs and unders.
 import ./design { Design }
 import ./geometry { Direction, Point }
-import ./network { Arm, Network, NodeId }
+import ./network { Arm, Link, Network, NodeId }
 import ./symmetry { Symmetry }
 
 pub type Level = over | under
@@ -23,7 +23,11 @@ fn bad_junction(lines: Network, node: NodeId, fault: Fault) -> BadJunction {
   BadJunction { point: lines.point(node), directions: lines.nodes[node].directions(), fault }
 }
 
-fn arm_count(lines: Network, node: NodeId) -> Int { lines.nodes[node].directions().size }
+fn arm_count(lines: Network, node: NodeId) -> Int {
+  claim 0 <= Int(node) < lines.nodes.size and result == lines.arm_count(lines.nodes[node].point)
+
+  lines.nodes[node].directions().size
+}
 
 // An arm's position among those of its node.
 fn rank(lines: Network, arm: Arm) -> Int {
@@ -32,6 +36,11 @@ fn rank(lines: Network, arm: Arm) -> Int {
 
 // The arm that a ribbon takes next, which is halfway around from the one that it arrives by.
 fn onward(lines: Network, arm: Arm) -> Arm? {
+  claim match result {
+    some(next) => next.node == lines.far_end(arm).node
+    none => arm_count(lines, lines.far_end(arm).node) == 1
+  }
+
   arrival = lines.far_end(arm)
   directions = lines.nodes[arrival.node].directions()
   if directions.size == 1 { return none }
@@ -103,32 +112,176 @@ fn assign_levels(lines: Network, symmetry: Symmetry) -> Levels {
   levels
 }
 
+// Whether the link joins two stops that come one after the other, in either order.
+spec fn runs_along(points: [Point], link: Link) -> Bool {
+  any at in 1..points.size {
+    (points[at - 1] == link.from and points[at] == link.to)
+      or (points[at - 1] == link.to and points[at] == link.from)
+  }
+}
+
+spec fn points_of(stops: [Stop], is_closed: Bool) -> [Point] {
+  points = stops.map(stop => stop.point)
+  if is_closed and points.size > 0 { points + [points[0]] } else { points }
+}
+
+spec fn Ribbon.runs_along(self, link: Link) -> Bool {
+  opaque
+  runs_along(points_of(@stops, @is_closed), link)
+}
+
+spec fn are_neighbors(lines: Network, from: Point, to: Point) -> Bool {
+  any direction: Direction { lines.links(Link { from, direction, to }) }
+}
+
+// The ribbon keeps to the lines, and is over or under just where four arms meet.
+spec fn Ribbon.keeps_to(self, lines: Network) -> Bool {
+  points = points_of(@stops, @is_closed)
+  (every at in 1..points.size { are_neighbors(lines, points[at - 1], points[at]) })
+    and every stop in @stops {
+      (stop.level is not none) == (lines.arm_count(stop.point) == 4)
+    }
+}
+
+// Marks the edge that starts with this arm, and returns the point at its other end.
+fn take_edge(lines: Network, arm: Arm, edit taken: Set<Arm>) -> Point {
+  proved require lines.is_tidy()
+  claim are_neighbors(lines, lines.point(arm.node), result)
+    and result == lines.point(lines.far_end(arm).node)
+  claim taken.has(arm) and every other in old taken { taken.has(other) }
+  claim every other: Arm {
+    every link: Link {
+      if taken.has(other) and not (old taken).has(other) and lines.starts(other, link) {
+        (link.from == lines.point(arm.node) and link.to == result)
+          or (link.to == lines.point(arm.node) and link.from == result)
+      }
+    }
+  }
+
+  far_end = lines.far_end(arm)
+  spec ahead = Link {
+    from: lines.point(arm.node),
+    direction: arm.direction,
+    to: lines.point(far_end.node),
+  }
+
+  prove lines.starts(arm, ahead) and lines.starts(far_end, ahead.reversed())
+  if not (taken.add(arm) and taken.add(far_end)) { panic("no edge is followed twice") }
+  lines.point(far_end.node)
+}
+
 // Follows a ribbon until it ends or comes back to `start`, and marks the arms that it takes.
 fn follow(lines: Network, levels: Levels, start: Arm, edit taken: Set<Arm>) -> Ribbon {
+  proved require lines.is_tidy()
+  claim result.keeps_to(lines)
+  claim taken.has(start) and every arm in old taken { taken.has(arm) }
+  claim every arm: Arm {
+    every link: Link {
+      if taken.has(arm) and not (old taken).has(arm) and lines.starts(arm, link) {
+        result.runs_along(link)
+      }
+    }
+  } by {
+    unfold result.runs_along(link)
+  }
+
   var stops = List<Stop>(), arm = start
+  spec var points: List<Point> = [lines.point(start.node)]
   loop {
+    invariant points.size == stops.size + 1
+      and points[0] == lines.point(start.node)
+      and points[stops.size] == lines.point(arm.node)
+    invariant every at, stop in stops {
+      stop.point == points[at] and (stop.level is not none) == (lines.arm_count(stop.point) == 4)
+    }
+
+    invariant every at in 1..points.size { are_neighbors(lines, points[at - 1], points[at]) }
+    invariant (arm == start or taken.has(start)) and every other in old taken { taken.has(other) }
+    invariant every other: Arm {
+      every link: Link {
+        if taken.has(other) and not (old taken).has(other) and lines.starts(other, link) {
+          runs_along(points, link)
+        }
+      }
+    }
+
     level: Level = if levels.is_over(lines, arm) { :over } else { :under }
     is_crossing = arm_count(lines, arm.node) == 4
     stops.push(Stop { point: lines.point(arm.node), level: if is_crossing { level } else { none } })
-    taken.extend([arm, lines.far_end(arm)])
+    arrival = take_edge(lines, arm, edit taken)
+    spec before = points
+    spec points = points + [arrival]
+    prove points[points.size - 2] == lines.point(arm.node) and points[points.size - 1] == arrival
+    prove every link: Link {
+      if runs_along(before, link) { runs_along(points, link) }
+    }
+
+    prove every other: Arm {
+      every link: Link {
+        if taken.has(other) and not (old taken).has(other) and lines.starts(other, link) {
+          runs_along(points, link)
+        }
+      }
+    }
 
     next = onward(lines, arm) else {
-      stops.push(Stop { point: lines.point(lines.far_end(arm).node), level: none })
+      stops.push(Stop { point: arrival, level: none })
+      prove points_of(stops, false) == points
       return Ribbon { stops, is_closed: false }
     }
 
-    if next == start { return Ribbon { stops, is_closed: true } }
+    if next == start {
+      prove points_of(stops, true) == points
+      return Ribbon { stops, is_closed: true }
+    }
+
     arm = next
   }
 }
 
+// The ribbons are just the lines: they keep to them, and leave no edge out.
+spec fn trace_lines(ribbons: [Ribbon], lines: Network) -> Bool {
+  (every ribbon in ribbons { ribbon.keeps_to(lines) }) and every link: Link {
+    if lines.links(link) {
+      any ribbon in ribbons { ribbon.runs_along(link) }
+    }
+  }
+}
+
 fn follow_all(lines: Network, levels: Levels) -> List<Ribbon> {
+  proved require lines.is_tidy()
+  claim trace_lines(result, lines)
+
   var ribbons = List<Ribbon>(), taken = Set<Arm>()
   arms = lines.arms()
 
   // Open ribbons are followed first, from an end. What's left is closed.
-  for start in arms.filter(arm => arm_count(lines, arm.node) == 1) + arms {
+  starts = arms.filter(arm => arm_count(lines, arm.node) == 1) + arms
+  for done, start in starts {
+    invariant every ribbon in ribbons { ribbon.keeps_to(lines) }
+    invariant every at in 0..done { taken.has(starts[at]) }
+    invariant every arm: Arm {
+      every link: Link {
+        if taken.has(arm) and lines.starts(arm, link) {
+          any ribbon in ribbons { ribbon.runs_along(link) }
+        }
+      }
+    }
+
     if not taken.has(start) { ribbons.push(follow(lines, levels, start, edit taken)) }
+  }
+
+  prove every link: Link {
+    if lines.links(link) {
+      any ribbon in ribbons { ribbon.runs_along(link) }
+    }
+  } by {
+    if lines.find(link.from) is some(node) {
+      arm = Arm { node, direction: link.direction }
+      prove if lines.links(link) {
+        lines.starts(arm, link) and lines.has_arm(arm) and starts.has(arm) and taken.has(arm)
+      }
+    }
   }
 
   ribbons
@@ -161,6 +314,9 @@ fn is_woven(ribbons: [Ribbon]) -> Bool {
 // Fails with a BadJunction if the panel's ribbons can't alternate.
 pub fn weave(design: Design) -> List<Ribbon> {
   claim if succeeds { is_woven(result) }
+
+  // So that's said of all of the panel's ribbons, and of every one of their crossings.
+  claim if succeeds { trace_lines(result, Network.of(design.panel_lines(:ribbon))) }
 
   lines = Network.of(design.panel_lines(:ribbon))
   refuse_odd_junctions(lines, design.symmetry)

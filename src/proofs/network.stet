@@ -15,6 +15,23 @@ pub spec fn Network.links(self, link: Link) -> Bool {
     and node.neighbors[link.direction] == b
 }
 
+pub spec fn Network.has_arm(self, arm: Arm) -> Bool {
+  @nodes.get(Int(arm.node)) is some(node) and node.neighbors[arm.direction] is not none
+}
+
+// Whether the link is the one that starts with this arm.
+pub spec fn Network.starts(self, arm: Arm, link: Link) -> Bool {
+  @links(link) and @ids.get(link.from) == arm.node and link.direction == arm.direction
+}
+
+pub spec fn Network.arm_count(self, point: Point) -> Int {
+  if @ids.get(point) is some(id) and @nodes.get(Int(id)) is some(node) {
+    node.neighbors.count(next => next is not none)
+  } else {
+    0
+  }
+}
+
 // A link that goes forward along a track. Each pair of neighbors has one.
 pub spec data Edge { track: Track, from: Point, to: Point }
 
