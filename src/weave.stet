@@ -19,6 +19,14 @@ pub type Fault =
 // Where a design can't be woven. It's the copy of that place that's in or nearest to the wedge.
 pub data BadJunction { point: Point, directions: List<Direction>, fault: Fault }
 
+spec fn BadJunction.is_real(self, lines: Network) -> Bool {
+  arms = lines.arm_count(@point)
+  @directions.size == arms and match @fault {
+    :arm_count => arms != 1 and arms != 2 and arms != 4
+    :loose_end(end) => arms == 4 and lines.arm_count(end) == 1
+  }
+}
+
 fn bad_junction(lines: Network, node: NodeId, fault: Fault) -> BadJunction {
   BadJunction { point: lines.point(node), directions: lines.nodes[node].directions(), fault }
 }
@@ -49,6 +57,8 @@ fn onward(lines: Network, arm: Arm) -> Arm? {
 }
 
 fn refuse_odd_junctions(lines: Network, symmetry: Symmetry) {
+  claim if fails junction { junction.is_real(lines) }
+
   for id: NodeId, node in lines.nodes {
     if arm_count(lines, id) is not 1 | 2 | 4 and symmetry.is_in_wedge(node.point) {
       fail bad_junction(lines, id, :arm_count)
@@ -60,6 +70,8 @@ fn refuse_odd_junctions(lines: Network, symmetry: Symmetry) {
 // side does the reverse. A ribbon that stops inside the piece switches from one to the other. So a
 // weave exists exactly when each piece has an even number of those.
 fn refuse_loose_ends(lines: Network, symmetry: Symmetry) {
+  claim if fails junction { junction.is_real(lines) }
+
   for walk in lines.walks() {
     ends = walk.arms.filter(arm => arm_count(lines, arm.node) == 1)
     if ends.size % 2 == 0 or not walk.encloses() { continue }
@@ -290,33 +302,123 @@ fn follow_all(lines: Network, levels: Levels) -> List<Ribbon> {
 // The ribbon's overs and unders, in order.
 pub fn Ribbon.levels(self) -> List<Level> { @stops.filter_map(stop => stop.level) }
 
-fn Ribbon.alternates(self) -> Bool {
-  levels = @levels()
-  for index in 1..levels.size {
-    if levels[index] == levels[index - 1] { return false }
+spec fn has_no_crossing(stops: [Stop], from: Int, to: Int) -> Bool {
+  every at, stop in stops {
+    if from <= at < to { stop.level is none }
   }
-
-  not @is_closed or levels.size % 2 == 0
 }
 
-// Whether every ribbon alternates, and each crossing has one over and one under.
+// Each crossing differs from the next, which for a closed ribbon's last crossing is its first.
+spec fn Ribbon.takes_turns(self) -> Bool {
+  every a, first in @stops {
+    every b, second in @stops {
+      is_next = a < b and has_no_crossing(@stops, a + 1, b)
+      is_next_around =
+        @is_closed and has_no_crossing(@stops, a + 1, @stops.size) and has_no_crossing(@stops, 0, b)
+      if first.level is not none and second.level is not none and (is_next or is_next_around) {
+        first.level != second.level
+      } else {
+        true
+      }
+    }
+  }
+}
+
+fn Ribbon.alternates(self) -> Bool {
+  claim if result { @takes_turns() }
+
+  var first: Level? = none, last: Level? = none
+  spec var first_at = 0
+  spec var last_at = 0
+  for done, stop in @stops {
+    invariant if last is none {
+      first is none and has_no_crossing(@stops, 0, done)
+    } else {
+      0 <= first_at <= last_at < done
+        and first is not none
+        and @stops[first_at].level == first
+        and @stops[last_at].level == last
+        and has_no_crossing(@stops, 0, first_at)
+        and has_no_crossing(@stops, last_at + 1, done)
+    }
+
+    invariant every b in 0..done {
+      every a in 0..b {
+        if @stops[a].level is not none and has_no_crossing(@stops, a + 1, b) {
+          @stops[a].level != @stops[b].level
+        }
+      }
+    }
+
+    if stop.level is none { continue }
+    if stop.level == last { return false }
+    if first is none {
+      first = stop.level
+      spec first_at = done
+    }
+
+    last = stop.level
+    spec last_at = done
+  }
+
+  not @is_closed or first is none or first != last
+}
+
+// How many times the ribbons pass a point at this level.
+spec fn passes(ribbons: [Ribbon], point: Point, level: Level) -> Int {
+  ribbons
+    .flat_map(ribbon => ribbon.stops)
+    .count(stop => stop.point == point and stop.level == level)
+}
+
+// Returns none if a point is passed twice at this level.
+fn points_at(stops: [Stop], level: Level) -> Set<Point>? {
+  claim if result is some(points) {
+    every point: Point {
+      stops.count(stop => stop.point == point and stop.level == level)
+        == if points.has(point) { 1 } else { 0 }
+    }
+  }
+
+  var points = Set<Point>()
+  for done, stop in stops {
+    invariant every point: Point {
+      stops[..done].count(each => each.point == point and each.level == level)
+        == if points.has(point) { 1 } else { 0 }
+    }
+
+    if stop.level == level and not points.add(stop.point) { return none }
+  }
+
+  points
+}
+
+// Every ribbon alternates, and each crossing has one over and one under.
+spec fn interlace(ribbons: [Ribbon]) -> Bool {
+  (every ribbon in ribbons { ribbon.takes_turns() }) and every point: Point {
+    passes(ribbons, point, :over) == passes(ribbons, point, :under)
+      and passes(ribbons, point, :over) <= 1
+  }
+}
+
 fn is_woven(ribbons: [Ribbon]) -> Bool {
+  claim if result { interlace(ribbons) }
+
   stops = ribbons.flat_map(ribbon => ribbon.stops)
-  overs = stops.filter(stop => stop.level == :over).map(stop => stop.point)
-  unders = stops.filter(stop => stop.level == :under).map(stop => stop.point)
-  crossings = Set.of(overs)
-  ribbons.all(ribbon => ribbon.alternates())
-    and crossings == Set.of(unders)
-    and overs.size == crossings.size
-    and unders.size == crossings.size
+  overs = points_at(stops, :over) else return false
+  unders = points_at(stops, :under) else return false
+  overs == unders and ribbons.all(ribbon => ribbon.alternates())
 }
 
 // Fails with a BadJunction if the panel's ribbons can't alternate.
 pub fn weave(design: Design) -> List<Ribbon> {
-  claim if succeeds { is_woven(result) }
+  claim if succeeds { interlace(result) }
 
   // So that's said of all of the panel's ribbons, and of every one of their crossings.
   claim if succeeds { trace_lines(result, Network.of(design.panel_lines(:ribbon))) }
+
+  // A refusal names a point of the panel where that many arms really meet.
+  claim if fails junction { junction.is_real(Network.of(design.panel_lines(:ribbon))) }
 
   lines = Network.of(design.panel_lines(:ribbon))
   refuse_odd_junctions(lines, design.symmetry)
