@@ -1,6 +1,6 @@
 // Counts what has to be cut for a panel.
 import ./design { Design }
-import ./exact { Surd }
+import ./exact { Measure, Surd }
 import ./geometry
 import ./pieces
 import ./shape { Shape }
@@ -27,6 +27,7 @@ fn tally<T: Key + Copy + Owned>(items: [T]) -> Map<T, Int> {
   // Nothing is left off the list, and each count is the number of items of that kind.
   claim every item in items { result.has(item) }
   claim every kind, count in result { count > 0 and count == items.count(item => item == kind) }
+  claim result.values().sum() == items.size
 
   var counts = Map<T, Int>()
   for item in items { counts.increment(item) }
@@ -34,25 +35,94 @@ fn tally<T: Key + Copy + Owned>(items: [T]) -> Map<T, Int> {
 }
 
 fn longest_first<T: Key + Copy + Owned>(items: [T], length: fn(T) -> Surd) -> List<Counted<T>> {
+  claim every item in items {
+    any row in result { row.kind == item }
+  }
+
+  claim every row in result {
+    row.count > 0 and row.count == items.count(item => item == row.kind)
+  }
+
+  claim result.sum(row => row.count) == items.size
+
   var rows = tally(items).map((kind, count) => (length(kind), Counted { kind, count }))
   rows.sort_with((a, b) => b.0.is_below(a.0))
   rows.map(row => row.1)
 }
 
-fn sort_pieces(placed: [Shape]) -> List<PieceKind> {
+fn group_by_shape(placed: [Shape]) -> Map<Shape, List<Shape>> {
+  claim result.values().sum(group => group.size) == placed.size
+  claim every standard, group in result {
+    every piece in group { placed.has(piece) and piece.is_same_tile(standard) }
+  }
+
+  claim every piece in placed {
+    any _, group in result { group.has(piece) }
+  }
+
   var by_shape = Map<Shape, List<Shape>>()
-  for piece in placed { by_shape.get_or_insert(piece.standard(), []).push(piece) }
+  for done, piece in placed {
+    invariant by_shape.values().sum(group => group.size) == done
+    invariant every standard, group in by_shape {
+      every each in group { placed.has(each) and each.is_same_tile(standard) }
+    }
+
+    invariant every at in 0..done {
+      any _, group in by_shape { group.has(placed[at]) }
+    }
+
+    by_shape.get_or_insert(piece.standard(), []).push(piece)
+  }
+
+  by_shape
+}
+
+// Returns each shape with its area and its pieces.
+fn largest_first(by_shape: Map<Shape, List<Shape>>) -> List<(Measure, Shape, List<Shape>)> {
+  claim result.sum(group => group.2.size) == by_shape.values().sum(group => group.size)
+  claim every group in result { by_shape.get(group.1) == group.2 }
+  claim every standard, _ in by_shape {
+    any group in result { group.1 == standard }
+  }
 
   var groups = by_shape.map((standard, group) => (standard.area(), standard, group))
   groups.sort_with((a, b) => b.0.is_below(a.0))
+  groups
+}
+
+fn find_mirror(standard: Shape, positions: Map<Shape, Size>) -> Size? {
+  image = standard.mirrored().standard()
+  mirror = positions.get(image) else panic("a panel has each piece's mirror image")
+  if image == standard { none } else { mirror }
+}
+
+fn sort_pieces(placed: [Shape]) -> List<PieceKind> {
+  // No piece is left out or counted twice, and a tile of its kind's shape can stand in for it.
+  claim result.sum(kind => kind.placed.size) == placed.size
+  claim every piece in placed {
+    any kind in result { kind.placed.has(piece) }
+  }
+
+  claim every kind in result {
+    every piece in kind.placed { placed.has(piece) and piece.is_same_tile(kind.standard) }
+  }
+
+  groups = largest_first(group_by_shape(placed))
   var positions = Map<Shape, Size>()
   for index, group in groups { positions[group.1] = index }
 
-  groups.map(((_, standard, group)) => {
-    image = standard.mirrored().standard()
-    mirror = positions.get(image) else panic("a panel has each piece's mirror image")
-    PieceKind { standard, placed: group, mirror: if image == standard { none } else { mirror } }
+  kinds = groups.map(((_, standard, group)) => PieceKind {
+    standard,
+    placed: group,
+    mirror: find_mirror(standard, positions),
   })
+
+  prove every at, kind in kinds {
+    kind.standard == groups[at].1 and kind.placed == groups[at].2
+  }
+
+  prove kinds.sum(kind => kind.placed.size) == groups.sum(group => group.2.size)
+  kinds
 }
 
 fn kind_of(ribbon: Ribbon) -> RibbonKind {

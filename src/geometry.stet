@@ -11,6 +11,8 @@ pub fn opposite(direction: Direction) -> Direction { turn(direction, 4) }
 // How far a walker turns left, in eighths. Doubling back is a turn to the right, which is how a
 // walker with the background on the left goes around a loose end.
 pub fn left_turn(before: Direction, after: Direction) -> Int {
+  claim -4 <= result < 4 and turn(before, result) == after
+
   (after - before + 4).floor_mod(8) - 4
 }
 
@@ -81,11 +83,14 @@ spec fn times_two_cosines(value: Value, eighths: Int) -> Value {
   }
 }
 
-// Whether turning (x, y) counterclockwise gives this point: (x cos - y sin, x sin + y cos).
-pub spec fn Point.is_turn_of(self, x: Value, y: Value, eighths: Int) -> Bool {
-  (new_x, new_y) = (@x.halves(), @y.halves())
+// Turning (x, y) counterclockwise gives (x cos - y sin, x sin + y cos).
+pub spec fn is_turn(x: Value, y: Value, eighths: Int, new_x: Value, new_y: Value) -> Bool {
   new_x.plus(new_x) == times_two_cosines(x, eighths).minus(times_two_cosines(y, eighths - 2))
     and new_y.plus(new_y) == times_two_cosines(x, eighths - 2).plus(times_two_cosines(y, eighths))
+}
+
+pub spec fn Point.is_turn_of(self, x: Value, y: Value, eighths: Int) -> Bool {
+  is_turn(x, y, eighths, @x.halves(), @y.halves())
 }
 
 // Turns counterclockwise about the origin.
