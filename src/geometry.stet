@@ -98,15 +98,14 @@ pub fn Point.turned(self, eighths: Direction) -> Point {
   claim result.is_turn_of(@x.halves(), @y.halves(), eighths)
   claim result.reach() == @reach() and result.is_regular() == @is_regular()
 
-  var point = self
-  for done in 0..eighths {
-    invariant point.is_turn_of(@x.halves(), @y.halves(), done)
-    invariant point.reach() == @reach() and point.is_regular() == @is_regular()
-
-    point = point.turned_once()
+  // A quarter turn only swaps the parts, so it's quicker than two turns of 45°.
+  Point { x, y } = if eighths % 2 == 1 { @turned_once() } else { self }
+  match eighths / 2 {
+    0 => Point { x, y }
+    1 => Point { x: y.times(-1), y: x }
+    2 => Point { x: x.times(-1), y: y.times(-1) }
+    else => Point { x: y, y: x.times(-1) }
   }
-
-  point
 }
 
 // The square of a point's distance from the origin, as its whole part and its part in √2.
@@ -377,4 +376,23 @@ pub fn Track.crossing(self, other: Track) -> Point {
   x = @offset.times(other_east).minus(other.offset.times(east)).times(determinant.sign())
   y = @offset.times(other_north).minus(other.offset.times(north)).times(determinant.sign())
   if determinant.abs() == 2 { Point { x: x.half(), y: y.half() } } else { Point { x, y } }
+}
+
+// Straps and pieces are worked out by these steps, from a panel's points and their differences.
+// None of them overflows, or needs a finer fraction, even on points far beyond those.
+pub proof fn steps_stay_exact(a: Point, b: Point, line: Segment, eighths: Direction) {
+  spec bound = 1000 * max_part
+
+  require a.reach() <= bound,
+    b.reach() <= bound,
+    line.from.reach() <= bound,
+    line.to.reach() <= bound
+
+  claim a.minus(b) returns _ and a.minus(b).reach() <= a.reach() + b.reach()
+  claim a.mirrored() returns _ and a.mirrored().reach() == a.reach()
+  claim a.turned(eighths) returns _
+  claim line.direction() returns _ and line.length() returns _ and line.has(a) returns _
+  claim line.track() returns _ and (line.track().axis == 0 or line.track().x_at(a.y) returns _)
+  claim a.x.minus(b.x) returns _ and a.y.plus(b.y) returns _
+  claim exact.half_product(a.x.minus(b.x), a.y.plus(b.y)) returns _
 }
