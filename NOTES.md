@@ -33,9 +33,10 @@ SPEC.md is a short brief. These were decided without the workshop, and each chan
 - Lines that meet end to end are one ribbon, even if they were entered apart.
 - A border doesn't trim a ribbon that runs past it, and plays no part in a refusal.
 - A refusal shows one junction, in or next to the wedge, even if there are others.
-- A panel has two weaves, with every over and under swapped, and the one that's chosen decides which
-  way the straps bend. It doesn't depend on the order of the design's lines, but a change to the
-  panel may swap it. The weave looks the same after a turn, if any weave of that panel does.
+- Each connected motif that has a crossing has two weaves, with every over and under swapped, so a
+  panel of n such motifs has 2ⁿ. The one that's chosen decides which way the straps bend. It doesn't
+  depend on the order of the design's lines, but a change to the panel may swap any motif's. The
+  weave looks the same after a turn, if any weave of that panel does.
 - Straps are counted together if their center lines match. How their ends are mitered is ignored.
 - A closed ribbon that crosses nothing is one strap, listed as a loop.
 - A ribbon that ends inside a piece is a slit in it, with an angle of 360° at its tip.

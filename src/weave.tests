@@ -181,3 +181,30 @@ test "the order of the design's lines doesn't change which ribbon is on top" (sk
 
   expect arms_on_top(weave(Design { ..design, lines: shuffled })) == arms_on_top(weave(design))
 }
+
+// Each of these small crosses has two weaves of its own, and no crossing ties it to another.
+test "separate motifs are each woven, and turned copies are woven alike" {
+  design = design_of(:fourfold, path([(7, 3), (9, 3)]) + path([(8, 2), (8, 4)]))
+  ribbons = weave(design)
+  expect ribbons.size == 16 and looks_the_same_after_a_turn(design)
+
+  // Swapping the levels of just one cross gives another weave of the same panel.
+  other = ribbons.map(ribbon => Ribbon {
+    ..ribbon,
+    stops: ribbon.stops.map(stop => {
+      if stop.point != at(8, 3) { return stop }
+      Stop { ..stop, level: if stop.level == :over { :under } else { :over } }
+    }),
+  })
+
+  expect is_woven(other) and arms_on_top(other).intersection(arms_on_top(ribbons)).size == 14
+}
+
+test "the final check looks past bends, and around a closed ribbon" {
+  bend = Stop { point: at(9, 9), level: none }
+  [over, under] = ribbon_of([:over, :under]).stops else panic("two stops")
+  expect Ribbon { stops: [bend, over, bend, under, bend], is_closed: true }.alternates()
+  expect not Ribbon { stops: [over, bend, over], is_closed: false }.alternates()
+  expect Ribbon { stops: [bend, over, under, over, bend], is_closed: false }.alternates()
+  expect not Ribbon { stops: [bend, over, under, over, bend], is_closed: true }.alternates()
+}
