@@ -146,14 +146,7 @@ pub fn Design.panel_lines(self, role: Role) -> List<Segment> {
   }
 
   var segments = List<Segment>()
-  for done, line in @lines {
-    invariant every segment in segments { segment.is_within_limit() }
-    invariant every image: Segment {
-      segments.has(image) == any earlier in @lines[..done] {
-        earlier.role == role and @symmetry.is_image(earlier.segment, image)
-      }
-    }
-
+  for line in @lines {
     if line.role == role { segments += @symmetry.images(line.segment) }
   }
 

@@ -87,13 +87,9 @@ fn sign_of(whole: Int, root: Int) -> Int {
 pub fn Surd.sign(self) -> Int {
   // No number is too small to tell from zero.
   claim (result == 0) == (self == zero)
-  claim result == if @halves().is_positive() { 1 } else if self == zero { 0 } else { -1 } by {
-    unfold @halves().is_positive()
-  }
+  claim result == if @halves().is_positive() { 1 } else if self == zero { 0 } else { -1 }
 
-  claim (result < 0) == @halves().negated().is_positive() by {
-    unfold @halves().negated().is_positive()
-  }
+  claim (result < 0) == @halves().negated().is_positive()
 
   sign_of(@whole, @root)
 }
@@ -118,9 +114,7 @@ pub spec fn Value.is_less(self, other: Value) -> Bool { other.minus(self).is_pos
 
 pub fn Surd.is_below(self, other: Surd) -> Bool {
   claim never panics
-  claim result == @halves().is_less(other.halves()) by {
-    unfold other.halves().minus(@halves()).is_positive()
-  }
+  claim result == @halves().is_less(other.halves())
 
   sign_of(@whole - other.whole, @root - other.root) < 0
 }
@@ -135,15 +129,6 @@ pub proof fn order_is_total(a: Value, b: Value, c: Value) {
   sum_is_positive(b.minus(a), c.minus(b))
 }
 
-pub proof fn doubling_keeps_order(a: Value, b: Value) {
-  claim a.is_less(b) == a.plus(a).is_less(b.plus(b))
-
-  has_one_sign(b.minus(a))
-  has_one_sign(b.plus(b).minus(a.plus(a)))
-  sum_is_positive(b.minus(a), b.minus(a))
-  sum_is_positive(a.minus(b), a.minus(b))
-}
-
 // Take any fractions low/scale and high/scale on either side of √2. If `a` is less than `b` with
 // each of them in place of √2, then it's below `b`.
 pub proof fn order_agrees_with_fractions(a: Value, b: Value, low: Int, high: Int, scale: Int) {
@@ -153,7 +138,6 @@ pub proof fn order_agrees_with_fractions(a: Value, b: Value, low: Int, high: Int
   spec root = b.root - a.root
   claim if whole * scale + root * low > 0 and whole * scale + root * high > 0 { a.is_less(b) }
 
-  unfold b.minus(a).is_positive()
   squares_keep_order(whole.abs(), root.abs(), low, high, scale)
 }
 

@@ -148,8 +148,6 @@ pub proof fn points_are_in_order() {
 
   claim every a: Point {
     every b: Point { not (a.precedes(b) and b.precedes(a)) }
-  } by {
-    order_of_three(a, b, a)
   }
 
   claim every a: Point {
@@ -175,11 +173,7 @@ proof fn order_of_three(a: Point, b: Point, c: Point) {
 // From west to east, and then from south to north. This also orders the points along any line.
 pub fn Point.is_before(self, other: Point) -> Bool {
   claim never panics
-  claim result == @precedes(other) by {
-    unfold @precedes(other)
-    order_of_three(self, other, self)
-    exact.order_is_total(@x.halves(), other.x.halves(), other.x.halves())
-  }
+  claim result == @precedes(other)
 
   if @x == other.x { @y.is_below(other.y) } else { @x.is_below(other.x) }
 }
@@ -300,18 +294,11 @@ pub spec fn offsets_grow(along: Axis, across: Axis) -> Bool {
 pub proof fn offsets_follow_points(track: Track, across: Axis, a: Point, b: Point) {
   require across != track.axis, track.holds(a), track.holds(b)
   claim a.precedes(b)
-      == if offsets_grow(track.axis, across) {
-        a.offset(across).is_less(b.offset(across))
-      } else {
-        b.offset(across).is_less(a.offset(across))
-      } by {
-    unfold a.precedes(b)
-    cases track.axis, across
-  }
-
-  exact.doubling_keeps_order(a.x.halves(), b.x.halves())
-  exact.order_is_total(a.x.halves(), b.x.halves(), a.x.halves())
-  exact.order_is_total(a.y.halves(), b.y.halves(), a.y.halves())
+    == if offsets_grow(track.axis, across) {
+      a.offset(across).is_less(b.offset(across))
+    } else {
+      b.offset(across).is_less(a.offset(across))
+    }
 }
 
 pub fn Track.through(point: Point, axis: Axis) -> Track {
@@ -329,13 +316,6 @@ pub fn Track.forward(self) -> Direction {
 pub proof fn forward_is_onward(track: Track, a: Point, b: Point) {
   require track.holds(a), track.holds(b), a.precedes(b)
   claim if a.direction_to(b) returns direction { direction == track.forward() }
-
-  unfold a.precedes(b)
-  unfold b.x.halves().minus(a.x.halves()).is_positive()
-  unfold b.y.halves().minus(a.y.halves()).is_positive()
-  unfold a.y.halves().minus(b.y.halves()).is_positive()
-  exact.order_is_total(a.x.halves(), b.x.halves(), a.x.halves())
-  cases track.axis
 }
 
 pub fn Track.has(self, point: Point) -> Bool { Track.through(point, @axis) == self }

@@ -33,9 +33,6 @@ pub fn Node.directions(self) -> List<Direction> {
   var directions = List<Direction>()
   for direction in 0..8 {
     invariant directions.size == @neighbors[..direction].count(next => next is not none)
-    invariant every other: Direction {
-      directions.has(other) == (other < direction and @neighbors[other] is not none)
-    }
 
     if @neighbors[direction] is not none { directions.push(direction) }
   }
@@ -183,16 +180,8 @@ fn Network.add_span(edit self, track: Track, span: Segment, by_axis: [List<Drawn
 
   points = tracks.stops(track, span, by_axis)
   prove every point in points { covers(span, point) } by { geometry.points_are_in_order() }
-  prove every at in 1..points.size {
-    every point in points {
-      not (points[at - 1].precedes(point) and point.precedes(points[at]))
-    }
-  } by {
-    geometry.points_are_in_order()
-  }
 
   prove every at in 1..points.size { is_unmet(by_axis, step(track, points, at)) } by {
-    geometry.points_are_in_order()
     prove every point: Point {
       if points[at - 1].precedes(point) and point.precedes(points[at]) {
         covers(span, point) and not points.has(point)
@@ -228,11 +217,6 @@ fn Network.add_track(edit self, drawn: Drawn, by_axis: [List<Drawn>]) {
   claim every point: Point { @covers(drawn.track, point) == cover(drawn.spans, point) }
 
   for done, span in drawn.spans {
-    invariant @is_tidy()
-    invariant every edge: Edge {
-      if edge.track != drawn.track { @has(edge) == (old self).has(edge) }
-    }
-
     invariant every edge: Edge {
       if @has(edge) and edge.track == drawn.track {
         is_unmet(by_axis, edge) and any at in 0..done { edge.is_in(drawn.spans[at]) }
@@ -282,19 +266,6 @@ pub fn Network.of(lines: [Segment]) -> Network {
   by_axis = tracks.drawn_tracks(lines)
   var network = Network { nodes: [], ids: Map() }
   for axis, parallel in by_axis {
-    invariant network.is_tidy()
-    invariant every edge: Edge {
-      if network.has(edge) { edge.track.axis < axis and is_unmet(by_axis, edge) }
-    }
-
-    invariant every track: Track {
-      every point: Point {
-        if track.axis < axis {
-          network.covers(track, point) == is_drawn(lines, track, point)
-        }
-      }
-    }
-
     for done, drawn in parallel {
       invariant network.is_tidy()
       invariant every edge: Edge {
@@ -327,13 +298,7 @@ pub fn Network.of(lines: [Segment]) -> Network {
         )
       }
 
-      spec before = network
       network.add_track(drawn, by_axis)
-      prove every track: Track {
-        every point: Point {
-          if track != drawn.track { network.covers(track, point) == before.covers(track, point) }
-        }
-      }
     }
   }
 
@@ -349,7 +314,6 @@ pub fn Network.of(lines: [Segment]) -> Network {
       }
     }
   } by {
-    prove other.axis != track.axis
     prove tracks.is_on_any(by_axis[other.axis], point)
   }
 
@@ -364,18 +328,8 @@ pub fn Network.arms(self) -> List<Arm> {
 
   var arms = List<Arm>()
   for node: NodeId, each in @nodes {
-    invariant every arm: Arm {
-      if @has_arm(arm) and Int(arm.node) < Int(node) { arms.has(arm) }
-    }
-
-    spec before = arms
     directions = each.directions()
-    for done, direction in directions {
-      invariant every arm in before { arms.has(arm) }
-      invariant every at in 0..done { arms.has(Arm { node, direction: directions[at] }) }
-
-      arms.push(Arm { node, direction })
-    }
+    for direction in directions { arms.push(Arm { node, direction }) }
   }
 
   arms

@@ -100,30 +100,17 @@ fn ring_from(start: Point, ring: [Point]) -> Ring {
     }
   }
 
-  moved = measured_from(start, ring)
-  prove every move: Move {
-    every before: List<Point> {
-      every first in 0..before.size {
-        if move.takes_path(before, moved) {
-          move.takes_path(before[first..] + before[..first], moved[first..] + moved[..first])
-        }
-      }
-    }
-  }
-
-  from_least_side(moved)
+  from_least_side(measured_from(start, ring))
 }
 
 fn Shape.turned_at_origin(self, eighths: geometry.Direction) -> Shape {
-  claim @is_same_tile(result) by { unfold @is_same_tile(result) }
+  claim @is_same_tile(result)
 
   outline = turned(@outline, eighths)
   start = outline.min_by(sort_key) else panic("a ring has corners")
   holes = @holes.map(hole => ring_from(start, turned(hole, eighths)))
-  spec move = move_from(start, eighths)
-  prove every at, hole in @holes { move.takes_ring(hole, holes[at]) }
   position = Shape { outline: ring_from(start, outline), holes: holes.sorted_by(sort_keys) }
-  prove move.takes_shape(self, position)
+  prove move_from(start, eighths).takes_shape(self, position)
   position
 }
 
@@ -161,12 +148,6 @@ pub fn standard_strap(points: [Point]) -> List<Point> {
     }
 
     for eighths in 0..8 {
-      invariant every position in positions {
-        any move: Move {
-          move.takes_path(points, position) or move.takes_path(points.reversed(), position)
-        }
-      }
-
       course = turned(way, eighths)
       positions.push(measured_from(course[0], course))
     }

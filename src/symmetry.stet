@@ -65,13 +65,10 @@ pub fn Symmetry.images(self, line: Segment) -> List<Segment> {
   proved require line.is_within_limit()
   claim never panics
   claim every image in result { image.is_within_limit() }
-  claim every image: Segment { result.has(image) == @is_image(line, image) } by {
-    unfold @is_image(line, image)
-  }
+  claim every image: Segment { result.has(image) == @is_image(line, image) }
 
   var images = List<Segment>()
   for done, eighths in @rotations() {
-    invariant every image in images { image.is_within_limit() }
     invariant every image: Segment {
       images.has(image) == any earlier in 0..done * @eighths_per_turn {
         (self is :eightfold or earlier % 2 == 0)

@@ -20,7 +20,6 @@ fn Drawn.has(self, point: Point) -> Bool {
     every earlier in 0..later { @spans[earlier].to.precedes(@spans[later].to) }
   }
 
-  prove @spans.is_partitioned(span => span.to.is_before(point))
   at = @spans.partition_point(span => span.to.is_before(point))
   prove every index, span in @spans { (index < at) == span.to.precedes(point) }
   @spans.get(at) is some(span) and not point.is_before(span.from)
@@ -75,23 +74,11 @@ fn Drawn.add(edit self, line: Segment) {
   prove @spans.size == 0 or is_span_of(@track, @spans[@spans.size - 1])
   if @spans.last() is some(last) and not last.to.is_before(line.from) {
     if last.to.is_before(line.to) {
-      prove last.from.precedes(line.to)
       prove last.from.is_in_line_with(line.to)
-      joined = Segment { from: last.from, to: line.to }
-      prove every point: Point {
-        covers(joined, point) == (covers(last, point) or covers(line, point))
-      }
-
-      @spans[@spans.size - 1] = joined
-      prove @spans[@spans.size - 1] == joined
-    } else {
-      prove every point: Point {
-        if covers(line, point) { covers(last, point) }
-      }
+      @spans[@spans.size - 1] = Segment { from: last.from, to: line.to }
     }
   } else {
     @spans.push(line)
-    prove @spans[@spans.size - 1] == line
   }
 }
 
@@ -105,7 +92,6 @@ fn merge(track: Track, take lines: List<Segment>) -> Drawn {
   sort_by_start(edit lines)
   var drawn = Drawn { track, spans: [] }
   for done, line in lines {
-    invariant drawn.track == track
     invariant drawn.spans.size == 0
       or (done > 0 and not lines[done - 1].from.precedes(drawn.spans[drawn.spans.size - 1].from))
     invariant every point: Point { cover(drawn.spans, point) == cover(lines[..done], point) }
@@ -257,10 +243,6 @@ fn parallel_tracks(by_track: Map<Track, List<Segment>>, axis: Axis) -> List<Draw
       every earlier in 0..later { parallel[earlier].track != parallel[later].track }
     }
 
-    invariant every done, _ in by_track {
-      done.axis != axis or _rest.has(done) or any drawn in parallel { drawn.track == done }
-    }
-
     invariant every drawn in parallel {
       by_track.has(drawn.track) and every point: Point {
         cover(drawn.spans, point) == cover(by_track[drawn.track], point)
@@ -271,11 +253,7 @@ fn parallel_tracks(by_track: Map<Track, List<Segment>>, axis: Axis) -> List<Draw
   }
 
   sort_by_offset(edit parallel)
-  prove every later in 0..parallel.size {
-    every earlier in 0..later { parallel[earlier].track != parallel[later].track }
-  }
 
-  prove every drawn in parallel { drawn.track.axis == axis }
   prove every later in 0..parallel.size {
     every earlier in 0..later {
       parallel[earlier].track.offset.halves().is_less(parallel[later].track.offset.halves())
@@ -393,7 +371,6 @@ fn meetings(track: Track, span: Segment, axis: Axis, parallel: [Drawn]) -> List<
   across = tracks_across(span, axis, parallel)
   var points = List<Point>()
   for done, other in across {
-    invariant every point in points { point.is_within_limit() }
     invariant every point: Point {
       points.has(point) == (track.holds(point) and is_on_any(across[..done], point))
     }
@@ -438,10 +415,8 @@ fn in_order(points: [Point]) -> List<Point> {
   claim every point: Point { result.has(point) == points.has(point) }
 
   var wrapped = points.map(point => Stop { point })
-  prove every at, point in points { wrapped[at].point == point }
   sort_stops(edit wrapped)
   var sorted = wrapped.map(stop => stop.point)
-  prove every at, stop in wrapped { sorted[at] == stop.point }
   prove every point: Point { sorted.has(point) == points.has(point) }
   proof repeats_are_neighbors(sorted)
   sorted.dedup()
@@ -491,6 +466,5 @@ pub fn stops(track: Track, span: Segment, by_axis: [List<Drawn>]) -> List<Point>
   points = in_order(points)
   proof geometry.points_are_in_order()
   prove points.has(span.from) and points.has(span.to)
-  prove every point in points { covers(span, point) }
   points
 }

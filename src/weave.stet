@@ -193,8 +193,6 @@ fn follow(lines: Network, levels: Levels, start: Arm, edit taken: Set<Arm>) -> R
         result.runs_along(link)
       }
     }
-  } by {
-    unfold result.runs_along(link)
   }
 
   var stops = List<Stop>(), arm = start
@@ -209,24 +207,13 @@ fn follow(lines: Network, levels: Levels, start: Arm, edit taken: Set<Arm>) -> R
 
     invariant every at in 1..points.size { are_neighbors(lines, points[at - 1], points[at]) }
     invariant (arm == start or taken.has(start)) and every other in old taken { taken.has(other) }
-    invariant every other: Arm {
-      every link: Link {
-        if taken.has(other) and not (old taken).has(other) and lines.starts(other, link) {
-          runs_along(points, link)
-        }
-      }
-    }
 
     level: Level = if levels.is_over(lines, arm) { :over } else { :under }
     is_crossing = arm_count(lines, arm.node) == 4
     stops.push(Stop { point: lines.point(arm.node), level: if is_crossing { level } else { none } })
     arrival = take_edge(lines, arm, edit taken)
-    spec before = points
     spec points = points + [arrival]
     prove points[points.size - 2] == lines.point(arm.node) and points[points.size - 1] == arrival
-    prove every link: Link {
-      if runs_along(before, link) { runs_along(points, link) }
-    }
 
     prove every other: Arm {
       every link: Link {
@@ -270,7 +257,6 @@ fn follow_all(lines: Network, levels: Levels) -> List<Ribbon> {
   // Open ribbons are followed first, from an end. What's left is closed.
   starts = arms.filter(arm => arm_count(lines, arm.node) == 1) + arms
   for done, start in starts {
-    invariant every ribbon in ribbons { ribbon.keeps_to(lines) }
     invariant every at in 0..done { taken.has(starts[at]) }
     invariant every arm: Arm {
       every link: Link {

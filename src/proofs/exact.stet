@@ -5,8 +5,6 @@ proof fn has_one_sign(a: Value) {
   claim (a.whole == 0 and a.root == 0) == (not a.is_positive() and not a.negated().is_positive())
   claim not (a.is_positive() and a.negated().is_positive())
 
-  unfold a.is_positive()
-  unfold a.negated().is_positive()
   if a.root != 0 { root_two_is_irrational(a.whole.abs(), a.root.abs()) }
 }
 
@@ -15,20 +13,14 @@ proof fn sum_is_positive(a: Value, b: Value) {
 
   sum = a.plus(b)
   has_one_sign(sum)
-  has_one_sign(a)
-  has_one_sign(b)
   no_zero_sum(a, b, sum.negated())
 }
 
-// Of three numbers that add up to zero, two have parts of the same signs, or one has no negative
-// part.
+// Of three positive numbers, two owe their sign to the same part, and then so does their sum.
 proof fn no_zero_sum(a: Value, b: Value, c: Value) {
   require a.plus(b).plus(c) == Value { whole: 0, root: 0 }
   claim not (a.is_positive() and b.is_positive() and c.is_positive())
 
-  unfold a.is_positive()
-  unfold b.is_positive()
-  unfold c.is_positive()
   squares_of_sum(a, b)
   squares_of_sum(b, c)
   squares_of_sum(a, c)
