@@ -170,6 +170,12 @@ fn expect_in_key(element: Str, caption: Str, index: Size, kind: PieceKind) -> F6
   scale
 }
 
+// A ribbon covers half its width along each side of a piece.
+fn View.leaves_showing(self, piece: Shape, width: F64) -> Bool {
+  sides = ([piece.outline] + piece.holes).flat_map(ring => geometry.joined(shape.closed(ring)))
+  sides.sum(side => side.length().to_float()) * width / 2.0 < @scale * piece.area().to_float()
+}
+
 fn expect_colors(colors: [Str], kinds: [PieceKind]) {
   var seen = List<Str>()
   for index, kind in kinds {
@@ -194,7 +200,10 @@ fn expect_drawn_as_listed(design: Design) {
   strokes = elements[2 + kinds.size..][..5]
   entries = elements[7 + kinds.size..]
   view.expect_lines(strokes[0], design.panel_lines(:border))
+  expect attribute(strokes[0], "stroke") == ink
   view.expect_ribbons(strokes[1..], ribbons)
+  width = read_number(attribute(strokes[1], "stroke-width"))
+  for kind in kinds { expect view.leaves_showing(kind.standard, width) }
   expect_colors(fills.map(fill => attribute(fill, "fill")), kinds)
 
   height = read_number(attribute(elements[0], "viewBox").trim_prefix("0 0 1000 "))
@@ -219,6 +228,10 @@ test "the picture shows the weave and the pieces that are listed" (sketch: Sketc
 }
 
 test "so does each sample's" { expect_drawn_as_listed(samples()[each(0..samples().size)]) }
+
+test "ribbons don't hide a narrow piece between them" {
+  expect_drawn_as_listed(design_of(:fourfold, square(-99, -99, 198) + square(-100, -100, 200)))
+}
 
 test "colors repeat only after nine kinds" {
   var squares = List<Segment>()

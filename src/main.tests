@@ -104,6 +104,20 @@ test "a junction of three arms is shown" with scenarios {
   )
 }
 
+test "a junction of eight arms is shown" with scenarios {
+  expect_refusal(
+    "ribbon (0 0, 0 0) (1 0, 0 0)",
+    """
+      the ribbons can't alternate at the junction (0, 0)
+          \\ | /
+          --o--
+          / | \\
+      8 arms meet there, and a crossing needs exactly 4.
+      The junction is near (0.000, 0.000), and comes from line 1 of the design.
+      """,
+  )
+}
+
 test "a ribbon that stops inside a piece is shown" with scenarios {
   design =
     "turns 4\nribbon (4 0, 0 0) (4 0, 1 0) (6 0, 1 0) (6 0, 0 0)\nribbon (5 0, 0 0) (7 0, 0 0)"
@@ -130,6 +144,18 @@ test "a refused design's drawing shows the junction" with scenarios {
     expect read_file("spokes.svg") is some(svg) and svg.contains("Refused at the junction (0, 0)")
     unsaved = run_command("design -d missing/spokes.svg")
     expect unsaved.exit_code == 1 and unsaved.stderr.contains("The drawing of it wasn't saved")
+  })
+}
+
+test "a refusal replaces an earlier drawing, and a mistyped design leaves it alone" with scenarios {
+  with_star(() => {
+    expect run_command("design -d panel.svg").exit_code == 0
+    earlier = read_file("panel.svg")
+    scenarios.write_file("design", "ribbon (0 0, 0 0)")
+    expect run_command("design -d panel.svg").exit_code == 1 and read_file("panel.svg") == earlier
+    scenarios.write_file("design", "ribbon (0 0, 0 0) (1 0, 0 0)")
+    expect run_command("design -d panel.svg").exit_code == 1
+    expect read_file("panel.svg") is some(svg) and svg.contains("Refused at the junction")
   })
 }
 

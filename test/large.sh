@@ -35,3 +35,16 @@ expect_line 'Pieces to cut: 9'
 # Above their keys, the two drawings are the same.
 head -n 9 huge.svg > expected
 head -n 9 tiny.svg | diff expected -
+
+# Diagonals at the limit, in the largest frame, crossed by lines that are a billionth apart.
+{
+  echo 'turns 4'
+  echo "border ($b $b, 0 0) ($b $b, $b $b)"
+  echo "ribbon ($b $b, -$b $b) (-$b $b, $b $b)"
+  echo "ribbon ($b $b, $b -$b) ($b -$b, $b $b)"
+  echo "ribbon ($b $b, $tiny) (-$b -$b, $tiny)"
+} > extremes
+"$PROGRAM" extremes --drawing extremes.svg > out
+expect_line 'Crossings: 24'
+expect_line 'Straps to cut: 28'
+expect_line 'Pieces to cut: 37'

@@ -22,6 +22,21 @@ echo 'ribbon (1 0, 0 0) (1 0, -1 1) (0 1, 0 0)' > star
 expect_exit 0 "$PROGRAM" star
 expect_text out 'Pieces to cut: 9'
 
+# A link is another name for the design, so the drawing can't go there either.
+cp star original
+ln -s star soft
+ln star hard
+for link in soft hard; do
+  expect_exit 2 "$PROGRAM" star --drawing "$link"
+  expect_text err 'the drawing would replace the design'
+done
+cmp star original
+
+if [ -w /dev/full ]; then
+  expect_exit 3 sh -c '"$PROGRAM" star > /dev/full'
+  expect_text err 'the list is incomplete'
+fi
+
 echo 'ribbon (0 0, 0 0) (1 0, 0 0)' > spokes
 expect_exit 1 "$PROGRAM" spokes
 expect_text err 'at the junction (0, 0)'
