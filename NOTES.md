@@ -43,6 +43,8 @@ SPEC.md is a short brief. These were decided without the workshop, and each chan
 - Lines that lie inside a piece without touching its sides make a hole in it. Such a piece is listed
   with the panel coordinates of one of its copies.
 - Each part of the list has its largest kind first. The `about` column is the nearest thousandth.
-- The drawing chooses a ribbon width that leaves every crossing clear. Mirror-image pieces share a
-  color, and colors repeat after nine. The key has one scale, but enlarges what would be a speck.
+- The drawing chooses a ribbon width that leaves every crossing clear and some of every piece
+  showing. So one very short edge makes all the ribbons hair-thin.
+- In the drawing, mirror-image pieces share a color, and colors repeat after nine. The key has one
+  scale, but enlarges what would be a speck.
 - A refusal at a junction replaces the drawing. A mistyped design leaves it alone.
