@@ -1,3 +1,4 @@
+import ./design
 import ./helpers { Sketch, design_of, path, samples, square }
 import ./weave
 import ./exact
@@ -252,4 +253,22 @@ test "a refused design is drawn whole, with the ring on its junction" (sketch: S
       expect view.shows(junction.point, ring)
     }
   }
+}
+
+// The dark stroke that's under all the ribbons comes second, after the border's.
+fn drawn_width(design: Design) -> F64 {
+  strokes =
+    draw(design).lines().filter(line => line.contains("fill='none'")).map(line => Text(line))
+  read_number(attribute(strokes[1], "stroke-width"))
+}
+
+// 99 is 0.005 more than 70√2, so four of these ribbons run just past the ones that they cross.
+const overshooting = """
+  turns 4
+  ribbon (0 70, 0 0) (0 70, 99 0)
+  ribbon (20 0, 0 0) (20 0, 120 0)
+  """
+
+test "ribbons can be seen, though some end just past a crossing" {
+  expect drawn_width(design.parse(overshooting)) >= 1.0
 }
