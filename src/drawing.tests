@@ -1,7 +1,7 @@
-import ./design
-import ./helpers { Sketch, design_of, path, samples, square }
+import ./design { Line, Role }
+import ./helpers { Sketch, at, design_of, path, samples, square }
 import ./weave
-import ./exact
+import ./exact { Surd }
 
 fn draw(design: Design) -> Text {
   ribbons = weave.weave(design) catch junction { return refusal(design, junction) }
@@ -271,4 +271,33 @@ const overshooting = """
 
 test "ribbons can be seen, though some end just past a crossing" {
   expect drawn_width(design.parse(overshooting)) >= 1.0
+}
+
+// Something small that's drawn apart from all else: an edge, a piece, or a piece that's only thin.
+type Detail = dash | ring | sliver
+type Power = Int where 1 <= it <= 23
+
+// Its size is a power of √2 - 1. The last that can be entered is about a billionth.
+fn Detail.lines(self, power: Power) -> List<Line> {
+  var size = Surd(1, 0)
+  for _ in 0..power { size = size.times_root_two().minus(size) }
+
+  a = at(37, 1)
+  b = Point { x: a.x.plus(size), y: a.y }
+  top = if self is :sliver { Surd(2, 0) } else { a.y.plus(size) }
+  box = [a, b, Point { x: b.x, y: top }, Point { x: a.x, y: top }, a]
+  role: Role = if self is :sliver { :border } else { :ribbon }
+  geometry.joined(if self is :dash { box[..2] } else { box[..] })
+    .map(segment => { Line { segment, role, line_number: 1 } })
+}
+
+test "no detail, however small, takes the other ribbons out of sight" (
+  sketch: Sketch,
+  detail: Detail,
+  power: Power,
+) {
+  var framed = sketch.design()
+  framed.lines.push(Line { segment: path([(40, 0), (40, 40)])[0], role: :border, line_number: 1 })
+  detailed = Design { ..framed, lines: framed.lines + detail.lines(power) }
+  expect drawn_width(detailed) > drawn_width(framed) / 20.0
 }
