@@ -44,7 +44,8 @@ SPEC.md is a short brief. These were decided without the workshop, and each chan
   with the panel coordinates of one of its copies.
 - Each part of the list has its largest kind first. The `about` column is the nearest thousandth.
 - The drawing chooses a ribbon width that leaves every crossing clear and some of every piece
-  showing. So one very short edge makes all the ribbons hair-thin.
+  showing. But the ribbons are never thinner than a twentieth of a typical edge or 3 of the page's
+  1,000 pixels, whichever is less. If that may cover a detail, the drawing says so at its top.
 - In the drawing, mirror-image pieces share a color, and colors repeat after nine. The key has one
   scale, but enlarges what would be a speck.
 - A refusal at a junction replaces the drawing. A mistyped design leaves it alone.

@@ -10,6 +10,7 @@ import ./weave { BadJunction, Ribbon }
 const page_width = 1000.0
 const margin = 40.0
 const widest_ribbon = 22.0
+const legible_ribbon = 3.0
 const key_columns = 6
 const key_cell = (page_width - 2.0 * margin) / F64(key_columns)
 
@@ -102,7 +103,7 @@ fn glazes_of(kinds: [PieceKind]) -> List<Text> {
 
 // The design gives no width. This one keeps neighboring crossings apart, even at 45°, and leaves
 // some of every piece showing.
-fn ribbon_width(view: View, ribbons: [Ribbon], kinds: [PieceKind]) -> F64 {
+fn clear_width(view: View, ribbons: [Ribbon], kinds: [PieceKind]) -> F64 {
   var width = widest_ribbon
   for ribbon in ribbons {
     for edge in geometry.joined(ribbon.course()) {
@@ -117,6 +118,18 @@ fn ribbon_width(view: View, ribbons: [Ribbon], kinds: [PieceKind]) -> F64 {
   }
 
   width
+}
+
+// A few tiny details mustn't take every ribbon out of sight. But a panel that's fine all over is
+// meant to be enlarged, so there the ribbons may be thinner.
+fn least_width(view: View, ribbons: [Ribbon]) -> F64 {
+  lengths = ribbons.flat_map(ribbon => {
+    geometry.joined(ribbon.course()).map(edge => view.scale * edge.length().to_float())
+  })
+
+  // Each edge is weighted by its length, so that specks hardly count.
+  typical_edge = lengths.sum(length => length * length) / lengths.sum()
+  min(legible_ribbon, typical_edge / 20.0)
 }
 
 // A short stretch of each ribbon where it's on top, reaching this far to each side.
@@ -192,10 +205,15 @@ pub fn panel(design: Design, ribbons: [Ribbon], list: CutList) -> Text {
     layers.push("<path d='{path}' fill='{colors[index]}'/>\n")
   }
 
-  width = ribbon_width(view, ribbons, list.pieces)
+  clear = clear_width(view, ribbons, list.pieces)
+  width = max(clear, least_width(view, ribbons))
   layers.push(stroke(view.lines_path(design.panel_lines(:border)), ink, 0.4 * width, "round"))
   layers += ribbon_layers(view, ribbons, width)
   layers += key(list.pieces, colors)
+  if width > clear {
+    layers.push("<text x='500' y='26'>Some details are too small to show. See the list.</text>\n")
+  }
+
   page(page_width + key_cell * F64(list.pieces.size.ceil_div(key_columns)), layers)
 }
 

@@ -108,8 +108,8 @@ fn View.expect_lines(self, element: Str, lines: [Segment]) {
 }
 
 // An overpass has to run along the ribbon that's over, far enough to cover the one that's under,
-// and stop short of halfway to the next crossing or bend.
-fn View.expect_overpasses(self, element: Str, ribbons: [Ribbon], width: F64) {
+// and stop short of halfway to the next crossing or bend, unless the picture warns that it may not.
+fn View.expect_overpasses(self, element: Str, ribbons: [Ribbon], width: F64, warns: Bool) {
   drawn = outlines(element)
   var count = 0
   for ribbon in ribbons {
@@ -121,8 +121,9 @@ fn View.expect_overpasses(self, element: Str, ribbons: [Ribbon], width: F64) {
       expect @shows(stop.point, middle) and not drawn[count].is_closed
       for (tip, neighbor) in [(start, around[index]), (end, around[index + 2])] {
         (reach, rest) = (distance(middle, tip), distance(tip, @place(neighbor)))
-        expect (reach + rest - distance(middle, @place(neighbor))).abs() < 0.003
-        expect 1.21 * width - 0.003 < reach < rest + 0.003
+        expect ((distance(middle, @place(neighbor)) - reach).abs() - rest).abs() < 0.003
+        expect 1.21 * width - 0.003 < reach <= 1.35 * width + 0.003
+        expect warns or reach < rest + 0.003
       }
 
       count += 1
@@ -133,7 +134,7 @@ fn View.expect_overpasses(self, element: Str, ribbons: [Ribbon], width: F64) {
 }
 
 // Later layers cover earlier ones, so their order matters.
-fn View.expect_ribbons(self, layers: [Str], ribbons: [Ribbon]) {
+fn View.expect_ribbons(self, layers: [Str], ribbons: [Ribbon], warns: Bool) {
   expect layers.map(layer => Text(attribute(layer, "stroke"))) == [ink, ivory, ink, ivory]
   widths = layers.map(layer => read_number(attribute(layer, "stroke-width")))
   expect widths[0] > widths[1] > 0.0 and widths[2..] == widths[..2]
@@ -145,7 +146,7 @@ fn View.expect_ribbons(self, layers: [Str], ribbons: [Ribbon]) {
     }
   }
 
-  for layer in layers[2..] { @expect_overpasses(layer, ribbons, widths[0]) }
+  for layer in layers[2..] { @expect_overpasses(layer, ribbons, widths[0], warns) }
 }
 
 // The key has the piece's own shape, not flipped, above its caption and in a cell of its own.
@@ -177,6 +178,15 @@ fn View.leaves_showing(self, piece: Shape, width: F64) -> Bool {
   sides.sum(side => side.length().to_float()) * width / 2.0 < @scale * piece.area().to_float()
 }
 
+const warning = "Some details are too small to show"
+
+// Whether ribbons of this width leave little or nothing of some edge or piece.
+fn View.is_cramped(self, ribbons: [Ribbon], kinds: [PieceKind], width: F64) -> Bool {
+  edges = ribbons.flat_map(ribbon => geometry.joined(ribbon.course()))
+  edges.any(edge => @scale * edge.length().to_float() < 3.0 * width)
+    or kinds.any(kind => not @leaves_showing(kind.standard, 1.3 * width))
+}
+
 fn expect_colors(colors: [Str], kinds: [PieceKind]) {
   var seen = List<Str>()
   for index, kind in kinds {
@@ -194,17 +204,24 @@ fn expect_drawn_as_listed(design: Design) {
   svg = panel(design, ribbons, list)
   view = panel_view(design)
 
-  // Between the paper and the closing tag come the pieces, the border, the ribbons and the key.
+  // Between the paper and the closing tag come the pieces, the border, the ribbons, the key and
+  // any warning.
   elements = svg.lines()
-  expect elements.size == 2 + kinds.size + 5 + 2 * kinds.size + 1
+  warns = elements[elements.size - 2].contains(warning)
+  expect elements.size == 2 + kinds.size + 5 + 2 * kinds.size + if warns { 2 } else { 1 }
   fills = elements[2..][..kinds.size]
   strokes = elements[2 + kinds.size..][..5]
   entries = elements[7 + kinds.size..]
   view.expect_lines(strokes[0], design.panel_lines(:border))
   expect attribute(strokes[0], "stroke") == ink
-  view.expect_ribbons(strokes[1..], ribbons)
+  view.expect_ribbons(strokes[1..], ribbons, warns)
   width = read_number(attribute(strokes[1], "stroke-width"))
-  for kind in kinds { expect view.leaves_showing(kind.standard, width) }
+  if warns {
+    expect width <= 3.0 and view.is_cramped(ribbons, kinds, width)
+  } else {
+    for kind in kinds { expect view.leaves_showing(kind.standard, width) }
+  }
+
   expect_colors(fills.map(fill => attribute(fill, "fill")), kinds)
 
   height = read_number(attribute(elements[0], "viewBox").trim_prefix("0 0 1000 "))
@@ -228,10 +245,16 @@ test "the picture shows the weave and the pieces that are listed" (sketch: Sketc
   expect_drawn_as_listed(sketch.design())
 }
 
-test "so does each sample's" { expect_drawn_as_listed(samples()[each(0..samples().size)]) }
+test "so does each sample's, with nothing too small to show" {
+  design = samples()[each(0..samples().size)]
+  expect_drawn_as_listed(design)
+  expect not draw(design).contains(warning)
+}
 
 test "ribbons don't hide a narrow piece between them" {
-  expect_drawn_as_listed(design_of(:fourfold, square(-99, -99, 198) + square(-100, -100, 200)))
+  design = design_of(:fourfold, square(-99, -99, 198) + square(-100, -100, 200))
+  expect_drawn_as_listed(design)
+  expect not draw(design).contains(warning)
 }
 
 test "colors repeat only after nine kinds" {
@@ -270,7 +293,23 @@ const overshooting = """
   """
 
 test "ribbons can be seen, though some end just past a crossing" {
-  expect drawn_width(design.parse(overshooting)) >= 1.0
+  design = design.parse(overshooting)
+  expect drawn_width(design) >= 1.0 and draw(design).contains(warning)
+  expect_drawn_as_listed(design)
+}
+
+test "a panel that's fine all over hides nothing, however thin that makes its ribbons" {
+  var grid = List<Segment>()
+  for x in 1..20 by 2 { grid += path([(x, 0), (x, 20)]) }
+  var design = design_of(:fourfold, grid)
+  design.lines.push(Line {
+    segment: path([(900, 0), (900, 900)])[0],
+    role: :border,
+    line_number: 1,
+  })
+
+  expect drawn_width(design) < 0.2 and not draw(design).contains(warning)
+  expect_drawn_as_listed(design)
 }
 
 // Something small that's drawn apart from all else: an edge, a piece, or a piece that's only thin.
