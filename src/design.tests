@@ -67,3 +67,8 @@ test "a point of the panel leads back to the ribbons that were drawn through it"
   expect design.line_numbers_at(at(0, -3)) == [1, 3]
   expect design.panel_lines(:ribbon).size == 64 and design.panel_lines(:border).size == 16
 }
+
+test "a comment ends with its line, in a file whose lines end with CR alone" {
+  design = parse("ribbon (1 0, 0 0) (1 0, 1 0)  # inner\rribbon (3 0, 0 0) (3 0, 3 0)  # outer\r")
+  expect design.lines.map(line => line.line_number) == [1, 2]
+}
