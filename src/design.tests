@@ -14,13 +14,15 @@ test "a design may have comments, blank lines and loose spacing" {
   ]
 }
 
+fn written(segment: Segment) -> Text {
+  [segment.from, segment.to]
+    .map(p => "({p.x.whole / 2} {p.x.root / 2}, {p.y.whole / 2} {p.y.root / 2})")
+    .join(" ")
+}
+
 test "what's written reads back the same" (stroke: Stroke, symmetry: Symmetry) {
   segment = stroke.segment()
-  points = [segment.from, segment.to]
-    .map(p => {
-      "({p.x.whole / 2} {p.x.root / 2}, {p.y.whole / 2} {p.y.root / 2})"
-    })
-    .join(" ")
+  points = written(segment)
   expect parse("ribbon {points}\nturns {symmetry.turns}\nborder {points}") == Design {
     symmetry,
     lines: [
@@ -71,4 +73,34 @@ test "a point of the panel leads back to the ribbons that were drawn through it"
 test "a comment ends with its line, in a file whose lines end with CR alone" {
   design = parse("ribbon (1 0, 0 0) (1 0, 1 0)  # inner\rribbon (3 0, 0 0) (3 0, 3 0)  # outer\r")
   expect design.lines.map(line => line.line_number) == [1, 2]
+}
+
+// All that Unicode says has to start a new line.
+table Ending    | text: Str {
+  lf            | "\n"
+  cr_lf         | "\r\n"
+  cr            | "\r"
+  vertical_tab  | "\u{b}"
+  form_feed     | "\u{c}"
+  next_line     | "\u{85}"
+  line_break    | "\u{2028}"
+  new_paragraph | "\u{2029}"
+}
+
+data Row { stroke: Stroke?, has_comment: Bool, ending: Ending }
+
+test "each line that an editor shows is read, whatever ends the one before it" (rows: List<Row>) {
+  diagonal = Stroke { x: (0, 0), y: (0, 0), step: (1, 1), reach: (1, 0) }
+  var text = "", lines = List<Line>()
+  for index, row in rows + [Row { stroke: diagonal, has_comment: false, ending: :lf }] {
+    if row.stroke is some(stroke) {
+      text += "ribbon {written(stroke.segment())}"
+      lines.push(Line { segment: stroke.segment(), role: :ribbon, line_number: index + 1 })
+    }
+
+    text += if row.has_comment { " # étoile … نجمة" } else { " " }
+    text += row.ending.text
+  }
+
+  expect parse(text).lines == lines
 }
