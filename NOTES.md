@@ -29,6 +29,7 @@ SPEC.md is a short brief. These were decided without the workshop, and each chan
 ## Other rules
 - Each whole number in a design has to be within 1,000,000,000 of zero, which keeps the arithmetic
   inside machine integers. A design needs at least one ribbon.
+- A design is UTF-8 text, whose lines may end with LF, CR LF, CR or any other Unicode line break.
 - A line may run outside the wedge. It's mirrored and turned like any other.
 - Lines that meet end to end are one ribbon, even if they were entered apart.
 - A border doesn't trim a ribbon that runs past it, and plays no part in a refusal.

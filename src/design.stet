@@ -103,13 +103,24 @@ fn parse_turns(edit scanner: scan.Scanner) -> Symmetry {
   Symmetry.all.first_where(symmetry => symmetry.turns == turns) else fail Mistake.bad_turns
 }
 
+// Unicode's other line breaks. CR LF comes before CR, so that it counts once.
+const line_breaks: List<Text> = ["\r\n", "\r", "\u{b}", "\u{c}", "\u{85}", "\u{2028}", "\u{2029}"]
+
+// A comment would run on past a break that wasn't noticed, and hide the lines after it.
+fn with_plain_breaks(text: Str) -> Text {
+  var plain = Text(text)
+  for line_break in line_breaks { plain = plain.replace(line_break, "\n") }
+  plain
+}
+
 pub fn parse(text: Str) -> Design {
   claim never panics
 
   var symmetry: Symmetry? = none, lines = List<Line>()
 
   // Some editors begin a file with a byte-order mark.
-  for index, row in text.trim_prefix("\u{feff}").lines() {
+  plain = with_plain_breaks(text.trim_prefix("\u{feff}"))
+  for index, row in plain.lines() {
     line_number = index + 1
     var scanner = scan.new(row, scan.Comments { line: "#" })
     if scanner.skip_to_token() is none { continue }
