@@ -120,9 +120,18 @@ fn print_list(text: Str) {
   io.with_stdout(print => print(text))
 }
 
-fn save_drawing(path: Path, svg: Str) { io.save_or_print(path, add => add(svg)) }
+fn save_drawing(path: Path, svg: Str) {
+  claim if succeeds { io.save_or_print returned _ }
+  claim before io.save_or_print(out, _) { out == path }
+  claim never uses files except [io.save_or_print]
+
+  io.save_or_print(path, add => add(svg))
+}
 
 fn main() -> u8 {
+  // Exit code 0 means that the run succeeded, unless it ended at the command line, as with --help.
+  claim if result == 0 { run returned _ or cli.read failed _ }
+
   options = cli.read<Options>("strapwork") catch e { return cli.report(e) }
   run(options) catch failure {
     (exit_code, message) = match failure {
