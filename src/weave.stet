@@ -22,7 +22,7 @@ pub data BadJunction { point: Point, directions: List<Direction>, fault: Fault }
 spec fn BadJunction.is_real(self, lines: Network) -> Bool {
   arms = lines.arm_count(@point)
   @directions.size == arms and match @fault {
-    :arm_count => arms != 1 and arms != 2 and arms != 4
+    :arm_count => arms == 3 or arms > 4
     :loose_end(end) => arms == 4 and lines.arm_count(end) == 1
   }
 }
@@ -60,7 +60,7 @@ fn refuse_odd_junctions(lines: Network, symmetry: Symmetry) {
   claim if fails junction { junction.is_real(lines) }
 
   for id: NodeId, node in lines.nodes {
-    if arm_count(lines, id) is not 1 | 2 | 4 and symmetry.is_in_wedge(node.point) {
+    if arm_count(lines, id) is 3 | 5..=8 and symmetry.is_in_wedge(node.point) {
       fail bad_junction(lines, id, :arm_count)
     }
   }
