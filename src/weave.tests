@@ -78,6 +78,30 @@ test "the same holds for a short line laid anywhere on a star" {
   expect woven >= 5 and loose >= 5
 }
 
+// The claims allow ribbons that touch and turn back, or that break off in the middle of a line.
+test "ribbons pass through each other at a crossing, and stop only where their line does" (
+  sketch: Sketch,
+) {
+  design = sketch.design()
+  lines = Network.of(design.panel_lines(:ribbon))
+  for ribbon in weave(design) {
+    points = ribbon.stops.map(stop => stop.point)
+    around = points.last_items(1) + points + points.first_items(1)
+    for index, point in points {
+      arms = lines.nodes[lines.find(point) else panic("a stop is a node")].directions()
+      if not ribbon.is_closed and (index == 0 or index == points.size - 1) {
+        expect arms.size == 1
+        continue
+      }
+
+      back = Segment { from: point, to: around[index] }.direction()
+      ahead = Segment { from: point, to: around[index + 2] }.direction()
+      on_one_side = arms.count(arm => min(back, ahead) < arm < max(back, ahead))
+      expect back != ahead and arms.size == 2 + 2 * on_one_side
+    }
+  }
+}
+
 // Each crossing, paired with the stops on either side along the ribbon that's over.
 fn arms_on_top(ribbons: [Ribbon]) -> Set<(Point, Point)> {
   var on_top = Set<(Point, Point)>()
