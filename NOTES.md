@@ -14,6 +14,12 @@ SPEC.md is a short brief. These were decided without the workshop, and each chan
    crossing of two bent ribbons.
 5. **How wide is the wedge?** It's 22.5° and turned eight times, unless the design asks for 45° and
    four turns, as a square panel needs.
+6. **Should a near miss be pointed out?** It isn't. A corner at 7√2 (9.899) doesn't touch a ribbon
+   at 10, so the list has no crossing there, and one piece runs through the gap. But the drawing
+   shows the two ribbons fused and the piece cut in two. The command could warn of any gap that's
+   narrower than a ribbon, given a ribbon's width (question 1).
+7. **Should a border trim the panel?** It doesn't. A ribbon that runs past it is listed at its full
+   length, and so are any pieces that ribbons enclose outside it. They could be left out or refused.
 
 ## Rules that must always hold
 1. Two points are the same only if their whole-number parts agree exactly, however close they lie.
@@ -32,7 +38,7 @@ SPEC.md is a short brief. These were decided without the workshop, and each chan
 - A design is UTF-8 text, whose lines may end with LF, CR LF, CR or any other Unicode line break.
 - A line may run outside the wedge. It's mirrored and turned like any other.
 - Lines that meet end to end are one ribbon, even if they were entered apart.
-- A border doesn't trim a ribbon that runs past it, and plays no part in a refusal.
+- A border plays no part in a refusal.
 - A refusal shows one junction, in or next to the wedge, even if there are others.
 - Each connected motif that has a crossing has two weaves, with every over and under swapped, so a
   panel of n such motifs has 2ⁿ. The one that's chosen decides which way the straps bend. It doesn't
@@ -44,9 +50,9 @@ SPEC.md is a short brief. These were decided without the workshop, and each chan
 - Lines that lie inside a piece without touching its sides make a hole in it. Such a piece is listed
   with the panel coordinates of one of its copies.
 - Each part of the list has its largest kind first. The `about` column is the nearest thousandth.
-- The drawing chooses a ribbon width that leaves every crossing clear and some of every piece
-  showing. But the ribbons are never thinner than a twentieth of a typical edge or 3 of the page's
-  1,000 pixels, whichever is less. If that may cover a detail, the drawing says so at its top.
+- The drawing chooses a ribbon width that keeps neighboring crossings apart and leaves some of every
+  piece showing. But the ribbons are never thinner than a twentieth of a typical edge or 3 of the
+  page's 1,000 pixels, whichever is less. If that may cover a detail, the drawing says so.
 - In the drawing, mirror-image pieces share a color, and colors repeat after nine. The key has one
   scale, but enlarges what would be a speck.
 - A refusal at a junction replaces the drawing. A mistyped design leaves it alone.
