@@ -12,12 +12,19 @@ pub data Line { segment: Segment, role: Role, line_number: Int }
 
 pub data Design { symmetry: Symmetry, lines: List<Line> }
 
+// What each point's numbers are multiplied by.
+type Factor = Int where 1 <= it <= max_part
+data Scale { factor: Factor, line_number: Int }
+
 pub type Mistake =
   | unknown_word
   | bad_turns
   | turns_twice
+  | bad_scale
+  | scale_twice
   | bad_point
   | too_large
+  | scaled_too_large(scale_line: Int)
   | too_few_points
   | no_length(Point)
   | bad_angle(from: Point, to: Point)
@@ -25,12 +32,16 @@ pub type Mistake =
 pub type DesignError = on_line(line_number: Int, Mistake) | no_ribbons
 
 fn Mistake.message(self) -> Text {
+  limit = "a number has to be within {max_part.with_commas()} of zero"
   match self {
-    :unknown_word => "expected `ribbon`, `border` or `turns`"
+    :unknown_word => "expected `ribbon`, `border`, `turns` or `scale`"
     :bad_turns => "expected `turns 8` or `turns 4`"
     :turns_twice => "`turns` is given twice"
+    :bad_scale => "expected `scale` and one whole number, which is at least 1"
+    :scale_twice => "`scale` is given twice"
     :bad_point => "expected a point such as (1 2, 3 0), which is x = 1+2√2 and y = 3"
-    :too_large => "a number has to be within {max_part.with_commas()} of zero"
+    :too_large => limit
+    :scaled_too_large(scale_line) => "{limit}, even after the `scale` on line {scale_line}"
     :too_few_points => "a line needs at least two points"
     :no_length(point) => "the point {point} is given twice in a row"
     :bad_angle(from, to) => "the line from {from} to {to} isn't at a multiple of 45°"
@@ -47,33 +58,41 @@ pub fn DesignError.message(self) -> Text {
 const number_characters = ascii_set("+-0123456789")
 const letters = ascii_set_where(c => c is 'a'..='z')
 
-fn parse_part(edit scanner: scan.Scanner) -> Int {
+// `malformed` is the mistake to report if no whole number comes next.
+fn parse_number(edit scanner: scan.Scanner, malformed: Mistake) -> Int {
   word = scanner.eat_word(number_characters)
   digits = word.strip_prefix("-") else word.trim_prefix("+")
-  if digits.is_empty() or not digits.bytes.all(c => c.is_digit()) { fail Mistake.bad_point }
+  if digits.is_empty() or not digits.bytes.all(c => c.is_digit()) { fail malformed }
   if word.to_int() is some(part) and -max_part <= part <= max_part { return part }
   fail Mistake.too_large
 }
 
-fn parse_coordinate(edit scanner: scan.Scanner, before: Str) -> Surd {
+fn parse_part(edit scanner: scan.Scanner, scale: Scale?) -> Int {
+  part = parse_number(edit scanner, :bad_point)
+  some(Scale { factor, line_number }) = scale else return part
+  if (part * factor).abs() > max_part { fail Mistake.scaled_too_large(line_number) }
+  part * factor
+}
+
+fn parse_coordinate(edit scanner: scan.Scanner, before: Str, scale: Scale?) -> Surd {
   if not scanner.eat_token(before) { fail Mistake.bad_point }
-  whole = parse_part(edit scanner)
-  root = parse_part(edit scanner)
+  whole = parse_part(edit scanner, scale)
+  root = parse_part(edit scanner, scale)
   Surd(whole, root)
 }
 
-fn parse_point(edit scanner: scan.Scanner) -> Point {
+fn parse_point(edit scanner: scan.Scanner, scale: Scale?) -> Point {
   claim never panics
   claim if succeeds { result.can_end_line() }
 
-  x = parse_coordinate(edit scanner, "(")
-  y = parse_coordinate(edit scanner, ",")
+  x = parse_coordinate(edit scanner, "(", scale)
+  y = parse_coordinate(edit scanner, ",", scale)
   if not scanner.eat_token(")") { fail Mistake.bad_point }
   Point { x, y }
 }
 
 // Reads the rest of the line as points, and joins each to the next.
-fn parse_segments(edit scanner: scan.Scanner) -> List<Segment> {
+fn parse_segments(edit scanner: scan.Scanner, scale: Scale?) -> List<Segment> {
   claim never panics
   claim if succeeds {
     every segment in result { segment.is_within_limit() }
@@ -83,7 +102,7 @@ fn parse_segments(edit scanner: scan.Scanner) -> List<Segment> {
   while scanner.skip_to_token() is not none {
     invariant every point in points { point.can_end_line() }
 
-    points.push(parse_point(edit scanner))
+    points.push(parse_point(edit scanner, scale))
   }
 
   if points.size < 2 { fail Mistake.too_few_points }
@@ -103,6 +122,25 @@ fn parse_turns(edit scanner: scan.Scanner) -> Symmetry {
   Symmetry.all.first_where(symmetry => symmetry.turns == turns) else fail Mistake.bad_turns
 }
 
+fn parse_factor(edit scanner: scan.Scanner) -> Factor {
+  factor = parse_number(edit scanner, :bad_scale)
+  if scanner.skip_to_token() is not none { fail Mistake.bad_scale }
+  Factor.of(factor) else fail Mistake.bad_scale
+}
+
+// The scale applies to the points above it too, so it's looked for first. A mistake in it is left
+// to be reported in its turn.
+fn find_scale(rows: [Str]) -> Scale? {
+  for index, row in rows {
+    var scanner = scan.new(row, scan.Comments { line: "#" })
+    if scanner.eat_word(letters) != "scale" { continue }
+    factor = parse_factor(edit scanner) catch _ { return none }
+    return Scale { factor, line_number: index + 1 }
+  }
+
+  none
+}
+
 // Unicode's other line breaks. CR LF comes before CR, so that it counts once.
 const line_breaks: List<Text> = ["\r\n", "\r", "\u{b}", "\u{c}", "\u{85}", "\u{2028}", "\u{2029}"]
 
@@ -120,7 +158,9 @@ pub fn parse(text: Str) -> Design {
 
   // Some editors begin a file with a byte-order mark.
   plain = with_plain_breaks(text.trim_prefix("\u{feff}"))
-  for index, row in plain.lines() {
+  rows = plain.lines()
+  scale = find_scale(rows)
+  for index, row in rows {
     line_number = index + 1
     var scanner = scan.new(row, scan.Comments { line: "#" })
     if scanner.skip_to_token() is none { continue }
@@ -129,9 +169,12 @@ pub fn parse(text: Str) -> Design {
       if word == "turns" {
         if symmetry is not none { fail Mistake.turns_twice }
         symmetry = parse_turns(edit scanner)
+      } else if word == "scale" {
+        if scale is some(first) and first.line_number < line_number { fail Mistake.scale_twice }
+        _ = parse_factor(edit scanner)
       } else {
         role = Role.from_name(word) else fail Mistake.unknown_word
-        for segment in parse_segments(edit scanner) {
+        for segment in parse_segments(edit scanner, scale) {
           lines.push(Line { segment, role, line_number })
         }
       }

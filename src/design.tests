@@ -35,7 +35,7 @@ test "what's written reads back the same" (stroke: Stroke, symmetry: Symmetry) {
 test "each mistake is named, with its line" {
   expect complaint("") == "the design has no ribbons"
   expect complaint("border (0 0, 0 0) (1 0, 0 0)") == "the design has no ribbons"
-  expect complaint("\nstrap") == "line 2: expected `ribbon`, `border` or `turns`"
+  expect complaint("\nstrap") == "line 2: expected `ribbon`, `border`, `turns` or `scale`"
   expect complaint(each("turns", "turns 6", "turns 4 4"))
     == "line 1: expected `turns 8` or `turns 4`"
   expect complaint("turns 4\nturns 4") == "line 2: `turns` is given twice"
@@ -103,4 +103,36 @@ test "each line that an editor shows is read, whatever ends the one before it" (
   }
 
   expect parse(text).lines == lines
+}
+
+type Times = Int where 1 <= it <= 100_000_000
+
+test "a scale, before or after the points, is the same as typing the products" (
+  stroke: Stroke,
+  times: Times,
+) {
+  Segment { from, to } = stroke.segment()
+  ends = [from, to].map(end => Point { x: end.x.times(times), y: end.y.times(times) })
+  products = written(Segment { from: ends[0], to: ends[1] })
+  points = written(stroke.segment())
+  typed = parse("\nribbon {products}\nborder {products}")
+  expect parse(" scale {times} # mm\nribbon {points}\nborder {points}") == typed
+  expect parse("# scale 7\nribbon {points}\nborder {points}\nscale {times}") == typed
+}
+
+test "each mistake in a scale is named, with its line" {
+  ribbon = "ribbon (0 0, 0 0) (2 0, 0 0)"
+  expect complaint("{ribbon}\nscale {each("", "0", "-1", "1.5", "2 2", "two")}")
+    == "line 2: expected `scale` and one whole number, which is at least 1"
+  expect complaint("scale 2\n{ribbon}\nscale 2") == "line 3: `scale` is given twice"
+  expect complaint("{ribbon}\nscale 1000000001")
+    == "line 2: a number has to be within 1,000,000,000 of zero"
+  expect complaint("ribbon\nscale 0") == "line 1: a line needs at least two points"
+}
+
+test "the limit on numbers applies to a scale's products" {
+  ribbon = "ribbon (0 0, 0 0) ({each("2 0, 0 0", "0 -2, 0 0", "0 0, -2 0", "0 0, 0 2")})"
+  expect complaint("{ribbon}\nscale 500000000") == "accepted"
+  expect complaint("{ribbon}\nscale 500000001")
+    == "line 1: a number has to be within 1,000,000,000 of zero, even after the `scale` on line 2"
 }
