@@ -83,7 +83,9 @@ fn parse_coordinate(edit scanner: scan.Scanner, before: Str, scale: Scale?) -> S
 
 fn parse_point(edit scanner: scan.Scanner, scale: Scale?) -> Point {
   claim never panics
-  claim if succeeds { result.can_end_line() }
+  claim if succeeds {
+    result.can_end_line() and 8 * result.reach() <= geometry.max_reach
+  }
 
   x = parse_coordinate(edit scanner, "(", scale)
   y = parse_coordinate(edit scanner, ",", scale)

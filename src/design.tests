@@ -16,7 +16,7 @@ test "a design may have comments, blank lines and loose spacing" {
 
 fn written(segment: Segment) -> Text {
   [segment.from, segment.to]
-    .map(p => "({p.x.whole / 2} {p.x.root / 2}, {p.y.whole / 2} {p.y.root / 2})")
+    .map(p => "({p.x.whole / 4} {p.x.root / 4}, {p.y.whole / 4} {p.y.root / 4})")
     .join(" ")
 }
 

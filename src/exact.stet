@@ -3,8 +3,8 @@ part proofs/exact
 
 import big
 
-// The number (whole + root·√2) / 2. The parts count halves, because that's where diagonals cross
-// and where a turn of 45° takes a whole number.
+// The number (whole + root·√2) / 4. Diagonals cross at halves, which is also where a turn of 45°
+// takes a whole number. A band's edge is half a width from its line, so the parts count quarters.
 //
 // Equal numbers have equal parts, so `==` is exact. Compare sizes with `is_below`.
 pub data Surd { whole: Part, root: Part }
@@ -17,7 +17,7 @@ pub const zero = Surd { whole: 0, root: 0 }
 // What claims calculate with. It's whole + root·√2, and its parts have no limit.
 pub spec data Value { whole: Int, root: Int }
 
-pub spec fn Surd.halves(self) -> Value { Value { whole: @whole, root: @root } }
+pub spec fn Surd.quarters(self) -> Value { Value { whole: @whole, root: @root } }
 
 pub spec fn Value.plus(self, other: Value) -> Value {
   Value { whole: @whole + other.whole, root: @root + other.root }
@@ -28,7 +28,7 @@ pub spec fn Value.negated(self) -> Value { Value { whole: -@whole, root: -@root 
 pub spec fn Value.minus(self, other: Value) -> Value { @plus(other.negated()) }
 
 // Returns whole + root·√2.
-pub fn Surd.new(whole: Int, root: Int) -> Surd { Surd { whole: 2 * whole, root: 2 * root } }
+pub fn Surd.new(whole: Int, root: Int) -> Surd { Surd { whole: 4 * whole, root: 4 * root } }
 
 pub fn Surd.plus(self, other: Surd) -> Surd {
   Surd { whole: @whole + other.whole, root: @root + other.root }
@@ -87,9 +87,9 @@ fn sign_of(whole: Int, root: Int) -> Int {
 pub fn Surd.sign(self) -> Int {
   // No number is too small to tell from zero.
   claim (result == 0) == (self == zero)
-  claim result == if @halves().is_positive() { 1 } else if self == zero { 0 } else { -1 }
+  claim result == if @quarters().is_positive() { 1 } else if self == zero { 0 } else { -1 }
 
-  claim (result < 0) == @halves().negated().is_positive()
+  claim (result < 0) == @quarters().negated().is_positive()
 
   sign_of(@whole, @root)
 }
@@ -114,7 +114,7 @@ pub spec fn Value.is_less(self, other: Value) -> Bool { other.minus(self).is_pos
 
 pub fn Surd.is_below(self, other: Surd) -> Bool {
   claim never panics
-  claim result == @halves().is_less(other.halves())
+  claim result == @quarters().is_less(other.quarters())
 
   sign_of(@whole - other.whole, @root - other.root) < 0
 }
@@ -154,16 +154,16 @@ proof fn squares_keep_order(a: Int, b: Int, low: Int, high: Int, scale: Int) {
 pub fn Surd.to_float(self) -> F64 {
   whole = F64(@whole)
   root = F64(@root) * F64(2).sqrt()
-  if @whole.sign() * @root.sign() >= 0 { return (whole + root) / 2.0 }
+  if @whole.sign() * @root.sign() >= 0 { return (whole + root) / 4.0 }
 
   // Adding parts of opposite signs would cancel their leading digits.
-  F64(norm(@whole, @root)) / (whole - root) / 2.0
+  F64(norm(@whole, @root)) / (whole - root) / 4.0
 }
 
-// A length or an area to print, which is (whole + root·√2) / 8. Its parts can hold a product.
+// A length or an area to print, which is (whole + root·√2) / 32. Its parts can hold a product.
 pub data Measure { whole: i128, root: i128 }
 
-pub fn Surd.measure(self) -> Measure { Measure { whole: 4 * i128(@whole), root: 4 * i128(@root) } }
+pub fn Surd.measure(self) -> Measure { Measure { whole: 8 * i128(@whole), root: 8 * i128(@root) } }
 
 // The area of a right triangle with these two legs.
 pub fn half_product(a: Surd, b: Surd) -> Measure {
@@ -193,20 +193,22 @@ pub fn Measure.is_below(self, other: Measure) -> Bool {
 pub fn Measure.to_float(self) -> F64 {
   whole = F64(@whole)
   root = F64(@root) * F64(2).sqrt()
-  if @whole.sign() * @root.sign() >= 0 { return (whole + root) / 8.0 }
+  if @whole.sign() * @root.sign() >= 0 { return (whole + root) / 32.0 }
 
   product = @norm().to_float() else panic("a float holds 256 bits")
-  product / (whole - root) / 8.0
+  product / (whole - root) / 32.0
 }
 
-// Rounds to the nearest thousandth, in whole numbers, so that every digit is right.
+// Rounds to the nearest thousandth, in whole numbers, so that every digit is right. A half rounds
+// up.
 fn Measure.thousandths(self) -> i128 {
-  // With an eighth as 125 thousandths, only the root's part needs rounding. Twice its size is the
-  // square root of 2·(250·root)².
-  scaled = big.Integer.from_i128(@root).mul_int(250)
-  doubled = scaled.mul(scaled).mul_int(2).magnitude.sqrt().to_integer().to_i128()
+  // Each unit of a part is 125 quarters of a thousandth. In those, the size of the root's term is
+  // the square root of 2·(125·root)², which is whole only if it's zero.
+  scaled = big.Integer.from_i128(@root).mul_int(125)
+  size = scaled.mul(scaled).mul_int(2).magnitude.sqrt().to_integer().to_i128()
     else panic("a measure is far smaller than the largest i128")
-  125 * @whole + @root.sign() * ((doubled + 1) / 2)
+  rounded_down = if @root < 0 { -size - 1 } else { size }
+  (125 * @whole + rounded_down + 2).floor_div(4)
 }
 
 // As in 2.414.
@@ -219,7 +221,7 @@ pub fn Measure.decimal(self) -> Text {
 // In lowest terms, as in 1+√2 or (3-2√2)/2.
 Measure is Shown {
   fn text(self) -> Text {
-    var whole = @whole, root = @root, denominator = 8
+    var whole = @whole, root = @root, denominator = 32
     while denominator > 1 and whole % 2 == 0 and root % 2 == 0 {
       whole /= 2
       root /= 2

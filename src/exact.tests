@@ -19,15 +19,18 @@ test "numbers print in lowest terms" {
   expect "{Surd(1, 1)} {Surd(-3, -2)}" == "1+√2 -3-2√2"
   expect "{Surd(1, 0).half()} {Surd(0, -1).half()} {Surd(2, -1).half()}" == "1/2 -√2/2 (2-√2)/2"
   expect "{half_product(Surd(1, 0).half(), Surd(1, 1).half())}" == "(1+√2)/8"
+  quarter = Surd(1, 0).half().half()
+  expect "{quarter} {half_product(quarter, quarter)}" == "1/4 1/32"
 }
 
 test "decimals are the nearest thousandth" (whole: i16, root: i16) {
-  value = (F64(whole) + F64(root) * F64(2).sqrt()) / 8.0
+  value = (F64(whole) + F64(root) * F64(2).sqrt()) / 32.0
   expect (F64(Measure { whole, root }.thousandths()) - value * 1000.0).abs() <= 0.5
 }
 
 test "decimals keep their sign and all their digits" {
   expect Surd(1, -1).measure().decimal() == "-0.414"
+  expect Measure { whole: 2, root: 0 }.decimal() == "0.063"
   expect Surd(-665857, 470832).measure().decimal() == "0.000"
   expect Surd(0, 1_000_000_000_000_000_000).measure().decimal() == "1414213562373095048.802"
 }

@@ -40,25 +40,30 @@ pub const origin = Point { x: exact.zero, y: exact.zero }
 // The limit on each whole number that's entered.
 pub const max_part = 1_000_000_000
 
-// The size of a point's parts, in halves. Neither a turn nor a mirror changes it.
+// The limit on the reach of a line's ends. An entered point's is at most an eighth of this, which
+// leaves room for the corners of a band around any crossing.
+pub const max_reach = 64 * max_part
+
+// The size of a point's parts, in quarters. Neither a turn nor a mirror changes it.
 pub spec fn Point.reach(self) -> Int {
   max(max(@x.whole.abs(), @y.whole.abs()), @x.root.abs() + @y.root.abs())
 }
 
-// Lines between such points cross at a point that needs no quarters.
+// Lines between such points cross at a point that needs no eighths.
 pub spec fn Point.is_regular(self) -> Bool { @x.whole % 2 == 0 and (@x.root + @y.root) % 2 == 0 }
 
 // This is true of every end, bend and crossing in a panel.
-pub spec fn Point.is_within_limit(self) -> Bool { @reach() <= 16 * max_part }
+pub spec fn Point.is_within_limit(self) -> Bool { @reach() <= 4 * max_reach }
 
-// This is true of every point that can be entered, and of its mirrors and turns.
+// This is true of every point that can be entered, of its mirrors and turns, and of a band's
+// corners.
 pub fn Point.can_end_line(self) -> Bool {
   claim never panics
-  claim result == (@reach() <= 4 * max_part and @is_regular())
+  claim result == (@reach() <= max_reach and @is_regular())
 
   roots = i128(@x.root).abs() + i128(@y.root).abs()
   largest = max(max(i128(@x.whole).abs(), i128(@y.whole).abs()), roots)
-  largest <= 4 * max_part and @x.whole % 2 == 0 and roots % 2 == 0
+  largest <= max_reach and @x.whole % 2 == 0 and roots % 2 == 0
 }
 
 pub fn Point.minus(self, other: Point) -> Point {
@@ -90,12 +95,12 @@ pub spec fn is_turn(x: Value, y: Value, eighths: Int, new_x: Value, new_y: Value
 }
 
 pub spec fn Point.is_turn_of(self, x: Value, y: Value, eighths: Int) -> Bool {
-  is_turn(x, y, eighths, @x.halves(), @y.halves())
+  is_turn(x, y, eighths, @x.quarters(), @y.quarters())
 }
 
 // Turns counterclockwise about the origin.
 pub fn Point.turned(self, eighths: Direction) -> Point {
-  claim result.is_turn_of(@x.halves(), @y.halves(), eighths)
+  claim result.is_turn_of(@x.quarters(), @y.quarters(), eighths)
   claim result.reach() == @reach() and result.is_regular() == @is_regular()
 
   // A quarter turn only swaps the parts, so it's quicker than two turns of 45°.
@@ -118,15 +123,15 @@ spec fn square_root_part(p: Point) -> Int { 2 * (p.x.whole * p.x.root + p.y.whol
 // A turn of 45° rounds nothing: two of them are a quarter turn, and no length changes.
 pub proof fn turning_is_exact(a: Point, b: Point) {
   claim if a.turned_once() returns once and once.turned_once() returns twice {
-    twice.x.halves() == a.y.halves().negated() and twice.y == a.x
+    twice.x.quarters() == a.y.quarters().negated() and twice.y == a.x
   }
 
   claim if a.turned_once() returns new_a
       and b.turned_once() returns new_b
       and a.minus(b) returns gap
       and gap.turned_once() returns new_gap {
-    new_gap.x.halves() == new_a.x.halves().minus(new_b.x.halves())
-      and new_gap.y.halves() == new_a.y.halves().minus(new_b.y.halves())
+    new_gap.x.quarters() == new_a.x.quarters().minus(new_b.x.quarters())
+      and new_gap.y.quarters() == new_a.y.quarters().minus(new_b.y.quarters())
   }
 
   claim if a.turned_once() returns once {
@@ -136,7 +141,8 @@ pub proof fn turning_is_exact(a: Point, b: Point) {
 
 pub spec fn Point.precedes(self, other: Point) -> Bool {
   opaque
-  @x.halves().is_less(other.x.halves()) or (@x == other.x and @y.halves().is_less(other.y.halves()))
+  @x.quarters().is_less(other.x.quarters())
+    or (@x == other.x and @y.quarters().is_less(other.y.quarters()))
 }
 
 pub proof fn points_are_in_order() {
@@ -166,8 +172,8 @@ proof fn order_of_three(a: Point, b: Point, c: Point) {
   claim not (a.precedes(b) and b.precedes(a))
   claim if a.precedes(b) and b.precedes(c) { a.precedes(c) }
 
-  exact.order_is_total(a.x.halves(), b.x.halves(), c.x.halves())
-  exact.order_is_total(a.y.halves(), b.y.halves(), c.y.halves())
+  exact.order_is_total(a.x.quarters(), b.x.quarters(), c.x.quarters())
+  exact.order_is_total(a.y.quarters(), b.y.quarters(), c.y.quarters())
 }
 
 // From west to east, and then from south to north. This also orders the points along any line.
@@ -198,9 +204,9 @@ pub fn Point.direction_to(self, other: Point) -> Direction? {
 pub data Segment { from: Point, to: Point } where from.is_in_line_with(to)
 
 pub spec fn Segment.is_within_limit(self) -> Bool {
-  @from.reach() <= 4 * max_part
+  @from.reach() <= max_reach
     and @from.is_regular()
-    and @to.reach() <= 4 * max_part
+    and @to.reach() <= max_reach
     and @to.is_regular()
 }
 
@@ -261,15 +267,15 @@ pub data Track { axis: Axis, offset: Surd }
 
 // This is true of the track of any line that's within the limit.
 pub spec fn Track.is_within_limit(self) -> Bool {
-  @offset.whole.abs() <= 8 * max_part
-    and @offset.root.abs() <= 4 * max_part
+  @offset.whole.abs() <= 2 * max_reach
+    and @offset.root.abs() <= max_reach
     and @offset.whole % 2 == 0
     and (@axis % 2 == 0 or @offset.root % 2 == 0)
 }
 
 // The offset of the track through this point.
 pub spec fn Point.offset(self, axis: Axis) -> Value {
-  (x, y) = (@x.halves(), @y.halves())
+  (x, y) = (@x.quarters(), @y.quarters())
   match axis {
     0 => y
     1 => y.minus(x)
@@ -278,7 +284,7 @@ pub spec fn Point.offset(self, axis: Axis) -> Value {
   }
 }
 
-pub spec fn Track.holds(self, point: Point) -> Bool { @offset.halves() == point.offset(@axis) }
+pub spec fn Track.holds(self, point: Point) -> Bool { @offset.quarters() == point.offset(@axis) }
 
 // Whether the offsets of the tracks on one axis grow as one goes along a track on another.
 pub spec fn offsets_grow(along: Axis, across: Axis) -> Bool {
@@ -324,12 +330,12 @@ pub fn Track.has(self, point: Point) -> Bool { Track.through(point, @axis) == se
 pub proof fn tracks_are_lines(a: Point, b: Point) {
   claim Track.through(a, 0).has(b) == (a.y == b.y)
   claim if Track.through(a, 1) returns track and track.has(b) returns is_on {
-    is_on == (a.y.halves().minus(a.x.halves()) == b.y.halves().minus(b.x.halves()))
+    is_on == (a.y.quarters().minus(a.x.quarters()) == b.y.quarters().minus(b.x.quarters()))
   }
 
   claim Track.through(a, 2).has(b) == (a.x == b.x)
   claim if Track.through(a, 3) returns track and track.has(b) returns is_on {
-    is_on == (a.y.halves().plus(a.x.halves()) == b.y.halves().plus(b.x.halves()))
+    is_on == (a.y.quarters().plus(a.x.quarters()) == b.y.quarters().plus(b.x.quarters()))
   }
 }
 
@@ -341,7 +347,7 @@ pub fn Track.x_at(self, y: Surd) -> Surd {
 }
 
 // The tracks have to come from lines between entered points, or their turns and mirror images.
-// Others may cross at a point that needs quarters.
+// Others may cross at a point that needs eighths.
 pub fn Track.crossing(self, other: Track) -> Point {
   require @axis != other.axis
   proved require @is_within_limit() and other.is_within_limit()
@@ -361,7 +367,7 @@ pub fn Track.crossing(self, other: Track) -> Point {
 // Straps and pieces are worked out by these steps, from a panel's points and their differences.
 // None of them overflows, or needs a finer fraction, even on points far beyond those.
 pub proof fn steps_stay_exact(a: Point, b: Point, line: Segment, eighths: Direction) {
-  spec bound = 1000 * max_part
+  spec bound = 250 * max_reach
 
   require a.reach() <= bound,
     b.reach() <= bound,

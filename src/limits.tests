@@ -12,7 +12,7 @@ import ./weave
 const limit = 1_000_000_000
 
 fn written(point: Point) -> Text {
-  "({point.x.whole / 2} {point.x.root / 2}, {point.y.whole / 2} {point.y.root / 2})"
+  "({point.x.whole / 4} {point.x.root / 4}, {point.y.whole / 4} {point.y.root / 4})"
 }
 
 // Going through the file shows that a user could enter the design.
@@ -58,8 +58,8 @@ fn scaled(wedge: Design, whole: Int, root: Int) -> Design {
 
 fn largest_part(wedge: Design) -> Int {
   ends = wedge.lines.flat_map(line => [line.segment.from, line.segment.to])
-  halves = ends.flat_map(end => [end.x.whole, end.x.root, end.y.whole, end.y.root])
-  (halves.map(half => half.abs()).max() else panic("a design has lines")) / 2
+  quarters = ends.flat_map(end => [end.x.whole, end.x.root, end.y.whole, end.y.root])
+  (quarters.map(part => part.abs()).max() else panic("a design has lines")) / 4
 }
 
 // The counts are sorted, since rows of one size may come in any order.

@@ -292,9 +292,9 @@ pub fn Network.of(lines: [Segment]) -> Network {
       prove drawn.track.axis == axis
       prove every at in 0..done { parallel[at].track != drawn.track } by {
         exact.order_is_total(
-          drawn.track.offset.halves(),
-          drawn.track.offset.halves(),
-          drawn.track.offset.halves(),
+          drawn.track.offset.quarters(),
+          drawn.track.offset.quarters(),
+          drawn.track.offset.quarters(),
         )
       }
 

@@ -108,8 +108,8 @@ fn model_areas(lines: [Segment]) -> List<Int> {
 // The point is given in quarters.
 fn is_drawn(lines: [Segment], x: Int, y: Int) -> Bool {
   lines.any(line => {
-    (x0, y0) = (2 * line.from.x.whole - x, 2 * line.from.y.whole - y)
-    (x1, y1) = (2 * line.to.x.whole - x, 2 * line.to.y.whole - y)
+    (x0, y0) = (line.from.x.whole - x, line.from.y.whole - y)
+    (x1, y1) = (line.to.x.whole - x, line.to.y.whole - y)
     x0 * y1 == x1 * y0 and x0 * x1 + y0 * y1 <= 0
   })
 }
@@ -125,6 +125,6 @@ test "the areas are those of a flood fill" (pairs: List<(OnGrid, OnGrid, OnGrid,
     }
   }
 
-  areas = enclosed_by(lines).map(piece => Int(piece.area().whole / 2))
+  areas = enclosed_by(lines).map(piece => Int(piece.area().whole / 8))
   expect areas.sorted() == model_areas(lines)
 }

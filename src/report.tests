@@ -15,7 +15,7 @@ fn read_int(text: Str) -> Int { text.to_int() else panic("expected a whole numbe
 // Reads a number such as 3, -√2/2 or (1+2√2)/4.
 fn read_measure(text: Str) -> Measure {
   (top, bottom) = text.cut('/')
-  eighths = 8 / read_int(bottom else "1")
+  unit = 32 / read_int(bottom else "1")
   var whole = 0, root = 0
   for term in top.trim_prefix("(").trim_suffix(")").replace("-", "+-").split('+') {
     if term.strip_suffix("√2") is some(factor) {
@@ -25,12 +25,12 @@ fn read_measure(text: Str) -> Measure {
     }
   }
 
-  Measure { whole: whole * eighths, root: root * eighths }
+  Measure { whole: whole * unit, root: root * unit }
 }
 
 fn read_surd(text: Str) -> Surd {
   Measure { whole, root } = read_measure(text)
-  Surd { whole: Int(whole / 4), root: Int(root / 4) }
+  Surd { whole: Int(whole / 8), root: Int(root / 8) }
 }
 
 // Returns eighths of a turn.

@@ -14,11 +14,11 @@ pub spec data Move { eighths: Int, x: Value, y: Value }
 
 spec fn Move.takes(self, point: Point, image: Point) -> Bool {
   geometry.is_turn(
-    point.x.halves(),
-    point.y.halves(),
+    point.x.quarters(),
+    point.y.quarters(),
     @eighths,
-    image.x.halves().minus(@x),
-    image.y.halves().minus(@y),
+    image.x.quarters().minus(@x),
+    image.y.quarters().minus(@y),
   )
 }
 
@@ -49,7 +49,7 @@ pub spec fn Shape.is_same_tile(self, other: Shape) -> Bool {
 
 // The move that turns a figure and then brings `start` to the origin.
 spec fn move_from(start: Point, eighths: Int) -> Move {
-  Move { eighths, x: start.x.halves().negated(), y: start.y.halves().negated() }
+  Move { eighths, x: start.x.quarters().negated(), y: start.y.quarters().negated() }
 }
 
 // Any order would do for choosing a standard position, if sliding a figure doesn't change it.
@@ -70,7 +70,7 @@ fn from_least_side(ring: [Point]) -> Ring {
 
 spec fn are_turned(points: [Point], eighths: Int, images: [Point]) -> Bool {
   images.size == points.size and every at, point in points {
-    images[at].is_turn_of(point.x.halves(), point.y.halves(), eighths)
+    images[at].is_turn_of(point.x.quarters(), point.y.quarters(), eighths)
   }
 }
 

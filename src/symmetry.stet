@@ -15,8 +15,8 @@ pub fn Symmetry.rotations(self) -> List<geometry.Direction> {
 
 // Whether a point, perhaps mirrored in the x axis first, is turned to `image`.
 spec fn lands_on(point: Point, is_mirrored: Bool, eighths: Int, image: Point) -> Bool {
-  y = if is_mirrored { point.y.halves().negated() } else { point.y.halves() }
-  image.is_turn_of(point.x.halves(), y, eighths)
+  y = if is_mirrored { point.y.quarters().negated() } else { point.y.quarters() }
+  image.is_turn_of(point.x.quarters(), y, eighths)
 }
 
 spec fn is_moved(line: Segment, is_mirrored: Bool, eighths: Int, image: Segment) -> Bool {

@@ -122,7 +122,7 @@ pub spec fn are_in_order(points: [Point]) -> Bool {
 pub spec fn are_parallel(parallel: [Drawn], axis: Int) -> Bool {
   every later, drawn in parallel {
     drawn.track.axis == axis and every earlier in 0..later {
-      parallel[earlier].track.offset.halves().is_less(drawn.track.offset.halves())
+      parallel[earlier].track.offset.quarters().is_less(drawn.track.offset.quarters())
     }
   }
 }
@@ -198,7 +198,7 @@ fn sort_by_offset(edit parallel: [Drawn]) {
   claim every drawn in old parallel { parallel.has(drawn) }
   claim every later in 0..parallel.size {
     every earlier in 0..later {
-      not parallel[later].track.offset.halves().is_less(parallel[earlier].track.offset.halves())
+      not parallel[later].track.offset.quarters().is_less(parallel[earlier].track.offset.quarters())
     }
   }
 
@@ -212,8 +212,16 @@ fn sort_by_offset(edit parallel: [Drawn]) {
       }
     }
   } by {
-    exact.order_is_total(a.track.offset.halves(), b.track.offset.halves(), c.track.offset.halves())
-    exact.order_is_total(b.track.offset.halves(), a.track.offset.halves(), c.track.offset.halves())
+    exact.order_is_total(
+      a.track.offset.quarters(),
+      b.track.offset.quarters(),
+      c.track.offset.quarters(),
+    )
+    exact.order_is_total(
+      b.track.offset.quarters(),
+      a.track.offset.quarters(),
+      c.track.offset.quarters(),
+    )
   }
 
   parallel.sort_with((a, b) => a.track.offset.is_below(b.track.offset))
@@ -256,13 +264,13 @@ fn parallel_tracks(by_track: Map<Track, List<Segment>>, axis: Axis) -> List<Draw
 
   prove every later in 0..parallel.size {
     every earlier in 0..later {
-      parallel[earlier].track.offset.halves().is_less(parallel[later].track.offset.halves())
+      parallel[earlier].track.offset.quarters().is_less(parallel[later].track.offset.quarters())
     }
   } by {
     exact.order_is_total(
-      parallel[earlier].track.offset.halves(),
-      parallel[later].track.offset.halves(),
-      exact.zero.halves(),
+      parallel[earlier].track.offset.quarters(),
+      parallel[later].track.offset.quarters(),
+      exact.zero.quarters(),
     )
   }
 
@@ -293,11 +301,11 @@ fn tracks_across(span: Segment, axis: Axis, parallel: [Drawn]) -> [Drawn] {
   claim never panics
   claim every drawn in result {
     parallel.has(drawn)
-      and is_between(span.from.offset(axis), drawn.track.offset.halves(), span.to.offset(axis))
+      and is_between(span.from.offset(axis), drawn.track.offset.quarters(), span.to.offset(axis))
   }
 
   claim every drawn in parallel {
-    if is_between(span.from.offset(axis), drawn.track.offset.halves(), span.to.offset(axis)) {
+    if is_between(span.from.offset(axis), drawn.track.offset.quarters(), span.to.offset(axis)) {
       result.has(drawn)
     }
   }
@@ -306,16 +314,16 @@ fn tracks_across(span: Segment, axis: Axis, parallel: [Drawn]) -> [Drawn] {
   b = Track.through(span.to, axis).offset
   (low, high) = if a.is_below(b) { (a, b) } else { (b, a) }
   prove every offset: Surd {
-    is_between(a.halves(), offset.halves(), b.halves())
+    is_between(a.quarters(), offset.quarters(), b.quarters())
         == (not offset.is_below(low) and not high.is_below(offset))
       and not (offset.is_below(low) and high.is_below(offset))
   } by {
-    exact.order_is_total(a.halves(), offset.halves(), b.halves())
-    exact.order_is_total(b.halves(), offset.halves(), a.halves())
-    exact.order_is_total(a.halves(), b.halves(), offset.halves())
-    exact.order_is_total(offset.halves(), a.halves(), b.halves())
-    exact.order_is_total(offset.halves(), b.halves(), a.halves())
-    exact.order_is_total(b.halves(), a.halves(), offset.halves())
+    exact.order_is_total(a.quarters(), offset.quarters(), b.quarters())
+    exact.order_is_total(b.quarters(), offset.quarters(), a.quarters())
+    exact.order_is_total(a.quarters(), b.quarters(), offset.quarters())
+    exact.order_is_total(offset.quarters(), a.quarters(), b.quarters())
+    exact.order_is_total(offset.quarters(), b.quarters(), a.quarters())
+    exact.order_is_total(b.quarters(), a.quarters(), offset.quarters())
   }
 
   prove every later in 0..parallel.size {
@@ -327,9 +335,9 @@ fn tracks_across(span: Segment, axis: Axis, parallel: [Drawn]) -> [Drawn] {
     }
   } by {
     (first, second) =
-      (parallel[earlier].track.offset.halves(), parallel[later].track.offset.halves())
-    exact.order_is_total(first, second, low.halves())
-    exact.order_is_total(high.halves(), first, second)
+      (parallel[earlier].track.offset.quarters(), parallel[later].track.offset.quarters())
+    exact.order_is_total(first, second, low.quarters())
+    exact.order_is_total(high.quarters(), first, second)
   }
 
   start = parallel.partition_point(drawn => drawn.track.offset.is_below(low))
