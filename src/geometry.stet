@@ -66,6 +66,10 @@ pub fn Point.can_end_line(self) -> Bool {
   largest <= max_reach and @x.whole % 2 == 0 and roots % 2 == 0
 }
 
+pub fn Point.plus(self, other: Point) -> Point {
+  Point { x: @x.plus(other.x), y: @y.plus(other.y) }
+}
+
 pub fn Point.minus(self, other: Point) -> Point {
   Point { x: @x.minus(other.x), y: @y.minus(other.y) }
 }

@@ -1,0 +1,97 @@
+// Works out where the edges of a band stop, at an end, a bend or a crossing.
+import ./exact { Surd }
+import ./geometry { Direction, Point }
+
+// As one looks out along an arm. `sign` is the way to turn, to get to that side.
+pub table Side | sign: Int {
+  left         | 1
+  right        | -1
+}
+
+pub fn Side.other(self) -> Side {
+  if self is :left { :right } else { :left }
+}
+
+// An end, a bend or a crossing, with the directions of its arms. Only a crossing has any `under`.
+pub data Joint {
+  point: Point,
+  half_width: Surd,
+  top: List<Direction> = [],
+  under: List<Direction> = [],
+}
+
+// Eighths of a turn from an arm to the next of these on one side. With none, it's a full turn.
+fn gap(directions: [Direction], arm: Direction, side: Side) -> Int {
+  for eighths in 1..8 {
+    if directions.has(geometry.turn(arm, side.sign * eighths)) { return eighths }
+  }
+
+  8
+}
+
+type Opening = Int where 1 <= it <= 7
+
+// How far along two arms their facing edges meet, if the arms are this many eighths apart. It's
+// half the width times the cotangent of half the angle.
+fn setback(half_width: Surd, opening: Opening) -> Surd {
+  (whole, root) = match opening {
+    1 => (1, 1)
+    2 => (1, 0)
+    3 => (-1, 1)
+    4 => (0, 0)
+    5 => (1, -1)
+    6 => (-1, 0)
+    else => (-1, -1)
+  }
+
+  half_width.times(whole).plus(half_width.times_root_two().times(root))
+}
+
+// Where an arm's edge meets that of a band which is `opening` further around on that side.
+fn Joint.miter(self, arm: Direction, side: Side, opening: Opening) -> Point {
+  offset = Point { x: setback(@half_width, opening), y: @half_width.times(side.sign) }
+  @point.plus(offset.turned(arm))
+}
+
+// An edge meets a line through the joint just where it meets its own mirror image in that line.
+fn Joint.cut_by_line(self, arm: Direction, side: Side, eighths: Int) -> Point {
+  @miter(arm, side, 2 * eighths)
+}
+
+fn Joint.top_corners(self, arm: Direction, side: Side) -> List<Point> {
+  if @top.size == 1 { return [@cut_by_line(arm, side, 2)] }
+  [@miter(arm, side, gap(@top, arm, side))]
+}
+
+// The arm lies between the two that are on top, which are `near` and `far` from it.
+fn Joint.under_corners(self, arm: Direction, side: Side) -> List<Point> {
+  (near, far) = (gap(@top, arm, side), gap(@top, arm, side.other()))
+  above = geometry.turn(arm, side.sign * near)
+
+  // This edge never meets the nearer arm's, so it runs on to the further one's.
+  if near >= 4 { return [@miter(arm, side, 4 - far)] }
+  if far >= 4 { return [@miter(arm, side, near)] }
+  [@miter(arm, side, near)] + @top_corners(above, side.other())
+}
+
+// The corners of a strap's outline, from where one edge of an arm stops, in toward the other edge.
+pub fn Joint.corners(self, arm: Direction, side: Side) -> List<Point> {
+  if @under.has(arm) { @under_corners(arm, side) } else { @top_corners(arm, side) }
+}
+
+// How far out along an arm its edge begins to show, which is beyond any strap that stops against
+// it.
+pub fn Joint.edge_start(self, arm: Direction, side: Side) -> Surd {
+  var corners: List<Point> = [@corners(arm, side)[0]]
+  if @top.has(arm) and not @under.is_empty() {
+    corners += @under_corners(geometry.turn(arm, side.sign * gap(@under, arm, side)), side.other())
+  }
+
+  offsets = corners.map(corner => corner.minus(@point).turned(geometry.turn(0, -arm)))
+  var start = offsets[0].x
+  for offset in offsets {
+    if offset.y == offsets[0].y and start.is_below(offset.x) { start = offset.x }
+  }
+
+  start
+}
