@@ -233,6 +233,11 @@ pub fn Segment.length(self) -> Surd {
   if y == exact.zero { width } else { width.times_root_two() }
 }
 
+pub fn Segment.middle(self) -> Point {
+  Point { x, y } = @from.plus(@to)
+  Point { x: x.half(), y: y.half() }
+}
+
 // The same segment, with its ends in the order of `is_before`.
 pub fn Segment.ordered(self) -> Segment {
   if @from.is_before(@to) { self } else { Segment { from: @to, to: @from } }

@@ -7,10 +7,13 @@ import ./weave { Ribbon, Stop }
 // A loop is a closed ribbon that never goes under. Its first point is also its last.
 pub data Strap { points: List<Point>, is_loop: Bool }
 
+// All of a strap's stops, where they lie in the panel. A loop's first point is also its last.
+pub data Course { points: List<Point>, is_loop: Bool }
+
 // Leaves out the crossings that a strap goes straight over.
-fn ends_and_bends(stops: [Stop]) -> List<Point> {
-  legs = geometry.joined(stops.map(stop => stop.point))
-  var points: List<Point> = [stops[0].point]
+fn ends_and_bends(stops: [Point]) -> List<Point> {
+  legs = geometry.joined(stops)
+  var points: List<Point> = [stops[0]]
   for index, leg in legs {
     if legs.get(index + 1) is some(next) and next.direction() == leg.direction() { continue }
     points.push(leg.to)
@@ -19,25 +22,35 @@ fn ends_and_bends(stops: [Stop]) -> List<Point> {
   points
 }
 
-fn cut_at_unders(stops: [Stop]) -> List<Strap> {
-  var straps = List<Strap>(), start = 0
+fn cut_at_unders(stops: [Stop]) -> List<Course> {
+  var found = List<Course>(), start = 0
   for end in 1..stops.size {
     if stops[end].level != :under and end < stops.size - 1 { continue }
-    points = shape.standard_strap(ends_and_bends(stops[start..end + 1]))
-    straps.push(Strap { points, is_loop: false })
+    found.push(Course { points: stops[start..end + 1].map(stop => stop.point), is_loop: false })
     start = end
   }
 
-  straps
+  found
 }
 
-pub fn cut(ribbon: Ribbon) -> List<Strap> {
+pub fn courses(ribbon: Ribbon) -> List<Course> {
   stops = ribbon.stops
   if not ribbon.is_closed { return cut_at_unders(stops) }
   if stops.find_where(stop => stop.level == :under) is some(first) {
     return cut_at_unders(stops[first..] + stops[..first + 1])
   }
 
-  ring = shape.standard_loop(stops.map(stop => stop.point))
-  [Strap { points: shape.closed(ring), is_loop: true }]
+  [Course { points: ribbon.course(), is_loop: true }]
 }
+
+fn Course.standard(self) -> Strap {
+  points = if @is_loop {
+    shape.closed(shape.standard_loop(@points[..@points.size - 1]))
+  } else {
+    shape.standard_strap(ends_and_bends(@points))
+  }
+
+  Strap { points, is_loop: @is_loop }
+}
+
+pub fn cut(ribbon: Ribbon) -> List<Strap> { courses(ribbon).map(course => course.standard()) }
