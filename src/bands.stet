@@ -4,10 +4,12 @@ import ./geometry { Point, Segment }
 import ./joints { Joint, Side }
 import ./shape { Ring, Shape }
 import ./straps { Course }
+import ./tracks
 import ./weave { Ribbon }
 
 pub table Trouble | reason: Str {
   edge_shrinks    | "an edge of a band would shrink to nothing"
+  bands_touch     | "bands would overlap or touch away from a crossing"
 }
 
 // Why the ribbons can't have their width, and a point near the trouble.
@@ -35,9 +37,12 @@ fn find_joints(ribbons: [Ribbon], width: Surd) -> Joints {
   found
 }
 
+// A point of a strap's outline, and the end, bend or crossing that it belongs to.
+data Corner { point: Point, joint: Point }
+
 // The corners along the right of some points of a ribbon. So the strap is on their left.
-fn right_edge(joints: Joints, points: [Point]) -> List<Point> {
-  var corners = List<Point>()
+fn right_edge(joints: Joints, points: [Point]) -> List<Corner> {
+  var corners = List<Corner>()
   for edge in geometry.joined(points) {
     (from, to) = (joints[edge.from], joints[edge.to])
     (ahead, back) = (edge.direction(), geometry.opposite(edge.direction()))
@@ -45,25 +50,66 @@ fn right_edge(joints: Joints, points: [Point]) -> List<Point> {
       fail TooWide { trouble: :edge_shrinks, point: edge.middle() }
     }
 
-    corners += from.corners(ahead, :right).reversed()
-    corners += to.corners(back, :left)
+    for point in from.corners(ahead, :right).reversed() {
+      corners.push(Corner { point, joint: from.point })
+    }
+
+    for point in to.corners(back, :left) { corners.push(Corner { point, joint: to.point }) }
   }
 
   corners
 }
 
 // A loop has a ring on each side. Any other strap has one, which goes out and comes back.
-fn rings_around(joints: Joints, course: Course) -> List<List<Point>> {
+fn rings_around(joints: Joints, course: Course) -> List<List<Corner>> {
   out = right_edge(joints, course.points)
   back = right_edge(joints, course.points.reversed())
   if course.is_loop { [out, back] } else { [out + back] }
 }
 
+// A side of an outline, and the joints that its two ends belong to.
+data Cut { segment: Segment, joints: (Point, Point) }
+  where segment.from.can_end_line() and segment.to.can_end_line()
+
+fn cuts_around(ring: [Corner]) -> List<Cut> {
+  var cuts = List<Cut>()
+  for index, from in ring {
+    to = ring[(index + 1) % ring.size]
+    if from.point == to.point { continue }
+    segment = Segment { from: from.point, to: to.point }
+    cuts.push(Cut { segment, joints: (from.joint, to.joint) })
+  }
+
+  cuts
+}
+
+// Outlines may meet only as a joint lays them out. So each corner belongs to just one joint, and a
+// side meets others only at the corners of its own joints.
+fn refuse_touching(rings: [List<Corner>]) {
+  var joint_at = Map<Point, Point>()
+  for ring in rings {
+    for corner in ring {
+      if joint_at.get_or_insert(corner.point, corner.joint) != corner.joint {
+        fail TooWide { trouble: :bands_touch, point: corner.point }
+      }
+    }
+  }
+
+  cuts = rings.flat_map(cuts_around)
+  by_axis = tracks.drawn_tracks(cuts.map(cut => cut.segment))
+  for cut in cuts {
+    for point in tracks.stops_on(cut.segment, by_axis) {
+      joint = joint_at.get(point)
+      if joint != cut.joints.0 and joint != cut.joints.1 {
+        fail TooWide { trouble: :bands_touch, point }
+      }
+    }
+  }
+}
+
 // Leaves out repeats, and the points that the outline goes straight through.
-fn true_corners(points: [Point]) -> Ring {
-  var path = shape.closed(points)
-  path.dedup()
-  sides = geometry.joined(path)
+fn true_corners(corners: [Corner]) -> Ring {
+  sides = cuts_around(corners).map(cut => cut.segment)
   var ring = Ring()
   for index, side in sides {
     before = sides[(index - 1).floor_mod(sides.size)]
@@ -73,7 +119,7 @@ fn true_corners(points: [Point]) -> Ring {
   ring
 }
 
-fn tile_within(rings: [List<Point>]) -> Shape {
+fn tile_within(rings: [List<Corner>]) -> Shape {
   parts = rings.map(ring => Shape { outline: true_corners(ring), holes: [] })
   [first, second] = parts else return parts[0]
   (outer, inner) = if first.area().is_below(second.area()) {
@@ -88,5 +134,7 @@ fn tile_within(rings: [List<Point>]) -> Shape {
 // Returns each strap where it lies in the panel, or fails with TooWide.
 pub fn cut_straps(ribbons: [Ribbon], width: Surd) -> List<Shape> {
   joints = find_joints(ribbons, width)
-  ribbons.flat_map(straps.courses).map(course => tile_within(rings_around(joints, course)))
+  outlines = ribbons.flat_map(straps.courses).map(course => rings_around(joints, course))
+  refuse_touching(outlines.flat_map(rings => rings))
+  outlines.map(tile_within)
 }

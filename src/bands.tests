@@ -51,3 +51,50 @@ test "nor between a crossing and an end, whether it's over or under there" {
   expect cut_straps(ribbons, Surd(4, 0)) fails TooWide { trouble: :edge_shrinks, point }
     and point == at(1, 0)
 }
+
+fn unwoven(points: [(Int, Int)]) -> Ribbon {
+  stops = points.map(((x, y)) => weave.Stop { point: at(x, y), level: none })
+  Ribbon { stops, is_closed: false }
+}
+
+// The ribbons can be cut at a hair under this width, but not at it or over it.
+fn expect_touch_at(ribbons: [Ribbon], width: Surd) {
+  hair = Surd(99, -70)
+  expect cut_straps(ribbons, width.minus(hair)).size >= ribbons.size
+  expect cut_straps(ribbons, width) fails TooWide { trouble: :bands_touch, .. }
+  expect cut_straps(ribbons, width.plus(hair)) fails TooWide { trouble: :bands_touch, .. }
+}
+
+test "bands may not touch side by side, end to side or corner to corner" {
+  other = each(
+    unwoven([(0, 2), (9, 2)]),
+    unwoven([(3, 2), (6, 2)]),
+    unwoven([(4, 1), (4, 9)]),
+    unwoven([(9, 2), (18, 2)]),
+  )
+  expect_touch_at([unwoven([(0, 0), (9, 0)]), other], Surd(2, 0))
+}
+
+test "nor may a miter touch another band" {
+  ribbons = [unwoven([(-9, 0), (9, 0)]), unwoven([(-5, 6), (0, 1), (5, 6)])]
+  expect_touch_at(ribbons, Surd(-2, 2))
+}
+
+test "nor may a band touch itself" {
+  expect_touch_at([unwoven([(0, 0), (9, 0), (9, 9), (4, 9), (4, 1)])], Surd(2, 0))
+}
+
+test "a miter may not poke through the end of the strap that's under it" {
+  crossing = at(0, 0)
+  var (over, under) = (unwoven([(9, 0), (0, 0), (0, 9)]), unwoven([(-1, -1), (0, 0), (9, 9)]))
+  over.stops[1] = weave.Stop { point: crossing, level: :over }
+  under.stops[1] = weave.Stop { point: crossing, level: :under }
+  expect_touch_at([over, under], Surd(2, 0))
+}
+
+test "a strap may stop against its own side" {
+  var curl = unwoven([(-9, 0), (0, 0), (9, 0), (9, 9), (0, 9), (0, 0), (0, -9)])
+  curl.stops[1].level = :over
+  curl.stops[5].level = :under
+  expect summary(cut_straps([curl], Surd(2, 0))) == "16/4 88/10"
+}

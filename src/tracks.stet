@@ -476,3 +476,12 @@ pub fn stops(track: Track, span: Segment, by_axis: [List<Drawn>]) -> List<Point>
   prove points.has(span.from) and points.has(span.to)
   points
 }
+
+// The same, for any line.
+pub fn stops_on(line: Segment, by_axis: [List<Drawn>]) -> List<Point> {
+  proved require line.is_within_limit() and are_by_axis(by_axis)
+  claim never panics
+
+  (track, span) = placed(line)
+  stops(track, span, by_axis)
+}
