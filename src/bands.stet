@@ -17,7 +17,9 @@ pub data TooWide { trouble: Trouble, point: Point }
 
 type Joints = Map<Point, Joint>
 
-fn find_joints(ribbons: [Ribbon], width: Surd) -> Joints {
+fn find_joints(ribbons: [Ribbon], width: Surd, borders: [Segment]) -> Joints {
+  proved require every line in borders { line.is_within_limit() }
+
   var found = Joints()
   for ribbon in ribbons {
     for index, edge in geometry.joined(ribbon.course()) {
@@ -33,6 +35,9 @@ fn find_joints(ribbons: [Ribbon], width: Surd) -> Joints {
       }
     }
   }
+
+  by_axis = tracks.drawn_tracks(borders)
+  for point, edit joint in found { joint.borders = tracks.directions_from(point, by_axis) }
 
   found
 }
@@ -132,8 +137,10 @@ fn tile_within(rings: [List<Corner>]) -> Shape {
 }
 
 // Returns each strap where it lies in the panel, or fails with TooWide.
-pub fn cut_straps(ribbons: [Ribbon], width: Surd) -> List<Shape> {
-  joints = find_joints(ribbons, width)
+pub fn cut_straps(ribbons: [Ribbon], width: Surd, borders: [Segment]) -> List<Shape> {
+  proved require every line in borders { line.is_within_limit() }
+
+  joints = find_joints(ribbons, width, borders)
   outlines = ribbons.flat_map(straps.courses).map(course => rings_around(joints, course))
   refuse_touching(outlines.flat_map(rings => rings))
   outlines.map(tile_within)

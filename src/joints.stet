@@ -18,6 +18,7 @@ pub data Joint {
   half_width: Surd,
   top: List<Direction> = [],
   under: List<Direction> = [],
+  borders: List<Direction> = [],
 }
 
 // Eighths of a turn from an arm to the next of these on one side. With none, it's a full turn.
@@ -58,7 +59,34 @@ fn Joint.cut_by_line(self, arm: Direction, side: Side, eighths: Int) -> Point {
   @miter(arm, side, 2 * eighths)
 }
 
+// Whether the ribbon with these arms ends on a border or turns back from it, without running along
+// it, and has at most half a turn of room.
+fn Joint.is_held_by_border(self, arms: [Direction]) -> Bool {
+  (left, right) = (gap(@borders, arms[0], :left), gap(@borders, arms[0], :right))
+  left + right <= 4
+    and not @borders.has(arms[0])
+    and arms[1..].all(
+      arm => gap([arm], arms[0], :left) < left or gap([arm], arms[0], :right) < right
+    )
+}
+
+// Whether this edge of the ribbon with these arms runs up to a border, and is cut flush with it.
+fn Joint.is_flush(self, arms: [Direction], arm: Direction, side: Side) -> Bool {
+  @is_held_by_border(arms) and gap(@borders, arm, side) < gap(arms, arm, side)
+}
+
+// A strap that leaves along the border needs the miter above it to stop against.
+fn Joint.is_top_flush(self, arm: Direction, side: Side) -> Bool {
+  @is_flush(@top, arm, side) and not [Side.left, Side.right].any(way => {
+    @under.has(geometry.turn(arm, way.sign * gap(@borders, arm, way)))
+  })
+}
+
 fn Joint.top_corners(self, arm: Direction, side: Side) -> List<Point> {
+  if @is_top_flush(arm, side) {
+    return [@cut_by_line(arm, side, gap(@borders, arm, side)), @point]
+  }
+
   if @top.size == 1 { return [@cut_by_line(arm, side, 2)] }
   [@miter(arm, side, gap(@top, arm, side))]
 }
@@ -67,6 +95,15 @@ fn Joint.top_corners(self, arm: Direction, side: Side) -> List<Point> {
 fn Joint.under_corners(self, arm: Direction, side: Side) -> List<Point> {
   (near, far) = (gap(@top, arm, side), gap(@top, arm, side.other()))
   above = geometry.turn(arm, side.sign * near)
+
+  // A ribbon that turns back at a crossing has another arm between its own, so they're each an
+  // eighth from a straight border. If it's above, this strap stops against its flush cut.
+  if @is_top_flush(above, side.other()) { return [@cut_by_line(arm, side, near - 1)] }
+
+  // If it's this ribbon, the edge may reach the border before the band above.
+  if @is_flush(@under, arm, side) and near > 2 {
+    return [@cut_by_line(arm, side, 1), @cut_by_line(geometry.turn(arm, -side.sign), side, 2)]
+  }
 
   // This edge never meets the nearer arm's, so it runs on to the further one's.
   if near >= 4 { return [@miter(arm, side, 4 - far)] }

@@ -41,3 +41,49 @@ test "an edge that's on top shows from where the strap beside it leaves" {
   expect joint([0, 4], [1, 5]).edge_start(0, :right) == Surd(-1, 1)
   expect joint([0, 2], [1, each(3, 4)]).edge_start(0, :right) == Surd(-1, 0)
 }
+
+fn bordered(top: [Direction], under: [Direction], borders: [Direction]) -> Joint {
+  Joint { ..joint(top, under), borders }
+}
+
+test "an end is cut flush with a border, or pointed to fit its corner" {
+  expect bordered([1], [], [0, 4]).tip(1) == "(-√2, 0) (0, 0) (√2, 0)"
+  expect bordered([1], [], [0, 2, 5]).tip(1) == "(0, √2) (0, 0) (√2, 0)"
+  expect bordered([2], [], [0, 3]).tip(2) == "(-1, 1) (0, 0) (1, 0)"
+}
+
+test "a bend that turns back from a border loses its miter" {
+  expect bordered([1, 3], [], [0, 4]).tip(1) == "(0, √2) (0, 0) (√2, 0)"
+  expect bordered([1, 2], [], [0, 4]).tip(2) == "(-1, 0) (0, 0) (1, 1+√2)"
+}
+
+test "a border trims nothing if it's run along, is passed, stops, or leaves over 180°" {
+  (top, borders): (List<Direction>, List<Direction>) = each(
+    ([0], [0, 4]),
+    ([1], [0, 1, 2]),
+    ([0, 2], [0, 4]),
+    ([2, 4], [0, 4]),
+    ([1, 6], [0, 4]),
+    ([1, 3], [0, 2, 4]),
+    ([2], [0]),
+    ([2], [0, 5]),
+    ([1, 3], [0, 5]),
+  )
+
+  for arm in top {
+    expect bordered(top, [], borders).tip(arm) == joint(top, []).tip(arm)
+  }
+}
+
+test "a ribbon that turns back at a crossing is cut flush, whether it's over or under" {
+  over = bordered([1, 3], [2, 6], [0, 4])
+  expect over.tip(1) == "(0, √2) (0, 0) (√2, 0)" and over.tip(6) == "(1, 0) (-1, 0)"
+  expect bordered([1, 3], [2, 7], [0, 4]).tip(7) == "(√2, 0) (-√2, 0)"
+  expect bordered([2, 6], [1, 3], [0, 4]).tip(1) == "(1, 1+√2) (1, 0) (√2, 0)"
+}
+
+test "but it keeps its miter for a strap that leaves along the border" {
+  for arm in [0, 1, 2, 3] {
+    expect bordered([1, 3], [0, 2], [0, 4]).tip(arm) == joint([1, 3], [0, 2]).tip(arm)
+  }
+}

@@ -1,6 +1,6 @@
 // Merges lines that overlap into spans, and finds where the spans meet.
 import ./exact { Surd, Value }
-import ./geometry { Axis, Point, Segment, Track }
+import ./geometry { Axis, Direction, Point, Segment, Track }
 
 // The drawn parts of a track, in order, with a gap between each and the next.
 pub type Drawn { pub readonly track: Track, pub readonly spans: List<Segment> }
@@ -484,4 +484,20 @@ pub fn stops_on(line: Segment, by_axis: [List<Drawn>]) -> List<Point> {
 
   (track, span) = placed(line)
   stops(track, span, by_axis)
+}
+
+// The directions that lines take from a point.
+pub fn directions_from(point: Point, by_axis: [List<Drawn>]) -> List<Direction> {
+  var directions = List<Direction>()
+  for axis, parallel in by_axis {
+    track = Track.through(point, axis)
+    at = parallel.partition_point(drawn => drawn.track.offset.is_below(track.offset))
+    drawn = parallel.get(at) else continue
+    if drawn.track != track or not drawn.has(point) { continue }
+    span = drawn.spans[drawn.spans.partition_point(span => span.to.is_before(point))]
+    if point != span.to { directions.push(track.forward()) }
+    if point != span.from { directions.push(geometry.opposite(track.forward())) }
+  }
+
+  directions
 }
