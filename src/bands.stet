@@ -7,9 +7,12 @@ import ./straps { Course }
 import ./tracks
 import ./weave { Ribbon }
 
-pub table Trouble | reason: Str {
-  edge_shrinks    | "an edge of a band would shrink to nothing"
-  bands_touch     | "bands would overlap or touch away from a crossing"
+pub table Trouble   | reason: Str {
+  edge_shrinks      | "an edge of a band would shrink to nothing"
+  bands_touch       | "bands would overlap or touch away from a crossing"
+  piece_vanishes    | "a piece would vanish"
+  piece_comes_apart | "a piece would come apart"
+  piece_closed_off  | "a new piece would be closed off"
 }
 
 // Why the ribbons can't have their width, and a point near the trouble.

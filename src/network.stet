@@ -339,6 +339,18 @@ pub fn Network.edge(self, arm: Arm) -> Segment {
   Segment { from: @point(arm.node), to: @point(@far_end(arm).node) }
 }
 
+// The arms that lead straight from one node to another, which have to be joined.
+pub fn Network.arms_along(self, line: Segment) -> List<Arm> {
+  direction = line.direction()
+  var arms = List<Arm>(), node = @find(line.from) else panic("a line starts at a node")
+  while @point(node) != line.to {
+    arms.push(Arm { node, direction })
+    node = @far_end(Arm { node, direction }).node
+  }
+
+  arms
+}
+
 // The way around one side of a connected set of lines, keeping the background on the left.
 pub data Walk { arms: List<Arm> }
 

@@ -54,14 +54,20 @@ fn find_islands(lines: Network, walks: [Walk]) -> List<Island> {
   islands
 }
 
-// Returns each piece where it lies in the panel.
-pub fn enclosed_by(segments: [Segment]) -> List<Shape> {
+// `piece_beside` has the piece that's on the left of each walk, which is none for the open ground
+// around the panel.
+pub data Regions {
+  lines: Network,
+  walks: List<Walk>,
+  pieces: List<Shape>,
+  piece_beside: List<Size?>,
+}
+
+pub fn Regions.of(segments: [Segment]) -> Regions {
   proved require every segment in segments { segment.is_within_limit() }
 
   lines = Network.of(segments)
   walks = lines.walks()
-
-  // The piece that's on the left of each walk, which is none for the open ground around the panel.
   var pieces = List<Shape>(), piece_beside = List<Size?>.filled(walks.size, none)
   for index, walk in walks {
     if not walk.encloses() { continue }
@@ -77,5 +83,23 @@ pub fn enclosed_by(segments: [Segment]) -> List<Shape> {
     pieces[piece].holes.push(lines.corners(walks[island.walk]))
   }
 
+  Regions { lines, walks, pieces, piece_beside }
+}
+
+// The edges of each walk that's beside a piece, or beside the open ground.
+pub fn Regions.edges_around(self, piece: Size?) -> List<List<Segment>> {
+  var rings = List<List<Segment>>()
+  for index, walk in @walks {
+    if @piece_beside[index] == piece { rings.push(walk.arms.map(arm => @lines.edge(arm))) }
+  }
+
+  rings
+}
+
+// Returns each piece where it lies in the panel.
+pub fn enclosed_by(segments: [Segment]) -> List<Shape> {
+  proved require every segment in segments { segment.is_within_limit() }
+
+  Regions { pieces, .. } = take Regions.of(segments)
   pieces
 }

@@ -1,7 +1,7 @@
 // Tells which tiles are the same. A tile may be slid and turned, but not flipped, since only one
 // side is glazed.
 import ./exact { Measure, Value }
-import ./geometry { Point }
+import ./geometry { Point, Segment }
 
 // The corners of a closed figure. A corner can appear twice, at the foot of a slit.
 pub type Ring = List<Point>
@@ -131,6 +131,11 @@ pub fn Shape.mirrored(self) -> Shape {
 
 // The ring's corners, with the first one again at the end.
 pub fn closed(ring: [Point]) -> List<Point> { ring + [ring[0]] }
+
+// The tile is on the left of each side.
+pub fn Shape.sides(self) -> List<Segment> {
+  ([@outline] + @holes).flat_map(ring => geometry.joined(closed(ring)))
+}
 
 // The standard position of a strap, whichever end it's followed from. If its ends are at one point,
 // it's still cut open there.
