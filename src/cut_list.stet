@@ -2,6 +2,7 @@
 import ./design { Design }
 import ./exact { Measure, Surd }
 import ./geometry
+import ./inlay { Inlay }
 import ./pieces
 import ./shape { Shape }
 import ./straps { Strap }
@@ -11,16 +12,19 @@ pub data Counted<T> { kind: T, count: Int }
 
 pub data RibbonKind { length: Surd, is_closed: Bool }
 
-// All the pieces of one shape, and where each lies. `mirror` is the position in the list of the
-// kind that's its mirror image, unless it's its own.
-pub data PieceKind { standard: Shape, placed: List<Shape>, mirror: Size? }
+// All the tiles of one shape, and where each lies. `mirror` is the position in the same table of
+// the kind that's its mirror image, if there is one and it isn't its own.
+pub data TileKind { standard: Shape, placed: List<Shape>, mirror: Size? }
+
+// Without a width, a strap is only its center line.
+pub type Straps = center_lines(List<Counted<Strap>>) | tiles(width: Surd, kinds: List<TileKind>)
 
 // Each list has its largest kind first.
 pub data CutList {
   crossings: Int,
   ribbons: List<Counted<RibbonKind>>,
-  straps: List<Counted<Strap>>,
-  pieces: List<PieceKind>,
+  straps: Straps,
+  pieces: List<TileKind>,
 }
 
 fn tally<T: Key + Copy + Owned>(items: [T]) -> Map<T, Int> {
@@ -90,14 +94,15 @@ fn largest_first(by_shape: Map<Shape, List<Shape>>) -> List<(Measure, Shape, Lis
   groups
 }
 
+// With a width the panel needn't have a tile's mirror image, since a mirror swaps over and under.
 fn find_mirror(standard: Shape, positions: Map<Shape, Size>) -> Size? {
   image = standard.mirrored().standard()
-  mirror = positions.get(image) else panic("a panel has each piece's mirror image")
+  mirror = try positions.get(image)
   if image == standard { none } else { mirror }
 }
 
-fn sort_pieces(placed: [Shape]) -> List<PieceKind> {
-  // No piece is left out or counted twice, and a tile of its kind's shape can stand in for it.
+fn sort_tiles(placed: [Shape]) -> List<TileKind> {
+  // No tile is left out or counted twice, and a tile of its kind's shape can stand in for it.
   claim result.sum(kind => kind.placed.size) == placed.size
   claim every piece in placed {
     any kind in result { kind.placed.has(piece) }
@@ -111,7 +116,7 @@ fn sort_pieces(placed: [Shape]) -> List<PieceKind> {
   var positions = Map<Shape, Size>()
   for index, group in groups { positions[group.1] = index }
 
-  kinds = groups.map(((_, standard, group)) => PieceKind {
+  kinds = groups.map(((_, standard, group)) => TileKind {
     standard,
     placed: group,
     mirror: find_mirror(standard, positions),
@@ -129,19 +134,33 @@ fn kind_of(ribbon: Ribbon) -> RibbonKind {
   RibbonKind { length: geometry.length_along(ribbon.course()), is_closed: ribbon.is_closed }
 }
 
-// `ribbons` is the design's weave.
+fn straps_and_pieces(design: Design, ribbons: [Ribbon]) -> (Straps, List<Shape>) {
+  if design.width is some(width) {
+    inlay = Inlay.of(design, ribbons, width)
+    return (:tiles(width, sort_tiles(inlay.straps)), take inlay.pieces)
+  }
+
+  rows = longest_first(ribbons.flat_map(straps.cut), strap => geometry.length_along(strap.points))
+  (
+    :center_lines(rows),
+    pieces.enclosed_by(design.panel_lines(:ribbon) + design.panel_lines(:border)),
+  )
+}
+
+// `ribbons` is the design's weave. Fails with TooWide if they can't have the design's width.
 pub fn CutList.of(design: Design, ribbons: [Ribbon]) -> CutList {
-  lines = design.panel_lines(:ribbon) + design.panel_lines(:border)
+  claim if design.width is none { succeeds }
+
+  (strap_rows, placed) = straps_and_pieces(design, ribbons)
   CutList {
     crossings: ribbons.sum(ribbon => ribbon.levels().count(level => level is :over)),
     ribbons: longest_first(ribbons.map(kind_of), kind => kind.length),
-    straps: longest_first(
-      ribbons.flat_map(straps.cut),
-      strap => geometry.length_along(strap.points),
-    ),
-    pieces: sort_pieces(pieces.enclosed_by(lines)),
+    straps: strap_rows,
+    pieces: sort_tiles(placed),
   }
 }
+
+pub fn strap_label(position: Size) -> Text { "S{position + 1}" }
 
 // Kinds of piece are named A to Z, and then AA, AB and so on.
 pub fn label(position: Size) -> Text {

@@ -98,7 +98,9 @@ test "drawing a copy of each line as well changes no count" (sketch: Sketch, whi
   expect a.crossings == b.crossings and Set.of(a.ribbons) == Set.of(b.ribbons)
   expect Set.of(a.pieces.map(kind => (kind.standard, kind.placed.size)))
     == Set.of(b.pieces.map(kind => (kind.standard, kind.placed.size)))
-  expect Set.of(a.straps) == Set.of(b.straps)
+  expect a.straps is :center_lines(first)
+    and b.straps is :center_lines(second)
+    and Set.of(first) == Set.of(second)
 }
 
 expect [label(0), label(25), label(26), label(27), label(702)] == ["A", "Z", "AA", "AB", "AAA"]

@@ -10,7 +10,10 @@ pub type Role = ribbon | border
 pub data Line { segment: Segment, role: Role, line_number: Int }
   where segment.from.can_end_line() and segment.to.can_end_line()
 
-pub data Design { symmetry: Symmetry, lines: List<Line> }
+pub type Width = Surd where it.sign() > 0
+
+// With a width, all sizes are in millimeters.
+pub data Design { symmetry: Symmetry, lines: List<Line>, width: Width? = none }
 
 // What each point's numbers are multiplied by.
 type Factor = Int where 1 <= it <= max_part
@@ -22,6 +25,9 @@ pub type Mistake =
   | turns_twice
   | bad_scale
   | scale_twice
+  | bad_width
+  | no_width
+  | width_twice
   | bad_point
   | too_large
   | scaled_too_large(scale_line: Int)
@@ -34,11 +40,14 @@ pub type DesignError = on_line(line_number: Int, Mistake) | no_ribbons
 fn Mistake.message(self) -> Text {
   limit = "a number has to be within {max_part.with_commas()} of zero"
   match self {
-    :unknown_word => "expected `ribbon`, `border`, `turns` or `scale`"
+    :unknown_word => "expected `ribbon`, `border`, `turns`, `scale` or `width`"
     :bad_turns => "expected `turns 8` or `turns 4`"
     :turns_twice => "`turns` is given twice"
     :bad_scale => "expected `scale` and one whole number, which is at least 1"
     :scale_twice => "`scale` is given twice"
+    :bad_width => "expected a width such as `width 1 2`, which is 1+2√2"
+    :no_width => "the width has to be above zero"
+    :width_twice => "`width` is given twice"
     :bad_point => "expected a point such as (1 2, 3 0), which is x = 1+2√2 and y = 3"
     :too_large => limit
     :scaled_too_large(scale_line) => "{limit}, even after the `scale` on line {scale_line}"
@@ -130,6 +139,13 @@ fn parse_factor(edit scanner: scan.Scanner) -> Factor {
   Factor.of(factor) else fail Mistake.bad_scale
 }
 
+fn parse_width(edit scanner: scan.Scanner) -> Width {
+  whole = parse_number(edit scanner, :bad_width)
+  root = parse_number(edit scanner, :bad_width)
+  if scanner.skip_to_token() is not none { fail Mistake.bad_width }
+  Width.of(Surd(whole, root)) else fail Mistake.no_width
+}
+
 // The scale applies to the points above it too, so it's looked for first. A mistake in it is left
 // to be reported in its turn.
 fn find_scale(rows: [Str]) -> Scale? {
@@ -156,7 +172,7 @@ fn with_plain_breaks(text: Str) -> Text {
 pub fn parse(text: Str) -> Design {
   claim never panics
 
-  var symmetry: Symmetry? = none, lines = List<Line>()
+  var symmetry: Symmetry? = none, width: Width? = none, lines = List<Line>()
 
   // Some editors begin a file with a byte-order mark.
   plain = with_plain_breaks(text.trim_prefix("\u{feff}"))
@@ -174,6 +190,9 @@ pub fn parse(text: Str) -> Design {
       } else if word == "scale" {
         if scale is some(first) and first.line_number < line_number { fail Mistake.scale_twice }
         _ = parse_factor(edit scanner)
+      } else if word == "width" {
+        if width is not none { fail Mistake.width_twice }
+        width = parse_width(edit scanner)
       } else {
         role = Role.from_name(word) else fail Mistake.unknown_word
         for segment in parse_segments(edit scanner, scale) {
@@ -186,7 +205,7 @@ pub fn parse(text: Str) -> Design {
   }
 
   if not lines.any(line => line.role is :ribbon) { fail DesignError.no_ribbons }
-  Design { symmetry: symmetry else :eightfold, lines }
+  Design { symmetry: symmetry else :eightfold, lines, width }
 }
 
 // The panel's lines that have this role, with any repeats.

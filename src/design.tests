@@ -35,7 +35,7 @@ test "what's written reads back the same" (stroke: Stroke, symmetry: Symmetry) {
 test "each mistake is named, with its line" {
   expect complaint("") == "the design has no ribbons"
   expect complaint("border (0 0, 0 0) (1 0, 0 0)") == "the design has no ribbons"
-  expect complaint("\nstrap") == "line 2: expected `ribbon`, `border`, `turns` or `scale`"
+  expect complaint("\nstrap") == "line 2: expected `ribbon`, `border`, `turns`, `scale` or `width`"
   expect complaint(each("turns", "turns 6", "turns 4 4"))
     == "line 1: expected `turns 8` or `turns 4`"
   expect complaint("turns 4\nturns 4") == "line 2: `turns` is given twice"
@@ -135,4 +135,21 @@ test "the limit on numbers applies to a scale's products" {
   expect complaint("{ribbon}\nscale 500000000") == "accepted"
   expect complaint("{ribbon}\nscale 500000001")
     == "line 1: a number has to be within 1,000,000,000 of zero, even after the `scale` on line 2"
+}
+
+test "a width may come anywhere, and isn't scaled" {
+  ribbon = "ribbon (0 0, 0 0) (2 0, 0 0)"
+  expect parse(ribbon).width is none
+  expect parse("width 3 -2 # mm\nscale 5\n{ribbon}").width == Surd(3, -2)
+  expect parse("scale 5\n{ribbon}\nwidth 768398401 -543339720").width == Surd(768398401, -543339720)
+}
+
+test "each mistake in a width is named, with its line" {
+  expect complaint("\nwidth {each("", "8", "1.5 0", "1 2 3", "8 mm")}")
+    == "line 2: expected a width such as `width 1 2`, which is 1+2√2"
+  expect complaint("width {each("0 0", "-1 0", "1 -1", "-768398401 543339720")}")
+    == "line 1: the width has to be above zero"
+  expect complaint("width 1 0\nwidth 1 0") == "line 2: `width` is given twice"
+  expect complaint("width 0 1000000001")
+    == "line 1: a number has to be within 1,000,000,000 of zero"
 }

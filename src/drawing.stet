@@ -1,6 +1,6 @@
 // Draws the panel as an SVG picture, with a key to its pieces.
 import markup
-import ./cut_list { CutList, PieceKind }
+import ./cut_list { CutList, TileKind }
 import ./design { Design }
 import ./geometry { Point, Segment }
 import ./shape { Shape }
@@ -87,7 +87,7 @@ fn stroke(path: Str, color: Str, width: F64, cap: Str) -> Html {
 }
 
 // Mirror images share a glaze, so that the colors are as symmetric as the panel.
-fn glazes_of(kinds: [PieceKind]) -> List<Text> {
+fn glazes_of(kinds: [TileKind]) -> List<Text> {
   var colors = List<Text>(), used = 0
   for index, kind in kinds {
     if kind.mirror is some(other) and other < index {
@@ -103,7 +103,7 @@ fn glazes_of(kinds: [PieceKind]) -> List<Text> {
 
 // The design gives no width. This one keeps neighboring crossings apart, even at 45°, and leaves
 // some of every piece showing.
-fn clear_width(view: View, ribbons: [Ribbon], kinds: [PieceKind]) -> F64 {
+fn clear_width(view: View, ribbons: [Ribbon], kinds: [TileKind]) -> F64 {
   var width = widest_ribbon
   for ribbon in ribbons {
     for edge in geometry.joined(ribbon.course()) {
@@ -167,7 +167,7 @@ fn ribbon_layers(view: View, ribbons: [Ribbon], width: F64) -> List<Html> {
 }
 
 // The pieces share one scale, except that one that would be a speck is enlarged.
-fn key(kinds: [PieceKind], colors: [Text]) -> List<Html> {
+fn key(kinds: [TileKind], colors: [Text]) -> List<Html> {
   scales = kinds.map(kind => 0.68 * key_cell / extent(kind.standard.outline))
   shared_scale = scales.min() else return []
   var entries = List<Html>()

@@ -151,7 +151,7 @@ fn View.expect_ribbons(self, layers: [Str], ribbons: [Ribbon], warns: Bool) {
 
 // The key has the piece's own shape, not flipped, above its caption and in a cell of its own.
 // Returns the scale.
-fn expect_in_key(element: Str, caption: Str, index: Size, kind: PieceKind) -> F64 {
+fn expect_in_key(element: Str, caption: Str, index: Size, kind: TileKind) -> F64 {
   expect caption.ends_with(">{cut_list.label(index)} × {kind.placed.size}</text>")
   places = outlines(element)[0].places
   (west, east) = span(places.map(place => place.0))
@@ -181,13 +181,13 @@ fn View.leaves_showing(self, piece: Shape, width: F64) -> Bool {
 const warning = "Some details are too small to show"
 
 // Whether ribbons of this width leave little or nothing of some edge or piece.
-fn View.is_cramped(self, ribbons: [Ribbon], kinds: [PieceKind], width: F64) -> Bool {
+fn View.is_cramped(self, ribbons: [Ribbon], kinds: [TileKind], width: F64) -> Bool {
   edges = ribbons.flat_map(ribbon => geometry.joined(ribbon.course()))
   edges.any(edge => @scale * edge.length().to_float() < 3.0 * width)
     or kinds.any(kind => not @leaves_showing(kind.standard, 1.3 * width))
 }
 
-fn expect_colors(colors: [Str], kinds: [PieceKind]) {
+fn expect_colors(colors: [Str], kinds: [TileKind]) {
   var seen = List<Str>()
   for index, kind in kinds {
     if kind.mirror is some(other) { expect colors[index] == colors[other] }

@@ -67,7 +67,10 @@ fn counts(list: CutList) -> List<List<Int>> {
   [
     [list.crossings],
     list.ribbons.map(row => row.count).sorted(),
-    list.straps.map(row => row.count).sorted(),
+    match list.straps {
+      :center_lines(rows) => rows.map(row => row.count).sorted()
+      :tiles(_, kinds) => kinds.map(kind => kind.placed.size).sorted()
+    },
     list.pieces.map(kind => kind.placed.size).sorted(),
   ]
 }

@@ -102,7 +102,10 @@ fn run(options: Options) {
     fail Failure.refused(message)
   }
 
-  list = CutList.of(wedge, ribbons)
+  list = CutList.of(wedge, ribbons) catch refusal {
+    fail Failure.refused(report.too_wide_text(refusal))
+  }
+
   if options.drawing is some(file) {
     save_drawing(file.path(), drawing.panel(wedge, ribbons, list)) catch e {
       fail Failure.output_lost("the drawing wasn't saved: {e}")

@@ -2,6 +2,7 @@
 import server/scenarios { CommandResult, read_file, run_command, start_command }
 
 const star: [u8] = embed "../examples/star.txt"
+const star_and_cross: [u8] = embed "../examples/star-and-cross.txt"
 
 fn with_design(design: Str, scene: fn()) {
   scenarios.run(main, autostart: false, files: [("design", design)], scene)
@@ -213,4 +214,194 @@ test "a damaged design is listed or refused" (position: u16, new_byte: u8?) {
   }
 
   expect report.cut_list_text(CutList.of(wedge, ribbons)).contains("Pieces to cut")
+}
+
+test "a star with a width lists its straps and pieces as they're cut" with scenarios {
+  design = """
+    scale 60
+    width 8 0
+    ribbon (1 0, 0 0) (1 0, -1 1) (0 1, 0 0)
+    """
+  expect_list(design, """
+    Crossings: 8
+    Width: 8 mm
+
+    Ribbons: 2
+    count  length    about  form
+        2  480     480.000  closed
+
+    Straps to cut: 8
+    strap  count  area        about  sides and angles
+    S1         8  960-64√2  869.490  8√2, 135°, 112-64√2, 270°, 56√2, 45°, 8√2, 135°, 56√2, 90°, 128-64√2, 45°
+
+    Pieces to cut: 9
+    piece  count  area                about  sides and angles
+    A          1  -25088+25088√2  10391.790  8 × (-112+112√2, 135°)
+    B          8  10368-7168√2      230.917  112-64√2, 45°, -128+112√2, 45°, 112-64√2, 90°
+    """)
+}
+
+test "ribbons that end square on a border" with scenarios {
+  design = """
+    turns 4
+    width 4 0
+    ribbon (10 0, 0 0) (10 0, 30 0)
+    border (30 0, 0 0) (30 0, 30 0)
+    """
+  expect_list(design, """
+    Crossings: 4
+    Width: 4 mm
+
+    Ribbons: 4
+    count  length   about  form
+        4  60      60.000  open
+
+    Straps to cut: 8
+    strap  count  area    about  sides and angles
+    S1         4  152   152.000  2 × (4, 90°, 38, 90°)
+    S2         4  72     72.000  2 × (4, 90°, 18, 90°)
+
+    Pieces to cut: 9
+    piece  count  area    about  sides and angles
+    A          4  324   324.000  4 × (18, 90°)
+    B          4  288   288.000  2 × (16, 90°, 18, 90°)
+    C          1  256   256.000  4 × (16, 90°)
+    """)
+}
+
+test "ribbons that end on a border at a slant are cut flush" with scenarios {
+  design = """
+    turns 4
+    width 4 0
+    ribbon (0 0, 20 0) (40 0, 60 0)
+    ribbon (0 0, 20 0) (20 0, 0 0)
+    border (60 0, 0 0) (60 0, 60 0)
+    """
+  expect_list(design, """
+    Crossings: 4
+    Width: 4 mm
+
+    Ribbons: 4
+    count  length    about  form
+        4  100√2   141.421  open
+
+    Straps to cut: 8
+    strap  count  area        about  sides and angles
+    S1         4  -8+240√2  331.411  -4+60√2, 135°, 4√2, 45°, 60√2, 90°, 4, 90°
+    S2         4  -8+160√2  218.274  -4+40√2, 90°, 4, 90°, 40√2, 45°, 4√2, 135°
+
+    Pieces to cut: 9
+    piece  count  area           about  sides and angles
+    A          4  1804-200√2  1521.157  40√2, 135°, 20-2√2, 90°, 20-2√2, 135°, 40√2, 90°, -4+20√2, 90°
+    B          4  1608-160√2  1381.726  80-4√2, 45°, -4+40√2, 90°, -4+40√2, 45°
+    C          1  816-160√2    589.726  4 × (-4+20√2, 90°)
+    """)
+}
+
+test "a width in √2, with free ends" with scenarios {
+  design = """
+    width 0 2
+    ribbon (20 0, 0 0) (20 0, 30 0)
+    """
+  expect_list(design, """
+    Crossings: 16
+    Width: 2√2 mm
+
+    Ribbons: 8
+    count  length   about  form
+        8  60      60.000  open
+
+    Straps to cut: 24
+    strap  count  area       about  sides and angles
+    S1         8  76-4√2    70.343  2√2, 90°, -2+18√2, 135°, 4, 45°, -2+20√2, 90°
+    S2         8  -80+96√2  55.765  4, 45°, 48-19√2, 90°, 2√2, 90°, 48-21√2, 135°
+    S3         8  -4+20√2   24.284  2 × (2√2, 90°, 10-√2, 90°)
+
+    Pieces to cut: 9
+    piece  count  area             about  sides and angles
+    A          1  -3856+3536√2  1144.659  8 × (-44+42√2, 135°)
+    B          8  1206-836√2      23.717  38-22√2, 45°, -44+38√2, 45°, 38-22√2, 90°
+    """)
+}
+
+test "straps stop against a band that bends above them" with scenarios {
+  design = """
+    turns 4
+    width 2 0
+    ribbon (20 0, 0 0) (20 0, 20 0)
+    ribbon (20 0, 0 0) (30 0, 10 0) (40 0, 0 0)
+    """
+  expect_list(design, """
+    Crossings: 4
+    Width: 2 mm
+
+    Ribbons: 1
+    count  length       about  form
+        1  160+160√2  386.274  closed
+
+    Straps to cut: 4
+    strap  count  area       about  sides and angles
+    S1         4  77+78√2  187.309  2, 135°, 2-√2, 90°, -2+10√2, 270°, -2+10√2, 270°, -2+10√2, 270°, 9√2, 225°, 22-√2, 90°, 20-√2, 135°, 2√2, 45°, 20-√2, 270°, 18+√2, 135°, 11√2, 90°, 2+10√2, 90°, 2+10√2, 90°, 9√2, 135°
+
+    Pieces to cut: 5
+    piece  count  area         about  sides and angles
+    A          1  1444      1444.000  4 × (38, 90°)
+    B          4  204-40√2   147.431  4 × (-2+10√2, 90°)
+    """)
+}
+
+test "bends that turn back from a border are cut flush" with scenarios {
+  expect_list(
+    "scale 40\nwidth 6 0\n{star_and_cross.utf8_lossy()}",
+    """
+      Crossings: 12
+      Width: 6 mm
+
+      Ribbons: 3
+      count  length          about  form
+          3  3840-1920√2  1124.710  closed
+
+      Straps to cut: 12
+      strap  count  area            about  sides and angles
+      S1         4  7608-3840√2  2177.420  74-37√2, 135°, 160-80√2, 225°, 86-43√2, 90°, 86-43√2, 225°, 80-43√2, 135°, 6√2, 135°, 80-43√2, 225°, 86-43√2, 90°, 86-43√2, 225°, 80-43√2, 135°, 6√2, 135°, 80-43√2, 225°, 86-43√2, 90°, 86-43√2, 225°, 80-43√2, 90°, 6, 90°, 74-37√2, 135°, 74-37√2, 270°, 74-37√2, 135°, 74-37√2, 270°, 74-37√2, 135°, 74-37√2, 270°, 74-37√2, 135°, 74-37√2, 270°, 74-37√2, 135°, 74-37√2, 270°, 74-37√2, 135°, 160-80√2, 225°, 86-43√2, 90°, 86-43√2, 225°, 80-43√2, 90°, 6, 90°, 74-37√2, 135°, 74-37√2, 270°
+      S2         4  5706-2880√2  1633.065  74-37√2, 135°, 160-80√2, 225°, 86-43√2, 90°, 86-43√2, 225°, 80-43√2, 135°, 6√2, 135°, 80-43√2, 225°, 86-43√2, 90°, 86-43√2, 225°, 80-43√2, 90°, 6, 90°, 74-37√2, 135°, 74-37√2, 270°, 74-37√2, 135°, 74-37√2, 270°, 74-37√2, 135°, 74-37√2, 270°, 74-37√2, 135°, 160-80√2, 225°, 86-43√2, 90°, 86-43√2, 225°, 80-43√2, 90°, 6, 90°, 74-37√2, 135°, 74-37√2, 270°
+      S3         4  3804-1920√2  1088.710  2 × (74-37√2, 135°, 160-80√2, 225°, 86-43√2, 90°, 86-43√2, 225°, 80-43√2, 90°, 6, 90°, 74-37√2, 135°, 74-37√2, 270°)
+
+      Pieces to cut: 25
+      piece  count  area               about  sides and angles
+      A          9  21904-10952√2   6415.533  8 × (74-37√2, 225°, 74-37√2, 90°)
+      B          4  -16712+14792√2  4207.047  4 × (86-43√2, 135°, 80-43√2, 90°, 80-43√2, 135°, 86-43√2, 270°)
+      C          8  -8356+7396√2    2103.524  86-43√2, 270°, 86-43√2, 135°, 80-43√2, 90°, 80-43√2, 135°, 86-43√2, 270°, 86-43√2, 135°, 80-43√2, 45°, 74√2, 45°, 80-43√2, 135°
+      D          4  -4178+3698√2    1051.762  86-43√2, 135°, 80-43√2, 45°, 37√2, 90°, 37√2, 45°, 80-43√2, 135°, 86-43√2, 270°
+      """,
+  )
+}
+
+test "a width that leaves an edge no length is refused" with scenarios {
+  expect_refusal(
+    "width 6 -4\n{star.utf8_lossy()}",
+    """
+      the ribbons are too wide: an edge of a band would shrink to nothing
+      The trouble is near (0, -1), or about (0.000, -1.000).
+      """,
+  )
+}
+
+test "a near miss is refused, but only with a width" with scenarios {
+  design = "turns 4\nribbon (10 0, 0 0) (10 0, 10 0)\nribbon (0 7, 0 0) (0 0, 0 7)"
+  with_design(design, () => { expect run_command("design").exit_code == 0 })
+  expect_refusal(
+    "width 1 0\n{design}",
+    """
+      the ribbons are too wide: bands would overlap or touch away from a crossing
+      The trouble is near ((21-15√2)/2, -21/2), or about (-0.107, -10.500).
+      """,
+  )
+}
+
+test "a design that can't alternate is refused for that, however wide it is" with scenarios {
+  with_design("width 99 0\nribbon (0 0, 0 0) (1 0, 0 0)", () => {
+    result = run_command("design")
+    expect result.stderr.contains("can't alternate") and not result.stderr.contains("too wide")
+  })
 }

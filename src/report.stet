@@ -1,6 +1,7 @@
 // Words the cut list, and the reason that a design is refused.
 import unicode
-import ./cut_list { CutList, PieceKind }
+import ./bands { TooWide }
+import ./cut_list { Counted, CutList, TileKind }
 import ./design { Design }
 import ./geometry { Direction, Point, Segment }
 import ./shape
@@ -55,8 +56,8 @@ fn start_of(ring: [Point]) -> Text {
   "from {ring[0]} heading {45 * Segment { from: ring[0], to: ring[1] }.direction()}°"
 }
 
-fn describe_piece(kind: PieceKind) -> Text {
-  // Holes need coordinates, and those of a piece in the panel can be checked against the design.
+fn describe_tile(kind: TileKind, label: fn(Size) -> Text) -> Text {
+  // Holes need coordinates, and those of a tile in the panel can be checked against the design.
   shape.Shape { outline, holes } = if kind.standard.holes.is_empty() {
     kind.standard
   } else {
@@ -69,7 +70,7 @@ fn describe_piece(kind: PieceKind) -> Text {
     text += "; hole {start_of(hole)}: {sides_and_angles(shape.closed(hole))}"
   }
 
-  if kind.mirror is some(other) { text += "; mirror image of {cut_list.label(other)}" }
+  if kind.mirror is some(other) { text += "; mirror image of {label(other)}" }
   text
 }
 
@@ -94,32 +95,39 @@ fn ribbon_section(list: CutList) -> Text {
   section("Ribbons", total, ["count", "length", "about", "form"], rows)
 }
 
-fn strap_section(list: CutList) -> Text {
+fn center_line_section(straps: [Counted<Strap>]) -> Text {
   var rows = List<List<Text>>()
-  for row in list.straps {
+  for row in straps {
     length = geometry.length_along(row.kind.points).measure()
     rows.push(["{row.count}", "{length}", length.decimal(), describe_strap(row.kind)])
   }
 
-  total = list.straps.sum(row => row.count)
+  total = straps.sum(row => row.count)
   section("Straps to cut", total, ["count", "length", "about", "legs and angles"], rows)
 }
 
-fn piece_section(list: CutList) -> Text {
+fn tile_section(title: Str, noun: Str, kinds: [TileKind], label: fn(Size) -> Text) -> Text {
   var rows = List<List<Text>>()
-  for index, kind in list.pieces {
+  for index, kind in kinds {
     area = kind.standard.area()
     count = "{kind.placed.size}"
-    rows.push([cut_list.label(index), count, "{area}", area.decimal(), describe_piece(kind)])
+    rows.push([label(index), count, "{area}", area.decimal(), describe_tile(kind, label)])
   }
 
-  total = list.pieces.sum(kind => kind.placed.size)
-  section("Pieces to cut", total, ["piece", "count", "area", "about", "sides and angles"], rows)
+  total = kinds.sum(kind => kind.placed.size)
+  section(title, total, [noun, "count", "area", "about", "sides and angles"], rows)
 }
 
 pub fn cut_list_text(list: CutList) -> Text {
-  crossings = "Crossings: {list.crossings}\n"
-  [crossings, ribbon_section(list), strap_section(list), piece_section(list)].join("\n")
+  var top = "Crossings: {list.crossings}\n"
+  if list.straps is :tiles(width, _) { top += "Width: {width} mm\n" }
+  straps = match list.straps {
+    :center_lines(rows) => center_line_section(rows)
+    :tiles(_, kinds) => tile_section("Straps to cut", "strap", kinds, cut_list.strap_label)
+  }
+
+  pieces = tile_section("Pieces to cut", "piece", list.pieces, cut_list.label)
+  [top, ribbon_section(list), straps, pieces].join("\n")
 }
 
 fn sketch(directions: [Direction]) -> Text {
@@ -134,6 +142,10 @@ fn sketch(directions: [Direction]) -> Text {
   rows.filter(row => not row.is_blank()).map(row => "    {row.trim_end()}\n").join("")
 }
 
+fn decimals(point: Point) -> Text {
+  "({point.x.measure().decimal()}, {point.y.measure().decimal()})"
+}
+
 pub fn refusal_text(design: Design, junction: BadJunction) -> Text {
   BadJunction { point, directions, fault } = junction
   reason = match fault {
@@ -142,12 +154,18 @@ pub fn refusal_text(design: Design, junction: BadJunction) -> Text {
       "A ribbon leaves it and stops at {end}, inside a piece that has an odd number of such ends."
   }
 
-  near = "({point.x.measure().decimal()}, {point.y.measure().decimal()})"
   numbers = design.line_numbers_at(point).map(number => "{number}")
   noun = if numbers.size == 1 { "line" } else { "lines" }
   """
     the ribbons can't alternate at the junction {point}
     {sketch(directions)}{reason}
-    The junction is near {near}, and comes from {noun} {numbers.join(", ")} of the design.
+    The junction is near {decimals(point)}, and comes from {noun} {numbers.join(", ")} of the design.
+    """
+}
+
+pub fn too_wide_text(refusal: TooWide) -> Text {
+  """
+    the ribbons are too wide: {refusal.trouble.reason}
+    The trouble is near {refusal.point}, or about {decimals(refusal.point)}.
     """
 }
