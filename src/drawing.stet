@@ -1,5 +1,8 @@
 // Draws the panel as an SVG picture, with a key to its pieces.
+part full_size
+
 import markup
+import ./bands { TooWide }
 import ./cut_list { CutList, TileKind }
 import ./design { Design }
 import ./geometry { Point, Segment }
@@ -26,11 +29,17 @@ const glazes: List<Text> = [
 // Where a point of the panel lands on the page, whose y points down.
 type View { origin_x: F64, origin_y: F64, scale: F64 }
 
-// The larger of a figure's width and height.
-fn extent(points: [Point]) -> F64 {
+// A figure's width and height.
+fn size_of(points: [Point]) -> (F64, F64) {
   (west, east) = span(points.map(point => point.x.to_float()))
   (south, north) = span(points.map(point => point.y.to_float()))
-  max(east - west, north - south)
+  (east - west, north - south)
+}
+
+// The larger of a figure's width and height.
+fn extent(points: [Point]) -> F64 {
+  (width, height) = size_of(points)
+  max(width, height)
 }
 
 fn View.centering(points: [Point], x: F64, y: F64, scale: F64) -> View {
@@ -47,9 +56,10 @@ fn span(values: [F64]) -> (F64, F64) {
   (values.min() else panic("a figure has points"), values.max() else panic("a figure has points"))
 }
 
-fn View.of_panel(design: Design) -> View {
+// Fits the panel to the page, along with any marks that may lie outside it.
+fn View.of_panel(design: Design, marks: [Point] = []) -> View {
   lines = design.panel_lines(:ribbon) + design.panel_lines(:border)
-  ends = lines.flat_map(line => [line.from, line.to])
+  ends = lines.flat_map(line => [line.from, line.to]) + marks
   View.centering(
     ends,
     page_width / 2.0,
@@ -197,6 +207,8 @@ fn page(height: F64, layers: [Html]) -> Text {
 }
 
 pub fn panel(design: Design, ribbons: [Ribbon], list: CutList) -> Text {
+  if list.straps is :tiles(_, straps) { return full_size(straps, list.pieces) }
+
   view = View.of_panel(design)
   colors = glazes_of(list.pieces)
   var layers = List<Html>()
@@ -217,14 +229,16 @@ pub fn panel(design: Design, ribbons: [Ribbon], list: CutList) -> Text {
   page(page_width + key_cell * F64(list.pieces.size.ceil_div(key_columns)), layers)
 }
 
+fn View.ring_around(self, point: Point) -> Html {
+  (x, y) = @place(point)
+  "<circle cx='{number(x)}' cy='{number(y)}' r='18' fill='none' stroke='{alarm}' stroke-width='4'/>\n"
+}
+
 // The bare lines of a refused design, with a ring around the junction and a dot on any loose end.
 pub fn refusal(design: Design, junction: BadJunction) -> Text {
   view = View.of_panel(design)
   var layers: List<Html> = [stroke(view.lines_path(design.panel_lines(:ribbon)), ink, 2.0, "round")]
-  (x, y) = view.place(junction.point)
-  layers.push(
-    "<circle cx='{number(x)}' cy='{number(y)}' r='18' fill='none' stroke='{alarm}' stroke-width='4'/>\n"
-  )
+  layers.push(view.ring_around(junction.point))
   if junction.fault is :loose_end(end) {
     (end_x, end_y) = view.place(end)
     layers.push("<circle cx='{number(end_x)}' cy='{number(end_y)}' r='6' fill='{alarm}'/>\n")
@@ -233,5 +247,18 @@ pub fn refusal(design: Design, junction: BadJunction) -> Text {
   layers.push(
     "<text x='500' y='{number(page_width + 10.0)}'>Refused at the junction {junction.point.text()}</text>\n"
   )
+  page(page_width + margin, layers)
+}
+
+// The bare lines of a design that's too wide, with a ring around the trouble.
+pub fn too_wide(design: Design, refused: TooWide) -> Text {
+  view = View.of_panel(design, [refused.point])
+  layers: List<Html> = [
+    stroke(view.lines_path(design.panel_lines(:ribbon)), ink, 2.0, "round"),
+    stroke(view.lines_path(design.panel_lines(:border)), ink, 1.0, "round"),
+    view.ring_around(refused.point),
+    "<text x='500' y='{number(page_width + 10.0)}'>Refused as too wide: {refused.trouble.reason}</text>\n",
+  ]
+
   page(page_width + margin, layers)
 }

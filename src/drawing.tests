@@ -1,5 +1,5 @@
 import ./design { Line, Role }
-import ./helpers { Sketch, at, design_of, path, samples, square }
+import ./helpers { Breadth, Sketch, at, design_of, path, samples, square }
 import ./weave
 import ./exact { Surd }
 
@@ -339,4 +339,87 @@ test "no detail, however small, takes the other ribbons out of sight" (
   framed.lines.push(Line { segment: path([(40, 0), (40, 40)])[0], role: :border, line_number: 1 })
   detailed = Design { ..framed, lines: framed.lines + detail.lines(power) }
   expect drawn_width(detailed) > drawn_width(framed) / 20.0
+}
+
+// The view at full size that puts a figure's first corner where an element begins.
+fn view_from(element: Str, figure: Shape) -> View {
+  (x, y) = outlines(element)[0].places[0]
+  corner = figure.outline[0]
+  View { origin_x: x - corner.x.to_float(), origin_y: y + corner.y.to_float(), scale: 1.0 }
+}
+
+// West, east, top and bottom.
+fn bounds(places: [Place]) -> (F64, F64, F64, F64) {
+  ((west, east), (top, bottom)) =
+    (span(places.map(place => place.0)), span(places.map(place => place.1)))
+  (west, east, top, bottom)
+}
+
+fn expect_full_size(svg: Str, straps: [TileKind], pieces: [TileKind]) {
+  kinds = straps + pieces
+  elements = svg.lines()
+  expect elements.size == 2 + 3 * kinds.size + 1
+  ["0", "0", across, down] = attribute(elements[0], "viewBox").split(' ').list() else panic("a box")
+  expect attribute(elements[0], "width") == "{across}mm"
+    and attribute(elements[0], "height") == "{down}mm"
+
+  (laid, entries) = (elements[2..][..kinds.size], elements[2 + kinds.size..])
+  view = view_from(laid[0], kinds[0].placed[0])
+  var boxes: List<(F64, F64, F64, F64)> = [
+    bounds(laid.flat_map(outlines).flat_map(outline => outline.places)),
+  ]
+  for index, kind in kinds {
+    (template, caption) = (entries[2 * index], entries[2 * index + 1])
+    view.expect_pieces(laid[index], kind.placed)
+    view_from(template, kind.standard).expect_pieces(template, [kind.standard])
+    expect attribute(laid[index], "stroke") == ink and attribute(template, "stroke") == ink
+    expect attribute(laid[index], "fill") == attribute(template, "fill")
+
+    label = if index < straps.size { "S{index + 1}" } else { cut_list.label(index - straps.size) }
+    expect caption.ends_with(">{label} × {kind.placed.size}</text>")
+    (x, y) = (read_number(attribute(caption, "x")), read_number(attribute(caption, "y")))
+    expect outlines(template)[0].places.all(place => place.1 < y - 4.0)
+    boxes.push(bounds(outlines(template)[0].places + [(x - 10.0, y), (x + 10.0, y)]))
+  }
+
+  // The panel and each template with its caption are on the page, and clear of each other.
+  for index, (west, east, top, bottom) in boxes {
+    expect 0.0 < west and east < read_number(across) and 0.0 < top and bottom < read_number(down)
+    expect boxes[..index].all(box => box.1 < west or box.3 < top)
+  }
+}
+
+fn expect_drawn_with_width(design: Design) {
+  ribbons = weave.weave(design)
+  list = CutList.of(design, ribbons) catch refused {
+    ring = too_wide(design, refused).lines().map(line => Text(line))[4]
+    (x, y) = (read_number(attribute(ring, "cx")), read_number(attribute(ring, "cy")))
+    expect 18.0 < x < 982.0 and 18.0 < y < 982.0
+    expect View.of_panel(design, [refused.point]).shows(refused.point, (x, y))
+    return
+  }
+
+  :tiles(_, straps) = list.straps else panic("the design has a width")
+  expect_full_size(panel(design, ribbons, list), straps, list.pieces)
+}
+
+test "with a width, the picture and its key have just the listed tiles, at full size" (
+  sketch: Sketch,
+  breadth: Breadth,
+) {
+  expect_drawn_with_width(Design { ..sketch.design(), width: breadth.width() })
+}
+
+test "so have each sample's" {
+  expect_drawn_with_width(Design {
+    ..samples()[each(0..samples().size)],
+    width: Breadth.hair.width(),
+  })
+}
+
+test "trouble that's far outside the panel is still ringed on the page" {
+  expect_drawn_with_width(Design {
+    ..design_of(:fourfold, path([(9, 0), (10, 0)])),
+    width: Surd(99, 0),
+  })
 }

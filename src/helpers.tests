@@ -133,3 +133,16 @@ pub fn samples() -> List<Design> {
     examples.filter(((name, _)) => name.ends_with(".txt")).map(((_, text)) => text.utf8_lossy())
   texts.map(text => design.parse(text)) + [design.parse(odds_and_ends)]
 }
+
+// From 0.03 to 2, so that a generated design can have some of them and not others.
+pub table Breadth | whole: Int | root: Int {
+  hair            | 17         | -12
+  thin            | 3          | -2
+  narrow          | -1         | 1
+  medium          | 2          | -1
+  one             | 1          | 0
+  broad           | 0          | 1
+  two             | 2          | 0
+}
+
+pub fn Breadth.width(self) -> design.Width { Surd(@whole, @root) }

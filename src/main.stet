@@ -60,9 +60,18 @@ claim before report.refusal_text(wedge, junction) {
   any weave.weave(source) failed found { source == wedge and found == junction }
 }
 
+claim before drawing.too_wide(wedge, refused) {
+  any CutList.of(source, _) failed found { source == wedge and found == refused }
+}
+
+claim before report.too_wide_text(refused) {
+  any CutList.of(_, _) failed found { found == refused }
+}
+
 claim before save_drawing(_, svg) {
   any drawing.panel(_, _, _) returned drawn { drawn == svg }
     or any drawing.refusal(_, _) returned drawn { drawn == svg }
+    or any drawing.too_wide(_, _) returned drawn { drawn == svg }
 }
 
 // Nothing is saved but the drawing, and only to a file that was found not to be the design.
@@ -94,16 +103,19 @@ fn run(options: Options) {
   ribbons = weave.weave(wedge) catch junction {
     var message = report.refusal_text(wedge, junction)
     if options.drawing is some(file) {
-      save_drawing(file.path(), drawing.refusal(wedge, junction)) catch e {
-        message += "\nThe drawing of it wasn't saved: {e}"
-      }
+      message += save_refusal(file.path(), drawing.refusal(wedge, junction))
     }
 
     fail Failure.refused(message)
   }
 
-  list = CutList.of(wedge, ribbons) catch refusal {
-    fail Failure.refused(report.too_wide_text(refusal))
+  list = CutList.of(wedge, ribbons) catch refused {
+    var message = report.too_wide_text(refused)
+    if options.drawing is some(file) {
+      message += save_refusal(file.path(), drawing.too_wide(wedge, refused))
+    }
+
+    fail Failure.refused(message)
   }
 
   if options.drawing is some(file) {
@@ -115,6 +127,12 @@ fn run(options: Options) {
   print_list(report.cut_list_text(list)) catch e {
     fail Failure.output_lost("the list is incomplete: {e}")
   }
+}
+
+// Returns what to add to the refusal's message.
+fn save_refusal(path: Path, svg: Str) -> Text {
+  save_drawing(path, svg) catch e { return "\nThe drawing of it wasn't saved: {e}" }
+  ""
 }
 
 fn print_list(text: Str) {

@@ -405,3 +405,17 @@ test "a design that can't alternate is refused for that, however wide it is" wit
     expect result.stderr.contains("can't alternate") and not result.stderr.contains("too wide")
   })
 }
+
+test "with a width the drawing is at full size, or rings the trouble" with scenarios {
+  with_design("scale 60\nwidth 8 0\n{star.utf8_lossy()}", () => {
+    expect run_command("design -d star.svg") == run_command("design")
+    expect read_file("star.svg") is some(svg)
+      and svg.contains("mm' ")
+      and svg.contains(">S1 × 8</text>")
+    scenarios.write_file("design", "width 8 0\n{star.utf8_lossy()}")
+    expect run_command("design -d star.svg") == run_command("design")
+    expect read_file("star.svg") is some(svg) and svg.contains("Refused as too wide")
+    unsaved = run_command("design -d missing/star.svg")
+    expect unsaved.exit_code == 1 and unsaved.stderr.contains("The drawing of it wasn't saved")
+  })
+}

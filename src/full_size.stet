@@ -1,0 +1,82 @@
+// The drawing of a design that has a width. Its sizes are in millimeters, so it prints at full
+// size.
+part of drawing
+
+const spacing_mm = 10.0
+const line_mm = 0.2
+const font_mm = 4.0
+
+// A kind of tile, with its color and the words under it in the key.
+data Entry { kind: read TileKind, color: Str, caption: Text }
+
+fn Entry.new(kind: read TileKind, color: Str, label: Str) -> Entry {
+  from kind, color
+
+  Entry { kind, color, caption: "{label} × {kind.placed.size}" }
+}
+
+// No letter is wider than the font's size.
+fn Entry.width(self) -> F64 {
+  max(size_of(@kind.standard.outline).0, font_mm * F64(@caption.char_count()))
+}
+
+fn outlined(path: Str, color: Str) -> Html {
+  "<path d='{path}' fill='{color}' stroke='{ink}' stroke-width='{number(line_mm)}' stroke-linejoin='round'/>\n"
+}
+
+// Lays the templates out in rows below `top`. Returns them, and the height of the page.
+fn templates(entries: [Entry], top: F64, width: F64) -> (List<Html>, F64) {
+  var layers = List<Html>(), left = spacing_mm, row_top = top, bottom = top
+  for entry in entries {
+    if left > spacing_mm and left + entry.width() > width - spacing_mm {
+      left = spacing_mm
+      row_top = bottom
+    }
+
+    tile = entry.kind.standard
+    (x, height) = (left + entry.width() / 2.0, size_of(tile.outline).1)
+    view = View.centering(tile.outline, x, row_top + height / 2.0, 1.0)
+    baseline = row_top + height + 1.5 * font_mm
+    layers.push(outlined(view.shape_path(tile), entry.color))
+    layers.push("<text x='{number(x)}' y='{number(baseline)}'>{entry.caption}</text>\n")
+    left += entry.width() + spacing_mm
+    bottom = max(bottom, baseline + spacing_mm)
+  }
+
+  (layers, bottom)
+}
+
+fn full_size(straps: [TileKind], pieces: [TileKind]) -> Text {
+  colors = glazes_of(pieces)
+  var entries = List<Entry>()
+  for index, kind in straps {
+    entries.push(Entry(kind, ivory, cut_list.strap_label(index)))
+  }
+
+  for index, kind in pieces {
+    entries.push(Entry(kind, colors[index], cut_list.label(index)))
+  }
+
+  corners = entries.flat_map(entry => entry.kind.placed.flat_map(tile => tile.outline))
+  (panel_width, panel_height) = size_of(corners)
+
+  // A template is turned to its standard position, so it may be wider than the panel.
+  var widest = panel_width
+  for entry in entries { widest = max(widest, entry.width()) }
+  width = widest + 2.0 * spacing_mm
+
+  view = View.centering(corners, width / 2.0, spacing_mm + panel_height / 2.0, 1.0)
+  laid = entries.map(entry => {
+    outlined(entry.kind.placed.map(tile => view.shape_path(tile)).join(""), entry.color)
+  })
+
+  (key_layers, height) = templates(entries, panel_height + 3.0 * spacing_mm, width)
+  (across, down) = (number(width), number(height))
+  svg: Html = """
+    <svg xmlns='http://www.w3.org/2000/svg' width='{across}mm' height='{down}mm' viewBox='0 0 {across} {down}' font-family='serif' font-size='{number(font_mm)}' text-anchor='middle'>
+    <rect width='100%' height='100%' fill='{paper}'/>
+    {laid}{key_layers}</svg>
+
+    """
+  svg.xml()
+}
