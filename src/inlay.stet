@@ -142,7 +142,7 @@ pub fn Inlay.of(design: Design, ribbons: [Ribbon], width: Surd) -> Inlay {
     fail TooWide { trouble: :piece_closed_off, point }
   }
 
-  Inlay { straps, pieces: cut }
+  Inlay { straps: straps.map(pieces.as_if_alone), pieces: cut.map(pieces.as_if_alone) }
 }
 
 fn sides_of(strap: Shape) -> List<Segment> {

@@ -419,3 +419,26 @@ test "with a width the drawing is at full size, or rings the trouble" with scena
     expect unsaved.exit_code == 1 and unsaved.stderr.contains("The drawing of it wasn't saved")
   })
 }
+
+test "with a width, a loop is listed like a piece with a hole" with scenarios {
+  expect_list(
+    "turns 4\nwidth 2 0\nribbon (5 0, 0 0) (5 0, 5 0)\nborder (9 0, 0 0) (9 0, 9 0)",
+    """
+      Crossings: 0
+      Width: 2 mm
+
+      Ribbons: 1
+      count  length   about  form
+          1  40      40.000  closed
+
+      Straps to cut: 1
+      strap  count  area   about  sides and angles
+      S1         1  80    80.000  from (-6, -6) heading 0°: 4 × (12, 90°); hole from (-4, -4) heading 90°: 4 × (8, 270°)
+
+      Pieces to cut: 2
+      piece  count  area    about  sides and angles
+      A          1  180   180.000  from (-9, -9) heading 0°: 4 × (18, 90°); hole from (-6, -6) heading 90°: 4 × (12, 270°)
+      B          1  64     64.000  4 × (8, 90°)
+      """,
+  )
+}

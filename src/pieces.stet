@@ -2,7 +2,7 @@
 import ./exact { Surd }
 import ./geometry { Point, Segment }
 import ./network { Network, Walk }
-import ./shape { Shape }
+import ./shape { Ring, Shape }
 
 // A connected set of lines. If it lies inside a piece, the walk around it is a hole in that piece.
 type Island { walk: Size, westmost: Point, shore: Shore? = none }
@@ -102,4 +102,35 @@ pub fn enclosed_by(segments: [Segment]) -> List<Shape> {
 
   Regions { pieces, .. } = take Regions.of(segments)
   pieces
+}
+
+// The order in which a network lays its edges, if each is `ordered`.
+fn is_laid_before(edge: Segment, other: Segment) -> Bool {
+  (track, other_track) = (edge.track(), other.track())
+  if track.axis != other_track.axis { return track.axis < other_track.axis }
+  if track != other_track { return track.offset.is_below(other_track.offset) }
+  edge.from.is_before(other.from)
+}
+
+fn from_first_arm(ring: [Point]) -> Ring {
+  sides = geometry.joined(shape.closed(ring))
+  var first = sides[0].ordered()
+  for side in sides {
+    if is_laid_before(side.ordered(), first) { first = side.ordered() }
+  }
+
+  // The walk leaves the first node by its first arm. At the foot of a slit, that may be partway
+  // along a side, and then the next corner is the first.
+  node = first.from
+  at = sides.find_min_by(side => (side.to == node or not side.has(node), side.direction()))
+    else panic("a ring has sides")
+  start = if sides[at].from == node { at } else { at + 1 }
+  ring[start..] + ring[..start]
+}
+
+// A tile with holes is listed as it lies, from the first corner of each ring. This starts them
+// where `enclosed_by` would, if the tile's sides were all that's drawn.
+pub fn as_if_alone(tile: Shape) -> Shape {
+  if tile.holes.is_empty() { return tile }
+  Shape { outline: from_first_arm(tile.outline), holes: tile.holes.map(from_first_arm) }
 }

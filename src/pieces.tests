@@ -128,3 +128,26 @@ test "the areas are those of a flood fill" (pairs: List<(OnGrid, OnGrid, OnGrid,
   areas = enclosed_by(lines).map(piece => Int(piece.area().whole / 8))
   expect areas.sorted() == model_areas(lines)
 }
+
+test "a tile with holes starts where it would if it were drawn alone" (
+  figures: List<Figure>,
+  start: u8,
+) {
+  for piece in enclosed_by(square(-20, -20, 40) + figures.flat_map(figure => figure.segments())) {
+    if piece.holes.is_empty() { continue }
+    rings = ([piece.outline] + piece.holes).map(ring => {
+      ring[Int(start) % ring.size..] + ring[..Int(start) % ring.size]
+    })
+
+    // Doubling a crossing makes it a point that a line can end at.
+    doubled = rings.map(ring => ring.map(point => point.plus(point)))
+    tile = Shape { outline: doubled[0], holes: doubled[1..] }
+    expect enclosed_by(tile.sides()).has(as_if_alone(tile))
+  }
+}
+
+test "even if its first node is the foot of a slit" {
+  lines = square(-9, -9, 18) + path([(0, 3), (0, -3)]) + path([(0, 0), (2, 0), (0, 2)])
+  piece = enclosed_by(lines).first_where(each => not each.holes.is_empty()) else panic("a hole")
+  expect as_if_alone(piece) == piece
+}

@@ -2,7 +2,8 @@
 // the tiles are just those that the panel needs.
 import ./design
 import ./exact { Measure, Surd }
-import ./helpers { Sketch, design_of, path, samples, square }
+import ./helpers { Breadth, Sketch, design_of, path, samples, square }
+import ./inlay { Inlay }
 import ./pieces
 import ./shape { Shape }
 import ./tiles { fits, flipped }
@@ -101,21 +102,22 @@ fn expect_size(exact: Str, about: Str, size: Measure) {
   expect about.to_float() is some(near) and (near - size.to_float()).abs() < 0.000_500_001
 }
 
-fn expect_pieces(list: Str, gaps: [Shape]) {
-  listed = rows(list, "Pieces to cut", gaps.size)
+fn expect_tiles(list: Str, title: Str, gaps: [Shape]) {
+  listed = rows(list, title, gaps.size)
   made = listed.map(row => read_piece(row[4]))
   expect gaps.all(gap => made.count(tile => fits(tile, gap)) == 1)
   for index, row in listed {
     tile = made[index]
-    expect row[0] == cut_list.label(index)
+    expect row[0] == if title == "Straps to cut" { "S{index + 1}" } else { cut_list.label(index) }
     expect read_int(row[1]) == gaps.count(gap => fits(tile, gap))
     expect_size(row[2], row[3], tile.area())
     expect index == 0 or not made[index - 1].area().is_below(tile.area())
     expect tile.holes.is_empty() or gaps.has(tile)
 
     mirror = row[4].cut_text("; mirror image of ").1
-    other = made.find_where(other => fits(flipped(tile), other)) else panic("no mirror image")
-    expect if other == index { mirror is none } else { mirror == listed[other][0] }
+    other = made.find_where(other => fits(flipped(tile), other))
+    expect other is not none or list.contains("\nWidth: ")
+    expect if other is some(at) and at != index { mirror == listed[at][0] } else { mirror is none }
   }
 }
 
@@ -213,8 +215,21 @@ fn expect_list_makes_panel(design: Design) {
   expect list.starts_with("Crossings: {visits.count((_, times) => times == 2)}\n")
 
   expect_ribbons(list, ribbons)
+  if design.width is some(width) {
+    expect list.lines()[1] == "Width: {width} mm"
+    inlay = Inlay.of(design, ribbons, width)
+    expect inlay.straps.size == ribbons.flat_map(stretches).size
+    expect_tiles(list, "Straps to cut", inlay.straps)
+    expect_tiles(list, "Pieces to cut", inlay.pieces)
+    return
+  }
+
   expect_straps(list, ribbons.flat_map(stretches))
-  expect_pieces(list, pieces.enclosed_by(design.panel_lines(:ribbon) + design.panel_lines(:border)))
+  expect_tiles(
+    list,
+    "Pieces to cut",
+    pieces.enclosed_by(design.panel_lines(:ribbon) + design.panel_lines(:border)),
+  )
 }
 
 test "tiles that are cut from the list make the panel" (sketch: Sketch) {
@@ -222,6 +237,27 @@ test "tiles that are cut from the list make the panel" (sketch: Sketch) {
 }
 
 test "so do those of each sample" { expect_list_makes_panel(samples()[each(0..samples().size)]) }
+
+test "so do those with a width, which leaves the weave alone" (sketch: Sketch, breadth: Breadth) {
+  design = Design { ..sketch.design(), width: breadth.width() }
+  expect weave.weave(design) == weave.weave(sketch.design())
+  expect_list_makes_panel(design) catch TooWide(_) {}
+}
+
+test "and those of each sample, with a width" {
+  expect_list_makes_panel(Design {
+    ..samples()[each(0..samples().size)],
+    width: Breadth.hair.width(),
+  })
+}
+
+test "a strap names its mirror image only if that's among the straps" {
+  zigzag = design_of(:fourfold, path([(9, 1), (12, 1), (12, 3), (14, 3)]))
+  list = printed(Design { ..zigzag, width: Surd(1, 0) })
+  expect list.contains("; mirror image of S1\n") and list.contains("; mirror image of S2\n")
+  star = design_of(:eightfold, path([(60, 0), (60, 60)]))
+  expect not printed(Design { ..star, width: Surd(1, 0) }).contains("mirror")
+}
 
 test "a zigzag's bends are on opposite sides, and a hook's are on the same side" {
   zigzag = printed(design_of(:fourfold, path([(9, 1), (12, 1), (12, 3), (13, 3)])))
