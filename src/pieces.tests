@@ -1,5 +1,6 @@
 import graph
 import ./helpers { Figure, Sketch, path, square }
+import ./tiles { is_inside }
 
 // Each piece's area and number of holes.
 fn summary(lines: [Segment]) -> Text {
@@ -20,20 +21,6 @@ test "an island that's level with a corner is still placed rightly" {
   fan = square(0, 0, 8) + path([(0, 8), (4, 4), (8, 8)]) + path([(4, 0), (4, 8)])
   expect summary(fan + square(6, 4, 1)) == "1/0 23/1 24/0 8/0 8/0"
   expect summary(fan + square(9, 4, 1)) == "1/0 24/0 24/0 8/0 8/0"
-}
-
-// Counts the sides that a ray to the east crosses.
-fn is_inside(piece: Shape, x: F64, y: F64) -> Bool {
-  var is_in = false
-  for ring in [piece.outline] + piece.holes {
-    points = shape.closed(ring).map(point => (point.x.to_float(), point.y.to_float()))
-    for i in 1..points.size {
-      ((x0, y0), (x1, y1)) = (points[i - 1], points[i])
-      if (y0 > y) != (y1 > y) and x < x0 + (y - y0) * (x1 - x0) / (y1 - y0) { is_in = not is_in }
-    }
-  }
-
-  is_in
 }
 
 // A point that's a tiny step to one side of the middle of an edge.

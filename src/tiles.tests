@@ -34,3 +34,17 @@ pub fn flipped(tile: Shape) -> Shape {
 fn flipped_ring(ring: [Point]) -> List<Point> {
   ring.reversed().map(point => Point { x: point.x.times(-1), y: point.y })
 }
+
+// Counts the sides that a ray to the east crosses.
+pub fn is_inside(piece: Shape, x: F64, y: F64) -> Bool {
+  var is_in = false
+  for ring in [piece.outline] + piece.holes {
+    points = shape.closed(ring).map(point => (point.x.to_float(), point.y.to_float()))
+    for i in 1..points.size {
+      ((x0, y0), (x1, y1)) = (points[i - 1], points[i])
+      if (y0 > y) != (y1 > y) and x < x0 + (y - y0) * (x1 - x0) / (y1 - y0) { is_in = not is_in }
+    }
+  }
+
+  is_in
+}

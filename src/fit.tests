@@ -1,0 +1,245 @@
+// Checks the tiles against a slow model, which asks of single points which band they're in. It goes
+// by the ticket's words, in floats, and works out no corners.
+import ./bands { TooWide }
+import ./design { Design, Line }
+import ./exact { Surd }
+import ./geometry { Direction, Point, Segment }
+import ./helpers { Breadth, Sketch, at, can_be_woven, samples, square }
+import ./inlay { Inlay }
+import ./pieces
+import ./shape { Shape }
+import ./straps { Course }
+import ./tiles { is_inside }
+import ./weave
+
+type Place = (F64, F64)
+
+fn place_of(point: Point) -> Place { (point.x.to_float(), point.y.to_float()) }
+
+// A place that's this far along a direction, and this far to its left.
+fn moved(from: Place, direction: Direction, along: F64, left: F64) -> Place {
+  angle = F64(45 * direction).to_radians()
+  (
+    from.0 + along * angle.cos() - left * angle.sin(),
+    from.1 + along * angle.sin() + left * angle.cos(),
+  )
+}
+
+// The arms of one ribbon at a point. If it's cut flush, its room is between two of the border's.
+data Pass { place: Place, arms: List<Direction>, room: (Direction, Direction)? }
+
+// How far a place is along a direction, and how far to its left.
+fn Pass.locate(self, place: Place, direction: Direction) -> Place {
+  moved((0.0, 0.0), geometry.turn(0, -direction), place.0 - @place.0, place.1 - @place.1)
+}
+
+fn Pass.has_room_for(self, place: Place) -> Bool {
+  (first, last) = @room else return true
+  @locate(place, first).1 > 0.0 and @locate(place, last).1 < 0.0
+}
+
+// Whether a place that's between an arm's edges is short of its miter, its square end or the
+// border.
+fn Pass.reaches(self, arm: Direction, place: Place) -> Bool {
+  along = @locate(place, arm).0
+  @has_room_for(place) and match @arms.first_where(other => other != arm) {
+    some(other) => along > @locate(place, other).0
+    none => along > 0.0 or @room is not none
+  }
+}
+
+fn Pass.covers(self, place: Place, half_width: F64) -> Bool {
+  @arms.any(arm => @locate(place, arm).1.abs() < half_width and @reaches(arm, place))
+}
+
+fn find_room(point: Point, arms: [Direction], borders: [Segment]) -> (Direction, Direction)? {
+  ways = borders
+    .filter(line => line.has(point))
+    .flat_map(line => [line.from, line.to].filter_map(end => point.direction_to(end)))
+  for first in ways {
+    for room in 2..=4 {
+      inside = List.filled_by(room - 1, step => geometry.turn(first, step + 1))
+      last = geometry.turn(first, room)
+      if ways.has(last)
+          and not ways.any(way => inside.has(way))
+          and arms.all(arm => inside.has(arm)) {
+        return (first, last)
+      }
+    }
+  }
+
+  none
+}
+
+data Model { half_width: F64, top: Map<Point, Pass>, under: Map<Point, Pass>, legs: List<Leg> }
+
+// An edge of a strap, and the crossings that the strap stops at.
+data Leg { strap: Size, ends: [(Point, Direction); 2], start: Place, stops_at: List<Point> }
+
+fn Model.of(wedge: Design, width: Surd) -> Model {
+  ribbons = weave.weave(wedge)
+  borders = wedge.panel_lines(:border)
+  var top = Map<Point, Pass>(), under = Map<Point, Pass>(), legs = List<Leg>()
+  for ribbon in ribbons {
+    for index, stop in ribbon.stops {
+      arms = [index - 1, index + 1]
+        .filter(next => ribbon.is_closed or 0 <= next < ribbon.stops.size)
+        .filter_map(
+          next => stop.point.direction_to(ribbon.stops[next.floor_mod(ribbon.stops.size)].point)
+        )
+      pass = Pass { place: place_of(stop.point), arms, room: find_room(stop.point, arms, borders) }
+      if stop.level == :under { under[stop.point] = pass } else { top[stop.point] = pass }
+    }
+  }
+
+  // This is the first of the open questions in NOTES.md.
+  for point, pass in under {
+    if top[point].room is some((first, last)) and (pass.arms.has(first) or pass.arms.has(last)) {
+      top[point].room = none
+    }
+  }
+
+  for strap, Course { points, .. } in ribbons.flat_map(straps.courses) {
+    stops_at = [points[0], points[points.size - 1]].filter(point => under.has(point))
+    for edge in geometry.joined(points) {
+      ends = [(edge.from, edge.direction()), (edge.to, geometry.opposite(edge.direction()))]
+      legs.push(Leg { strap, ends, start: place_of(edge.from), stops_at })
+    }
+  }
+
+  Model { half_width: width.to_float() / 2.0, top, under, legs }
+}
+
+fn Model.reaches(self, point: Point, arm: Direction, place: Place) -> Bool {
+  above = @top[point]
+  if above.arms.has(arm) { return above.reaches(arm, place) }
+  if not above.has_room_for(moved(above.place, arm, 1.0, 0.0)) {
+    return not above.has_room_for(place)
+  }
+
+  above.locate(place, arm).0 > 0.0
+    and @under[point].has_room_for(place)
+    and not above.covers(place, @half_width)
+}
+
+// A miter reaches √2 half-widths from a crossing, which may be past the next bend of a strap below.
+fn Model.is_under_miter(self, leg: Leg, place: Place) -> Bool {
+  leg.stops_at.any(point => {
+    above = @top[point]
+    (x, y) = above.locate(place, 0)
+    leg.ends.all(end => end.0 != point)
+      and x.hypot(y) < 1.42 * @half_width
+      and above.covers(place, @half_width)
+  })
+}
+
+// Has a strap once for each time that it covers the place.
+fn Model.straps_at(self, place: Place) -> List<Size> {
+  @legs
+    .filter(leg => {
+      Pass { place: leg.start, arms: [], room: none }.locate(place, leg.ends[0].1).1.abs()
+          < @half_width
+        and leg.ends.all(((point, arm)) => @reaches(point, arm, place))
+        and not @is_under_miter(leg, place)
+    })
+    .map(leg => leg.strap)
+}
+
+// Places just to each side of each tile's corners, and all around each joint, in the wedge or near
+// it.
+fn Model.probes(self, inlay: Inlay) -> List<Place> {
+  var places = List<Place>()
+  for side in (inlay.straps + inlay.pieces).flat_map(tile => tile.sides()) {
+    for left in [1.3e-8, -1.3e-8] {
+      places.push(moved(place_of(side.from), side.direction(), 1e-7, left))
+      places.push(moved(place_of(side.to), side.direction(), -1e-7, left))
+    }
+  }
+
+  for _, pass in @top {
+    for direction in 0..8 {
+      for along in [0.53, 1.17, 2.09] {
+        places.push(moved(pass.place, direction, along * @half_width, 0.137 * @half_width))
+      }
+    }
+  }
+
+  places.filter(((x, y)) => -1.0 < y < x + 1.0 and x > -1.0)
+}
+
+fn positions_at(tiles: [Shape], place: Place) -> List<Size> {
+  List<Size>.filled_by(tiles.size, at => at).filter(at => is_inside(tiles[at], place.0, place.1))
+}
+
+// Fails with TooWide.
+fn expect_fit(wedge: Design, width: Surd) {
+  inlay = Inlay.of(wedge, weave.weave(wedge), width)
+  model = Model.of(wedge, width)
+  uncut = pieces.enclosed_by(wedge.panel_lines(:ribbon) + wedge.panel_lines(:border))
+  expect inlay.pieces.size == uncut.size
+  for place in model.probes(inlay) {
+    covering = model.straps_at(place)
+    expect covering.size <= 1 and positions_at(inlay.straps, place) == covering
+    expect positions_at(inlay.pieces, place)
+      == if covering.is_empty() { positions_at(uncut, place) } else { [] }
+  }
+}
+
+// Bands that touch, and pieces that are lost or made, are named at a point of some band.
+fn expect_fit_or_refusal(wedge: Design, width: Surd) {
+  expect_fit(wedge, width) catch TooWide(refused) {
+    model = Model.of(wedge, width)
+    place = place_of(refused.point)
+    expect refused.trouble is :edge_shrinks or List.filled_by(16, i => i).any(i => {
+      not model.straps_at(moved(place, i % 8, 1e-7, if i < 8 { 1.3e-8 } else { -1.3e-8 }))
+        .is_empty()
+    })
+  }
+}
+
+test "straps are the bands, and pieces are what they leave, with no gap or overlap" (
+  sketch: Sketch,
+  breadth: Breadth,
+) {
+  expect_fit_or_refusal(sketch.design(), breadth.width())
+}
+
+test "a design that can be woven is never too wide for a very thin ribbon" (sketch: Sketch) {
+  expect_fit(sketch.design(), Surd(3363, -2378))
+}
+
+test "each sample fits" {
+  expect_fit(samples()[each(0..samples().size)], Breadth.hair.width())
+}
+
+// Arms of ribbon and of border from one point, in a frame.
+fn lone_joint(ribbons: [Direction], borders: [Direction]) -> Design {
+  var lines = square(20, 2, 12).map(segment => Line { segment, role: :border, line_number: 1 })
+  for (role, directions) in [
+    (design.Role.ribbon, copy ribbons),
+    (design.Role.border, copy borders),
+  ] {
+    for direction in directions {
+      segment = Segment { from: at(26, 8), to: at(26, 8).plus(at(4, 0).turned(direction)) }
+      lines.push(Line { segment, role, line_number: 1 })
+    }
+  }
+
+  Design { symmetry: :fourfold, lines }
+}
+
+test "every kind of joint fits, whatever borders meet there" (
+  arms: [Direction; 4],
+  borders: [Direction; 3],
+) {
+  wedge = lone_joint(arms, borders)
+  if can_be_woven(wedge) { expect_fit(wedge, Surd(1, 0)) }
+  expect_fit(lone_joint(arms[..1], borders), Surd(1, 0))
+  expect_fit(lone_joint(arms[..2], borders), Surd(1, 0))
+}
+
+test "so does a ribbon that turns back from a border at a crossing" {
+  (eighths, through) = (each(0..8), each(4..=8))
+  arms = [1, 2, 3, through].map(arm => geometry.turn(eighths, arm))
+  expect_fit(lone_joint(arms, [eighths, geometry.opposite(eighths)]), Surd(1, 0))
+}
