@@ -7,6 +7,7 @@ import ./geometry { Point, Segment }
 import ./network { Arm, NodeId }
 import ./pieces { Regions }
 import ./shape { Shape }
+import ./tracks
 import ./weave { Ribbon }
 
 // Every tile as it's cut, where it lies in the panel.
@@ -36,43 +37,41 @@ fn Patches.open_ground(self) -> Size { @regions.pieces.size }
 
 fn Patches.left_of(self, arm: Arm) -> Size { @on_left[arm.node][arm.direction] }
 
+fn Patches.right_of(self, arm: Arm) -> Size { @left_of(@regions.lines.far_end(arm)) }
+
 fn Patches.arms_along(self, lines: [Segment]) -> List<Arm> {
   lines.flat_map(line => @regions.lines.arms_along(line))
 }
 
-// Marks the edges of these lines, from both ends.
-fn Patches.marked(self, lines: [Segment]) -> ByArm<Bool> {
+// Marks the edges of these arms, from both ends.
+fn Patches.marked(self, arms: [Arm]) -> ByArm<Bool> {
   var marks = ByArm<Bool>.filled(@regions.lines.nodes, [false; 8])
-  for arm in @arms_along(lines) {
+  for arm in arms {
     for end in [arm, @regions.lines.far_end(arm)] { marks[end.node][end.direction] = true }
   }
 
   marks
 }
 
-// Gives each patch a number, which it shares with those that none of these lines part it from.
-fn Patches.grouped_by(self, walls: [Segment]) -> List<Size> {
-  is_wall = @marked(walls)
+// Gives each patch a number, which it shares with those that it would join if these edges were
+// gone.
+fn Patches.joined_across(self, arms: [Arm]) -> List<Size> {
   var groups = graph.UnionFind.new()
-  for arm in @regions.lines.arms() {
-    if is_wall[arm.node][arm.direction] { continue }
-    _ = groups.union(@left_of(arm), @left_of(@regions.lines.far_end(arm)))
-  }
-
+  for arm in arms { _ = groups.union(@left_of(arm), @right_of(arm)) }
   groups.labels(@open_ground() + 1)
 }
 
-// Says of each patch whether it's in a strap. The straps' sides are known not to cross, but one
+// Says of each patch whether it's in a strap. The straps' outlines are known not to cross, but one
 // strap may still lie wholly inside another.
-fn Patches.covered_by(self, sides: [Segment]) -> List<Bool> {
-  groups = @grouped_by(sides)
-  arms = @arms_along(sides)
-  in_strap = Set.of(arms.map(arm => groups[@left_of(arm)]))
+fn Patches.covered_by(self, outlines: [Arm]) -> List<Bool> {
+  is_outline = @marked(outlines)
+  groups =
+    @joined_across(@regions.lines.arms().filter(arm => not is_outline[arm.node][arm.direction]))
+  in_strap = Set.of(outlines.map(arm => groups[@left_of(arm)]))
   is_covered = groups.map(group => in_strap.has(group))
-  outlines = Set.of(arms)
-  for arm in arms {
-    across = @regions.lines.far_end(arm)
-    if is_covered[@left_of(across)] and not outlines.has(across) {
+  followed = Set.of(outlines)
+  for arm in outlines {
+    if is_covered[@right_of(arm)] and not followed.has(@regions.lines.far_end(arm)) {
       fail TooWide { trouble: :bands_touch, point: @regions.lines.point(arm.node) }
     }
   }
@@ -80,23 +79,42 @@ fn Patches.covered_by(self, sides: [Segment]) -> List<Bool> {
   is_covered
 }
 
+// A patch that's in this uncut piece. A slit's tip needn't be a node, since a strap's side may
+// carry on from it, but every other corner is.
+fn Patches.one_in(self, piece: Shape) -> Size {
+  for side in piece.sides() {
+    node = @regions.lines.find(side.from) else continue
+    return @left_of(Arm { node, direction: side.direction() })
+  }
+
+  panic("a piece has corners besides its slits' tips")
+}
+
+// The next arm on the way around an uncut piece.
+fn Patches.next_around(self, arm: Arm, is_new: ByArm<Bool>) -> Arm {
+  var next = @regions.lines.next_on_walk(arm)
+  while is_new[next.node][next.direction] {
+    next = @regions.lines.next_on_walk(@regions.lines.far_end(next))
+  }
+
+  next
+}
+
 // Bands keep clear of each other, so a piece is parted only where one reaches a border. That's
-// where the way around the piece passes from one bare patch to another without following a ribbon.
-fn Patches.find_parting(
-  self,
-  around: [List<Segment>],
-  ribbons: [Ribbon],
-  is_covered: [Bool],
-) -> Point {
-  is_ribbon = @marked(ribbons.flat_map(ribbon => geometry.joined(ribbon.course())))
-  for ring in around {
-    var last: Size? = none
-    for arm in @arms_along(ring + ring) {
-      patch = @left_of(arm)
-      if is_ribbon[arm.node][arm.direction] { last = none }
-      if is_covered[patch] { continue }
-      if last is some(other) and other != patch { return @regions.lines.point(arm.node) }
-      last = patch
+// where the way around the piece passes from one of its parts to another without following a
+// ribbon.
+fn Patches.find_parting(self, parts: Set<Size>, new_edges: [Arm], ribbons: [Ribbon]) -> Point {
+  is_new = @marked(new_edges)
+  is_ribbon = @marked(@arms_along(ribbons.flat_map(ribbon => geometry.joined(ribbon.course()))))
+  for start in @regions.lines.arms() {
+    if is_new[start.node][start.direction] or not parts.has(@left_of(start)) { continue }
+    var arm = @next_around(start, is_new)
+    while not parts.has(@left_of(arm)) and not is_ribbon[arm.node][arm.direction] {
+      arm = @next_around(arm, is_new)
+    }
+
+    if parts.has(@left_of(arm)) and @left_of(arm) != @left_of(start) {
+      return @regions.lines.point(arm.node)
     }
   }
 
@@ -110,35 +128,34 @@ pub fn Inlay.of(design: Design, ribbons: [Ribbon], width: Surd) -> Inlay {
   sides = straps.flat_map(sides_of)
   lines = design.panel_lines(:ribbon) + borders
   patches = Patches.of(lines + sides)
-  is_covered = patches.covered_by(sides)
+  outlines = patches.arms_along(sides)
+  is_covered = patches.covered_by(outlines)
 
-  // The bare patches of each uncut piece, and of the open ground.
-  uncut = Regions.of(lines)
-  groups = patches.grouped_by(uncut.lines.arms().map(arm => uncut.lines.edge(arm)))
+  // Without the edges that the straps add, the patches join up into the uncut pieces.
+  by_axis = tracks.drawn_tracks(borders)
+  new_edges =
+    outlines.filter(arm => not tracks.is_covered(patches.regions.lines.edge(arm), by_axis))
+  groups = patches.joined_across(new_edges)
   var bare = Map<Size, List<Size>>()
   for patch, group in groups {
-    edit parts = bare.get_or_insert(group, [])
-    if not is_covered[patch] { parts.push(patch) }
+    if not is_covered[patch] { bare.get_or_insert(group, []).push(patch) }
   }
 
   var cut = List<Shape>()
-  for index, piece in uncut.pieces {
-    first_side = Segment { from: piece.outline[0], to: piece.outline[1] }
-    parts = bare[groups[patches.left_of(patches.arms_along([first_side])[0])]]
-    if parts.is_empty() {
-      fail TooWide { trouble: :piece_vanishes, point: first_side.from }
-    }
-
+  for piece in pieces.enclosed_by(lines) {
+    parts = bare.get(groups[patches.one_in(piece)])
+      else fail TooWide { trouble: :piece_vanishes, point: piece.outline[0] }
     if parts.size > 1 {
-      point = patches.find_parting(uncut.edges_around(index), ribbons, is_covered)
+      point = patches.find_parting(Set.of(parts), new_edges, ribbons)
       fail TooWide { trouble: :piece_comes_apart, point }
     }
 
     cut.push(patches.regions.pieces[parts[0]])
   }
 
-  if bare[groups[patches.open_ground()]].size > 1 {
-    point = patches.find_parting(uncut.edges_around(none), ribbons, is_covered)
+  outside = bare[groups[patches.open_ground()]]
+  if outside.size > 1 {
+    point = patches.find_parting(Set.of(outside), new_edges, ribbons)
     fail TooWide { trouble: :piece_closed_off, point }
   }
 

@@ -82,3 +82,17 @@ test "a band may not lie inside another" {
   wedge = bordered(path([(20, -9), (20, 9)]) + path([(21, 0), (22, 0)]), [])
   expect trouble_with(wedge, Surd(6, 0)) is some((:bands_touch, _))
 }
+
+test "a border may end partway along a strap's side" {
+  ribbon = path([(10, 4), (20, 4)])
+  expect summary(bordered(ribbon, path([(15, 5), (25, 5)]) + frame(30)), Surd(2, 0)) == "3440/8"
+  expect summary(bordered(ribbon, path([(12, 5), (18, 5)]) + frame(30)), Surd(2, 0)) == "3440/8"
+}
+
+test "a border that bridges two straps' sides can part a piece" {
+  ribbons = path([(20, -9), (20, 9)]) + path([(20, 11), (20, 20)])
+  expect trouble_with(bordered(ribbons, frame(30)), Surd(2, 0)) is none
+  expect trouble_with(bordered(ribbons, path([(21, 5), (21, 15)]) + frame(30)), Surd(2, 0))
+      is some((:piece_comes_apart, point))
+    and (point == at(21, 9) or point == at(21, 11))
+}

@@ -355,7 +355,7 @@ pub fn Network.arms_along(self, line: Segment) -> List<Arm> {
 pub data Walk { arms: List<Arm> }
 
 // After an edge, a walk takes the sharpest left turn that there is.
-fn Network.next_on_walk(self, arm: Arm) -> Arm {
+pub fn Network.next_on_walk(self, arm: Arm) -> Arm {
   Arm { node, direction } = @far_end(arm)
   var next = geometry.turn(direction, -1)
   while @nodes[node].neighbors[next] is none { next = geometry.turn(next, -1) }

@@ -86,16 +86,6 @@ pub fn Regions.of(segments: [Segment]) -> Regions {
   Regions { lines, walks, pieces, piece_beside }
 }
 
-// The edges of each walk that's beside a piece, or beside the open ground.
-pub fn Regions.edges_around(self, piece: Size?) -> List<List<Segment>> {
-  var rings = List<List<Segment>>()
-  for index, walk in @walks {
-    if @piece_beside[index] == piece { rings.push(walk.arms.map(arm => @lines.edge(arm))) }
-  }
-
-  rings
-}
-
 // Returns each piece where it lies in the panel.
 pub fn enclosed_by(segments: [Segment]) -> List<Shape> {
   proved require every segment in segments { segment.is_within_limit() }

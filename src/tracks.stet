@@ -486,18 +486,28 @@ pub fn stops_on(line: Segment, by_axis: [List<Drawn>]) -> List<Point> {
   stops(track, span, by_axis)
 }
 
+// The span on this axis that has the point.
+fn span_at(point: Point, axis: Axis, by_axis: [List<Drawn>]) -> Segment? {
+  track = Track.through(point, axis)
+  at = by_axis[axis].partition_point(drawn => drawn.track.offset.is_below(track.offset))
+  drawn = try by_axis[axis].get(at)
+  if drawn.track != track or not drawn.has(point) { return none }
+  drawn.spans[drawn.spans.partition_point(span => span.to.is_before(point))]
+}
+
 // The directions that lines take from a point.
 pub fn directions_from(point: Point, by_axis: [List<Drawn>]) -> List<Direction> {
   var directions = List<Direction>()
-  for axis, parallel in by_axis {
-    track = Track.through(point, axis)
-    at = parallel.partition_point(drawn => drawn.track.offset.is_below(track.offset))
-    drawn = parallel.get(at) else continue
-    if drawn.track != track or not drawn.has(point) { continue }
-    span = drawn.spans[drawn.spans.partition_point(span => span.to.is_before(point))]
-    if point != span.to { directions.push(track.forward()) }
-    if point != span.from { directions.push(geometry.opposite(track.forward())) }
+  for axis in 0..4 {
+    span = span_at(point, axis, by_axis) else continue
+    if point != span.to { directions.push(span.direction()) }
+    if point != span.from { directions.push(geometry.opposite(span.direction())) }
   }
 
   directions
+}
+
+// Whether lines run along the whole of this one.
+pub fn is_covered(line: Segment, by_axis: [List<Drawn>]) -> Bool {
+  span_at(line.from, line.direction() % 4, by_axis) is some(span) and span.has(line.to)
 }
