@@ -122,27 +122,28 @@ fn Model.reaches(self, point: Point, arm: Direction, place: Place) -> Bool {
     and not above.covers(place, @half_width)
 }
 
-// A miter reaches √2 half-widths from a crossing, which may be past the next bend of a strap below.
+// A miter reaches √2 half-widths from a crossing.
+fn Model.is_in_miter(self, crossing: Point, place: Place) -> Bool {
+  (x, y) = @top[crossing].locate(place, 0)
+  x.hypot(y) < 1.42 * @half_width
+}
+
+// That may be past the next bend of the strap below.
 fn Model.is_under_miter(self, leg: Leg, place: Place) -> Bool {
-  leg.stops_at.any(point => {
-    above = @top[point]
-    (x, y) = above.locate(place, 0)
-    leg.ends.all(end => end.0 != point)
-      and x.hypot(y) < 1.42 * @half_width
-      and above.covers(place, @half_width)
+  leg.stops_at.any(crossing => {
+    leg.ends.all(end => end.0 != crossing)
+      and @is_in_miter(crossing, place)
+      and @top[crossing].covers(place, @half_width)
   })
 }
 
-// Has a strap once for each time that it covers the place.
-fn Model.straps_at(self, place: Place) -> List<Size> {
-  @legs
-    .filter(leg => {
-      Pass { place: leg.start, arms: [], room: none }.locate(place, leg.ends[0].1).1.abs()
-          < @half_width
-        and leg.ends.all(((point, arm)) => @reaches(point, arm, place))
-        and not @is_under_miter(leg, place)
-    })
-    .map(leg => leg.strap)
+fn Model.legs_at(self, place: Place) -> List<Leg> {
+  @legs.filter(leg => {
+    start = Pass { place: leg.start, arms: [], room: none }
+    start.locate(place, leg.ends[0].1).1.abs() < @half_width
+      and leg.ends.all(((point, arm)) => @reaches(point, arm, place))
+      and not @is_under_miter(leg, place)
+  })
 }
 
 // Places just to each side of each tile's corners, and all around each joint, in the wedge or near
@@ -178,22 +179,79 @@ fn expect_fit(wedge: Design, width: Surd) {
   uncut = pieces.enclosed_by(wedge.panel_lines(:ribbon) + wedge.panel_lines(:border))
   expect inlay.pieces.size == uncut.size
   for place in model.probes(inlay) {
-    covering = model.straps_at(place)
+    covering = model.legs_at(place).map(leg => leg.strap)
     expect covering.size <= 1 and positions_at(inlay.straps, place) == covering
     expect positions_at(inlay.pieces, place)
       == if covering.is_empty() { positions_at(uncut, place) } else { [] }
   }
 }
 
-// Bands that touch, and pieces that are lost or made, are named at a point of some band.
+fn Leg.adjoins(self, other: Leg) -> Bool {
+  @ends.any(end => other.ends.any(other_end => end.0 == other_end.0))
+}
+
+// As if the arms went on forever.
+fn Model.is_in_any_arm(self, point: Point, place: Place) -> Bool {
+  arms = @top[point].arms + if @under.get(point) is some(pass) { pass.arms } else { [] }
+  arms.any(
+    arm => @top[point].locate(place, arm).1.abs() < @half_width and @reaches(point, arm, place)
+  )
+}
+
+// Whether some of one edge of a leg is left, clear of the arms that it joins.
+fn Model.has_edge(self, leg: Leg, left: F64) -> Bool {
+  (from, direction) = leg.ends[0]
+  length = Segment { from, to: leg.ends[1].0 }.length().to_float()
+  List.filled_by(200, step => (F64(step) + 0.513) / 200.0).any(share => {
+    along = share * (length + 5.0 * @half_width) - 2.5 * @half_width
+    @legs_at(moved(leg.start, direction, along, left * (@half_width - 1e-7))).has(leg)
+      and not leg.ends.any(((point, _)) => {
+        @is_in_any_arm(point, moved(leg.start, direction, along, left * (@half_width + 1e-7)))
+      })
+  })
+}
+
+// How many parts the straps leave of each uncut piece, and how many they close off outside those.
+fn Model.count_parts(self, wedge: Design, width: Surd) -> (List<Int>, Int) {
+  borders = wedge.panel_lines(:border)
+  uncut = pieces.enclosed_by(wedge.panel_lines(:ribbon) + borders)
+  sides = bands.cut_straps(weave.weave(wedge), width, borders).flat_map(strap => strap.sides())
+  var counts = List.filled(uncut.size, 0), outside = 0
+  for part in pieces.enclosed_by(sides + borders) {
+    side = part.sides()[0]
+    place = moved(place_of(side.from), side.direction(), 1e-7, 1.3e-8)
+    if not @legs_at(place).is_empty() { continue }
+    if positions_at(uncut, place) is [at] { counts[at] += 1 } else { outside += 1 }
+  }
+
+  (counts, outside)
+}
+
+// A refusal has to be for a trouble that the model has too, at the point that it names.
 fn expect_fit_or_refusal(wedge: Design, width: Surd) {
-  expect_fit(wedge, width) catch TooWide(refused) {
+  expect_fit(wedge, width) catch TooWide(TooWide { trouble, point }) {
     model = Model.of(wedge, width)
-    place = place_of(refused.point)
-    expect refused.trouble is :edge_shrinks or List.filled_by(16, i => i).any(i => {
-      not model.straps_at(moved(place, i % 8, 1e-7, if i < 8 { 1.3e-8 } else { -1.3e-8 }))
-        .is_empty()
-    })
+    near = List
+      .filled_by(16, i => moved(place_of(point), i % 8, 1e-7, if i < 8 { 1.3e-8 } else { -1.3e-8 }))
+      .flat_map(place => model.legs_at(place))
+    expect match trouble {
+      :edge_shrinks => model.legs.any(leg => {
+        Segment { from: leg.ends[0].0, to: leg.ends[1].0 }.middle() == point
+          and not (model.has_edge(leg, 1.0) and model.has_edge(leg, -1.0))
+      })
+      :bands_touch => near.any(a => near.any(b => not a.adjoins(b)))
+        or near.any(
+          leg => leg.stops_at.any(crossing => model.is_in_miter(crossing, place_of(point)))
+        )
+      :piece_vanishes => not near.is_empty() and model.count_parts(wedge, width).0.has(0)
+      :piece_comes_apart =>
+        not near.is_empty() and model.count_parts(wedge, width).0.any(count => count > 1)
+      :piece_closed_off => not near.is_empty() and model.count_parts(wedge, width).1 > 0
+    }
+
+    if trouble is :piece_comes_apart | :piece_closed_off {
+      expect wedge.panel_lines(:border).any(line => line.has(point))
+    }
   }
 }
 
@@ -242,4 +300,38 @@ test "so does a ribbon that turns back from a border at a crossing" {
   (eighths, through) = (each(0..8), each(4..=8))
   arms = [1, 2, 3, through].map(arm => geometry.turn(eighths, arm))
   expect_fit(lone_joint(arms, [eighths, geometry.opposite(eighths)]), Surd(1, 0))
+}
+
+// Short lines on a grid, so that edges, corners and borders often coincide.
+type OnGrid = Int where 0 <= it <= 5
+type Pace = Int where 1 <= it <= 4
+data Scribble { x: OnGrid, y: OnGrid, paces: [(Direction, Pace); 3], legs: Pace }
+
+fn Scribble.lines(self, role: design.Role) -> List<Line> {
+  steps = [(1, 0), (1, 1), (0, 1), (-1, 1), (-1, 0), (-1, -1), (0, -1), (1, -1)]
+  var points: List<(Int, Int)> = [(40 + @x, 14 + @y)]
+  for (direction, pace) in @paces.first_items(@legs) {
+    (x, y) = points[points.size - 1]
+    points.push((x + pace * steps[direction].0, y + pace * steps[direction].1))
+  }
+
+  helpers.path(points).map(segment => Line { segment, role, line_number: 1 })
+}
+
+test "a crowded design fits, or is refused for a real trouble" (
+  ribbons: [Scribble; 2],
+  borders: [Scribble; 2],
+  is_framed: Bool,
+  breadth: Breadth,
+) {
+  var lines = borders.flat_map(scribble => scribble.lines(:border))
+  if is_framed {
+    lines += square(40, 14, 5).map(segment => Line { segment, role: :border, line_number: 1 })
+  }
+
+  for scribble in ribbons {
+    lines += scribble.lines(:ribbon)
+    wedge = Design { symmetry: :fourfold, lines }
+    if can_be_woven(wedge) { expect_fit_or_refusal(wedge, breadth.width()) }
+  }
 }
