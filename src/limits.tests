@@ -4,7 +4,7 @@ import ./design { Design, Line }
 import ./drawing
 import ./exact { Surd }
 import ./geometry { Point, Segment }
-import ./helpers { Sketch, Tiny, samples }
+import ./helpers { Breadth, Sketch, Tiny, samples }
 import ./report
 import ./symmetry { Symmetry }
 import ./weave
@@ -21,7 +21,8 @@ fn entered(wedge: Design) -> Design {
     "{line.role.name} {written(line.segment.from)} {written(line.segment.to)}\n"
   })
 
-  design.parse("turns {wedge.symmetry.turns}\n{rows.join("")}")
+  width = wedge.width.map(width => "width {width.whole / 4} {width.root / 4}") else ""
+  design.parse("turns {wedge.symmetry.turns}\n{rows.join("")}{width}")
 }
 
 fn expect_only_numbers(svg: Str) { expect not svg.contains("NaN") and not svg.contains("inf") }
@@ -34,7 +35,13 @@ fn run_all(wedge: Design) -> CutList? {
     return none
   }
 
-  list = CutList.of(wedge, ribbons)
+  list = CutList.of(wedge, ribbons) catch refused {
+    expect wedge.width is not none
+      and report.too_wide_text(refused).contains("near {refused.point}")
+    expect_only_numbers(drawing.too_wide(wedge, refused))
+    return none
+  }
+
   expect report.cut_list_text(list).contains("Pieces to cut")
   expect_only_numbers(drawing.panel(wedge, ribbons, list))
   list
@@ -53,12 +60,13 @@ fn scaled(wedge: Design, whole: Int, root: Int) -> Design {
     Line { ..line, segment: Segment { from: ends[0], to: ends[1] } }
   })
 
-  Design { ..wedge, lines }
+  Design { ..wedge, lines, width: wedge.width.map(width => product(width, whole, root)) }
 }
 
 fn largest_part(wedge: Design) -> Int {
   ends = wedge.lines.flat_map(line => [line.segment.from, line.segment.to])
-  quarters = ends.flat_map(end => [end.x.whole, end.x.root, end.y.whole, end.y.root])
+  var quarters = ends.flat_map(end => [end.x.whole, end.x.root, end.y.whole, end.y.root])
+  if wedge.width is some(width) { quarters += [width.whole, width.root] }
   (quarters.map(part => part.abs()).max() else panic("a design has lines")) / 4
 }
 
@@ -97,6 +105,10 @@ test "a design that's scaled up to the limit has the same counts" (sketch: Sketc
 
 test "so has each sample" {
   expect_same_at_the_limit(samples()[each(0..samples().size)], each(Factor.all))
+}
+
+test "so has one whose width is scaled with it" (sketch: Sketch, breadth: Breadth, factor: Factor) {
+  expect_same_at_the_limit(Design { ..sketch.design(), width: breadth.width() }, factor)
 }
 
 // Mixing these gives sides from a billionth to several billion long in one panel.
@@ -162,4 +174,16 @@ test "a design of extreme numbers is listed or refused, and its pieces fill its 
   // The frame is a square. Turned eight times it's a star, whose area is 4 - 2√2 times as much.
   other_side = if symmetry is :fourfold { side } else { product(side, 4, -2) }
   expect total == exact.half_product(side.times(8), other_side)
+}
+
+test "with an extreme width too, it's listed or refused" (
+  symmetry: Symmetry,
+  ribbons: (Wild, Wild),
+  borders: Wilds,
+  width: Extreme,
+) {
+  var lines = ribbons.0.lines(:ribbon) + ribbons.1.lines(:ribbon)
+  if lines.is_empty() or width is :nothing { return }
+  lines += borders.flat_map(wild => wild.lines(:border))
+  _ = run_all(entered(Design { symmetry, lines, width: Surd(width.whole, width.root) }))
 }

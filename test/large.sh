@@ -48,3 +48,29 @@ head -n 9 tiny.svg | diff expected -
 expect_line 'Crossings: 24'
 expect_line 'Straps to cut: 28'
 expect_line 'Pieces to cut: 37'
+
+# Those lines cut off a triangle that's too small even for ribbons under a billionth wide.
+echo "width $tiny" | cat - extremes > wide_extremes
+code=0
+"$PROGRAM" wide_extremes --drawing extremes.svg 2> out || code=$?
+[ "$code" = 1 ]
+expect_line 'strapwork: the ribbons are too wide: an edge of a band would shrink to nothing'
+
+# The largest square, with the widest ribbon.
+printf 'turns 4\nwidth %s %s\nribbon (%s %s, 0 0) (%s %s, %s %s)\n' $b $b $b $b $b $b $b $b > widest
+"$PROGRAM" widest --drawing widest.svg > out
+grep -qF 'S1         1  24000000000000000000+16000000000000000000√2' out
+
+# A plain weave of 200 ribbons each way, with a width.
+{
+  printf 'turns 4\nscale 10\nwidth 4 0\n'
+  echo 'border (200 0, 0 0) (200 0, 200 0)'
+  for x in $(seq 1 2 199); do echo "ribbon ($x 0, 0 0) ($x 0, 200 0)"; done
+} > tiled
+"$PROGRAM" tiled --drawing tiled.svg > out
+expect_line 'Crossings: 40000'
+expect_line 'S1     39600  144   144.000  2 × (4, 90°, 36, 90°)'
+expect_line 'A      39601  256   256.000  4 × (16, 90°)'
+expect_line 'Straps to cut: 40400'
+expect_line 'Pieces to cut: 40401'
+tail -n 1 tiled.svg | grep -qxF '</svg>'
