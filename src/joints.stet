@@ -1,5 +1,5 @@
 // Works out where the edges of a band stop, at an end, a bend or a crossing.
-import ./exact { Surd }
+import ./exact { Surd, Value }
 import ./geometry { Direction, Point }
 
 // As one looks out along an arm. `sign` is the way to turn, to get to that side.
@@ -35,6 +35,16 @@ type Opening = Int where 1 <= it <= 7
 // How far along two arms their facing edges meet, if the arms are this many eighths apart. It's
 // half the width times the cotangent of half the angle.
 fn setback(half_width: Surd, opening: Opening) -> Surd {
+  // The point is half a width to the left of an arm that heads east. Once the other arm is turned
+  // to head east, the point is just as far to the right of that.
+  claim every x: Value {
+    every y: Value {
+      if geometry.is_turn(result.quarters(), half_width.quarters(), -opening, x, y) {
+        y == half_width.quarters().negated()
+      }
+    }
+  }
+
   (whole, root) = match opening {
     1 => (1, 1)
     2 => (1, 0)

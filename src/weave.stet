@@ -420,3 +420,10 @@ pub fn Ribbon.course(self) -> List<Point> {
   if @is_closed { points.push(points[0]) }
   points
 }
+
+// A width never changes the crossings, or which ribbon is over.
+pub proof fn width_leaves_weave_alone(design: Design) {
+  claim if weave(design) returns woven and weave(Design { ..design, width: none }) returns plain {
+    woven == plain
+  }
+}
