@@ -139,7 +139,8 @@ fn tile_within(rings: [List<Corner>]) -> Shape {
   Shape { outline: outer.outline, holes: [inner.outline] }
 }
 
-// Returns each strap where it lies in the panel, or fails with TooWide.
+// Returns each strap where it lies in the panel, or fails with TooWide. It doesn't notice a strap
+// that's wholly inside another, which shows once they're laid.
 pub fn cut_straps(ribbons: [Ribbon], width: Surd, borders: [Segment]) -> List<Shape> {
   proved require every line in borders { line.is_within_limit() }
 
