@@ -1,30 +1,33 @@
 # Notes
 
 ## Open questions
-The ticket on widths doesn't spell these out. They were decided without the workshop.
+The ticket on marks doesn't spell these out. They were decided without the workshop.
 
-1. **Does a border trim a ribbon that turns back from it at a crossing?** Yes, whether it's over or
-   under there, and the ribbon that passes through the border stops against the flush cut. But a
-   band isn't trimmed if the one under it leaves along that border, which would have no edge to
-   stop against.
-2. **What if the border bends or stops within a band's width of a flush cut?** The cut is straight
-   on, along the arms that the border has at the ribbon's own point.
-3. **Must a band that's over reach clear across the one under it?** Yes. Its edges are measured from
-   where the other band leaves them, so an end or a bend before that is too wide.
+1. **What if marks ask for what no weave has?** Two marks may disagree, or one may run through two
+   crossings in a row, or along both ribbons of one crossing. Ribbons have to alternate and no mark
+   may be ignored, so the design is refused as one that can't alternate. The junction is shown and
+   ringed, and the marks' lines are named.
+2. **Can a motif be marked if a turn swaps its overs and unders,** as when two ribbons cross at the
+   panel's center? No. A mark is turned with the wedge, so there it disagrees with its own copy, and
+   is refused in the same way. That motif's two weaves are turns of each other, and need the same
+   tiles. The other choice would be to follow the mark only where it's typed.
 
 ## Rules that must always hold
 1. Two points are the same only if their whole-number parts agree exactly, however close they lie.
 2. The panel is the wedge, mirrored and turned, with nothing lost and nothing added.
 3. A line is counted once, even if it lies on a mirror axis or is drawn twice.
 4. Every ribbon goes over and under by turns, and each crossing has one ribbon over and one under.
-5. A design that can't be woven is refused with the junction shown, and gives no list to cut from.
-   One that can be woven is refused only if it has a width and is too wide.
+5. A design that can't be woven, or not as it's marked, is refused with the junction shown, and gives
+   no list to cut from. Any other is refused only if it's mistyped, or has a width and is too wide.
 6. The listed pieces fill the enclosed background exactly. With a width, the straps and pieces, cut
    as listed, fit together with no gap or overlap.
 7. Tiles that are counted together can stand in for each other.
 8. The drawing never replaces the design.
 9. A width never changes the crossings, or which ribbon is over.
-10. A design with neither `scale` nor `width` gets the same list and drawing as before they existed.
+10. A design gets the same list and drawing as before `scale`, `width` or `over` existed, if it
+    doesn't use them.
+11. Whenever there's a list, each marked ribbon is on top at its mark, in the straps and the drawing.
+12. A mark never adds, removes or moves a crossing, or changes the Ribbons table.
 
 ## Other rules
 - Each whole number in a design has to be within 1,000,000,000 of zero, which keeps the arithmetic
@@ -38,15 +41,27 @@ The ticket on widths doesn't spell these out. They were decided without the work
   second around from the one it came by.
 - Tiles are glazed on one side, so a shape and its mirror image are counted apart.
 - A border plays no part in whether a design can alternate. What lies outside it is still listed.
-- A refusal shows one junction, in or next to the wedge, even if there are others. A design that's
-  too wide is shown one trouble, which may be anywhere in the panel.
+- A refusal shows one junction, even if there are others. It's in or next to the wedge, or else on
+  the first mark that can't be followed, or a turned copy of that. A design that's too wide is shown
+  one trouble, which may be anywhere in the panel.
+- A mark without exactly two different points is reported as the file is read. Where the marks lie,
+  even at a wrong angle, is looked at only once the ribbons are known to alternate. Then comes
+  whether they agree, and last the width.
+- A border trims a ribbon that turns back from it at a crossing, whether it's over or under there,
+  and the ribbon that passes through the border stops against the flush cut. But a band isn't
+  trimmed if the one under it leaves along that border.
+- A flush cut goes straight on, along the arms that the border has at the ribbon's own point, even
+  if the border bends or stops within the band's width.
+- A band that's over has to reach clear across the one under it. Its edges are measured from where
+  the other band leaves them, so an end or a bend before that is too wide.
 - A near miss is caught only with a width. A band that reaches a border isn't a fault in itself,
   unless a piece then vanishes, comes apart or is closed off. Parts that meet only at a point are
   apart.
 - Each connected motif that has a crossing has two weaves, with every over and under swapped, so a
   panel of n such motifs has 2ⁿ. The one that's chosen decides which way the straps bend. It doesn't
-  depend on the order of the design's lines, but a change to the panel may swap any motif's. The
-  weave looks the same after a turn, if any weave of that panel does.
+  depend on the order of the design's lines, or on another motif's marks, but a change to the panel
+  may swap that of any motif with no mark. The weave looks the same after a turn, if any weave of
+  that panel does.
 - Without a width, straps are counted together if their center lines match.
 - A closed ribbon that crosses nothing is one strap. It's listed as a loop, or with a width as an
   outline with a hole. A strap that stops against its own side has one outline, and is cut there.

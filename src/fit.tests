@@ -92,7 +92,7 @@ fn Model.of(wedge: Design, width: Surd) -> Model {
     }
   }
 
-  // This is the first of the open questions in NOTES.md.
+  // A band isn't trimmed if the one under it leaves along that border.
   for point, pass in under {
     if top[point].room is some((first, last)) and (pass.arms.has(first) or pass.arms.has(last)) {
       top[point].room = none
