@@ -10,10 +10,20 @@ pub type Role = ribbon | border
 pub data Line { segment: Segment, role: Role, line_number: Int }
   where segment.from.can_end_line() and segment.to.can_end_line()
 
+// The stretch between these points is on top where it meets a crossing. It may not lie along any
+// ribbon, or even at a multiple of 45°, since a bad junction is reported before that.
+pub data Mark { from: Point, to: Point, line_number: Int }
+  where from != to and from.can_end_line() and to.can_end_line()
+
 pub type Width = Surd where it.sign() > 0
 
 // With a width, all sizes are in millimeters.
-pub data Design { symmetry: Symmetry, lines: List<Line>, width: Width? = none }
+pub data Design {
+  symmetry: Symmetry,
+  lines: List<Line>,
+  width: Width? = none,
+  marks: List<Mark> = [],
+}
 
 // What each point's numbers are multiplied by.
 type Factor = Int where 1 <= it <= max_part
@@ -34,13 +44,14 @@ pub type Mistake =
   | too_few_points
   | no_length(Point)
   | bad_angle(from: Point, to: Point)
+  | bad_mark
 
 pub type DesignError = on_line(line_number: Int, Mistake) | no_ribbons
 
 fn Mistake.message(self) -> Text {
   limit = "a number has to be within {max_part.with_commas()} of zero"
   match self {
-    :unknown_word => "expected `ribbon`, `border`, `turns`, `scale` or `width`"
+    :unknown_word => "expected `ribbon`, `border`, `over`, `turns`, `scale` or `width`"
     :bad_turns => "expected `turns 8` or `turns 4`"
     :turns_twice => "`turns` is given twice"
     :bad_scale => "expected `scale` and one whole number, which is at least 1"
@@ -54,6 +65,7 @@ fn Mistake.message(self) -> Text {
     :too_few_points => "a line needs at least two points"
     :no_length(point) => "the point {point} is given twice in a row"
     :bad_angle(from, to) => "the line from {from} to {to} isn't at a multiple of 45°"
+    :bad_mark => "a mark needs exactly two different points"
   }
 }
 
@@ -102,6 +114,23 @@ fn parse_point(edit scanner: scan.Scanner, scale: Scale?) -> Point {
   Point { x, y }
 }
 
+// Reads the rest of the line.
+fn parse_points(edit scanner: scan.Scanner, scale: Scale?) -> List<Point> {
+  claim never panics
+  claim if succeeds {
+    every point in result { point.can_end_line() }
+  }
+
+  var points = List<Point>()
+  while scanner.skip_to_token() is not none {
+    invariant every point in points { point.can_end_line() }
+
+    points.push(parse_point(edit scanner, scale))
+  }
+
+  points
+}
+
 // Reads the rest of the line as points, and joins each to the next.
 fn parse_segments(edit scanner: scan.Scanner, scale: Scale?) -> List<Segment> {
   claim never panics
@@ -109,14 +138,9 @@ fn parse_segments(edit scanner: scan.Scanner, scale: Scale?) -> List<Segment> {
     every segment in result { segment.is_within_limit() }
   }
 
-  var points = List<Point>(), segments = List<Segment>()
-  while scanner.skip_to_token() is not none {
-    invariant every point in points { point.can_end_line() }
-
-    points.push(parse_point(edit scanner, scale))
-  }
-
+  points = parse_points(edit scanner, scale)
   if points.size < 2 { fail Mistake.too_few_points }
+  var segments = List<Segment>()
   for index in 1..points.size {
     (from, to) = (points[index - 1], points[index])
     if from == to { fail Mistake.no_length(from) }
@@ -125,6 +149,12 @@ fn parse_segments(edit scanner: scan.Scanner, scale: Scale?) -> List<Segment> {
   }
 
   segments
+}
+
+fn parse_mark(edit scanner: scan.Scanner, scale: Scale?, line_number: Int) -> Mark {
+  [from, to] = parse_points(edit scanner, scale) else fail Mistake.bad_mark
+  if from == to { fail Mistake.bad_mark }
+  Mark { from, to, line_number }
 }
 
 fn parse_turns(edit scanner: scan.Scanner) -> Symmetry {
@@ -172,7 +202,7 @@ fn with_plain_breaks(text: Str) -> Text {
 pub fn parse(text: Str) -> Design {
   claim never panics
 
-  var symmetry: Symmetry? = none, width: Width? = none, lines = List<Line>()
+  var symmetry: Symmetry? = none, width: Width? = none, lines = List<Line>(), marks = List<Mark>()
 
   // Some editors begin a file with a byte-order mark.
   plain = with_plain_breaks(text.trim_prefix("\u{feff}"))
@@ -193,6 +223,8 @@ pub fn parse(text: Str) -> Design {
       } else if word == "width" {
         if width is not none { fail Mistake.width_twice }
         width = parse_width(edit scanner)
+      } else if word == "over" {
+        marks.push(parse_mark(edit scanner, scale, line_number))
       } else {
         role = Role.from_name(word) else fail Mistake.unknown_word
         for segment in parse_segments(edit scanner, scale) {
@@ -205,7 +237,7 @@ pub fn parse(text: Str) -> Design {
   }
 
   if not lines.any(line => line.role is :ribbon) { fail DesignError.no_ribbons }
-  Design { symmetry: symmetry else :eightfold, lines, width }
+  Design { symmetry: symmetry else :eightfold, lines, width, marks }
 }
 
 // The panel's lines that have this role, with any repeats.

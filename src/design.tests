@@ -35,7 +35,8 @@ test "what's written reads back the same" (stroke: Stroke, symmetry: Symmetry) {
 test "each mistake is named, with its line" {
   expect complaint("") == "the design has no ribbons"
   expect complaint("border (0 0, 0 0) (1 0, 0 0)") == "the design has no ribbons"
-  expect complaint("\nstrap") == "line 2: expected `ribbon`, `border`, `turns`, `scale` or `width`"
+  expect complaint("\nstrap")
+    == "line 2: expected `ribbon`, `border`, `over`, `turns`, `scale` or `width`"
   expect complaint(each("turns", "turns 6", "turns 4 4"))
     == "line 1: expected `turns 8` or `turns 4`"
   expect complaint("turns 4\nturns 4") == "line 2: `turns` is given twice"
@@ -152,4 +153,23 @@ test "each mistake in a width is named, with its line" {
   expect complaint("width 1 0\nwidth 1 0") == "line 2: `width` is given twice"
   expect complaint("width 0 1000000001")
     == "line 1: a number has to be within 1,000,000,000 of zero"
+}
+
+test "marks may come anywhere, are scaled, and add no line" {
+  ribbon = "ribbon (0 0, 0 0) (2 0, 0 0)"
+  design = parse("over (1 0, 0 0) (-1 0, 0 0)\n{ribbon}\nover(0 0,0 0)(1 0,2 0) # askew\nscale 5")
+  expect design.lines == parse("scale 5\n{ribbon}").lines
+  expect design.marks == [
+    Mark { from: at(5, 0), to: at(-5, 0), line_number: 1 },
+    Mark { from: at(0, 0), to: at(5, 10), line_number: 3 },
+  ]
+}
+
+test "each mistake in a mark's points is named, with its line" {
+  (a, b) = ("(0 0, 0 0)", "(2 0, 0 0)")
+  expect complaint("\nover {each("", "{a}", "{a} {a}", "{a} {b} {a}", "{a} {b} {b}")}")
+    == "line 2: a mark needs exactly two different points"
+  expect parse("over {a} (2, 0)") fails :on_line(1, :bad_point)
+  expect parse("over {a} {b}\nscale 500000001") fails :on_line(1, :scaled_too_large(2))
+  expect complaint("over {a} {b}") == "the design has no ribbons"
 }
