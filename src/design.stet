@@ -45,6 +45,8 @@ pub type Mistake =
   | no_length(Point)
   | bad_angle(from: Point, to: Point)
   | bad_mark
+  | mark_off_ribbons
+  | mark_meets_no_crossing
 
 pub type DesignError = on_line(line_number: Int, Mistake) | no_ribbons
 
@@ -66,6 +68,8 @@ fn Mistake.message(self) -> Text {
     :no_length(point) => "the point {point} is given twice in a row"
     :bad_angle(from, to) => "the line from {from} to {to} isn't at a multiple of 45°"
     :bad_mark => "a mark needs exactly two different points"
+    :mark_off_ribbons => "the marked stretch doesn't lie wholly along ribbons"
+    :mark_meets_no_crossing => "the marked stretch meets no crossing"
   }
 }
 

@@ -1,5 +1,5 @@
 // Points, lines and designs that several modules' tests are built from.
-import ./design { Design, Line, Role }
+import ./design { Design, Line, Mark, Role }
 import ./exact { Surd }
 import ./geometry { Point, Segment }
 import ./symmetry { Symmetry }
@@ -14,6 +14,10 @@ pub fn path(points: [(Int, Int)]) -> List<Segment> {
 
 pub fn square(x: Int, y: Int, side: Int) -> List<Segment> {
   path([(x, y), (x + side, y), (x + side, y + side), (x, y + side), (x, y)])
+}
+
+pub fn mark(from: (Int, Int), to: (Int, Int), line_number: Int = 2) -> Mark {
+  Mark { from: at(from.0, from.1), to: at(to.0, to.1), line_number }
 }
 
 pub type Small = Int where -3 <= it <= 3

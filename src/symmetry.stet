@@ -83,6 +83,14 @@ pub fn Symmetry.images(self, line: Segment) -> List<Segment> {
   images
 }
 
+// The line itself, and then its copy after each further turn.
+pub fn Symmetry.turned_copies(self, line: Segment) -> List<Segment> {
+  proved require line.is_within_limit()
+  claim every image in result { image.is_within_limit() }
+
+  @rotations().map(eighths => moved(line, false, eighths))
+}
+
 // The wedge includes both of its sides, so every point of the panel has a copy in it.
 pub fn Symmetry.is_in_wedge(self, point: Point) -> Bool {
   top = match self {
