@@ -4,7 +4,7 @@ import ./weave
 import ./exact { Surd }
 
 fn draw(design: Design) -> Text {
-  ribbons = weave.weave(design) catch junction { return refusal(design, junction) }
+  ribbons = weave.weave(design) catch BadJunction(junction) { return refusal(design, junction) }
   panel(design, ribbons, CutList.of(design, ribbons))
 }
 
@@ -268,7 +268,7 @@ test "colors repeat only after nine kinds" {
 
 test "a refused design is drawn whole, with the ring on its junction" (sketch: Sketch) {
   for design in sketch.drafts() {
-    _ = weave.weave(design) catch junction {
+    _ = weave.weave(design) catch BadJunction(junction) {
       elements = refusal(design, junction).lines().map(line => Text(line))
       view = panel_view(design)
       view.expect_lines(elements[2], design.panel_lines(:ribbon))

@@ -6,10 +6,10 @@ import cli
 import error
 import io
 import ./cut_list { CutList }
-import ./design
+import ./design { DesignError }
 import ./drawing
 import ./report
-import ./weave
+import ./weave { BadJunction }
 
 // Mirrors and turns a drawn wedge into a panel, weaves its ribbons, and lists what to cut.
 data Options {
@@ -53,11 +53,11 @@ claim before drawing.panel(wedge, ribbons, list) {
 }
 
 claim before drawing.refusal(wedge, junction) {
-  any weave.weave(source) failed found { source == wedge and found == junction }
+  any weave.weave(source) failed BadJunction(found) { source == wedge and found == junction }
 }
 
 claim before report.refusal_text(wedge, junction) {
-  any weave.weave(source) failed found { source == wedge and found == junction }
+  any weave.weave(source) failed BadJunction(found) { source == wedge and found == junction }
 }
 
 claim before drawing.too_wide(wedge, refused) {
@@ -100,13 +100,18 @@ fn run(options: Options) {
 
   text = read_design(options) catch e { fail Failure.cannot_start("{e}") }
   wedge = design.parse(text) catch e { fail Failure.refused(e.message()) }
-  ribbons = weave.weave(wedge) catch junction {
-    var message = report.refusal_text(wedge, junction)
-    if options.drawing is some(file) {
-      message += save_refusal(file.path(), drawing.refusal(wedge, junction))
-    }
+  ribbons = weave.weave(wedge) catch problem {
+    match problem {
+      DesignError(mistake) => fail Failure.refused(mistake.message())
+      BadJunction(junction) => {
+        var message = report.refusal_text(wedge, junction)
+        if options.drawing is some(file) {
+          message += save_refusal(file.path(), drawing.refusal(wedge, junction))
+        }
 
-    fail Failure.refused(message)
+        fail Failure.refused(message)
+      }
+    }
   }
 
   list = CutList.of(wedge, ribbons) catch refused {

@@ -1,6 +1,7 @@
 // Follows each ribbon through its crossings, and assigns overs and unders.
 import ./design { Design }
 import ./geometry { Direction, Point }
+import ./marks { Top }
 import ./network { Arm, Link, Network, NodeId }
 import ./symmetry { Symmetry }
 
@@ -15,8 +16,12 @@ pub data Ribbon { stops: List<Stop>, is_closed: Bool }
 pub type Fault =
   | arm_count              // The junction is neither an end, a bend nor a crossing of two.
   | loose_end(end: Point)  // A ribbon leaves the junction and stops inside a piece.
+  | marks_disagree(line_number: Int, earlier_line: Int)
+  | mark_against_itself(line_number: Int)
+  | mark_against_its_turn(line_number: Int)
 
-// Where a design can't be woven. It's the copy of that place that's in or nearest to the wedge.
+// Where a design can't be woven. It's the copy of that place that's in or nearest to the wedge, or
+// else a crossing where a marked ribbon would be under.
 pub data BadJunction { point: Point, directions: List<Direction>, fault: Fault }
 
 spec fn BadJunction.is_real(self, lines: Network) -> Bool {
@@ -24,6 +29,7 @@ spec fn BadJunction.is_real(self, lines: Network) -> Bool {
   @directions.size == arms and match @fault {
     :arm_count => arms == 3 or arms > 4
     :loose_end(end) => arms == 4 and lines.arm_count(end) == 1
+    :marks_disagree(_, _) | :mark_against_itself(_) | :mark_against_its_turn(_) => arms == 4
   }
 }
 
@@ -91,6 +97,10 @@ fn refuse_loose_ends(lines: Network, symmetry: Symmetry) {
 // enough to store whether each node's first arm is over.
 type Levels { first_is_over: SideTable<NodeId, Bool?> }
 
+fn Levels.unsettled(lines: Network) -> Levels {
+  Levels { first_is_over: SideTable<NodeId, Bool?>.filled(lines.nodes, none) }
+}
+
 fn Levels.is_over(self, lines: Network, arm: Arm) -> Bool {
   first_is_over = @first_is_over[arm.node] else panic("the node has been given its levels")
   first_is_over == (rank(lines, arm) % 2 == 0)
@@ -109,12 +119,14 @@ fn Levels.spread_from(edit self, lines: Network, start: Arm) {
   }
 }
 
-fn assign_levels(lines: Network, symmetry: Symmetry) -> Levels {
-  var levels = Levels { first_is_over: SideTable<NodeId, Bool?>.filled(lines.nodes, none) }
+fn assign_levels(lines: Network, symmetry: Symmetry, tops: [Top]) -> Levels {
+  var levels = Levels.unsettled(lines)
+  for top in tops { levels.spread_from(lines, top.arm) }
+
   for arm in lines.arms() {
     if levels.first_is_over[arm.node] is not none { continue }
 
-    // Motifs that don't touch could be woven either way. Turned copies are woven alike.
+    // A motif with no mark could be woven either way. Turned copies are woven alike.
     for eighths in symmetry.rotations() {
       node = lines.find(lines.point(arm.node).turned(eighths)) else panic("the panel is symmetric")
       levels.spread_from(lines, Arm { node, direction: geometry.turn(arm.direction, eighths) })
@@ -122,6 +134,33 @@ fn assign_levels(lines: Network, symmetry: Symmetry) -> Levels {
   }
 
   levels
+}
+
+// Why a marked arm is under. Its motif was settled by the first of the marked arms in it.
+fn blame(lines: Network, tops: [Top], under: Top) -> Fault {
+  var motif = Levels.unsettled(lines)
+  motif.spread_from(lines, under.arm)
+  first = tops.first_where(top => motif.first_is_over[top.arm.node] is not none)
+    else panic("a marked arm is in its own motif")
+  if first.line_number != under.line_number {
+    :marks_disagree(under.line_number, first.line_number)
+  } else if under.is_turned {
+    :mark_against_its_turn(under.line_number)
+  } else {
+    :mark_against_itself(under.line_number)
+  }
+}
+
+// One arm on top settles its whole motif. So if a marked arm is under, no weave has them all on
+// top.
+fn refuse_unmet_marks(lines: Network, levels: Levels, tops: [Top]) {
+  claim if fails junction { junction.is_real(lines) }
+
+  for top in tops {
+    if not levels.is_over(lines, top.arm) {
+      fail bad_junction(lines, top.arm.node, blame(lines, tops, top))
+    }
+  }
 }
 
 // Whether the link joins two stops that come one after the other, in either order.
@@ -396,7 +435,8 @@ fn is_woven(ribbons: [Ribbon]) -> Bool {
   overs == unders and ribbons.all(ribbon => ribbon.alternates())
 }
 
-// Fails with a BadJunction if the panel's ribbons can't alternate.
+// Fails with a BadJunction if the panel's ribbons can't alternate, or can't as they're marked, and
+// with a DesignError if a mark is misplaced.
 pub fn weave(design: Design) -> List<Ribbon> {
   claim if succeeds { interlace(result) }
 
@@ -404,12 +444,15 @@ pub fn weave(design: Design) -> List<Ribbon> {
   claim if succeeds { trace_lines(result, Network.of(design.panel_lines(:ribbon))) }
 
   // A refusal names a point of the panel where that many arms really meet.
-  claim if fails junction { junction.is_real(Network.of(design.panel_lines(:ribbon))) }
+  claim if fails BadJunction(junction) { junction.is_real(Network.of(design.panel_lines(:ribbon))) }
 
   lines = Network.of(design.panel_lines(:ribbon))
   refuse_odd_junctions(lines, design.symmetry)
   refuse_loose_ends(lines, design.symmetry)
-  ribbons = follow_all(lines, assign_levels(lines, design.symmetry))
+  tops = marks.find_tops(design, lines)
+  levels = assign_levels(lines, design.symmetry, tops)
+  refuse_unmet_marks(lines, levels, tops)
+  ribbons = follow_all(lines, levels)
   if not is_woven(ribbons) { panic("a design with no bad junction can be woven") }
   ribbons
 }

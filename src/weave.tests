@@ -39,7 +39,7 @@ fn edges_of(ribbon: Ribbon) -> List<Segment> {
 
 fn expect_like_model(design: Design) {
   lines = Network.of(design.panel_lines(:ribbon))
-  ribbons = weave(design) catch junction {
+  ribbons = weave(design) catch BadJunction(junction) {
     expect not can_alternate(lines) and junction.directions.size >= 3
     return
   }
@@ -69,7 +69,7 @@ test "the same holds for a short line laid anywhere on a star" {
         match refusal(symmetry, ribbons)?.fault {
           none => woven += 1
           some(:loose_end(_)) => loose += 1
-          some(:arm_count) => {}
+          some(fault) => expect fault is :arm_count
         }
       }
     }
@@ -159,7 +159,7 @@ test "a corner that touches a line crosses it" {
 }
 
 fn refusal(symmetry: Symmetry, ribbons: [Segment]) -> BadJunction? {
-  _ = weave(design_of(symmetry, ribbons)) catch junction { return junction }
+  _ = weave(design_of(symmetry, ribbons)) catch BadJunction(junction) { return junction }
   none
 }
 
