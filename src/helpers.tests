@@ -2,6 +2,7 @@
 import ./design { Design, Line, Mark, Role }
 import ./exact { Surd }
 import ./geometry { Point, Segment }
+import ./network { Network }
 import ./symmetry { Symmetry }
 import ./weave
 
@@ -150,3 +151,42 @@ pub table Breadth | whole: Int | root: Int {
 }
 
 pub fn Breadth.width(self) -> design.Width { Surd(@whole, @root) }
+
+// A stretch along one arm of a crossing, a bend or an end, which may also reach back the other way.
+pub data Pick { arm: u16, ahead: Breadth, behind: Breadth?, is_reversed: Bool }
+pub type Picks = List<Pick> where it.size <= 4
+
+// The marks are on lines 2, 3 and so on. Many are misplaced, or disagree.
+pub fn marks_on(design: Design, picks: Picks) -> List<Mark> {
+  lines = Network.of(design.panel_lines(:ribbon))
+  arms = lines.arms().filter(arm => lines.point(arm.node).can_end_line())
+  var marks = List<Mark>()
+  for index, pick in picks {
+    arm = arms[Int(pick.arm) % arms.size]
+    ends = [
+      pick.ahead.width(),
+      pick.behind.map(back => back.width().times(-1)) else exact.zero,
+    ].map(x => lines.point(arm.node).plus(Point { x, y: exact.zero }.turned(arm.direction)))
+    (from, to) = if pick.is_reversed { (ends[0], ends[1]) } else { (ends[1], ends[0]) }
+    marks.push(Mark { from, to, line_number: index + 2 })
+  }
+
+  marks
+}
+
+// As with figures, each draft adds one mark to the last draft that could be woven.
+pub fn marked_drafts(design: Design, picks: Picks) -> List<Design> {
+  var drafts = List<Design>(), kept = List<Mark>()
+  for added in marks_on(design, picks) {
+    draft = Design { ..design, marks: kept + [added] }
+    if can_be_woven(draft) { kept = draft.marks }
+    drafts.push(draft)
+  }
+
+  drafts
+}
+
+pub fn Sketch.marked(self, picks: Picks) -> Design {
+  design = @design()
+  marked_drafts(design, picks).last_where(can_be_woven) else design
+}
