@@ -423,3 +423,24 @@ test "trouble that's far outside the panel is still ringed on the page" {
     width: Surd(99, 0),
   })
 }
+
+test "a marked ribbon is the one that's painted last" {
+  cross = path([(8, 3), (10, 3)]) + path([(9, 2), (9, 4)])
+  (end, overpass) = each(
+    ((10, 3), "M892.265 362L914 362L935.735 362"),
+    ((9, 4), "M914 383.735L914 362L914 340.265"),
+  )
+  svg = draw(Design { ..design_of(:fourfold, cross), marks: [helpers.mark((9, 3), end)] })
+  last = paths_with(svg, ivory).last() else panic("ribbons are drawn")
+  expect last.count("L914 362L") == 1 and last.contains(overpass)
+}
+
+test "the picture shows a marked weave and nothing more, with or without a width" (
+  sketch: Sketch,
+  picks: helpers.Picks,
+  breadth: Breadth,
+) {
+  design = sketch.marked(picks)
+  expect_drawn_as_listed(design)
+  expect_drawn_with_width(Design { ..design, width: breadth.width() })
+}

@@ -335,3 +335,26 @@ test "a crowded design fits, or is refused for a real trouble" (
     if can_be_woven(wedge) { expect_fit_or_refusal(wedge, breadth.width()) }
   }
 }
+
+test "a marked design fits too, or is refused for a real trouble" (
+  sketch: Sketch,
+  picks: helpers.Picks,
+  breadth: Breadth,
+) {
+  expect_fit_or_refusal(sketch.marked(picks), breadth.width())
+}
+
+test "a marked ribbon's strap carries on through the crossing, and the other stops at it" {
+  (end, other) = each(((9, 3), (8, 4)), ((8, 4), (9, 3)))
+  cross = helpers.path([(7, 3), (9, 3)]) + helpers.path([(8, 2), (8, 4)])
+  wedge = Design { ..helpers.design_of(:fourfold, cross), marks: [helpers.mark((8, 3), end)] }
+  straps = Inlay.of(wedge, weave.weave(wedge), Breadth.narrow.width()).straps
+  for eighths in wedge.symmetry.rotations() {
+    found = [(8, 3), end, other].map(((x, y)) => {
+      halfway = Point { x: Surd(x + 8, 0).half(), y: Surd(y + 3, 0).half() }
+      positions_at(straps, place_of(halfway.turned(eighths)))
+    })
+
+    expect found.all(at => at.size == 1) and found[0] == found[1] and found[0] != found[2]
+  }
+}

@@ -187,3 +187,21 @@ test "with an extreme width too, it's listed or refused" (
   lines += borders.flat_map(wild => wild.lines(:border))
   _ = run_all(entered(Design { symmetry, lines, width: Surd(width.whole, width.root) }))
 }
+
+test "so is one with a mark between extreme points" (
+  symmetry: Symmetry,
+  ribbons: (Wild, Wild),
+  end: (Signed, Signed),
+) {
+  lines = ribbons.0.lines(:ribbon) + ribbons.1.lines(:ribbon)
+  Segment { from, to } = lines.first()?.segment else return
+  unmarked = entered(Design { symmetry, lines })
+  (x, y) = (end.0.value(), end.1.value())
+  for point in [to, Point { x, y }, Point { x, y: from.y }, Point { x: from.x, y }] {
+    if point == from { continue }
+    marks: List<design.Mark> = [design.Mark { from, to: point, line_number: 9 }]
+    _ = run_all(Design { ..unmarked, marks }) catch design.DesignError(mistake) {
+      expect mistake.message().starts_with("line 9: ")
+    }
+  }
+}

@@ -278,3 +278,14 @@ test "each of a piece's holes is listed" {
     expect list.contains("; hole from {corner} heading 90°: 4 × (2, 270°)")
   }
 }
+
+test "a marked design's tiles make its panel, and its crossings and ribbons are listed as before" (
+  sketch: Sketch,
+  picks: helpers.Picks,
+) {
+  design = sketch.marked(picks)
+  expect_list_makes_panel(design)
+  expect printed(design).cut_text("Straps to cut").0
+    == printed(Design { ..design, marks: [] }).cut_text("Straps to cut").0
+  expect_list_makes_panel(Design { ..design, width: Breadth.hair.width() }) catch TooWide(_) {}
+}

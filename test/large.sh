@@ -74,3 +74,27 @@ expect_line 'A      39601  256   256.000  4 × (16, 90°)'
 expect_line 'Straps to cut: 40400'
 expect_line 'Pieces to cut: 40401'
 tail -n 1 tiled.svg | grep -qxF '</svg>'
+
+# The largest star, with a mark that bends its straps each way.
+for mark in "($b $b, 0 0) ($b $b, $b $b)" "($b $b, 0 0) ($b $b, -$b -$b)"; do
+  echo "over $mark" | cat huge - > marked
+  "$PROGRAM" marked
+done > out
+grep -qF '  2000000000+1000000000√2, 90°, 1000000000√2' out
+grep -qF '  1000000000√2, 90°, 2000000000+1000000000√2' out
+
+# 39,600 separate crosses, each with a long arm on top, by a mark for every four turned copies.
+awk 'BEGIN {
+  print "turns 4"
+  for (x = 10; x < 1000; x += 10) for (y = 5; y < x; y += 10) {
+    printf "ribbon (%d 0, %d 0) (%d 0, %d 0)\n", x - 2, y, x + 2, y
+    printf "ribbon (%d 0, %d 0) (%d 0, %d 0)\n", x, y - 1, x, y + 1
+    printf "over (%d 0, %d 0) (%d 0, %d 0)\n", x, y, x + 1, y
+    printf "over (%d 0, %d 0) (%d 0, %d 0)\n", x, -y, x + 1, -y
+  }
+}' > crosses
+"$PROGRAM" crosses > out
+expect_line 'Crossings: 39600'
+expect_line 'Straps to cut: 118800'
+expect_line '39600  4       4.000  4'
+expect_line '79200  1       1.000  1'
