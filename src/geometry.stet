@@ -222,6 +222,33 @@ pub spec fn Segment.reaches(self, point: Point) -> Bool {
 
 pub spec fn Segment.lies_on(self, track: Track) -> Bool { track.holds(@from) and track.holds(@to) }
 
+// Whether the segment has this point, and goes on from it in this direction.
+pub spec fn Segment.leaves(self, point: Point, direction: Direction) -> Bool {
+  opaque
+  any track: Track {
+    @lies_on(track)
+      and track.holds(point)
+      and @reaches(point)
+      and if direction == track.forward() {
+        point.precedes(@from) or point.precedes(@to)
+      } else {
+        direction == opposite(track.forward()) and (@from.precedes(point) or @to.precedes(point))
+      }
+  }
+}
+
+// The ways that the segment goes on from one of its points.
+pub fn Segment.directions_from(self, point: Point) -> List<Direction> {
+  claim every direction: Direction {
+    if @leaves(point, direction) { result.has(direction) }
+  }
+
+  var directions = List<Direction>()
+  if point.direction_to(@from) is some(back) { directions.push(back) }
+  if point.direction_to(@to) is some(ahead) { directions.push(ahead) }
+  directions
+}
+
 pub fn Segment.direction(self) -> Direction {
   @from.direction_to(@to) else panic("a segment has a direction")
 }

@@ -1,13 +1,18 @@
 // Finds the arms of crossings that a design's marks put on top.
 import ./design { Design, DesignError, Mark }
-import ./geometry { Segment }
+import ./geometry { Point, Segment, Track }
 import ./network { Arm, Network }
+import ./symmetry { Symmetry }
 import ./tracks { Drawn }
 
 // `is_turned` is false for the stretch as it was typed.
 pub data Top { arm: Arm, line_number: Int, is_turned: Bool }
 
 fn stretch_of(mark: Mark, by_axis: [List<Drawn>]) -> Segment {
+  claim if succeeds {
+    result.from == mark.from and result.to == mark.to and result.is_within_limit()
+  }
+
   if not mark.from.is_in_line_with(mark.to) {
     fail DesignError.on_line(mark.line_number, :bad_angle(mark.from, mark.to))
   }
@@ -20,39 +25,140 @@ fn stretch_of(mark: Mark, by_axis: [List<Drawn>]) -> Segment {
   stretch
 }
 
+// Whether the spans meet every track that goes through one of the network's crossings.
+spec fn meet_at_crossings(by_axis: [List<Drawn>], lines: Network) -> Bool {
+  every track: Track {
+    every point: Point {
+      if lines.arm_count(point) == 4 { tracks.is_met(by_axis, track, point) }
+    }
+  }
+}
+
+pub spec fn is_at_crossing(arm: Arm, lines: Network) -> Bool {
+  lines.nodes.get(Int(arm.node)) is some(node) and lines.arm_count(node.point) == 4
+}
+
+// Whether the stretch leaves a crossing by this arm.
+pub spec fn leaves_by(stretch: Segment, arm: Arm, lines: Network) -> Bool {
+  is_at_crossing(arm, lines) and stretch.leaves(lines.nodes[arm.node].point, arm.direction)
+}
+
 // The arms by which a stretch of ribbon leaves the crossings that it meets.
 fn crossing_arms(stretch: Segment, lines: Network, by_axis: [List<Drawn>]) -> List<Arm> {
   proved require stretch.is_within_limit() and tracks.are_by_axis(by_axis)
+  proved require meet_at_crossings(by_axis, lines)
+  claim every arm in result { is_at_crossing(arm, lines) }
+  claim every arm: Arm {
+    if leaves_by(stretch, arm, lines) { result.has(arm) }
+  }
 
   var arms = List<Arm>()
-  for point in tracks.stops_on(stretch, by_axis) {
+  points = tracks.stops_on(stretch, by_axis)
+  for done, point in points {
+    invariant every arm in arms { is_at_crossing(arm, lines) }
+    invariant every arm: Arm {
+      if leaves_by(stretch, arm, lines) and points[..done].has(lines.nodes[arm.node].point) {
+        arms.has(arm)
+      }
+    }
+
     // The stretch may end partway along an edge.
     node = lines.find(point) else continue
     if lines.nodes[node].directions().size != 4 { continue }
-    for end in [stretch.from, stretch.to] {
-      if point.direction_to(end) is some(direction) { arms.push(Arm { node, direction }) }
-    }
+    arms += stretch.directions_from(point).map(direction => Arm { node, direction })
+  }
+
+  prove every arm: Arm {
+    if leaves_by(stretch, arm, lines) { points.has(lines.nodes[arm.node].point) }
   }
 
   arms
 }
 
-// `lines` has the panel's ribbons. The arms come in the order of the marks, and each mark's own
-// come before those of its turned copies. Fails with a DesignError if a mark is misplaced.
-pub fn find_tops(design: Design, lines: Network) -> List<Top> {
+// Whether the tops have every arm that the mark runs along, or that a turned copy of it does.
+pub spec fn cover_mark(tops: [Top], mark: Mark, symmetry: Symmetry, lines: Network) -> Bool {
+  every stretch: Segment {
+    every arm: Arm {
+      if symmetry.is_turned_copy(mark.from, mark.to, stretch) and leaves_by(stretch, arm, lines) {
+        any top in tops { top.arm == arm }
+      }
+    }
+  }
+}
+
+fn tops_of_mark(
+  mark: Mark,
+  symmetry: Symmetry,
+  lines: Network,
+  by_axis: [List<Drawn>],
+) -> List<Top> {
+  proved require tracks.are_by_axis(by_axis) and meet_at_crossings(by_axis, lines)
+  claim if succeeds { cover_mark(result, mark, symmetry, lines) }
+  claim if succeeds {
+    every top in result { is_at_crossing(top.arm, lines) }
+  }
+
+  var tops = List<Top>()
+  copies = symmetry.turned_copies(stretch_of(mark, by_axis))
+  for step, stretch in copies {
+    invariant every top in tops { is_at_crossing(top.arm, lines) }
+    invariant every at in 0..step {
+      every arm: Arm {
+        if leaves_by(copies[at], arm, lines) {
+          any top in tops { top.arm == arm }
+        }
+      }
+    }
+
+    arms = crossing_arms(stretch, lines, by_axis)
+    if arms.is_empty() {
+      fail DesignError.on_line(mark.line_number, :mark_meets_no_crossing)
+    }
+
+    tops += arms.map(arm => Top { arm, line_number: mark.line_number, is_turned: step > 0 })
+  }
+
+  tops
+}
+
+// `lines` is the network of the panel's `ribbons`. The arms come in the order of the marks, and
+// each mark's own come before those of its turned copies. Fails with a DesignError if a mark is
+// misplaced.
+pub fn find_tops(design: Design, ribbons: [Segment], lines: Network) -> List<Top> {
+  proved require every line in ribbons { line.is_within_limit() }
+  proved require lines.is_tidy() and every track: Track {
+    every point: Point {
+      lines.covers(track, point) == tracks.is_drawn(ribbons, track, point)
+    }
+  }
+
+  claim if succeeds {
+    every mark in design.marks { cover_mark(result, mark, design.symmetry, lines) }
+  }
+
+  claim if succeeds {
+    every top in result { is_at_crossing(top.arm, lines) }
+  }
+
   if design.marks.is_empty() { return [] }
 
-  by_axis = tracks.drawn_tracks(design.panel_lines(:ribbon))
-  var tops = List<Top>()
-  for mark in design.marks {
-    for step, stretch in design.symmetry.turned_copies(stretch_of(mark, by_axis)) {
-      arms = crossing_arms(stretch, lines, by_axis)
-      if arms.is_empty() {
-        fail DesignError.on_line(mark.line_number, :mark_meets_no_crossing)
+  by_axis = tracks.drawn_tracks(ribbons)
+  prove meet_at_crossings(by_axis, lines) by {
+    prove every track: Track {
+      every point: Point {
+        if lines.arm_count(point) == 4 { tracks.is_met(by_axis, track, point) }
       }
-
-      tops += arms.map(arm => Top { arm, line_number: mark.line_number, is_turned: step > 0 })
+    } by {
+      network.crossing_has_another_track(lines, point, track)
     }
+  }
+
+  var tops = List<Top>()
+  for done, mark in design.marks {
+    invariant every top in tops { is_at_crossing(top.arm, lines) }
+    invariant every at in 0..done { cover_mark(tops, design.marks[at], design.symmetry, lines) }
+
+    tops += tops_of_mark(mark, design.symmetry, lines, by_axis)
   }
 
   tops

@@ -7,8 +7,10 @@ fn lattice() -> Design {
 }
 
 fn tops_of(design: Design) -> List<(Point, Direction, Bool)> {
-  lines = Network.of(design.panel_lines(:ribbon))
-  find_tops(design, lines).map(top => (lines.point(top.arm.node), top.arm.direction, top.is_turned))
+  ribbons = design.panel_lines(:ribbon)
+  lines = Network.of(ribbons)
+  find_tops(design, ribbons, lines)
+    .map(top => (lines.point(top.arm.node), top.arm.direction, top.is_turned))
 }
 
 fn typed_arms(from: (Int, Int), to: (Int, Int)) -> Set<(Point, Direction)> {

@@ -29,6 +29,7 @@ pub data Arm { node: NodeId, direction: Direction }
 pub fn Node.directions(self) -> List<Direction> {
   claim result.size == @neighbors.count(next => next is not none)
   claim every direction: Direction { result.has(direction) == (@neighbors[direction] is not none) }
+  claim every at, direction in result { @rank(direction) == at }
 
   var directions = List<Direction>()
   for direction in 0..8 {

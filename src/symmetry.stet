@@ -34,6 +34,16 @@ pub spec fn Symmetry.is_image(self, line: Segment, image: Segment) -> Bool {
   }
 }
 
+// Whether `image` is the stretch between two points after one of those turns, with no mirror.
+pub spec fn Symmetry.is_turned_copy(self, from: Point, to: Point, image: Segment) -> Bool {
+  opaque
+  any eighths in 0..8 {
+    (self is :eightfold or eighths % 2 == 0)
+      and lands_on(from, false, eighths, image.from)
+      and lands_on(to, false, eighths, image.to)
+  }
+}
+
 fn moved(line: Segment, is_mirrored: Bool, eighths: geometry.Direction) -> Segment {
   proved require line.is_within_limit()
   claim never panics
@@ -87,8 +97,24 @@ pub fn Symmetry.images(self, line: Segment) -> List<Segment> {
 pub fn Symmetry.turned_copies(self, line: Segment) -> List<Segment> {
   proved require line.is_within_limit()
   claim every image in result { image.is_within_limit() }
+  claim every image: Segment {
+    result.has(image) == @is_turned_copy(line.from, line.to, image)
+  }
 
-  @rotations().map(eighths => moved(line, false, eighths))
+  copies = @rotations().map(eighths => moved(line, false, eighths))
+  prove every image: Segment {
+    @is_turned_copy(line.from, line.to, image) == any eighths in 0..8 {
+      (self is :eightfold or eighths % 2 == 0) and is_moved(line, false, eighths, image)
+    }
+  }
+
+  prove every eighths in 0..8 {
+    if self is :eightfold or eighths % 2 == 0 {
+      copies[eighths / @eighths_per_turn] == moved(line, false, eighths)
+    }
+  }
+
+  copies
 }
 
 // The wedge includes both of its sides, so every point of the panel has a copy in it.

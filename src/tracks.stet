@@ -481,6 +481,16 @@ pub fn stops(track: Track, span: Segment, by_axis: [List<Drawn>]) -> List<Point>
 pub fn stops_on(line: Segment, by_axis: [List<Drawn>]) -> List<Point> {
   proved require line.is_within_limit() and are_by_axis(by_axis)
   claim never panics
+  claim every track: Track {
+    every point: Point {
+      if line.lies_on(track)
+          and track.holds(point)
+          and line.reaches(point)
+          and is_met(by_axis, track, point) {
+        result.has(point)
+      }
+    }
+  }
 
   (track, span) = placed(line)
   stops(track, span, by_axis)

@@ -1,6 +1,8 @@
 // Follows each ribbon through its crossings, and assigns overs and unders.
+part proofs/weave
+
 import ./design { Design }
-import ./geometry { Direction, Point }
+import ./geometry { Direction, Point, Segment }
 import ./marks { Top }
 import ./network { Arm, Link, Network, NodeId }
 import ./symmetry { Symmetry }
@@ -45,6 +47,8 @@ fn arm_count(lines: Network, node: NodeId) -> Int {
 
 // An arm's position among those of its node.
 fn rank(lines: Network, arm: Arm) -> Int {
+  claim lines.has_arm(arm) and result == lines.nodes[arm.node].rank(arm.direction)
+
   lines.nodes[arm.node].directions().find(arm.direction) else panic("an arm is at its node")
 }
 
@@ -53,6 +57,12 @@ fn onward(lines: Network, arm: Arm) -> Arm? {
   claim match result {
     some(next) => next.node == lines.far_end(arm).node
     none => arm_count(lines, lines.far_end(arm).node) == 1
+  }
+
+  // At a crossing it's the second arm around.
+  claim if result is some(next) and arm_count(lines, next.node) == 4 {
+    lines.nodes[next.node].rank(next.direction) % 2
+      == lines.nodes[next.node].rank(geometry.opposite(arm.direction)) % 2
   }
 
   arrival = lines.far_end(arm)
@@ -102,6 +112,8 @@ fn Levels.unsettled(lines: Network) -> Levels {
 }
 
 fn Levels.is_over(self, lines: Network, arm: Arm) -> Bool {
+  claim result == @have_on_top(lines, lines.point(arm.node), arm.direction)
+
   first_is_over = @first_is_over[arm.node] else panic("the node has been given its levels")
   first_is_over == (rank(lines, arm) % 2 == 0)
 }
@@ -154,7 +166,13 @@ fn blame(lines: Network, tops: [Top], under: Top) -> Fault {
 // One arm on top settles its whole motif. So if a marked arm is under, no weave has them all on
 // top.
 fn refuse_unmet_marks(lines: Network, levels: Levels, tops: [Top]) {
+  proved require every top in tops { marks.is_at_crossing(top.arm, lines) }
   claim if fails junction { junction.is_real(lines) }
+  claim if succeeds {
+    every top in tops {
+      levels.have_on_top(lines, lines.point(top.arm.node), top.arm.direction)
+    }
+  }
 
   for top in tops {
     if not levels.is_over(lines, top.arm) {
@@ -225,6 +243,7 @@ fn take_edge(lines: Network, arm: Arm, edit taken: Set<Arm>) -> Point {
 fn follow(lines: Network, levels: Levels, start: Arm, edit taken: Set<Arm>) -> Ribbon {
   proved require lines.is_tidy()
   claim result.keeps_to(lines)
+  claim levels.allow(lines, result)
   claim taken.has(start) and every arm in old taken { taken.has(arm) }
   claim every arm: Arm {
     every link: Link {
@@ -246,6 +265,17 @@ fn follow(lines: Network, levels: Levels, start: Arm, edit taken: Set<Arm>) -> R
 
     invariant every at in 1..points.size { are_neighbors(lines, points[at - 1], points[at]) }
     invariant (arm == start or taken.has(start)) and every other in old taken { taken.has(other) }
+    invariant every at in 1..stops.size { levels.allow_step(lines, stops[at - 1], stops[at]) }
+    invariant if stops.size == 0 {
+      arm == start
+    } else {
+      stops[0] == levels.stop_at(lines, points[0], start.direction)
+        and levels.allow_step(
+          lines,
+          stops[stops.size - 1],
+          levels.stop_at(lines, points[stops.size], arm.direction),
+        )
+    }
 
     level: Level = if levels.is_over(lines, arm) { :over } else { :under }
     is_crossing = arm_count(lines, arm.node) == 4
@@ -289,6 +319,7 @@ spec fn trace_lines(ribbons: [Ribbon], lines: Network) -> Bool {
 fn follow_all(lines: Network, levels: Levels) -> List<Ribbon> {
   proved require lines.is_tidy()
   claim trace_lines(result, lines)
+  claim every ribbon in result { levels.allow(lines, ribbon) }
 
   var ribbons = List<Ribbon>(), taken = Set<Arm>()
   arms = lines.arms()
@@ -443,16 +474,44 @@ pub fn weave(design: Design) -> List<Ribbon> {
   // So that's said of all of the panel's ribbons, and of every one of their crossings.
   claim if succeeds { trace_lines(result, Network.of(design.panel_lines(:ribbon))) }
 
+  // Each marked ribbon is on top at its mark, and at every turned copy of that.
+  claim if succeeds {
+    every mark in design.marks {
+      every stretch: Segment {
+        if design.symmetry.is_turned_copy(mark.from, mark.to, stretch) {
+          every ribbon in result {
+            ribbon.is_on_top_along(stretch, Network.of(design.panel_lines(:ribbon)))
+          }
+        }
+      }
+    }
+  }
+
   // A refusal names a point of the panel where that many arms really meet.
   claim if fails BadJunction(junction) { junction.is_real(Network.of(design.panel_lines(:ribbon))) }
 
-  lines = Network.of(design.panel_lines(:ribbon))
+  drawn = design.panel_lines(:ribbon)
+  lines = Network.of(drawn)
   refuse_odd_junctions(lines, design.symmetry)
   refuse_loose_ends(lines, design.symmetry)
-  tops = marks.find_tops(design, lines)
+  tops = marks.find_tops(design, drawn, lines)
   levels = assign_levels(lines, design.symmetry, tops)
   refuse_unmet_marks(lines, levels, tops)
   ribbons = follow_all(lines, levels)
+  prove every mark in design.marks {
+    every stretch: Segment {
+      every ribbon in ribbons {
+        if design.symmetry.is_turned_copy(mark.from, mark.to, stretch) {
+          ribbon.is_on_top_along(stretch, lines)
+        }
+      }
+    }
+  } by {
+    if design.symmetry.is_turned_copy(mark.from, mark.to, stretch) {
+      arms_keep_ribbon_on_top(levels, lines, ribbon, stretch)
+    }
+  }
+
   if not is_woven(ribbons) { panic("a design with no bad junction can be woven") }
   ribbons
 }

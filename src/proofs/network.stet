@@ -24,6 +24,11 @@ pub spec fn Network.starts(self, arm: Arm, link: Link) -> Bool {
   @links(link) and @ids.get(link.from) == arm.node and link.direction == arm.direction
 }
 
+// How many of the node's arms come before this direction.
+pub spec fn Node.rank(self, direction: Direction) -> Int {
+  @neighbors[..direction].count(next => next is not none)
+}
+
 pub spec fn Network.arm_count(self, point: Point) -> Int {
   if @ids.get(point) is some(id) and @nodes.get(Int(id)) is some(node) {
     node.neighbors.count(next => next is not none)
@@ -106,5 +111,48 @@ proof fn steps_cover_path(points: [Point], point: Point) {
   geometry.points_are_in_order()
   if points.size > 2 and point.precedes(points[points.size - 2]) {
     steps_cover_path(points[..points.size - 1], point)
+  }
+}
+
+// An arm lies on a track through its node, whichever way along it the arm goes.
+proof fn arm_has_track(lines: Network, link: Link) {
+  require lines.is_tidy(), lines.links(link)
+  claim any track: Track {
+    track.axis == link.direction % 4 and track.holds(link.from) and lines.covers(track, link.from)
+  }
+
+  geometry.points_are_in_order()
+  ahead = if link.direction is 0..=2 | 7 { link } else { link.reversed() }
+  prove lines.links(ahead) and ahead.from.is_within_limit()
+  track = Track.through(ahead.from, link.direction % 4)
+  prove lines.has(Edge { track, from: ahead.from, to: ahead.to })
+}
+
+// Only two of a crossing's four arms can lie on one axis.
+pub proof fn crossing_has_another_track(lines: Network, point: Point, track: Track) {
+  require lines.is_tidy()
+  claim if lines.arm_count(point) == 4 {
+    any other: Track {
+      other.axis != track.axis and other.holds(point) and lines.covers(other, point)
+    }
+  }
+
+  if lines.ids.get(point) is some(id) and lines.arm_count(point) == 4 {
+    neighbors = lines.nodes[id].neighbors
+    prove any direction: Direction {
+      direction % 4 != track.axis and neighbors[direction] is not none
+    }
+
+    prove every direction: Direction {
+      if neighbors[direction] is not none {
+        any other: Track {
+          other.axis == direction % 4 and other.holds(point) and lines.covers(other, point)
+        }
+      }
+    } by {
+      if neighbors[direction] is some(next) {
+        arm_has_track(lines, Link { from: point, direction, to: lines.nodes[next].point })
+      }
+    }
   }
 }

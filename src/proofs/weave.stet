@@ -1,0 +1,75 @@
+// The terms in which claims say that a marked ribbon is on top.
+part of weave
+
+spec fn Levels.have_on_top(self, lines: Network, point: Point, direction: Direction) -> Bool {
+  lines.find(point) is some(id)
+    and lines.nodes.get(Int(id)) is some(node)
+    and @first_is_over.get(id) is some(some(first_is_over))
+    and first_is_over == (node.rank(direction) % 2 == 0)
+}
+
+// The stop that a ribbon leaves by this arm.
+spec fn Levels.stop_at(self, lines: Network, point: Point, direction: Direction) -> Stop {
+  level: Level = if @have_on_top(lines, point, direction) { :over } else { :under }
+  Stop { point, level: if lines.arm_count(point) == 4 { level } else { none } }
+}
+
+// Whether an edge joins the stops, and neither is under if its arm along that edge is on top.
+spec fn Levels.allow_step(self, lines: Network, from: Stop, to: Stop) -> Bool {
+  any direction: Direction {
+    lines.links(Link { from: from.point, direction, to: to.point })
+      and not (from.level == :under and @have_on_top(lines, from.point, direction))
+      and not (to.level == :under and @have_on_top(lines, to.point, geometry.opposite(direction)))
+  }
+}
+
+spec fn Levels.allow(self, lines: Network, ribbon: Ribbon) -> Bool {
+  stops = ribbon.stops
+  (every at in 1..stops.size { @allow_step(lines, stops[at - 1], stops[at]) })
+    and (not ribbon.is_closed
+      or stops.size == 0
+      or @allow_step(lines, stops[stops.size - 1], stops[0]))
+}
+
+// Whether an edge joins the stops, and neither is under if the stretch leaves it along that edge.
+spec fn is_step_on_top(stretch: Segment, lines: Network, from: Stop, to: Stop) -> Bool {
+  any direction: Direction {
+    lines.links(Link { from: from.point, direction, to: to.point })
+      and not (from.level == :under and stretch.leaves(from.point, direction))
+      and not (to.level == :under and stretch.leaves(to.point, geometry.opposite(direction)))
+  }
+}
+
+// The ribbon never comes to an under along the stretch, or leaves one along it.
+spec fn Ribbon.is_on_top_along(self, stretch: Segment, lines: Network) -> Bool {
+  (every at in 1..@stops.size { is_step_on_top(stretch, lines, @stops[at - 1], @stops[at]) })
+    and (not @is_closed
+      or @stops.size == 0
+      or is_step_on_top(stretch, lines, @stops[@stops.size - 1], @stops[0]))
+}
+
+// Ribbons that follow the levels are on top along a stretch, if its arms are.
+proof fn arms_keep_ribbon_on_top(levels: Levels, lines: Network, ribbon: Ribbon, stretch: Segment) {
+  require levels.allow(lines, ribbon), ribbon.keeps_to(lines)
+  require every arm: Arm {
+    if marks.leaves_by(stretch, arm, lines) {
+      levels.have_on_top(lines, lines.nodes[arm.node].point, arm.direction)
+    }
+  }
+
+  claim ribbon.is_on_top_along(stretch, lines)
+
+  prove every stop in ribbon.stops {
+    every direction: Direction {
+      if stop.level == :under and stretch.leaves(stop.point, direction) {
+        levels.have_on_top(lines, stop.point, direction)
+      }
+    }
+  } by {
+    if lines.find(stop.point) is some(node) {
+      prove if stop.level == :under and stretch.leaves(stop.point, direction) {
+        marks.leaves_by(stretch, Arm { node, direction }, lines)
+      }
+    }
+  }
+}
