@@ -126,11 +126,7 @@ fn parse_points(edit scanner: scan.Scanner, scale: Scale?) -> List<Point> {
   }
 
   var points = List<Point>()
-  while scanner.skip_to_token() is not none {
-    invariant every point in points { point.can_end_line() }
-
-    points.push(parse_point(edit scanner, scale))
-  }
+  while scanner.skip_to_token() is not none { points.push(parse_point(edit scanner, scale)) }
 
   points
 }

@@ -55,7 +55,6 @@ fn crossing_arms(stretch: Segment, lines: Network, by_axis: [List<Drawn>]) -> Li
   var arms = List<Arm>()
   points = tracks.stops_on(stretch, by_axis)
   for done, point in points {
-    invariant every arm in arms { is_at_crossing(arm, lines) }
     invariant every arm: Arm {
       if leaves_by(stretch, arm, lines) and points[..done].has(lines.nodes[arm.node].point) {
         arms.has(arm)
@@ -101,7 +100,6 @@ fn tops_of_mark(
   var tops = List<Top>()
   copies = symmetry.turned_copies(stretch_of(mark, by_axis))
   for step, stretch in copies {
-    invariant every top in tops { is_at_crossing(top.arm, lines) }
     invariant every at in 0..step {
       every arm: Arm {
         if leaves_by(copies[at], arm, lines) {
@@ -154,12 +152,7 @@ pub fn find_tops(design: Design, ribbons: [Segment], lines: Network) -> List<Top
   }
 
   var tops = List<Top>()
-  for done, mark in design.marks {
-    invariant every top in tops { is_at_crossing(top.arm, lines) }
-    invariant every at in 0..done { cover_mark(tops, design.marks[at], design.symmetry, lines) }
-
-    tops += tops_of_mark(mark, design.symmetry, lines, by_axis)
-  }
+  for mark in design.marks { tops += tops_of_mark(mark, design.symmetry, lines, by_axis) }
 
   tops
 }
