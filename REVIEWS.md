@@ -46,3 +46,52 @@ The drawings were read back as numbers. None was rendered or printed.
 
        printf 'scale 10\nwidth 4 0\nribbon (1 0, 0 0) (5002 0, 0 0)\n'
        for x in $(seq 2 5001); do echo "ribbon ($x 0, 0 0) ($x 0, -$x $x)"; done
+
+## 2027-01-07, of f633337, looking where the review above didn't
+**No bug found.**
+
+Tried, on the built program:
+- 5,700 random designs without a width, 800 of them with holes, against an exact model written for
+  this review. They agreed on the Ribbons table, and on each piece's shape, holes, count, area,
+  rounding, order and "mirror image of". Splitting, shuffling, mirroring or turning the design's
+  lines left the list the same.
+- The same designs on builds from before `width` and before `over`. The lists and drawings were the
+  same, byte for byte.
+- 1,600 designs, each widened until it was refused, or to 1,023 mm. No narrower width that was tried
+  was refused, and points sampled at the widest showed no gap or overlap.
+- 11,000 designs scaled to the limit on numbers, many by factors whose parts nearly cancel, and with
+  their widths to match. Each was listed or refused as before, with the same counts.
+- Panels of 40,000 crossings with a width: an uneven plaid, a long chain, and separate crosses on an
+  oblong lattice in one frame. The slowest took 7 seconds.
+- The design on standard input, the drawing on standard output, a closed output, and odd paths.
+- About 35 drawings were viewed, through a small renderer written for this review that leaves out
+  text. None was opened in a real viewer or printed.
+
+### For the owner to decide
+These are in addition to the five above. Each exits with 0 and gives no warning.
+
+6. **A width doesn't catch a near miss at a border.** This has 9 pieces. With the ribbon's last
+   point typed as `(5 0, 0 12)`, it stops 0.3 mm short, and the eight outer pieces are listed as one
+   tile, 340 mm across. With the border's typed as `(17 0, 0 12)`, the frame doesn't quite close,
+   and the four corner pieces are left off the list. Both follow from the rule on exact points, but
+   "a near miss is caught only with a width" may lead someone to count on a refusal.
+
+       turns 4
+       scale 10
+       width 4 0
+       border (17 0, 0 0) (17 0, 17 0)
+       ribbon (5 0, 0 0) (5 0, 17 0)
+
+7. **A strap can stick out of the frame.** NOTES.md has a flush cut go straight on past a border's
+   corner. Here the ribbon ends 2 mm from one, and eight tips reach 3.7 mm beyond the frame. The
+   drawing has no border line to show it against. A ribbon that runs along the border also overhangs
+   it by half its width, as the ticket on widths asks.
+
+       turns 4
+       width 8 0
+       border (100 0, 0 0) (100 0, 40 0) (40 0, 40 0)
+       ribbon (62 0, 0 0) (100 0, 38 0)
+
+8. **No tile is too small to be listed.** examples/star.txt with `scale 35` and `width 12 0` asks for
+   eight triangles of area "0.000", with sides of about 0.02 mm. A piece is refused only once
+   nothing at all is left of it.
