@@ -168,6 +168,18 @@ test "the drawing never replaces the design" with scenarios {
   })
 }
 
+test "nor another design" with scenarios {
+  with_design("scale 2\n{star_ribbon}", () => {
+    scenarios.write_file("a.txt", star_ribbon)
+    expect run_command("-d a.txt design") == CommandResult {
+      exit_code: 2,
+      stderr: "strapwork: the drawing would replace a.txt, which isn't a drawing\n",
+    }
+
+    expect read_file("a.txt") == star_ribbon
+  })
+}
+
 test "a drawing that can't be saved exits with 3" with scenarios {
   with_star(() => {
     result = run_command("design --drawing missing/star.svg")

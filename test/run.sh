@@ -32,6 +32,11 @@ for link in soft hard; do
 done
 cmp star original
 
+# expect_exit sends the list to the file out.
+expect_exit 2 "$PROGRAM" star --drawing out
+expect_text err 'the drawing would replace the list'
+[ ! -s out ]
+
 if [ -w /dev/full ]; then
   expect_exit 3 sh -c '"$PROGRAM" star > /dev/full'
   expect_text err 'the list is incomplete'
