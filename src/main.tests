@@ -180,6 +180,36 @@ test "nor another design" with scenarios {
   })
 }
 
+// A design for each way that a run can end.
+table Outcome | design: Str                               | exit_code: Int {
+  listed      | "ribbon (1 0, 0 0) (1 0, 1 0)"            | 0
+  mistyped    | "ribbon (1 0, 0 0)"                       | 1
+  unwoven     | "ribbon (0 0, 0 0) (1 0, 0 0)"            | 1
+  too_wide    | "width 9 0\nribbon (1 0, 0 0) (1 0, 1 0)" | 1
+}
+
+test "whatever the design, a file is replaced only if it's empty or a drawing" (
+  outcome: Outcome,
+  rest: List<u8>,
+) with scenarios {
+  contents = concat([each("", "<sv", "<svg", " <svg", "<SVG"), rest])
+  with_design(outcome.design, () => {
+    fresh = run_command("design -d fresh")
+    expect fresh.exit_code == outcome.exit_code
+    scenarios.write_file("taken", contents)
+    result = run_command("design -d taken")
+    if contents.is_empty() or contents.starts_with("<svg") {
+      expect result == fresh
+      expect scenarios.read_file_bytes("taken")
+        == (scenarios.read_file_bytes("fresh") else contents)
+    } else {
+      expect result.exit_code == 2 and result.stdout == ""
+      expect result.stderr.contains("would replace") and result.stderr.lines().size == 1
+      expect scenarios.read_file_bytes("taken") == contents
+    }
+  })
+}
+
 test "a drawing that can't be saved exits with 3" with scenarios {
   with_star(() => {
     result = run_command("design --drawing missing/star.svg")
