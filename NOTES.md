@@ -22,7 +22,7 @@ The ticket on marks doesn't spell these out. They were decided without the works
 6. The listed pieces fill the enclosed background exactly. With a width, the straps and pieces, cut
    as listed, fit together with no gap or overlap.
 7. Tiles that are counted together can stand in for each other.
-8. The drawing never replaces the design.
+8. The drawing never destroys a design or the list.
 9. A width never changes the crossings, or which ribbon is over.
 10. A design gets the same list and drawing as before `scale`, `width` or `over` existed, if it
     doesn't use them.
@@ -76,5 +76,8 @@ The ticket on marks doesn't spell these out. They were decided without the works
   the page's 1,000 pixels, whichever is less. If that may cover a detail, the drawing says so. Its
   key has one scale, but enlarges what would be a speck.
 - In the drawing, mirror-image pieces share a color, and colors repeat after nine.
+- The drawing's file is looked at once, before the design is read, and links are followed. One that
+  can't be read isn't replaced, unless it's empty. Standard output or error may be a file if the
+  drawing names it as a stream, such as /dev/stdout or /dev/fd/2, or by a link straight to that name.
 - A refusal replaces the drawing with the center lines, fitted to the page and not at full size. A
   mistyped design leaves it alone.

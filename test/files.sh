@@ -66,6 +66,9 @@ cat list star.svg | cmp - err
 
 "$PROGRAM" star -d /dev/null > /dev/null
 
+"$PROGRAM" star -d /dev/fd/3 > out 3> file
+cmp file star.svg
+
 mkfifo pipe
 timeout 60 cat pipe > piped &
 "$PROGRAM" star -d pipe > out
