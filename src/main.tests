@@ -726,3 +726,54 @@ test "a misplaced mark leaves the drawing alone, and one that can't be met is ri
     expect read_file("panel.svg") is some(svg) and svg.contains("at the junction (1, -1+√2)")
   })
 }
+
+fn expect_too_wide(design: Str, reason: Str, place: Str) {
+  expect_refusal(design, "the ribbons are too wide: {reason}\nThe trouble is near {place}.")
+}
+
+test "a ribbon or a frame that stops just short of a border is refused" with scenarios {
+  (lines, place) = each(
+    (
+      "border (17 0, 0 0) (17 0, 17 0)\nribbon (5 0, 0 0) (5 0, 0 12)",
+      "(50, 120√2), or about (50.000, 169.706)",
+    ),
+    (
+      "border (17 0, 0 0) (17 0, 0 12)\nribbon (5 0, 0 0) (5 0, 17 0)",
+      "(170, 120√2), or about (170.000, 169.706)",
+    ),
+  )
+  expect_too_wide(
+    "turns 4\nscale 10\nwidth 4 0\n{lines}",
+    "a loose end nearly meets a border",
+    place,
+  )
+  with_design("turns 4\nscale 10\n{lines}", () => { expect run_command("design").exit_code == 0 })
+}
+
+test "a loose end may be exactly half the width from a border" with scenarios {
+  design = """
+    turns 4
+    width 4 0
+    border (30 0, 0 0) (30 0, 30 0)
+    ribbon (10 0, 0 0) (10 0, 32 0)
+    """
+  expect_list(design, """
+    Crossings: 4
+    Width: 4 mm
+
+    Ribbons: 4
+    count  length   about  form
+        4  64      64.000  open
+
+    Straps to cut: 8
+    strap  count  area    about  sides and angles
+    S1         4  160   160.000  2 × (4, 90°, 40, 90°)
+    S2         4  80     80.000  2 × (4, 90°, 20, 90°)
+
+    Pieces to cut: 9
+    piece  count  area    about  sides and angles
+    A          4  324   324.000  4 × (18, 90°)
+    B          4  288   288.000  2 × (16, 90°, 18, 90°)
+    C          1  256   256.000  4 × (16, 90°)
+    """)
+}
