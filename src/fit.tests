@@ -172,9 +172,45 @@ fn positions_at(tiles: [Shape], place: Place) -> List<Size> {
   List<Size>.filled_by(tiles.size, at => at).filter(at => is_inside(tiles[at], place.0, place.1))
 }
 
+fn ways_from(point: Point, lines: [Segment]) -> Set<Direction> {
+  ends = lines.filter(line => line.has(point)).flat_map(line => [line.from, line.to])
+  Set.of(ends.filter_map(end => point.direction_to(end)))
+}
+
+// The lines of border that make up the straight run which a point is on.
+fn run_through(point: Point, borders: [Segment]) -> List<Segment> {
+  var run = borders.filter(line => line.has(point))
+  loop {
+    longer = borders.filter(line => run.any(part => {
+      line.track() == part.track()
+        and (line.has(part.from) or line.has(part.to) or part.has(line.from))
+    }))
+
+    if longer.size == run.size { return run }
+    run = longer
+  }
+}
+
+fn distance(point: Point, line: Segment) -> F64 {
+  start = Pass { place: place_of(line.from), arms: [], room: none }
+  (along, left) = start.locate(place_of(point), line.direction())
+  left.hypot(along - along.clamp(0.0, line.length().to_float()))
+}
+
+// The loose ends that are less than half the width from a run of border that they aren't on.
+fn near_misses(wedge: Design, width: Surd) -> List<Point> {
+  (ribbons, borders) = (wedge.panel_lines(:ribbon), wedge.panel_lines(:border))
+  (ribbons + borders).flat_map(line => [line.from, line.to]).filter(end => {
+    if ways_from(end, ribbons).size + ways_from(end, borders).size != 1 { return false }
+    own = run_through(end, borders)
+    borders.any(line => not own.has(line) and distance(end, line) < width.to_float() / 2.0 - 1e-9)
+  })
+}
+
 // Fails with TooWide.
 fn expect_fit(wedge: Design, width: Surd) {
   inlay = Inlay.of(wedge, weave.weave(wedge), width)
+  expect near_misses(wedge, width) == []
   model = Model.of(wedge, width)
   uncut = pieces.enclosed_by(wedge.panel_lines(:ribbon) + wedge.panel_lines(:border))
   expect inlay.pieces.size == uncut.size
@@ -333,6 +369,19 @@ test "a crowded design fits, or is refused for a real trouble" (
     lines += scribble.lines(:ribbon)
     wedge = Design { symmetry: :fourfold, lines }
     if can_be_woven(wedge) { expect_fit_or_refusal(wedge, breadth.width()) }
+  }
+}
+
+// One short ribbon seldom has any other trouble, so these are mostly decided at the borders.
+test "so does one ribbon among borders" (
+  start: (OnGrid, OnGrid),
+  pace: (Direction, Pace),
+  borders: [Scribble; 2],
+) {
+  ribbon = Scribble { x: start.0, y: start.1, paces: [pace; 3], legs: 1 }
+  lines = ribbon.lines(:ribbon) + borders.flat_map(scribble => scribble.lines(:border))
+  for width in [Surd(0, 1), Surd(2, 0), Surd(0, 2), Surd(3, 0)] {
+    expect_fit_or_refusal(Design { symmetry: :fourfold, lines }, width)
   }
 }
 
