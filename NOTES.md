@@ -28,6 +28,7 @@ The ticket on marks doesn't spell these out. They were decided without the works
     doesn't use them.
 11. Whenever there's a list, each marked ribbon is on top at its mark, in the straps and the drawing.
 12. A mark never adds, removes or moves a crossing, or changes the Ribbons table.
+13. Whenever there's a list with a width, no loose end nearly meets a border.
 
 ## Other rules
 - Each whole number in a design has to be within 1,000,000,000 of zero, which keeps the arithmetic
@@ -54,9 +55,11 @@ The ticket on marks doesn't spell these out. They were decided without the works
   if the border bends or stops within the band's width.
 - A band that's over has to reach clear across the one under it. Its edges are measured from where
   the other band leaves them, so an end or a bend before that is too wide.
-- A near miss is caught only with a width. A band that reaches a border isn't a fault in itself,
-  unless a piece then vanishes, comes apart or is closed off. Parts that meet only at a point are
-  apart.
+- A band that reaches a border isn't a fault in itself, unless a piece then vanishes, comes apart
+  or is closed off. Parts that meet only at a point are apart.
+- A straight run of border goes on as far as the panel's border does, however it's typed. A ribbon
+  and a border that stop at one point touch, so neither is loose, even if they run together. A
+  border's own last corner counts as another run, so a last leg of under half the width is too wide.
 - Each connected motif that has a crossing has two weaves, with every over and under swapped, so a
   panel of n such motifs has 2ⁿ. The one that's chosen decides which way the straps bend. It doesn't
   depend on the order of the design's lines, or on another motif's marks, but a change to the panel

@@ -13,6 +13,7 @@ pub table Trouble   | reason: Str {
   piece_vanishes    | "a piece would vanish"
   piece_comes_apart | "a piece would come apart"
   piece_closed_off  | "a new piece would be closed off"
+  near_miss         | "a loose end nearly meets a border"
 }
 
 // Why the ribbons can't have their width, and a point near the trouble.

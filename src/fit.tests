@@ -283,6 +283,7 @@ fn expect_fit_or_refusal(wedge: Design, width: Surd) {
       :piece_comes_apart =>
         not near.is_empty() and model.count_parts(wedge, width).0.any(count => count > 1)
       :piece_closed_off => not near.is_empty() and model.count_parts(wedge, width).1 > 0
+      :near_miss => near_misses(wedge, width).has(point)
     }
 
     if trouble is :piece_comes_apart | :piece_closed_off {

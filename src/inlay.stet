@@ -2,6 +2,7 @@
 import graph
 import ./bands { TooWide }
 import ./design { Design }
+import ./edging
 import ./exact { Surd }
 import ./geometry { Point, Segment }
 import ./network { Arm, NodeId }
@@ -159,6 +160,7 @@ pub fn Inlay.of(design: Design, ribbons: [Ribbon], width: Surd) -> Inlay {
     fail TooWide { trouble: :piece_closed_off, point }
   }
 
+  edging.refuse_near_misses(design, width)
   Inlay { straps: straps.map(pieces.as_if_alone), pieces: cut.map(pieces.as_if_alone) }
 }
 

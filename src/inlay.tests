@@ -69,7 +69,12 @@ test "the place where it parts is named, and not where the ribbon leaves the bor
 test "a band may reach a border if the piece stays whole" {
   wedge = bordered(path([(9, -2), (9, 2)]), frame(10))
   expect summary(wedge, Surd(1, 0)) == "384/4"
-  expect summary(wedge, Surd(each(2, 4), 0)).ends_with("/0")
+  expect summary(wedge, Surd(2, 0)).ends_with("/0")
+
+  // It may overlap the border too, but not with a loose end.
+  expect trouble_with(wedge, Surd(4, 0)) == (:near_miss, at(9, 2))
+  hooked = bordered(path([(6, -3), (9, -3), (9, 3), (6, 3)]), frame(10))
+  expect summary(hooked, Surd(4, 0)).ends_with("/0")
 }
 
 test "a band may not close off a new piece from the open ground" {

@@ -1,0 +1,58 @@
+import ./helpers { at, path }
+
+// A ribbon that stops at (40, 10), unless it's given, among these borders.
+fn bordered(borders: [Segment], ribbons: [Segment] = path([(30, 10), (40, 10)])) -> Design {
+  var wedge = helpers.design_of(:fourfold, ribbons)
+  wedge.lines += borders.map(segment => design.Line { segment, role: :border, line_number: 1 })
+  wedge
+}
+
+const billionth = Surd(768398401, -543339720)
+
+// The design passes at this width, and is refused at this point if it's any wider.
+fn expect_miss_above(wedge: Design, width: Surd, end: Point) {
+  refuse_near_misses(wedge, width)
+  expect refuse_near_misses(wedge, width.plus(billionth)) fails TooWide {
+    trouble: :near_miss,
+    point,
+  } and point == end
+}
+
+test "a loose end keeps half the width from a border, whether it's short of it, past it or beside it" {
+  (border, width) = each(
+    (path([(42, 2), (42, 20)]), Surd(4, 0)),
+    (path([(38, 2), (38, 20)]), Surd(4, 0)),
+    (path([(35, 12), (50, 12)]), Surd(4, 0)),
+    (path([(36, 16), (48, 4)]), Surd(0, 2)),
+    (path([(36, 4), (48, 16)]), Surd(0, 2)),
+  )
+  expect_miss_above(bordered(border), width, at(40, 10))
+}
+
+test "the distance is to the run's nearest point, which may be its end" {
+  corner = each(path([(43, 25), (43, 14), (55, 14)]), path([(43, -5), (43, 6), (55, 6)]))
+  expect_miss_above(bordered(corner), Surd(10, 0), at(40, 10))
+}
+
+test "a border's own run doesn't count, however it's typed, but the next one does" {
+  (border, end) = each(
+    (path([(50, 2), (50, 9), (50, 10)]) + path([(50, 12), (50, 20)]), at(50, 10)),
+    (path([(50, 20), (50, 13), (50, 12)]) + path([(50, 10), (50, 2)]), at(50, 12)),
+    (path([(50, 2), (50, 20), (52, 20)]), at(52, 20)),
+    (path([(50, 0), (50, 48)]), at(50, 48)),
+  )
+  width = if end == at(50, 48) { Surd(0, 4) } else { Surd(4, 0) }
+  expect_miss_above(bordered(border), width, end)
+}
+
+test "an end that touches any other line isn't loose" {
+  near = path([(41, 5), (41, 15)])
+  across = path([(40, 2), (40, 20)])
+  wedge = each(
+    bordered(path([(36, 6), (40, 10), (36, 14)]) + near),
+    bordered(path([(30, 10), (40, 10)]) + near),
+    bordered(near, path([(30, 10), (40, 10), (30, 20)])),
+    bordered(path([(30, 10), (40, 10)]) + near, across),
+  )
+  refuse_near_misses(wedge, Surd(4, 0))
+}
