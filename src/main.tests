@@ -777,3 +777,43 @@ test "a loose end may be exactly half the width from a border" with scenarios {
     C          1  256   256.000  4 × (16, 90°)
     """)
 }
+
+test "a flush cut that runs past the frame's corner is refused" with scenarios {
+  design = """
+    turns 4
+    width 8 0
+    border (100 0, 0 0) (100 0, 40 0) (40 0, 40 0)
+    ribbon (62 0, 0 0) (100 0, 38 0)
+    """
+  expect_too_wide(
+    design,
+    "a border would turn away or stop before a flush cut ends",
+    "(100, 38+4√2), or about (100.000, 43.657)",
+  )
+}
+
+test "a flush cut may end exactly at the corner" with scenarios {
+  design = """
+    turns 4
+    width 0 4
+    border (100 0, 0 0) (100 0, 40 0) (40 0, 40 0)
+    ribbon (64 0, 0 0) (100 0, 36 0)
+    """
+  expect_list(design, """
+    Crossings: 0
+    Width: 4√2 mm
+
+    Ribbons: 4
+    count  length    about  form
+        4  72√2    101.823  open
+
+    Straps to cut: 4
+    strap  count  area    about  sides and angles
+    S1         4  576   576.000  8, 135°, 32√2, 270°, 32√2, 135°, 8, 45°, 40√2, 90°, 40√2, 45°
+
+    Pieces to cut: 5
+    piece  count  area       about  sides and angles
+    A          1  19200  19200.000  4 × (40√2, 270°, 40√2, 45°, 60, 270°, 60, 45°)
+    B          4  1024    1024.000  64, 45°, 32√2, 90°, 32√2, 45°
+    """)
+}
