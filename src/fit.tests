@@ -146,6 +146,31 @@ fn Model.legs_at(self, place: Place) -> List<Leg> {
   })
 }
 
+// How far a border goes straight on from a point, before it turns away or stops.
+fn straight_on(point: Point, way: Direction, borders: [Segment]) -> F64 {
+  ends = run_through(point, borders.filter(line => line.direction() % 4 == way % 4))
+    .flat_map(line => [line.from, line.to])
+    .filter(end => point.direction_to(end) == way)
+  ends.map(to => Segment { from: point, to }.length().to_float()).max() else panic("a border's arm")
+}
+
+// Whether a band that's cut flush here is still up against the border's line after the border ends.
+fn Model.overhangs_at(self, point: Point, borders: [Segment]) -> Bool {
+  [@top.get(point), @under.get(point)].any(found => {
+    some(pass) = found else return false
+    (first, last) = pass.room else return false
+    [(first, 1.3e-8), (last, -1.3e-8)].any(((way, left)) => {
+      end = straight_on(point, way, borders)
+      List.filled_by(40, step => end + 1e-7 + F64(step) * 0.04 * @half_width).any(along => {
+        place = moved(pass.place, way, along, left)
+        pass.arms.any(arm => {
+          pass.locate(place, arm).1.abs() < @half_width and @reaches(point, arm, place)
+        })
+      })
+    })
+  })
+}
+
 // Places just to each side of each tile's corners, and all around each joint, in the wedge or near
 // it.
 fn Model.probes(self, inlay: Inlay) -> List<Place> {
@@ -212,7 +237,9 @@ fn expect_fit(wedge: Design, width: Surd) {
   inlay = Inlay.of(wedge, weave.weave(wedge), width)
   expect near_misses(wedge, width) == []
   model = Model.of(wedge, width)
-  uncut = pieces.enclosed_by(wedge.panel_lines(:ribbon) + wedge.panel_lines(:border))
+  borders = wedge.panel_lines(:border)
+  expect model.top.keys().filter(point => model.overhangs_at(point, borders)) == []
+  uncut = pieces.enclosed_by(wedge.panel_lines(:ribbon) + borders)
   expect inlay.pieces.size == uncut.size
   for place in model.probes(inlay) {
     covering = model.legs_at(place).map(leg => leg.strap)
@@ -337,6 +364,34 @@ test "so does a ribbon that turns back from a border at a crossing" {
   (eighths, through) = (each(0..8), each(4..=8))
   arms = [1, 2, 3, through].map(arm => geometry.turn(eighths, arm))
   expect_fit(lone_joint(arms, [eighths, geometry.opposite(eighths)]), Surd(1, 0))
+}
+
+// These are all the joints that are cut flush. At this width a cut reaches 1 or √2 along the
+// border.
+test "a joint is cut flush only as far as its border goes" {
+  (room, ways): (Int, List<Int>) = each(
+    (2, [1]),
+    (3, [1]),
+    (3, [2]),
+    (3, [1, 2]),
+    (4, [1]),
+    (4, [2]),
+    (4, [3]),
+    (4, [1, 2]),
+    (4, [1, 3]),
+    (4, [2, 3]),
+    (4, [1, 2, 3, each(4..=8)]),
+  )
+  first: Direction = each(0, 1)
+  reach = each(Breadth.medium, Breadth.one, Breadth.broad).width()
+
+  var wedge = lone_joint(ways.map(way => geometry.turn(first, way)), [geometry.turn(first, room)])
+  corner = at(26, 8).plus(Point { x: reach, y: exact.zero }.turned(first))
+  for segment in geometry.joined([at(26, 8), corner, corner.plus(at(0, -3).turned(first))]) {
+    wedge.lines.push(Line { segment, role: :border, line_number: 1 })
+  }
+
+  expect_fit_or_refusal(wedge, Surd(2, 0))
 }
 
 // Short lines on a grid, so that edges, corners and borders often coincide.
