@@ -28,7 +28,8 @@ The ticket on marks doesn't spell these out. They were decided without the works
     doesn't use them.
 11. Whenever there's a list, each marked ribbon is on top at its mark, in the straps and the drawing.
 12. A mark never adds, removes or moves a crossing, or changes the Ribbons table.
-13. Whenever there's a list with a width, no loose end nearly meets a border.
+13. Whenever there's a list with a width, every flush cut lies along a border, and no loose end
+    nearly meets one.
 
 ## Other rules
 - Each whole number in a design has to be within 1,000,000,000 of zero, which keeps the arithmetic
@@ -51,8 +52,9 @@ The ticket on marks doesn't spell these out. They were decided without the works
 - A border trims a ribbon that turns back from it at a crossing, whether it's over or under there,
   and the ribbon that passes through the border stops against the flush cut. But a band isn't
   trimmed if the one under it leaves along that border.
-- A flush cut goes straight on, along the arms that the border has at the ribbon's own point, even
-  if the border bends or stops within the band's width.
+- A flush cut goes straight on, along the arms that the border has at the ribbon's own point. The
+  border has to be unbroken from there to the cut's end, even where a band above hides it. That's
+  so for a ribbon that meets it at a right angle too.
 - A band that's over has to reach clear across the one under it. Its edges are measured from where
   the other band leaves them, so an end or a bend before that is too wide.
 - A band that reaches a border isn't a fault in itself, unless a piece then vanishes, comes apart

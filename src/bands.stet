@@ -14,14 +14,15 @@ pub table Trouble   | reason: Str {
   piece_comes_apart | "a piece would come apart"
   piece_closed_off  | "a new piece would be closed off"
   near_miss         | "a loose end nearly meets a border"
+  cut_overhangs     | "a border would turn away or stop before a flush cut ends"
 }
 
 // Why the ribbons can't have their width, and a point near the trouble.
 pub data TooWide { trouble: Trouble, point: Point }
 
-type Joints = Map<Point, Joint>
+pub type Joints = Map<Point, Joint>
 
-fn find_joints(ribbons: [Ribbon], width: Surd, borders: [Segment]) -> Joints {
+pub fn find_joints(ribbons: [Ribbon], width: Surd, borders: [Segment]) -> Joints {
   proved require every line in borders { line.is_within_limit() }
 
   var found = Joints()

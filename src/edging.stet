@@ -4,6 +4,7 @@ import ./design { Design }
 import ./exact { Surd }
 import ./geometry { Point, Segment, Track }
 import ./tracks { Drawn }
+import ./weave { Ribbon }
 
 // The point's coordinates, if the segment started at the origin and headed east.
 fn seen_from(run: Segment, point: Point) -> Point {
@@ -49,6 +50,21 @@ pub fn refuse_near_misses(design: Design, width: Surd) {
     arms = tracks.directions_from(point, ribbons) + tracks.directions_from(point, borders)
     if arms.size == 1 and nearly_meets_border(point, width, borders) {
       fail TooWide { trouble: :near_miss, point }
+    }
+  }
+}
+
+// A joint knows only the ways that the border leaves it, and not how far it goes.
+pub fn refuse_overhangs(ribbons: [Ribbon], width: Surd, borders: [Segment]) {
+  proved require every line in borders { line.is_within_limit() }
+
+  by_axis = tracks.drawn_tracks(borders)
+  for from, joint in bands.find_joints(ribbons, width, borders) {
+    if joint.borders.is_empty() { continue }
+    for to in joint.flush_tips() {
+      if not tracks.is_covered(Segment { from, to }, by_axis) {
+        fail TooWide { trouble: :cut_overhangs, point: to }
+      }
     }
   }
 }

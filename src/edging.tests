@@ -56,3 +56,36 @@ test "an end that touches any other line isn't loose" {
   )
   refuse_near_misses(wedge, Surd(4, 0))
 }
+
+fn expect_overhang_above(ribbon: [Segment], borders: [Segment], width: Surd) {
+  wedge = bordered(borders, ribbon)
+  (ribbons, panel_borders) = (weave.weave(wedge), wedge.panel_lines(:border))
+  refuse_overhangs(ribbons, width, panel_borders)
+  expect refuse_overhangs(ribbons, width.plus(billionth), panel_borders) fails TooWide {
+    trouble: :cut_overhangs,
+    ..,
+  }
+}
+
+test "a flush cut may go as far as the border does, whether that stops or turns either way" {
+  after = path(each([(40, 12)], [(40, 12), (50, 12)], [(40, 12), (30, 22)]))
+  border = path([(40, 2), (40, 11), (40, 12)]) + after
+  expect_overhang_above(path([(30, 10), (40, 10)]), border, Surd(4, 0))
+  expect_overhang_above(path([(35, 5), (40, 10)]), border, Surd(0, 2))
+}
+
+test "it follows a corner at the ribbon's own point, as far as each arm goes" {
+  border = each(path([(38, 10), (40, 10), (40, 2)]), path([(30, 10), (40, 10), (40, 8)]))
+  expect_overhang_above(path([(35, 5), (40, 10)]), border, Surd(0, 2))
+}
+
+test "a branch doesn't stop it, but a gap does" {
+  border = path([(40, 2), (40, 12)]) + path([(40, 11), (50, 11)]) + path([(40, 13), (40, 20)])
+  expect_overhang_above(path([(30, 10), (40, 10)]), border, Surd(4, 0))
+  wedge = bordered(border)
+  expect refuse_overhangs(
+    weave.weave(wedge),
+    Surd(8, 0),
+    wedge.panel_lines(:border),
+  ) fails TooWide { .. }
+}

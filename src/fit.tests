@@ -311,6 +311,9 @@ fn expect_fit_or_refusal(wedge: Design, width: Surd) {
         not near.is_empty() and model.count_parts(wedge, width).0.any(count => count > 1)
       :piece_closed_off => not near.is_empty() and model.count_parts(wedge, width).1 > 0
       :near_miss => near_misses(wedge, width).has(point)
+      :cut_overhangs => not near.is_empty() and model.top.keys().any(joint => {
+        joint.is_in_line_with(point) and model.overhangs_at(joint, wedge.panel_lines(:border))
+      })
     }
 
     if trouble is :piece_comes_apart | :piece_closed_off {

@@ -161,6 +161,7 @@ pub fn Inlay.of(design: Design, ribbons: [Ribbon], width: Surd) -> Inlay {
   }
 
   edging.refuse_near_misses(design, width)
+  edging.refuse_overhangs(ribbons, width, borders)
   Inlay { straps: straps.map(pieces.as_if_alone), pieces: cut.map(pieces.as_if_alone) }
 }
 

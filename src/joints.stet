@@ -92,6 +92,11 @@ fn Joint.is_top_flush(self, arm: Direction, side: Side) -> Bool {
   })
 }
 
+// The edge of a strap that's under may meet the band above before it reaches the border.
+fn Joint.is_under_flush(self, arm: Direction, side: Side) -> Bool {
+  @is_flush(@under, arm, side) and gap(@top, arm, side) > 2
+}
+
 fn Joint.top_corners(self, arm: Direction, side: Side) -> List<Point> {
   if @is_top_flush(arm, side) {
     return [@cut_by_line(arm, side, gap(@borders, arm, side)), @point]
@@ -111,7 +116,7 @@ fn Joint.under_corners(self, arm: Direction, side: Side) -> List<Point> {
   if @is_top_flush(above, side.other()) { return [@cut_by_line(arm, side, near - 1)] }
 
   // If it's this ribbon, the edge may reach the border before the band above.
-  if @is_flush(@under, arm, side) and near > 2 {
+  if @is_under_flush(arm, side) {
     return [@cut_by_line(arm, side, 1), @cut_by_line(geometry.turn(arm, -side.sign), side, 2)]
   }
 
@@ -124,6 +129,15 @@ fn Joint.under_corners(self, arm: Direction, side: Side) -> List<Point> {
 // The corners of a strap's outline, from where one edge of an arm stops, in toward the other edge.
 pub fn Joint.corners(self, arm: Direction, side: Side) -> List<Point> {
   if @under.has(arm) { @under_corners(arm, side) } else { @top_corners(arm, side) }
+}
+
+// Where the joint's flush cuts end. The border has to go straight from the joint to each.
+pub fn Joint.flush_tips(self) -> List<Point> {
+  Side.all.flat_map(side => {
+    arms = @top.filter(arm => @is_top_flush(arm, side))
+      + @under.filter(arm => @is_under_flush(arm, side))
+    arms.map(arm => @corners(arm, side)[0])
+  })
 }
 
 // How far out along an arm its edge begins to show, which is beyond any strap that stops against

@@ -87,3 +87,16 @@ test "but it keeps its miter for a strap that leaves along the border" {
     expect bordered([1, 3], [0, 2], [0, 4]).tip(arm) == joint([1, 3], [0, 2]).tip(arm)
   }
 }
+
+test "a flush cut has a tip on each side, unless the band above hides one" {
+  (top, under, borders, tips): (List<Direction>, List<Direction>, List<Direction>, Str) = each(
+    ([1], [], [0, 4], "(-√2, 0) (√2, 0)"),
+    ([1], [], [0, 2], "(0, √2) (√2, 0)"),
+    ([1, 2], [], [0, 4], "(-1, 0) (√2, 0)"),
+    ([2, 6], [1, 3], [0, 4], "(-√2, 0) (√2, 0)"),
+    ([2, 7], [1, 3], [0, 4], "(-√2, 0)"),
+    ([1, 3], [0, 2], [0, 4], ""),
+    ([0], [], [0, 4], ""),
+  )
+  expect bordered(top, under, borders).flush_tips().map(tip => "{tip}").join(" ") == tips
+}

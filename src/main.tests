@@ -788,7 +788,7 @@ test "a flush cut that runs past the frame's corner is refused" with scenarios {
   expect_too_wide(
     design,
     "a border would turn away or stop before a flush cut ends",
-    "(100, 38+4√2), or about (100.000, 43.657)",
+    "(-38-4√2, -100), or about (-43.657, -100.000)",
   )
 }
 
