@@ -817,3 +817,28 @@ test "a flush cut may end exactly at the corner" with scenarios {
     B          4  1024    1024.000  64, 45°, 32√2, 90°, 32√2, 45°
     """)
 }
+
+test "specks are listed, with a warning" with scenarios {
+  list = """
+    Crossings: 8
+    Width: 12 mm
+
+    Ribbons: 2
+    count  length    about  form
+        2  280     280.000  closed
+
+    Straps to cut: 8
+    strap  count  area         about  sides and angles
+    S1         8  840-144√2  636.353  12√2, 135°, 58-41√2, 270°, 29√2, 45°, 12√2, 135°, 29√2, 90°, 82-41√2, 45°
+
+    Pieces to cut: 9
+    piece  count  area             about  sides and angles
+    A          1  -6728+6728√2  2786.829  8 × (-58+58√2, 135°)
+    B          8  3363-2378√2      0.000  58-41√2, 45°, -82+58√2, 45°, 58-41√2, 90°
+
+    """
+  with_design("scale 35\nwidth 12 0\n{star_ribbon}", () => {
+    expect run_command(each("design", "design -d star.svg"))
+      == CommandResult { stdout: list, stderr: "strapwork: too small to cut: B\n" }
+  })
+}
