@@ -1,6 +1,7 @@
-// Points, lines and designs that several modules' tests are built from.
+// Points, lines and designs that several modules' tests are built from, and ways to type a
+// design and to read a list.
 import ./design { Design, Line, Mark, Role }
-import ./exact { Surd }
+import ./exact { Measure, Surd }
 import ./geometry { Point, Segment }
 import ./network { Network }
 import ./symmetry { Symmetry }
@@ -189,4 +190,41 @@ pub fn marked_drafts(design: Design, picks: Picks) -> List<Design> {
 pub fn Sketch.marked(self, picks: Picks) -> Design {
   design = @design()
   marked_drafts(design, picks).last_where(can_be_woven) else design
+}
+
+fn written(point: Point) -> Text {
+  "({point.x.whole / 4} {point.x.root / 4}, {point.y.whole / 4} {point.y.root / 4})"
+}
+
+// The file for a design that has no marks.
+pub fn typed(wedge: Design) -> Text {
+  rows = wedge.lines.map(line => {
+    "{line.role.name} {written(line.segment.from)} {written(line.segment.to)}\n"
+  })
+
+  width = wedge.width.map(width => "width {width.whole / 4} {width.root / 4}") else ""
+  "turns {wedge.symmetry.turns}\n{rows.join("")}{width}"
+}
+
+// The columns of one row of a list.
+pub fn cells(row: Str) -> List<Text> {
+  row.split_text("  ").filter(cell => not cell.is_empty()).map(cell => Text(cell.trim()))
+}
+
+pub fn read_int(text: Str) -> Int { text.to_int() else panic("expected a whole number") }
+
+// Reads a number such as 3, -√2/2 or (1+2√2)/4.
+pub fn read_measure(text: Str) -> Measure {
+  (top, bottom) = text.cut('/')
+  unit = 32 / read_int(bottom else "1")
+  var whole = 0, root = 0
+  for term in top.trim_prefix("(").trim_suffix(")").replace("-", "+-").split('+') {
+    if term.strip_suffix("√2") is some(factor) {
+      root += read_int(if factor is "" | "-" { "{factor}1" } else { Text(factor) })
+    } else if not term.is_empty() {
+      whole += read_int(term)
+    }
+  }
+
+  Measure { whole: whole * unit, root: root * unit }
 }

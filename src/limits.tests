@@ -11,19 +11,8 @@ import ./weave
 
 const limit = 1_000_000_000
 
-fn written(point: Point) -> Text {
-  "({point.x.whole / 4} {point.x.root / 4}, {point.y.whole / 4} {point.y.root / 4})"
-}
-
 // Going through the file shows that a user could enter the design.
-fn entered(wedge: Design) -> Design {
-  rows = wedge.lines.map(line => {
-    "{line.role.name} {written(line.segment.from)} {written(line.segment.to)}\n"
-  })
-
-  width = wedge.width.map(width => "width {width.whole / 4} {width.root / 4}") else ""
-  design.parse("turns {wedge.symmetry.turns}\n{rows.join("")}{width}")
-}
+fn entered(wedge: Design) -> Design { design.parse(helpers.typed(wedge)) }
 
 fn expect_only_numbers(svg: Str) { expect not svg.contains("NaN") and not svg.contains("inf") }
 

@@ -1,5 +1,7 @@
 // These tests run the real main on a simulated machine.
 import server/scenarios { CommandResult, read_file, run_command, start_command }
+import ./design { Design }
+import ./helpers { Breadth, Sketch, cells, read_int, read_measure, typed }
 
 const star: [u8] = embed "../examples/star.txt"
 const star_and_cross: [u8] = embed "../examples/star-and-cross.txt"
@@ -840,5 +842,41 @@ test "specks are listed, with a warning" with scenarios {
   with_design("scale 35\nwidth 12 0\n{star_ribbon}", () => {
     expect run_command(each("design", "design -d star.svg"))
       == CommandResult { stdout: list, stderr: "strapwork: too small to cut: B\n" }
+  })
+}
+
+// Adds up the sides in a printed row, as in "from (1, 2) heading 0°: 4 × (2, 90°); hole from …".
+fn listed_sides(description: Str) -> F64 {
+  rings = description.split_text("; ").filter(part => not part.starts_with("mirror"))
+  rings.sum(ring => {
+    (before, after) = ring.cut_text(": ")
+    (times, repeated) = (after else before).cut_text(" × (")
+    words = (repeated?.strip_suffix(")") else times).split_text(", ")
+    once = words.filter(word => not word.ends_with("°")).sum(word => read_measure(word).to_float())
+    if repeated is none { once } else { once * F64(read_int(times)) }
+  })
+}
+
+test "the warning names just the rows whose area is under a quarter of their sides" (
+  sketch: Sketch,
+  breadth: Breadth,
+) with scenarios {
+  with_design(typed(Design { ..sketch.design(), width: breadth.width() }), () => {
+    result = run_command("design")
+    if result.exit_code == 1 and result.stderr.contains("too wide") { return }
+    labels = result.stdout.lines().filter_map(line => {
+      [label, count, area, _, description] = cells(line) else return none
+      if count == "count" { return none }
+      is_small = read_measure(area).to_float() < listed_sides(description) / 4.0 - 1e-9
+      if is_small { label } else { none }
+    })
+
+    warning = if labels.is_empty() {
+      ""
+    } else {
+      "strapwork: too small to cut: {labels.join(", ")}\n"
+    }
+
+    expect result.exit_code == 0 and result.stderr == warning
   })
 }

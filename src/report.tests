@@ -2,7 +2,9 @@
 // the tiles are just those that the panel needs.
 import ./design
 import ./exact { Measure, Surd }
-import ./helpers { Breadth, Sketch, design_of, path, samples, square }
+import ./helpers {
+  Breadth, Sketch, cells, design_of, path, read_int, read_measure, samples, square,
+}
 import ./inlay { Inlay }
 import ./pieces
 import ./shape { Shape }
@@ -10,24 +12,6 @@ import ./tiles { fits, flipped }
 import ./weave { Ribbon }
 
 fn printed(design: Design) -> Text { cut_list_text(CutList.of(design, weave.weave(design))) }
-
-fn read_int(text: Str) -> Int { text.to_int() else panic("expected a whole number") }
-
-// Reads a number such as 3, -√2/2 or (1+2√2)/4.
-fn read_measure(text: Str) -> Measure {
-  (top, bottom) = text.cut('/')
-  unit = 32 / read_int(bottom else "1")
-  var whole = 0, root = 0
-  for term in top.trim_prefix("(").trim_suffix(")").replace("-", "+-").split('+') {
-    if term.strip_suffix("√2") is some(factor) {
-      root += read_int(if factor is "" | "-" { "{factor}1" } else { Text(factor) })
-    } else if not term.is_empty() {
-      whole += read_int(term)
-    }
-  }
-
-  Measure { whole: whole * unit, root: root * unit }
-}
 
 fn read_surd(text: Str) -> Surd {
   Measure { whole, root } = read_measure(text)
@@ -91,9 +75,7 @@ fn rows(list: Str, title: Str, total: Int) -> List<List<Text>> {
   part = list.split_text("\n\n").first_where(part => part.starts_with(title)) else panic("no title")
   lines = part.lines()
   expect lines[0] == if total == 0 { "{title}: none" } else { "{title}: {total}" }
-  lines.last_items(max(lines.size - 2, 0)).map(line => {
-    line.split_text("  ").filter(cell => not cell.is_empty()).map(cell => Text(cell.trim()))
-  })
+  lines.last_items(max(lines.size - 2, 0)).map(cells)
 }
 
 // `exact` is a row's size, and `about` is its decimal.
