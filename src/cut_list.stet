@@ -167,3 +167,26 @@ pub fn label(position: Size) -> Text {
   last = Char(u8(Int('A') + position % 26))
   if position < 26 { "{last}" } else { "{label(position / 26 - 1)}{last}" }
 }
+
+// Whether a tile's area is less than a quarter of the sum of its sides, in millimeters.
+fn is_too_small(tile: Shape) -> Bool {
+  var sides = exact.zero
+  for side in tile.sides() { sides = sides.plus(side.length()) }
+  tile.area().times(4).is_below(sides.measure())
+}
+
+// The labels of the straps and pieces that are too small to cut, in the list's order. Without a
+// width, sizes have no unit, so none is.
+pub fn CutList.too_small(self) -> List<Text> {
+  :tiles(_, strap_kinds) = @straps else return []
+  var labels = List<Text>()
+  for index, kind in strap_kinds {
+    if is_too_small(kind.standard) { labels.push(strap_label(index)) }
+  }
+
+  for index, kind in @pieces {
+    if is_too_small(kind.standard) { labels.push(label(index)) }
+  }
+
+  labels
+}

@@ -116,3 +116,28 @@ test "pieces are in order of area, even where floats can't tell" {
     """))
   expect piece_counts(list) == "4×(1536796802) 4×(1086679440√2)"
 }
+
+fn square_tile(side: Surd) -> Shape {
+  corners = [(0, 0), (1, 0), (1, 1), (0, 1)]
+  Shape {
+    outline: corners.map(((x, y)) => geometry.Point { x: side.times(x), y: side.times(y) }),
+    holes: [],
+  }
+}
+
+test "a 1 mm square just passes, and one that's a billionth smaller doesn't" {
+  expect not is_too_small(square_tile(Surd(1, 0)))
+  expect is_too_small(square_tile(Surd(1 - 768398401, 543339720)))
+}
+
+test "a hole's sides count, so a loop is too small if it's under half a millimeter wide" {
+  ring = design_of(:fourfold, square(-50, -50, 100))
+  expect list_for(Design { ..ring, width: Surd(-1, 1) }).too_small() == ["S1"]
+  expect list_for(Design { ..ring, width: Surd(2, -1) }).too_small().is_empty()
+}
+
+test "straps are named before pieces, and nothing is too small without a width" {
+  star = design_of(:eightfold, path([(1, 0), (1, 1)]))
+  expect list_for(Design { ..star, width: Surd(3, -2) }).too_small() == ["S1", "B"]
+  expect list_for(star).too_small().is_empty()
+}

@@ -177,6 +177,10 @@ pub fn Measure.plus(self, other: Measure) -> Measure {
   Measure { whole: @whole + other.whole, root: @root + other.root }
 }
 
+pub fn Measure.times(self, factor: Int) -> Measure {
+  Measure { whole: @whole * factor, root: @root * factor }
+}
+
 // As for a Surd, but these squares may not fit in an i128.
 fn Measure.norm(self) -> big.Integer {
   (whole, root) = (big.Integer.from_i128(@whole), big.Integer.from_i128(@root))

@@ -172,6 +172,11 @@ fn run(options: Options) {
   print_list(report.cut_list_text(list)) catch e {
     fail Failure.output_lost("the list is incomplete: {e}")
   }
+
+  specks = list.too_small()
+  if not specks.is_empty() {
+    io.print_error("strapwork: too small to cut: {specks.join(", ")}")
+  }
 }
 
 // Returns what to add to the refusal's message.
