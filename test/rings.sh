@@ -17,3 +17,23 @@ octagons() { seq 2 5001 | awk -v role="$1" '{ printf "%s (%d 0, 0 0) (%d 0, -%d 
 spoke() { echo "ribbon (1 0, 0 0) ($1 0, 0 0)"; }
 
 { spoke 5002; octagons ribbon; } | expect_counts 'octagons on spokes' 40000 39993
+
+# The time has to follow the size of the panel, whatever the rings' shape, role or place, and
+# whether or not anything joins them.
+squares() { echo 'turns 4'; seq 2 10001 | awk '{ printf "ribbon (%d 0, 0 0) (%d 0, %d 0)\n", $1, $1, $1 }'; }
+
+# Eight nests, so that each track has rings on both sides of others.
+nests() {
+  echo 'turns 4'
+  seq 1 2500 | awk '{
+    w = 12500 - $1; e = 12500 + $1; s = 5000 - $1; n = 5000 + $1
+    printf "ribbon (%d 0, %d 0) (%d 0, %d 0) (%d 0, %d 0) (%d 0, %d 0) (%d 0, %d 0)\n", w, s, e, s, e, n, w, n, w, s
+  }'
+}
+
+octagons ribbon | expect_counts 'separate octagons' 0 5000
+{ spoke 5002; octagons border; } | expect_counts 'borders on spokes' 0 39993
+{ spoke 10002; squares; } | expect_counts 'squares on spokes' 40000 39997
+squares | expect_counts 'separate squares' 0 10000
+nests | expect_counts 'separate nests' 0 20000
+{ nests; echo 'ribbon (9999 0, 5000 0) (15001 0, 5000 0)'; } | expect_counts 'pierced nests' 40000 40000
