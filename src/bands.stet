@@ -106,9 +106,9 @@ fn refuse_touching(rings: [List<Corner>]) {
   }
 
   cuts = rings.flat_map(cuts_around)
-  by_axis = tracks.drawn_tracks(cuts.map(cut => cut.segment))
+  layout = tracks.Layout.of(cuts.map(cut => cut.segment))
   for cut in cuts {
-    for point in tracks.stops_on(cut.segment, by_axis) {
+    for point in tracks.stops_on(cut.segment, layout) {
       joint = joint_at.get(point)
       if joint != cut.joints.0 and joint != cut.joints.1 {
         fail TooWide { trouble: :bands_touch, point }

@@ -3,7 +3,7 @@ import ./design { Design, DesignError, Mark }
 import ./geometry { Point, Segment, Track }
 import ./network { Arm, Network }
 import ./symmetry { Symmetry }
-import ./tracks { Drawn }
+import ./tracks { Drawn, Layout }
 
 // `is_turned` is false for the stretch as it was typed.
 pub data Top { arm: Arm, line_number: Int, is_turned: Bool }
@@ -44,16 +44,16 @@ pub spec fn leaves_by(stretch: Segment, arm: Arm, lines: Network) -> Bool {
 }
 
 // The arms by which a stretch of ribbon leaves the crossings that it meets.
-fn crossing_arms(stretch: Segment, lines: Network, by_axis: [List<Drawn>]) -> List<Arm> {
-  proved require stretch.is_within_limit() and tracks.are_by_axis(by_axis)
-  proved require meet_at_crossings(by_axis, lines)
+fn crossing_arms(stretch: Segment, lines: Network, layout: Layout) -> List<Arm> {
+  proved require stretch.is_within_limit()
+  proved require meet_at_crossings(layout.by_axis, lines)
   claim every arm in result { is_at_crossing(arm, lines) }
   claim every arm: Arm {
     if leaves_by(stretch, arm, lines) { result.has(arm) }
   }
 
   var arms = List<Arm>()
-  points = tracks.stops_on(stretch, by_axis)
+  points = tracks.stops_on(stretch, layout)
   for done, point in points {
     invariant every arm: Arm {
       if leaves_by(stretch, arm, lines) and points[..done].has(lines.nodes[arm.node].point) {
@@ -85,20 +85,15 @@ pub spec fn cover_mark(tops: [Top], mark: Mark, symmetry: Symmetry, lines: Netwo
   }
 }
 
-fn tops_of_mark(
-  mark: Mark,
-  symmetry: Symmetry,
-  lines: Network,
-  by_axis: [List<Drawn>],
-) -> List<Top> {
-  proved require tracks.are_by_axis(by_axis) and meet_at_crossings(by_axis, lines)
+fn tops_of_mark(mark: Mark, symmetry: Symmetry, lines: Network, layout: Layout) -> List<Top> {
+  proved require meet_at_crossings(layout.by_axis, lines)
   claim if succeeds { cover_mark(result, mark, symmetry, lines) }
   claim if succeeds {
     every top in result { is_at_crossing(top.arm, lines) }
   }
 
   var tops = List<Top>()
-  copies = symmetry.turned_copies(stretch_of(mark, by_axis))
+  copies = symmetry.turned_copies(stretch_of(mark, layout.by_axis))
   for step, stretch in copies {
     invariant every at in 0..step {
       every arm: Arm {
@@ -108,7 +103,7 @@ fn tops_of_mark(
       }
     }
 
-    arms = crossing_arms(stretch, lines, by_axis)
+    arms = crossing_arms(stretch, lines, layout)
     if arms.is_empty() {
       fail DesignError.on_line(mark.line_number, :mark_meets_no_crossing)
     }
@@ -140,11 +135,11 @@ pub fn find_tops(design: Design, ribbons: [Segment], lines: Network) -> List<Top
 
   if design.marks.is_empty() { return [] }
 
-  by_axis = tracks.drawn_tracks(ribbons)
-  prove meet_at_crossings(by_axis, lines) by {
+  layout = Layout.of(ribbons)
+  prove meet_at_crossings(layout.by_axis, lines) by {
     prove every track: Track {
       every point: Point {
-        if lines.arm_count(point) == 4 { tracks.is_met(by_axis, track, point) }
+        if lines.arm_count(point) == 4 { tracks.is_met(layout.by_axis, track, point) }
       }
     } by {
       network.crossing_has_another_track(lines, point, track)
@@ -152,7 +147,7 @@ pub fn find_tops(design: Design, ribbons: [Segment], lines: Network) -> List<Top
   }
 
   var tops = List<Top>()
-  for mark in design.marks { tops += tops_of_mark(mark, design.symmetry, lines, by_axis) }
+  for mark in design.marks { tops += tops_of_mark(mark, design.symmetry, lines, layout) }
 
   tops
 }

@@ -3,7 +3,7 @@ part proofs/network
 
 import ./exact
 import ./geometry { Direction, Point, Segment, Track }
-import ./tracks { Drawn, cover, covers, is_drawn, is_met }
+import ./tracks { Drawn, Layout, cover, covers, is_drawn, is_met }
 
 pub type NodeId = index of Network.nodes
 
@@ -157,11 +157,8 @@ fn Network.add_path(edit self, track: Track, points: [Point]) {
   }
 }
 
-fn Network.add_span(edit self, track: Track, span: Segment, by_axis: [List<Drawn>]) {
-  proved require @is_tidy()
-    and track.is_within_limit()
-    and tracks.is_span_of(track, span)
-    and tracks.are_by_axis(by_axis)
+fn Network.add_span(edit self, track: Track, span: Segment, layout: Layout) {
+  proved require @is_tidy() and track.is_within_limit() and tracks.is_span_of(track, span)
   proved require @ends_by(track, span.from)
   claim never panics except [too_many_nodes]
   claim @is_tidy()
@@ -169,7 +166,7 @@ fn Network.add_span(edit self, track: Track, span: Segment, by_axis: [List<Drawn
     if (old self).has(edge) {
       @has(edge)
     } else if @has(edge) {
-      edge.track == track and edge.is_in(span) and is_unmet(by_axis, edge)
+      edge.track == track and edge.is_in(span) and is_unmet(layout.by_axis, edge)
     } else {
       true
     }
@@ -179,10 +176,10 @@ fn Network.add_span(edit self, track: Track, span: Segment, by_axis: [List<Drawn
     if covers(span, point) { @covers(track, point) }
   }
 
-  points = tracks.stops(track, span, by_axis)
+  points = tracks.stops(track, span, layout)
   prove every point in points { covers(span, point) } by { geometry.points_are_in_order() }
 
-  prove every at in 1..points.size { is_unmet(by_axis, step(track, points, at)) } by {
+  prove every at in 1..points.size { is_unmet(layout.by_axis, step(track, points, at)) } by {
     prove every point: Point {
       if points[at - 1].precedes(point) and point.precedes(points[at]) {
         covers(span, point) and not points.has(point)
@@ -199,8 +196,8 @@ fn Network.add_span(edit self, track: Track, span: Segment, by_axis: [List<Drawn
   }
 }
 
-fn Network.add_track(edit self, drawn: Drawn, by_axis: [List<Drawn>]) {
-  proved require @is_tidy() and tracks.are_by_axis(by_axis)
+fn Network.add_track(edit self, drawn: Drawn, layout: Layout) {
+  proved require @is_tidy()
   proved require every edge: Edge {
     if @has(edge) { edge.track != drawn.track }
   }
@@ -212,7 +209,7 @@ fn Network.add_track(edit self, drawn: Drawn, by_axis: [List<Drawn>]) {
   }
 
   claim every edge: Edge {
-    if @has(edge) and edge.track == drawn.track { is_unmet(by_axis, edge) }
+    if @has(edge) and edge.track == drawn.track { is_unmet(layout.by_axis, edge) }
   }
 
   claim every point: Point { @covers(drawn.track, point) == cover(drawn.spans, point) }
@@ -220,7 +217,7 @@ fn Network.add_track(edit self, drawn: Drawn, by_axis: [List<Drawn>]) {
   for done, span in drawn.spans {
     invariant every edge: Edge {
       if @has(edge) and edge.track == drawn.track {
-        is_unmet(by_axis, edge) and any at in 0..done { edge.is_in(drawn.spans[at]) }
+        is_unmet(layout.by_axis, edge) and any at in 0..done { edge.is_in(drawn.spans[at]) }
       }
     }
 
@@ -231,7 +228,7 @@ fn Network.add_track(edit self, drawn: Drawn, by_axis: [List<Drawn>]) {
     }
 
     prove @ends_by(drawn.track, span.from) by { geometry.points_are_in_order() }
-    @add_span(drawn.track, span, by_axis)
+    @add_span(drawn.track, span, layout)
   }
 
   prove every point: Point {
@@ -264,15 +261,15 @@ pub fn Network.of(lines: [Segment]) -> Network {
     }
   }
 
-  by_axis = tracks.drawn_tracks(lines)
+  layout = Layout.of(lines)
   var network = Network { nodes: [], ids: Map() }
-  for axis, parallel in by_axis {
+  for axis, parallel in layout.by_axis {
     for done, drawn in parallel {
       invariant network.is_tidy()
       invariant every edge: Edge {
         if network.has(edge) {
           (edge.track.axis < axis or any at in 0..done { parallel[at].track == edge.track })
-            and is_unmet(by_axis, edge)
+            and is_unmet(layout.by_axis, edge)
         }
       }
 
@@ -299,7 +296,7 @@ pub fn Network.of(lines: [Segment]) -> Network {
         )
       }
 
-      network.add_track(drawn, by_axis)
+      network.add_track(drawn, layout)
     }
   }
 
@@ -310,12 +307,12 @@ pub fn Network.of(lines: [Segment]) -> Network {
             and track.holds(point)
             and other.holds(point)
             and is_drawn(lines, other, point) {
-          is_met(by_axis, track, point)
+          is_met(layout.by_axis, track, point)
         }
       }
     }
   } by {
-    prove tracks.is_on_any(by_axis[other.axis], point)
+    prove tracks.is_on_any(layout.by_axis[other.axis], point)
   }
 
   network

@@ -49,6 +49,17 @@ test "so does a whole panel" (a: Stroke, b: Stroke, symmetry: Symmetry) {
   expect edges(lines) == model_edges(lines)
 }
 
+// These lie on enough tracks for some to be skipped in bundles.
+test "and so do many lines that are spread out" (strokes: [(Stroke, helpers.Small); 12]) {
+  lines = strokes.flat_map(((stroke, shift)) => {
+    Segment { from, to } = stroke.segment()
+    moved = Segment { from: from.plus(at(shift, 0)), to: to.plus(at(shift, 0)) }
+    Symmetry.fourfold.turned_copies(moved)
+  })
+
+  expect edges(lines) == model_edges(lines)
+}
+
 test "a line on a mirror axis is there once" {
   on_axis = each(path([(1, 0), (3, 0)]), path([(1, 1), (2, 2)]))[0]
   expect Network.of(Symmetry.fourfold.images(on_axis)).arms().size == 2 * 4

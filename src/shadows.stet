@@ -54,7 +54,7 @@ fn Shadow.has(self, number: Surd) -> Bool {
 }
 
 // Fewer rows than this are as quick to try one by one.
-const batch = 16
+const batch = 8
 
 // A bundle ends with each batch of rows, and starts with the batch `first`. It has 1, 2, 4 or more
 // batches, as in a Fenwick tree, so a few bundles reach back over any number of rows.

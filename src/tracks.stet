@@ -1,6 +1,7 @@
 // Merges lines that overlap into spans, and finds where the spans meet.
 import ./exact { Surd, Value }
 import ./geometry { Axis, Direction, Point, Segment, Track }
+import ./shadows { Interval, Shadows }
 
 // The drawn parts of a track, in order, with a gap between each and the next.
 pub type Drawn { pub readonly track: Track, pub readonly spans: List<Segment> }
@@ -295,24 +296,45 @@ pub fn drawn_tracks(lines: [Segment]) -> List<List<Drawn>> {
   List.filled_by(4, axis => parallel_tracks(by_track, axis))
 }
 
-// Those of the parallel tracks that pass between the span's ends, or through one.
-fn tracks_across(span: Segment, axis: Axis, parallel: [Drawn]) -> [Drawn] {
-  proved require span.is_within_limit() and are_parallel(parallel, axis)
-  claim never panics
-  claim every drawn in result {
-    parallel.has(drawn)
-      and is_between(span.from.offset(axis), drawn.track.offset.quarters(), span.to.offset(axis))
-  }
-
-  claim every drawn in parallel {
-    if is_between(span.from.offset(axis), drawn.track.offset.quarters(), span.to.offset(axis)) {
-      result.has(drawn)
-    }
-  }
-
+// The offsets of the tracks on this axis that pass between the span's ends, or through one.
+fn offsets_across(span: Segment, axis: Axis) -> Interval {
   a = Track.through(span.from, axis).offset
   b = Track.through(span.to, axis).offset
-  (low, high) = if a.is_below(b) { (a, b) } else { (b, a) }
+  if a.is_below(b) { Interval { low: a, high: b } } else { Interval { low: b, high: a } }
+}
+
+// Drawn tracks, with what's needed to find quickly where a line meets them. A line may pass
+// thousands of tracks and meet none, as inside a nest of rings.
+//
+// `shadows[axis][along]` has a row for each track on `axis`, with the offsets of the tracks on
+// `along` that meet its spans.
+pub type Layout { pub readonly by_axis: List<List<Drawn>>, shadows: List<List<Shadows>> }
+
+pub fn Layout.of(lines: [Segment]) -> Layout {
+  proved require every line in lines { line.is_within_limit() }
+
+  by_axis = drawn_tracks(lines)
+  shadows = List.filled_by(4, axis => List.filled_by(4, along => {
+    if along == axis or by_axis[along].is_empty() { return Shadows.of([]) }
+    Shadows.of(by_axis[axis].map(drawn => drawn.spans.map(span => offsets_across(span, along))))
+  }))
+
+  Layout { by_axis, shadows }
+}
+
+// The positions of the parallel tracks that pass between the span's ends, or through one.
+fn tracks_across(span: Segment, axis: Axis, parallel: [Drawn]) -> (Size, Size) {
+  proved require span.is_within_limit() and are_parallel(parallel, axis)
+  claim never panics
+  claim result.0 <= parallel.size and result.1 <= parallel.size
+  claim every at, drawn in parallel {
+    (result.0 <= at < result.1)
+      == is_between(span.from.offset(axis), drawn.track.offset.quarters(), span.to.offset(axis))
+  }
+
+  Interval { low, high } = offsets_across(span, axis)
+  spec a = Track.through(span.from, axis).offset
+  spec b = Track.through(span.to, axis).offset
   prove every offset: Surd {
     is_between(a.quarters(), offset.quarters(), b.quarters())
         == (not offset.is_below(low) and not high.is_below(offset))
@@ -347,12 +369,17 @@ fn tracks_across(span: Segment, axis: Axis, parallel: [Drawn]) -> [Drawn] {
       and (at >= end) == high.is_below(drawn.track.offset)
   }
 
-  prove every at in start..end { parallel[start..end][at - start] == parallel[at] }
-  parallel[start..end]
+  (start, end)
 }
 
 // The points where lines on one axis meet a span.
-fn meetings(track: Track, span: Segment, axis: Axis, parallel: [Drawn]) -> List<Point> {
+fn meetings(
+  track: Track,
+  span: Segment,
+  axis: Axis,
+  parallel: [Drawn],
+  shade: Shadows,
+) -> List<Point> {
   proved require track.is_within_limit()
     and is_span_of(track, span)
     and axis != track.axis
@@ -376,15 +403,12 @@ fn meetings(track: Track, span: Segment, axis: Axis, parallel: [Drawn]) -> List<
     geometry.points_are_in_order()
   }
 
-  across = tracks_across(span, axis, parallel)
-  var points = List<Point>()
-  for done, other in across {
-    invariant every point: Point {
-      points.has(point) == (track.holds(point) and is_on_any(across[..done], point))
-    }
-
-    point = track.crossing(other.track)
-    if other.has(point) { points.push(point) }
+  (start, end) = tracks_across(span, axis, parallel)
+  var points = List<Point>(), left = end
+  while shade.last_candidate(start, left, track.offset) is some(at) {
+    point = track.crossing(parallel[at].track)
+    if parallel[at].has(point) { points.push(point) }
+    left = at
   }
 
   points
@@ -443,8 +467,8 @@ proof fn repeats_are_neighbors(points: [Point]) {
 }
 
 // A span's ends and the points where other lines meet it, in order.
-pub fn stops(track: Track, span: Segment, by_axis: [List<Drawn>]) -> List<Point> {
-  proved require track.is_within_limit() and is_span_of(track, span) and are_by_axis(by_axis)
+pub fn stops(track: Track, span: Segment, layout: Layout) -> List<Point> {
+  proved require track.is_within_limit() and is_span_of(track, span)
   claim never panics
   claim are_in_order(result)
   claim every point in result { point.is_within_limit() and track.holds(point) }
@@ -453,22 +477,24 @@ pub fn stops(track: Track, span: Segment, by_axis: [List<Drawn>]) -> List<Point>
     result.has(point)
       == (point == span.from
         or point == span.to
-        or (track.holds(point) and covers(span, point) and is_met(by_axis, track, point)))
+        or (track.holds(point) and covers(span, point) and is_met(layout.by_axis, track, point)))
   }
 
   var points: List<Point> = [span.from, span.to]
-  for axis, parallel in by_axis {
+  for axis, parallel in layout.by_axis {
     invariant every point in points { point.is_within_limit() }
     invariant every point: Point {
       points.has(point)
         == (point == span.from
           or point == span.to
-          or (track.holds(point)
-            and covers(span, point)
-            and any other in 0..axis { other != track.axis and is_on_any(by_axis[other], point) }))
+          or (track.holds(point) and covers(span, point) and any other in 0..axis {
+            other != track.axis and is_on_any(layout.by_axis[other], point)
+          }))
     }
 
-    if axis != track.axis { points += meetings(track, span, axis, parallel) }
+    if axis != track.axis {
+      points += meetings(track, span, axis, parallel, layout.shadows[axis][track.axis])
+    }
   }
 
   points = in_order(points)
@@ -478,22 +504,22 @@ pub fn stops(track: Track, span: Segment, by_axis: [List<Drawn>]) -> List<Point>
 }
 
 // The same, for any line.
-pub fn stops_on(line: Segment, by_axis: [List<Drawn>]) -> List<Point> {
-  proved require line.is_within_limit() and are_by_axis(by_axis)
+pub fn stops_on(line: Segment, layout: Layout) -> List<Point> {
+  proved require line.is_within_limit()
   claim never panics
   claim every track: Track {
     every point: Point {
       if line.lies_on(track)
           and track.holds(point)
           and line.reaches(point)
-          and is_met(by_axis, track, point) {
+          and is_met(layout.by_axis, track, point) {
         result.has(point)
       }
     }
   }
 
   (track, span) = placed(line)
-  stops(track, span, by_axis)
+  stops(track, span, layout)
 }
 
 // The span on this axis that has the point.
