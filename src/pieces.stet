@@ -1,7 +1,8 @@
 // Finds the pieces of background that lines enclose.
 import ./exact { Surd }
-import ./geometry { Point, Segment }
+import ./geometry { Direction, Point, Segment, Track }
 import ./network { Network, Walk }
+import ./shadows { Interval, Shadows }
 import ./shape { Ring, Shape }
 
 // A connected set of lines. If it lies inside a piece, the walk around it is a hole in that piece.
@@ -9,7 +10,7 @@ type Island { walk: Size, westmost: Point, shore: Shore? = none }
 
 // An edge that's due west of an island, followed downward, so that its walk is on the island's
 // side.
-type Shore { walk: Size, x: Surd, direction: geometry.Direction }
+type Shore { walk: Size, x: Surd, direction: Direction }
 
 // The search runs a hair above the island's westmost point, so that it never meets a node. Of edges
 // that come down to one point, it first meets the one that leans furthest east.
@@ -17,18 +18,44 @@ fn Shore.is_nearer_than(self, other: Shore) -> Bool {
   if @x == other.x { @direction < other.direction } else { other.x.is_below(@x) }
 }
 
-// Offers an edge to the islands that are level with it, which have to be in order of height.
-fn offer_shore(edit islands: [Island], edge: Segment, walk: Size) {
-  if not edge.to.y.is_below(edge.from.y) { return }
-  start = islands.partition_point(island => island.westmost.y.is_below(edge.to.y))
-  end = islands.partition_point(island => island.westmost.y.is_below(edge.from.y))
-  track = edge.track()
-  direction = edge.direction()
-  for edit island in islands[start..end] {
-    shore = Shore { walk, x: track.x_at(island.westmost.y), direction }
-    if not shore.x.is_below(island.westmost.x) { continue }
-    if island.shore is some(nearest) and not shore.is_nearer_than(nearest) { continue }
-    island.shore = shore
+// An edge that goes down from one height to another, so that it may be a shore.
+type Descent { walk: Size, track: Track, heights: Interval }
+
+// The edges in this direction that are level with any of the islands, from west to east. The
+// islands have to be in order of height.
+fn descents(
+  lines: Network,
+  walks: [Walk],
+  direction: Direction,
+  islands: [Island],
+) -> List<Descent> {
+  var found = List<Descent>()
+  for index, walk in walks {
+    for arm in walk.arms {
+      if arm.direction != direction { continue }
+      edge = lines.edge(arm)
+      lowest = islands.partition_point(island => island.westmost.y.is_below(edge.to.y))
+      if islands.get(lowest) is some(island) and island.westmost.y.is_below(edge.from.y) {
+        heights = Interval { low: edge.to.y, high: edge.from.y }
+        found.push(Descent { walk: index, track: edge.track(), heights })
+      }
+    }
+  }
+
+  found.sort_with((a, b) => b.track.offset.is_below(a.track.offset))
+  found
+}
+
+// The nearest of some parallel edges that's due west of a point. `shadows` has their heights.
+fn nearest_shore(point: Point, parallel: [Descent], shadows: Shadows) -> Shore? {
+  Point { x, y } = point
+  var left = parallel.partition_point(edge => edge.track.x_at(y).is_below(x))
+  loop {
+    left = try shadows.last_candidate(0, left, y)
+    Descent { walk, track, heights } = parallel[left]
+    if not y.is_below(heights.low) and y.is_below(heights.high) {
+      return Shore { walk, x: track.x_at(y), direction: track.axis + 4 }
+    }
   }
 }
 
@@ -46,8 +73,14 @@ fn find_islands(lines: Network, walks: [Walk]) -> List<Island> {
   }
 
   islands.sort_with((a, b) => a.westmost.y.is_below(b.westmost.y))
-  for index, walk in walks {
-    for arm in walk.arms { offer_shore(edit islands, lines.edge(arm), index) }
+  for direction in 5..=7 {
+    parallel = descents(lines, walks, direction, islands)
+    shadows = Shadows.of(parallel.map(edge => [edge.heights]))
+    for edit island in islands {
+      shore = nearest_shore(island.westmost, parallel, shadows) else continue
+      if island.shore is some(nearest) and not shore.is_nearer_than(nearest) { continue }
+      island.shore = shore
+    }
   }
 
   islands.sort_with((a, b) => a.westmost.is_before(b.westmost))

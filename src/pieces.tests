@@ -23,6 +23,19 @@ test "an island that's level with a corner is still placed rightly" {
   expect summary(fan + square(9, 4, 1)) == "1/0 24/0 24/0 8/0 8/0"
 }
 
+test "each of many rings is a hole in the next, with others on both sides" {
+  lines = List
+    .filled_by(40, i => square(-i - 1, -i - 1, 2 * i + 2) + square(90 - i, 5 - i, 2 * i + 1))
+    .flat_map(rings => rings)
+  pieces = enclosed_by(lines + square(-60, -60, 200))
+  expect pieces.size == 81
+  for piece in pieces {
+    side = Segment { from: piece.outline[0], to: piece.outline[1] }.length().whole / 4
+    inner = if side == 200 { 80 * 80 + 79 * 79 } else { max(side - 2, 0).pow(2) }
+    expect "{piece.area()}" == "{side * side - inner}"
+  }
+}
+
 // A point that's a tiny step to one side of the middle of an edge.
 fn beside(edge: Segment) -> (F64, F64) {
   angle = F64(45 * edge.direction() + 77).to_radians()
