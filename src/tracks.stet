@@ -298,28 +298,102 @@ pub fn drawn_tracks(lines: [Segment]) -> List<List<Drawn>> {
 
 // The offsets of the tracks on this axis that pass between the span's ends, or through one.
 fn offsets_across(span: Segment, axis: Axis) -> Interval {
+  proved require span.is_within_limit()
+  claim never panics
+  claim every offset: Value {
+    result.holds(offset) == is_between(span.from.offset(axis), offset, span.to.offset(axis))
+  }
+
+  proof shadows.numbers_are_in_order()
   a = Track.through(span.from, axis).offset
   b = Track.through(span.to, axis).offset
   if a.is_below(b) { Interval { low: a, high: b } } else { Interval { low: b, high: a } }
 }
 
+proof fn offsets_lie_between(track: Track, span: Segment, axis: Axis) {
+  require is_span_of(track, span), axis != track.axis
+  claim every point: Point {
+    if track.holds(point) {
+      covers(span, point)
+        == is_between(span.from.offset(axis), point.offset(axis), span.to.offset(axis))
+    }
+  } by {
+    geometry.offsets_follow_points(track, axis, point, span.from)
+    geometry.offsets_follow_points(track, axis, span.to, point)
+    geometry.offsets_follow_points(track, axis, span.from, point)
+    geometry.offsets_follow_points(track, axis, point, span.to)
+    geometry.points_are_in_order()
+  }
+}
+
+// The offsets of the tracks on another axis that meet the spans.
+fn Drawn.offsets_across(self, axis: Axis) -> List<Interval> {
+  proved require axis != @track.axis
+  claim never panics
+  claim every point: Point {
+    if @track.holds(point) and cover(@spans, point) { shadows.hold(result, point.offset(axis)) }
+  }
+
+  intervals = @spans.map(span => offsets_across(span, axis))
+  prove every at, span in @spans {
+    every point: Point {
+      if @track.holds(point) and covers(span, point) { intervals[at].holds(point.offset(axis)) }
+    }
+  } by {
+    offsets_lie_between(@track, span, axis)
+  }
+
+  intervals
+}
+
+// Whether the shadows let a search along this axis find every point of the parallel tracks.
+spec fn are_found(parallel: [Drawn], along: Axis, shade: Shadows) -> Bool {
+  every at, drawn in parallel {
+    every point: Point {
+      if drawn.track.axis != along and drawn.track.holds(point) and cover(drawn.spans, point) {
+        shade.allow(at, point.offset(along))
+      }
+    }
+  }
+}
+
+fn shadows_of(parallel: [Drawn], along: Axis) -> Shadows {
+  proved require every drawn in parallel { drawn.track.axis != along }
+  claim never panics
+  claim are_found(parallel, along, result)
+
+  Shadows.of(parallel.map(drawn => drawn.offsets_across(along)))
+}
+
 // Drawn tracks, with what's needed to find quickly where a line meets them. A line may pass
 // thousands of tracks and meet none, as inside a nest of rings.
 //
-// `shadows[axis][along]` has a row for each track on `axis`, with the offsets of the tracks on
-// `along` that meet its spans.
-pub type Layout { pub readonly by_axis: List<List<Drawn>>, shadows: List<List<Shadows>> }
+// `shades[axis][along]` has a row for each track on `axis`, for a search along a line on `along`.
+pub type Layout { pub readonly by_axis: List<List<Drawn>>, shades: List<List<Shadows>> }
+  claim are_by_axis(@by_axis) and @shades.size == 4 and every row in @shades { row.size == 4 }
+  claim every axis in 0..4 {
+    every along in 0..4 { are_found(@by_axis[axis], along, @shades[axis][along]) }
+  }
 
 pub fn Layout.of(lines: [Segment]) -> Layout {
   proved require every line in lines { line.is_within_limit() }
+  claim never panics
+  claim every track: Track {
+    every point: Point {
+      is_drawn(lines, track, point) == any drawn in result.by_axis[track.axis] {
+        drawn.track == track and cover(drawn.spans, point)
+      }
+    }
+  }
 
   by_axis = drawn_tracks(lines)
-  shadows = List.filled_by(4, axis => List.filled_by(4, along => {
+  shades = List.filled_by(4, axis => List.filled_by(4, along => {
+    // No line of the layout will search along an axis that has none.
     if along == axis or by_axis[along].is_empty() { return Shadows.of([]) }
-    Shadows.of(by_axis[axis].map(drawn => drawn.spans.map(span => offsets_across(span, along))))
+    shadows_of(by_axis[axis], along)
   }))
 
-  Layout { by_axis, shadows }
+  Layout { by_axis, shades }
 }
 
 // The positions of the parallel tracks that pass between the span's ends, or through one.
@@ -333,21 +407,6 @@ fn tracks_across(span: Segment, axis: Axis, parallel: [Drawn]) -> (Size, Size) {
   }
 
   Interval { low, high } = offsets_across(span, axis)
-  spec a = Track.through(span.from, axis).offset
-  spec b = Track.through(span.to, axis).offset
-  prove every offset: Surd {
-    is_between(a.quarters(), offset.quarters(), b.quarters())
-        == (not offset.is_below(low) and not high.is_below(offset))
-      and not (offset.is_below(low) and high.is_below(offset))
-  } by {
-    exact.order_is_total(a.quarters(), offset.quarters(), b.quarters())
-    exact.order_is_total(b.quarters(), offset.quarters(), a.quarters())
-    exact.order_is_total(a.quarters(), b.quarters(), offset.quarters())
-    exact.order_is_total(offset.quarters(), a.quarters(), b.quarters())
-    exact.order_is_total(offset.quarters(), b.quarters(), a.quarters())
-    exact.order_is_total(b.quarters(), a.quarters(), offset.quarters())
-  }
-
   prove every later in 0..parallel.size {
     every earlier in 0..later {
       (parallel[earlier].track.offset.is_below(low)
@@ -384,28 +443,29 @@ fn meetings(
     and is_span_of(track, span)
     and axis != track.axis
     and are_parallel(parallel, axis)
+    and are_found(parallel, track.axis, shade)
   claim never panics
   claim every point in result { point.is_within_limit() }
   claim every point: Point {
     result.has(point) == (track.holds(point) and covers(span, point) and is_on_any(parallel, point))
   }
 
-  prove every point: Point {
-    if track.holds(point) {
-      covers(span, point)
-        == is_between(span.from.offset(axis), point.offset(axis), span.to.offset(axis))
-    }
-  } by {
-    geometry.offsets_follow_points(track, axis, point, span.from)
-    geometry.offsets_follow_points(track, axis, span.to, point)
-    geometry.offsets_follow_points(track, axis, span.from, point)
-    geometry.offsets_follow_points(track, axis, point, span.to)
-    geometry.points_are_in_order()
-  }
-
+  proof offsets_lie_between(track, span, axis)
   (start, end) = tracks_across(span, axis, parallel)
   var points = List<Point>(), left = end
   while shade.last_candidate(start, left, track.offset) is some(at) {
+    invariant left <= end
+    invariant every point in points { point.is_within_limit() }
+    invariant every point: Point {
+      points.has(point)
+        == (track.holds(point) and any row, drawn in parallel {
+          start <= row
+            and left <= row < end
+            and drawn.track.holds(point)
+            and cover(drawn.spans, point)
+        })
+    }
+
     point = track.crossing(parallel[at].track)
     if parallel[at].has(point) { points.push(point) }
     left = at
@@ -493,7 +553,7 @@ pub fn stops(track: Track, span: Segment, layout: Layout) -> List<Point> {
     }
 
     if axis != track.axis {
-      points += meetings(track, span, axis, parallel, layout.shadows[axis][track.axis])
+      points += meetings(track, span, axis, parallel, layout.shades[axis][track.axis])
     }
   }
 
