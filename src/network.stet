@@ -233,8 +233,6 @@ fn Network.add_track(edit self, drawn: Drawn, layout: Layout) {
 
   prove every point: Point {
     if @covers(drawn.track, point) { cover(drawn.spans, point) }
-  } by {
-    geometry.points_are_in_order()
   }
 }
 

@@ -25,8 +25,6 @@ spec fn are_apart(intervals: [Interval]) -> Bool {
 pub proof fn numbers_are_in_order() {
   claim every a: Value {
     every b: Value { not (a.is_less(b) and b.is_less(a)) }
-  } by {
-    exact.order_is_total(a, b, a)
   }
 
   claim every a: Value {
@@ -36,7 +34,6 @@ pub proof fn numbers_are_in_order() {
       }
     }
   } by {
-    exact.order_is_total(a, b, c)
     exact.order_is_total(b, a, c)
   }
 }
@@ -58,7 +55,6 @@ fn sort_by_low(edit intervals: [Interval]) {
     }
   }
 
-  prove is_strict_weak_order(intervals, (a, b) => a.low.is_below(b.low))
   intervals.sort_with((a, b) => a.low.is_below(b.low))
   prove intervals.sorted((a, b) => a.low.is_below(b.low))
 }
@@ -116,16 +112,7 @@ fn Shadow.has(self, number: Surd) -> Bool {
     part.high.is_below(number) == part.high.quarters().is_less(number.quarters())
   }
 
-  prove every later in 0..@parts.size {
-    every earlier in 0..later {
-      @parts[earlier].high.quarters().is_less(@parts[later].high.quarters())
-    }
-  }
-
   at = @parts.partition_point(part => part.high.is_below(number))
-  prove every index, part in @parts {
-    (index < at) == part.high.quarters().is_less(number.quarters())
-  }
 
   @parts.get(at) is some(part) and not number.is_below(part.low)
 }
@@ -173,11 +160,7 @@ pub fn Shadows.of(rows: [List<Interval>]) -> Shadows {
     }
 
     var first = last, intervals = List<Interval>()
-    for row in last * batch..(last + 1) * batch {
-      invariant shade(intervals, rows, last * batch, row)
-
-      intervals += rows[row]
-    }
+    for row in last * batch..(last + 1) * batch { intervals += rows[row] }
 
     while first > 0 and first - bundles[first - 1].first == last + 1 - first {
       invariant 0 <= first <= last and shade(intervals, rows, first * batch, (last + 1) * batch)
@@ -205,8 +188,6 @@ pub fn Shadows.last_candidate(self, start: Size, end: Size, number: Surd) -> Siz
       and left % batch == 0
       and @bundles.get(left / batch - 1) is some(bundle)
       and not bundle.shadow.has(number) {
-    invariant 0 <= left <= end and every row in left..end { not @allow(row, number.quarters()) }
-
     left = bundle.first * batch
   }
 

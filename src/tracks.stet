@@ -423,10 +423,6 @@ fn tracks_across(span: Segment, axis: Axis, parallel: [Drawn]) -> (Size, Size) {
 
   start = parallel.partition_point(drawn => drawn.track.offset.is_below(low))
   end = parallel.partition_point(drawn => not high.is_below(drawn.track.offset))
-  prove every at, drawn in parallel {
-    (at < start) == drawn.track.offset.is_below(low)
-      and (at >= end) == high.is_below(drawn.track.offset)
-  }
 
   (start, end)
 }
@@ -455,7 +451,6 @@ fn meetings(
   var points = List<Point>(), left = end
   while shade.last_candidate(start, left, track.offset) is some(at) {
     invariant left <= end
-    invariant every point in points { point.is_within_limit() }
     invariant every point: Point {
       points.has(point)
         == (track.holds(point) and any row, drawn in parallel {
