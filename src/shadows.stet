@@ -113,7 +113,6 @@ fn Shadow.has(self, number: Surd) -> Bool {
   }
 
   at = @parts.partition_point(part => part.high.is_below(number))
-
   @parts.get(at) is some(part) and not number.is_below(part.low)
 }
 

@@ -388,7 +388,7 @@ pub fn Layout.of(lines: [Segment]) -> Layout {
 
   by_axis = drawn_tracks(lines)
   shades = List.filled_by(4, axis => List.filled_by(4, along => {
-    // No line of the layout will search along an axis that has none.
+    // A search follows one of the layout's lines, so an axis that has none needs no shadows.
     if along == axis or by_axis[along].is_empty() { return Shadows.of([]) }
     shadows_of(by_axis[axis], along)
   }))
@@ -423,7 +423,6 @@ fn tracks_across(span: Segment, axis: Axis, parallel: [Drawn]) -> (Size, Size) {
 
   start = parallel.partition_point(drawn => drawn.track.offset.is_below(low))
   end = parallel.partition_point(drawn => not high.is_below(drawn.track.offset))
-
   (start, end)
 }
 
