@@ -1,16 +1,9 @@
 # Notes
 
 ## Open questions
-The ticket on marks doesn't spell these out. They were decided without the workshop.
-
-1. **What if marks ask for what no weave has?** Two marks may disagree, or one may run through two
-   crossings in a row, or along both ribbons of one crossing. Ribbons have to alternate and no mark
-   may be ignored, so the design is refused as one that can't alternate. The junction is shown and
-   ringed, and the marks' lines are named.
-2. **Can a motif be marked if a turn swaps its overs and unders,** as when two ribbons cross at the
-   panel's center? No. A mark is turned with the wedge, so there it disagrees with its own copy, and
-   is refused in the same way. That motif's two weaves are turns of each other, and need the same
-   tiles. The other choice would be to follow the mark only where it's typed.
+1. **Is an end loose if a ribbon runs along a border and both stop at one point?** No, since each
+   touches another line there. So that point may be any distance from the next border. The other
+   choice would be to refuse it like a loose end.
 
 ## Rules that must always hold
 1. Two points are the same only if their whole-number parts agree exactly, however close they lie.
@@ -49,6 +42,8 @@ The ticket on marks doesn't spell these out. They were decided without the works
 - A mark without exactly two different points is reported as the file is read. Where the marks lie,
   even at a wrong angle, is looked at only once the ribbons are known to alternate. Then comes
   whether they agree, and last the width.
+- Marks are turned with the wedge even where that sets one against its own copy. So a motif can't be
+  marked if a turn swaps its overs and unders. Its two weaves need the same tiles.
 - A border trims a ribbon that turns back from it at a crossing, whether it's over or under there,
   and the ribbon that passes through the border stops against the flush cut. But a band isn't
   trimmed if the one under it leaves along that border.
@@ -59,14 +54,15 @@ The ticket on marks doesn't spell these out. They were decided without the works
   the other band leaves them, so an end or a bend before that is too wide.
 - A band that reaches a border isn't a fault in itself, unless a piece then vanishes, comes apart
   or is closed off. Parts that meet only at a point are apart.
-- A straight run of border goes on as far as the panel's border does, however it's typed. A ribbon
-  and a border that stop at one point touch, so neither is loose, even if they run together. A
-  border's own last corner counts as another run, so a last leg of under half the width is too wide.
+- A straight run of border goes on as far as the panel's border does, however it's typed. The run
+  before a border's last corner is another one, so a loose last leg of under half the width is too
+  wide.
 - Each connected motif that has a crossing has two weaves, with every over and under swapped, so a
   panel of n such motifs has 2ⁿ. The one that's chosen decides which way the straps bend. It doesn't
   depend on the order of the design's lines, or on another motif's marks, but a change to the panel
   may swap that of any motif with no mark. The weave looks the same after a turn, if any weave of
   that panel does.
+- The warning of tiles that are too small comes only once the whole list has been printed.
 - Without a width, straps are counted together if their center lines match.
 - A closed ribbon that crosses nothing is one strap. It's listed as a loop, or with a width as an
   outline with a hole. A strap that stops against its own side has one outline, and is cut there.
