@@ -261,6 +261,17 @@ fn Model.is_in_any_arm(self, point: Point, place: Place) -> Bool {
   )
 }
 
+// Whether a place beside an arm that's on top is on the far side of a strap which stops against it.
+// A miter's tip may show there, but that isn't between this crossing and the next.
+fn Model.is_behind_strap(self, point: Point, arm: Direction, place: Place) -> Bool {
+  below = @under.get(point) else return false
+  side = if below.locate(place, arm).1 > 0.0 { 1 } else { -1 }
+  not below.arms.has(arm) and [1, 2, 3].any(eighths => {
+    other = geometry.turn(arm, side * eighths)
+    below.arms.has(other) and F64(side) * below.locate(place, other).1 > 0.0
+  })
+}
+
 // Whether some of one edge of a leg is left, clear of the arms that it joins.
 fn Model.has_edge(self, leg: Leg, left: F64) -> Bool {
   (from, direction) = leg.ends[0]
@@ -268,8 +279,9 @@ fn Model.has_edge(self, leg: Leg, left: F64) -> Bool {
   List.filled_by(200, step => (F64(step) + 0.513) / 200.0).any(share => {
     along = share * (length + 5.0 * @half_width) - 2.5 * @half_width
     @legs_at(moved(leg.start, direction, along, left * (@half_width - 1e-7))).has(leg)
-      and not leg.ends.any(((point, _)) => {
-        @is_in_any_arm(point, moved(leg.start, direction, along, left * (@half_width + 1e-7)))
+      and not leg.ends.any(((point, arm)) => {
+        beside = moved(leg.start, direction, along, left * (@half_width + 1e-7))
+        @is_in_any_arm(point, beside) or @is_behind_strap(point, arm, beside)
       })
   })
 }
@@ -331,6 +343,13 @@ test "straps are the bands, and pieces are what they leave, with no gap or overl
 
 test "a design that can be woven is never too wide for a very thin ribbon" (sketch: Sketch) {
   expect_fit(sketch.design(), Surd(3363, -2378))
+}
+
+// The edge is the long side of a triangle that vanishes at just this width.
+test "an edge is gone even if a miter's tip shows behind the crossing" {
+  wedge = design.parse("ribbon (3 -1, 0 1) (2 -1, 0 1) (2 -1, 3 1) (3 -1, 3 1) (3 -1, 0 1)")
+  expect expect_fit(wedge, Surd(2, -1)) fails TooWide { trouble: :edge_shrinks, .. }
+  expect_fit_or_refusal(wedge, Surd(2, -1))
 }
 
 test "each sample fits" {
