@@ -880,3 +880,185 @@ test "the warning names just the rows whose area is under a quarter of their sid
     expect result.exit_code == 0 and result.stderr == warning
   })
 }
+
+test "a piece may have both slits and a hole" with scenarios {
+  design = """
+    turns 4
+    ribbon (3 0, 0 0) (3 0, 3 0)
+    border (7 0, 0 0) (7 0, 7 0)
+    ribbon (5 0, 0 0) (7 0, 0 0)
+    """
+  expect_list(design, """
+    Crossings: 0
+
+    Ribbons: 5
+    count  length   about  form
+        1  24      24.000  closed
+        4  2        2.000  open
+
+    Straps to cut: 5
+    count  length   about  legs and angles
+        1  24      24.000  loop of 4 × (6, 90°)
+        4  2        2.000  2
+
+    Pieces to cut: 2
+    piece  count  area    about  sides and angles
+    A          1  160   160.000  from (-7, -7) heading 0°: 4 × (7, 90°, 2, 360°, 2, 90°, 7, 90°); hole from (-3, -3) heading 90°: 4 × (6, 270°)
+    B          1  36     36.000  4 × (6, 90°)
+    """)
+}
+
+test "a design whose lines end with CR is listed, and its drawing replaces an old one"
+    with scenarios {
+  rows = [
+    "turns 4",
+    "# A slanted loop and its mirror image.",
+    "ribbon (9 0, 1 0) (12 0, 1 0) (14 0, 3 0) (11 0, 3 0) (9 0, 1 0)",
+  ]
+
+  list = """
+    Crossings: 0
+
+    Ribbons: 8
+    count  length   about  form
+        8  6+4√2   11.657  closed
+
+    Straps to cut: 8
+    count  length   about  legs and angles
+        4  6+4√2   11.657  loop of 2 × (3, 135°, 2√2, 45°)
+        4  6+4√2   11.657  loop of 2 × (3, 45°, 2√2, 135°)
+
+    Pieces to cut: 8
+    piece  count  area  about  sides and angles
+    A          4  6     6.000  2 × (3, 135°, 2√2, 45°); mirror image of B
+    B          4  6     6.000  2 × (3, 45°, 2√2, 135°); mirror image of A
+    """
+  with_design("{rows.join("\r")}\r", () => {
+    scenarios.write_file("old.svg", "<svg/>\n")
+    expect run_command("design -d old.svg") == CommandResult { stdout: "{list}\n" }
+    expect run_command("design -d new.svg").exit_code == 0
+    expect read_file("old.svg") is some(svg) and svg.contains(">B × 4</text>")
+    expect read_file("old.svg") == read_file("new.svg")
+  })
+}
+
+test "a thin loop is listed, with a warning" with scenarios {
+  design = """
+    turns 4
+    width -1 1
+    ribbon (20 0, 0 0) (20 0, 20 0)
+    border (30 0, 0 0) (30 0, 30 0)
+    """
+  list = """
+    Crossings: 0
+    Width: -1+√2 mm
+
+    Ribbons: 1
+    count  length    about  form
+        1  160     160.000  closed
+
+    Straps to cut: 1
+    strap  count  area         about  sides and angles
+    S1         1  -160+160√2  66.274  from ((-39-√2)/2, (-39-√2)/2) heading 0°: 4 × (39+√2, 90°); hole from ((-41+√2)/2, (-41+√2)/2) heading 90°: 4 × (41-√2, 270°)
+
+    Pieces to cut: 2
+    piece  count  area          about  sides and angles
+    A          1  2077-78√2  1966.691  from (-30, -30) heading 0°: 4 × (60, 90°); hole from ((-39-√2)/2, (-39-√2)/2) heading 90°: 4 × (39+√2, 270°)
+    B          1  1683-82√2  1567.034  4 × (41-√2, 90°)
+    """
+  with_design(design, () => {
+    expect run_command("design")
+      == CommandResult { stdout: "{list}\n", stderr: "strapwork: too small to cut: S1\n" }
+  })
+}
+
+test "a ribbon that turns back from a border under a marked one is cut flush" with scenarios {
+  design = """
+    turns 4
+    width 0 2
+    border (30 0, 0 0) (30 0, 30 0)
+    ribbon (20 0, 10 0) (30 0, 0 0)
+    ribbon (10 0, 0 0) (40 0, 0 0)
+    over (30 0, 0 0) (40 0, 0 0)
+    """
+  expect_list(design, """
+    Crossings: 4
+    Width: 2√2 mm
+
+    Ribbons: 8
+    count  length   about  form
+        4  30      30.000  open
+        4  20√2    28.284  open
+
+    Straps to cut: 12
+    strap  count  area     about  sides and angles
+    S1         4  60√2    84.853  2 × (2√2, 90°, 30, 90°)
+    S2         4  37-2√2  34.172  -2+9√2, 135°, 2+√2, 90°, 2-√2, 135°, 9√2, 90°, 2√2, 90°; mirror image of S3
+    S3         4  37-2√2  34.172  -2+9√2, 90°, 2√2, 90°, 9√2, 135°, 2-√2, 90°, 2+√2, 135°; mirror image of S2
+
+    Pieces to cut: 1
+    piece  count  area           about  sides and angles
+    A          1  3304-144√2  3100.353  4 × (18-√2, 270°, 2√2, 270°, 18-√2, 45°, -2+9√2, 270°, 2√2, 270°, 9√2, 45°, 28, 90°, 28, 45°, 9√2, 270°, 2√2, 270°, -2+9√2, 45°)
+    """)
+}
+
+test "a piece that vanishes is reported before a loose end near a border" with scenarios {
+  design = """
+    turns 4
+    width 4 0
+    border (10 0, 0 0) (10 0, 10 0)
+    ribbon (8 0, 0 0) (8 0, 8 0)
+    border (11 0, 0 0) (15 0, 0 0)
+    """
+  expect_refusal(design, """
+    the ribbons are too wide: a piece would vanish
+    The trouble is near (-10, -10), or about (-10.000, -10.000).
+    """)
+}
+
+test "a loose end near a border is reported before a flush cut that overhangs" with scenarios {
+  design = """
+    turns 4
+    width 8 0
+    border (100 0, 0 0) (100 0, 40 0) (40 0, 40 0)
+    ribbon (62 0, 0 0) (100 0, 38 0)
+    border (103 0, 0 0) (120 0, 0 0)
+    """
+  expect_refusal(design, """
+    the ribbons are too wide: a loose end nearly meets a border
+    The trouble is near (103, 0), or about (103.000, 0.000).
+    """)
+}
+
+test "a ribbon that stops in the middle of a piece is shown where it came in" with scenarios {
+  design = """
+    turns 4
+    ribbon (4 0, 0 0) (4 0, 2 0) (8 0, 2 0) (8 0, 0 0)
+    ribbon (6 0, 0 0) (10 0, 0 0)
+    """
+  expect_refusal(design, """
+    the ribbons can't alternate at the junction (8, 0)
+          |
+        --o--
+          |
+    A ribbon leaves it and stops at (6, 0), inside a piece that has an odd number of such ends.
+    The junction is near (8.000, 0.000), and comes from lines 2, 3 of the design.
+    """)
+}
+
+test "marks that disagree are reported before a width that's too great" with scenarios {
+  design = """
+    ribbon (1 0, 0 0) (1 0, -1 1) (0 1, 0 0)
+    over (1 0, 0 0) (1 0, 1 0)
+    over (1 0, -1 1) (0 1, 0 0)
+    width 9 0
+    """
+  expect_refusal(design, """
+    the ribbons can't alternate at the junction (1, -1+√2)
+        \\ |
+          o
+          | \\
+    The mark on line 3 puts a ribbon on top there, and the mark on line 2 puts it under.
+    The junction is near (1.000, 0.414), and comes from line 1 of the design.
+    """)
+}
