@@ -1,51 +1,11 @@
 // Gives the ribbons a width, and outlines each strap as it's cut.
-import ./exact { Surd }
 import ./geometry { Point, Segment }
-import ./joints { Joint, Side }
+import ./joints { Joints }
 import ./shape { Ring, Shape }
 import ./straps { Course }
+import ./too_wide { TooWide }
 import ./tracks
 import ./weave { Ribbon }
-
-pub table Trouble   | reason: Str {
-  edge_shrinks      | "an edge of a band would shrink to nothing"
-  bands_touch       | "bands would overlap or touch away from a crossing"
-  piece_vanishes    | "a piece would vanish"
-  piece_comes_apart | "a piece would come apart"
-  piece_closed_off  | "a new piece would be closed off"
-  near_miss         | "a loose end nearly meets a border"
-  cut_overhangs     | "a border would turn away or stop before a flush cut ends"
-}
-
-// Why the ribbons can't have their width, and a point near the trouble.
-pub data TooWide { trouble: Trouble, point: Point }
-
-pub type Joints = Map<Point, Joint>
-
-pub fn find_joints(ribbons: [Ribbon], width: Surd, borders: [Segment]) -> Joints {
-  proved require every line in borders { line.is_within_limit() }
-
-  var found = Joints()
-  for ribbon in ribbons {
-    for index, edge in geometry.joined(ribbon.course()) {
-      ends = [
-        (ribbon.stops[index], edge.direction()),
-        (ribbon.stops[(index + 1) % ribbon.stops.size], geometry.opposite(edge.direction())),
-      ]
-
-      for (stop, arm) in ends {
-        edit joint =
-          found.get_or_insert(stop.point, Joint { point: stop.point, half_width: width.half() })
-        if stop.level == :under { joint.under.push(arm) } else { joint.top.push(arm) }
-      }
-    }
-  }
-
-  by_axis = tracks.drawn_tracks(borders)
-  for point, edit joint in found { joint.borders = tracks.directions_from(point, by_axis) }
-
-  found
-}
 
 // A point of a strap's outline, and the end, bend or crossing that it belongs to.
 data Corner { point: Point, joint: Point }
@@ -143,10 +103,7 @@ fn tile_within(rings: [List<Corner>]) -> Shape {
 
 // Returns each strap where it lies in the panel, or fails with TooWide. It doesn't notice a strap
 // that's wholly inside another, which shows once they're laid.
-pub fn cut_straps(ribbons: [Ribbon], width: Surd, borders: [Segment]) -> List<Shape> {
-  proved require every line in borders { line.is_within_limit() }
-
-  joints = find_joints(ribbons, width, borders)
+pub fn cut_straps(ribbons: [Ribbon], joints: Joints) -> List<Shape> {
   outlines = ribbons.flat_map(straps.courses).map(course => rings_around(joints, course))
   refuse_touching(outlines.flat_map(rings => rings))
   outlines.map(tile_within)

@@ -2,11 +2,11 @@
 part full_size
 
 import markup
-import ./bands { TooWide }
 import ./cut_list { CutList, TileKind }
 import ./design { Design }
 import ./geometry { Point, Segment }
 import ./shape { Shape }
+import ./too_wide { TooWide }
 import ./weave { BadJunction, Ribbon }
 
 // Sizes are in the picture's pixels.

@@ -1,10 +1,10 @@
 // Refuses a width at which the panel would go wrong along its borders.
-import ./bands { TooWide }
 import ./design { Design }
 import ./exact { Surd }
 import ./geometry { Point, Segment, Track }
 import ./tracks { Drawn }
-import ./weave { Ribbon }
+import ./joints { Joints }
+import ./too_wide { TooWide }
 
 // The point's coordinates, if the segment started at the origin and headed east.
 fn seen_from(run: Segment, point: Point) -> Point {
@@ -43,9 +43,8 @@ fn nearly_meets_border(end: Point, width: Surd, borders: [List<Drawn>]) -> Bool 
 }
 
 // Each loose end in the panel is a copy of a point that was typed, with the same borders around it.
-pub fn refuse_near_misses(design: Design, width: Surd) {
+pub fn refuse_near_misses(design: Design, width: Surd, borders: [List<Drawn>]) {
   ribbons = tracks.drawn_tracks(design.panel_lines(:ribbon))
-  borders = tracks.drawn_tracks(design.panel_lines(:border))
   for point in design.lines.flat_map(line => [line.segment.from, line.segment.to]) {
     arms = tracks.directions_from(point, ribbons) + tracks.directions_from(point, borders)
     if arms.size == 1 and nearly_meets_border(point, width, borders) {
@@ -55,14 +54,11 @@ pub fn refuse_near_misses(design: Design, width: Surd) {
 }
 
 // A joint knows only the ways that the border leaves it, and not how far it goes.
-pub fn refuse_overhangs(ribbons: [Ribbon], width: Surd, borders: [Segment]) {
-  proved require every line in borders { line.is_within_limit() }
-
-  by_axis = tracks.drawn_tracks(borders)
-  for from, joint in bands.find_joints(ribbons, width, borders) {
+pub fn refuse_overhangs(joints: Joints, borders: [List<Drawn>]) {
+  for from, joint in joints {
     if joint.borders.is_empty() { continue }
     for to in joint.flush_tips() {
-      if not tracks.is_covered(Segment { from, to }, by_axis) {
+      if not tracks.is_covered(Segment { from, to }, borders) {
         fail TooWide { trouble: :cut_overhangs, point: to }
       }
     }

@@ -1,4 +1,5 @@
 import ./helpers { at, path }
+import ./weave
 
 // A ribbon that stops at (40, 10), unless it's given, among these borders.
 fn bordered(borders: [Segment], ribbons: [Segment] = path([(30, 10), (40, 10)])) -> Design {
@@ -9,13 +10,15 @@ fn bordered(borders: [Segment], ribbons: [Segment] = path([(30, 10), (40, 10)]))
 
 const billionth = Surd(768398401, -543339720)
 
+fn check_ends(wedge: Design, width: Surd) {
+  refuse_near_misses(wedge, width, tracks.drawn_tracks(wedge.panel_lines(:border)))
+}
+
 // The design passes at this width, and is refused at this point if it's any wider.
 fn expect_miss_above(wedge: Design, width: Surd, end: Point) {
-  refuse_near_misses(wedge, width)
-  expect refuse_near_misses(wedge, width.plus(billionth)) fails TooWide {
-    trouble: :near_miss,
-    point,
-  } and point == end
+  check_ends(wedge, width)
+  expect check_ends(wedge, width.plus(billionth)) fails TooWide { trouble: :near_miss, point }
+    and point == end
 }
 
 test "a loose end keeps half the width from a border, whether it's short of it, past it or beside it" {
@@ -54,17 +57,18 @@ test "an end that touches any other line isn't loose" {
     bordered(near, path([(30, 10), (40, 10), (30, 20)])),
     bordered(path([(30, 10), (40, 10)]) + near, across),
   )
-  refuse_near_misses(wedge, Surd(4, 0))
+  check_ends(wedge, Surd(4, 0))
+}
+
+fn check_cuts(wedge: Design, width: Surd) {
+  borders = tracks.drawn_tracks(wedge.panel_lines(:border))
+  refuse_overhangs(joints.find_joints(weave.weave(wedge), width, borders), borders)
 }
 
 fn expect_overhang_above(ribbon: [Segment], borders: [Segment], width: Surd) {
   wedge = bordered(borders, ribbon)
-  (ribbons, panel_borders) = (weave.weave(wedge), wedge.panel_lines(:border))
-  refuse_overhangs(ribbons, width, panel_borders)
-  expect refuse_overhangs(ribbons, width.plus(billionth), panel_borders) fails TooWide {
-    trouble: :cut_overhangs,
-    ..,
-  }
+  check_cuts(wedge, width)
+  expect check_cuts(wedge, width.plus(billionth)) fails TooWide { trouble: :cut_overhangs, .. }
 }
 
 test "a flush cut may go as far as the border does, whether that stops or turns either way" {
@@ -82,10 +86,5 @@ test "it follows a corner at the ribbon's own point, as far as each arm goes" {
 test "a branch doesn't stop it, but a gap does" {
   border = path([(40, 2), (40, 12)]) + path([(40, 11), (50, 11)]) + path([(40, 13), (40, 20)])
   expect_overhang_above(path([(30, 10), (40, 10)]), border, Surd(4, 0))
-  wedge = bordered(border)
-  expect refuse_overhangs(
-    weave.weave(wedge),
-    Surd(8, 0),
-    wedge.panel_lines(:border),
-  ) fails TooWide { .. }
+  expect check_cuts(bordered(border), Surd(8, 0)) fails TooWide { .. }
 }

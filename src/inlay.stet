@@ -1,14 +1,16 @@
 // Lays the straps on the panel, and finds what they leave of each piece.
 import graph
-import ./bands { TooWide }
+import ./bands
 import ./design { Design }
 import ./edging
 import ./exact { Surd }
 import ./geometry { Point, Segment }
+import ./joints { find_joints }
 import ./network { Arm, NodeId }
 import ./pieces { Regions }
 import ./shape { Shape }
 import ./tracks
+import ./too_wide { TooWide }
 import ./weave { Ribbon }
 
 // Every tile as it's cut, where it lies in the panel.
@@ -124,18 +126,18 @@ fn Patches.find_parting(self, parts: Set<Size>, new_edges: [Arm], ribbons: [Ribb
 
 // `ribbons` is the design's weave. Fails with TooWide.
 pub fn Inlay.of(design: Design, ribbons: [Ribbon], width: Surd) -> Inlay {
-  borders = design.panel_lines(:border)
-  straps = bands.cut_straps(ribbons, width, borders)
+  borders = tracks.drawn_tracks(design.panel_lines(:border))
+  joints = find_joints(ribbons, width, borders)
+  straps = bands.cut_straps(ribbons, joints)
   sides = straps.flat_map(sides_of)
-  lines = design.panel_lines(:ribbon) + borders
+  lines = design.panel_lines(:ribbon) + design.panel_lines(:border)
   patches = Patches.of(lines + sides)
   outlines = patches.arms_along(sides)
   is_covered = patches.covered_by(outlines)
 
   // Without the edges that the straps add, the patches join up into the uncut pieces.
-  by_axis = tracks.drawn_tracks(borders)
   new_edges =
-    outlines.filter(arm => not tracks.is_covered(patches.regions.lines.edge(arm), by_axis))
+    outlines.filter(arm => not tracks.is_covered(patches.regions.lines.edge(arm), borders))
   groups = patches.joined_across(new_edges)
   var bare = Map<Size, List<Size>>()
   for patch, group in groups {
@@ -160,8 +162,8 @@ pub fn Inlay.of(design: Design, ribbons: [Ribbon], width: Surd) -> Inlay {
     fail TooWide { trouble: :piece_closed_off, point }
   }
 
-  edging.refuse_near_misses(design, width)
-  edging.refuse_overhangs(ribbons, width, borders)
+  edging.refuse_near_misses(design, width, borders)
+  edging.refuse_overhangs(joints, borders)
   Inlay { straps: straps.map(pieces.as_if_alone), pieces: cut.map(pieces.as_if_alone) }
 }
 

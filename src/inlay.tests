@@ -1,5 +1,5 @@
-import ./bands { Trouble }
 import ./helpers { at, design_of, path }
+import ./too_wide { Trouble }
 
 fn bordered(ribbons: [Segment], borders: [Segment]) -> Design {
   var wedge = design_of(:fourfold, ribbons)

@@ -1,6 +1,8 @@
 // Works out where the edges of a band stop, at an end, a bend or a crossing.
 import ./exact { Surd, Value }
 import ./geometry { Direction, Point }
+import ./tracks { Drawn }
+import ./weave { Ribbon }
 
 // As one looks out along an arm. `sign` is the way to turn, to get to that side.
 pub table Side | sign: Int {
@@ -19,6 +21,30 @@ pub data Joint {
   top: List<Direction> = [],
   under: List<Direction> = [],
   borders: List<Direction> = [],
+}
+
+pub type Joints = Map<Point, Joint>
+
+pub fn find_joints(ribbons: [Ribbon], width: Surd, borders: [List<Drawn>]) -> Joints {
+  var found = Joints()
+  for ribbon in ribbons {
+    for index, edge in geometry.joined(ribbon.course()) {
+      ends = [
+        (ribbon.stops[index], edge.direction()),
+        (ribbon.stops[(index + 1) % ribbon.stops.size], geometry.opposite(edge.direction())),
+      ]
+
+      for (stop, arm) in ends {
+        edit joint =
+          found.get_or_insert(stop.point, Joint { point: stop.point, half_width: width.half() })
+        if stop.level == :under { joint.under.push(arm) } else { joint.top.push(arm) }
+      }
+    }
+  }
+
+  for point, edit joint in found { joint.borders = tracks.directions_from(point, borders) }
+
+  found
 }
 
 // Eighths of a turn from an arm to the next of these on one side. With none, it's a full turn.

@@ -1,11 +1,11 @@
 // Words the cut list, and the reason that a design is refused.
 import unicode
-import ./bands { TooWide }
 import ./cut_list { Counted, CutList, TileKind }
 import ./design { Design }
 import ./geometry { Direction, Point, Segment }
 import ./shape
 import ./straps { Strap }
+import ./too_wide { TooWide }
 import ./weave { BadJunction }
 
 // The angle between two sides, measured on their left, which is inside a piece.
