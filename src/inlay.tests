@@ -1,3 +1,4 @@
+import ./geometry { Point }
 import ./helpers { at, design_of, path }
 import ./too_wide { Trouble }
 
