@@ -236,6 +236,16 @@ fn Network.add_track(edit self, drawn: Drawn, layout: Layout) {
   }
 }
 
+// The order in which `Network.of` lays edges, if each is `ordered`. Nodes are numbered as they're
+// laid, so this decides where each walk starts. Users see that in the row of a tile with holes, and
+// `pieces.as_if_alone` relies on it, so keep the two in step.
+pub fn is_laid_before(edge: Segment, other: Segment) -> Bool {
+  (track, other_track) = (edge.track(), other.track())
+  if track.axis != other_track.axis { return track.axis < other_track.axis }
+  if track != other_track { return track.offset.is_below(other_track.offset) }
+  edge.from.is_before(other.from)
+}
+
 pub fn Network.of(lines: [Segment]) -> Network {
   proved require every line in lines { line.is_within_limit() }
   claim never panics except [too_many_nodes]

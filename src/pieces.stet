@@ -127,19 +127,12 @@ pub fn enclosed_by(segments: [Segment]) -> List<Shape> {
   pieces
 }
 
-// The order in which a network lays its edges, if each is `ordered`.
-fn is_laid_before(edge: Segment, other: Segment) -> Bool {
-  (track, other_track) = (edge.track(), other.track())
-  if track.axis != other_track.axis { return track.axis < other_track.axis }
-  if track != other_track { return track.offset.is_below(other_track.offset) }
-  edge.from.is_before(other.from)
-}
-
+// Starts a ring where its walk would start, in a network of just its own sides.
 fn from_first_arm(ring: [Point]) -> Ring {
   sides = geometry.joined(shape.closed(ring))
   var first = sides[0].ordered()
   for side in sides {
-    if is_laid_before(side.ordered(), first) { first = side.ordered() }
+    if network.is_laid_before(side.ordered(), first) { first = side.ordered() }
   }
 
   // The walk leaves the first node by its first arm. At the foot of a slit, that may be partway
@@ -151,8 +144,10 @@ fn from_first_arm(ring: [Point]) -> Ring {
   ring[start..] + ring[..start]
 }
 
-// A tile with holes is listed as it lies, from the first corner of each ring. This starts them
-// where `enclosed_by` would, if the tile's sides were all that's drawn.
+// A tile with holes is listed as it lies, as in "from (-6, -6) heading 0°", so the corner that each
+// ring starts at is printed. With a width, that corner would depend on which way a ribbon was
+// followed, or on other tiles' lines. This starts each ring where `enclosed_by` would if the tile's
+// sides were all that's drawn, so its row reads like that of a piece without a width.
 pub fn as_if_alone(tile: Shape) -> Shape {
   if tile.holes.is_empty() { return tile }
   Shape { outline: from_first_arm(tile.outline), holes: tile.holes.map(from_first_arm) }
