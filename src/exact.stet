@@ -129,6 +129,23 @@ pub proof fn order_is_total(a: Value, b: Value, c: Value) {
   sum_is_positive(b.minus(a), c.minus(b))
 }
 
+// The same for all numbers at once, which is what a sort needs to know.
+pub proof fn numbers_are_in_order() {
+  claim every a: Value {
+    every b: Value { not (a.is_less(b) and b.is_less(a)) }
+  }
+
+  claim every a: Value {
+    every b: Value {
+      every c: Value {
+        if a.is_less(c) { a.is_less(b) or b.is_less(c) }
+      }
+    }
+  } by {
+    order_is_total(b, a, c)
+  }
+}
+
 // Take any fractions low/scale and high/scale on either side of √2. If `a` is less than `b` with
 // each of them in place of √2, then it's below `b`.
 pub proof fn order_agrees_with_fractions(a: Value, b: Value, low: Int, high: Int, scale: Int) {

@@ -22,22 +22,6 @@ spec fn are_apart(intervals: [Interval]) -> Bool {
   }
 }
 
-pub proof fn numbers_are_in_order() {
-  claim every a: Value {
-    every b: Value { not (a.is_less(b) and b.is_less(a)) }
-  }
-
-  claim every a: Value {
-    every b: Value {
-      every c: Value {
-        if a.is_less(c) { a.is_less(b) or b.is_less(c) }
-      }
-    }
-  } by {
-    exact.order_is_total(b, a, c)
-  }
-}
-
 type Shadow { parts: List<Interval> }
   claim are_apart(@parts)
 
@@ -48,7 +32,7 @@ fn sort_by_low(edit intervals: [Interval]) {
     not intervals[at].low.quarters().is_less(intervals[at - 1].low.quarters())
   }
 
-  proof numbers_are_in_order()
+  proof exact.numbers_are_in_order()
   prove every a in intervals {
     every b in intervals {
       a.low.is_below(b.low) == a.low.quarters().is_less(b.low.quarters())
@@ -72,7 +56,7 @@ fn Shadow.add(edit self, interval: Interval) {
     if hold(old @parts, number) or interval.holds(number) { hold(@parts, number) }
   }
 
-  proof numbers_are_in_order()
+  proof exact.numbers_are_in_order()
   if @parts.last() is some(last) and not last.high.is_below(interval.low) {
     if last.high.is_below(interval.high) {
       @parts[@parts.size - 1] = Interval { low: last.low, high: interval.high }
@@ -96,7 +80,7 @@ fn Shadow.of(take intervals: List<Interval>) -> Shadow {
       if hold(intervals[..done], number) { hold(shadow.parts, number) }
     }
 
-    prove shadow.can_add(interval.low) by { numbers_are_in_order() }
+    prove shadow.can_add(interval.low) by { exact.numbers_are_in_order() }
     shadow.add(interval)
   }
 
@@ -107,7 +91,7 @@ fn Shadow.has(self, number: Surd) -> Bool {
   claim never panics
   claim if hold(@parts, number.quarters()) { result }
 
-  proof numbers_are_in_order()
+  proof exact.numbers_are_in_order()
   prove every part in @parts {
     part.high.is_below(number) == part.high.quarters().is_less(number.quarters())
   }
@@ -134,7 +118,7 @@ pub spec fn Shadows.allow(self, row: Int, number: Value) -> Bool {
 }
 
 // Whether the intervals hold all that the rows in start..end do.
-spec fn shade(intervals: [Interval], rows: [List<Interval>], start: Int, end: Int) -> Bool {
+spec fn hold_rows(intervals: [Interval], rows: [List<Interval>], start: Int, end: Int) -> Bool {
   every at, row in rows {
     every number: Value {
       if start <= at < end and hold(row, number) { hold(intervals, number) }
@@ -155,14 +139,14 @@ pub fn Shadows.of(rows: [List<Interval>]) -> Shadows {
   for last in 0..rows.size / batch {
     invariant bundles.size == last and every at, bundle in bundles {
       bundle.first <= at
-        and shade(bundle.shadow.parts, rows, bundle.first * batch, (at + 1) * batch)
+        and hold_rows(bundle.shadow.parts, rows, bundle.first * batch, (at + 1) * batch)
     }
 
     var first = last, intervals = List<Interval>()
     for row in last * batch..(last + 1) * batch { intervals += rows[row] }
 
     while first > 0 and first - bundles[first - 1].first == last + 1 - first {
-      invariant 0 <= first <= last and shade(intervals, rows, first * batch, (last + 1) * batch)
+      invariant 0 <= first <= last and hold_rows(intervals, rows, first * batch, (last + 1) * batch)
 
       intervals += bundles[first - 1].shadow.parts
       first = bundles[first - 1].first

@@ -203,26 +203,12 @@ fn sort_by_offset(edit parallel: [Drawn]) {
     }
   }
 
+  proof exact.numbers_are_in_order()
   prove every a in parallel {
     every b in parallel {
-      every c in parallel {
-        not (a.track.offset.is_below(b.track.offset) and b.track.offset.is_below(a.track.offset))
-          and (not a.track.offset.is_below(c.track.offset)
-            or a.track.offset.is_below(b.track.offset)
-            or b.track.offset.is_below(c.track.offset))
-      }
+      a.track.offset.is_below(b.track.offset)
+        == a.track.offset.quarters().is_less(b.track.offset.quarters())
     }
-  } by {
-    exact.order_is_total(
-      a.track.offset.quarters(),
-      b.track.offset.quarters(),
-      c.track.offset.quarters(),
-    )
-    exact.order_is_total(
-      b.track.offset.quarters(),
-      a.track.offset.quarters(),
-      c.track.offset.quarters(),
-    )
   }
 
   parallel.sort_with((a, b) => a.track.offset.is_below(b.track.offset))
@@ -304,7 +290,7 @@ fn offsets_across(span: Segment, axis: Axis) -> Interval {
     result.holds(offset) == is_between(span.from.offset(axis), offset, span.to.offset(axis))
   }
 
-  proof shadows.numbers_are_in_order()
+  proof exact.numbers_are_in_order()
   a = Track.through(span.from, axis).offset
   b = Track.through(span.to, axis).offset
   if a.is_below(b) { Interval { low: a, high: b } } else { Interval { low: b, high: a } }
@@ -347,11 +333,11 @@ fn Drawn.offsets_across(self, axis: Axis) -> List<Interval> {
 }
 
 // Whether the shadows let a search along this axis find every point of the parallel tracks.
-spec fn are_found(parallel: [Drawn], along: Axis, shade: Shadows) -> Bool {
+spec fn are_found(parallel: [Drawn], along: Axis, shadows: Shadows) -> Bool {
   every at, drawn in parallel {
     every point: Point {
       if drawn.track.axis != along and drawn.track.holds(point) and cover(drawn.spans, point) {
-        shade.allow(at, point.offset(along))
+        shadows.allow(at, point.offset(along))
       }
     }
   }
@@ -368,11 +354,11 @@ fn shadows_of(parallel: [Drawn], along: Axis) -> Shadows {
 // Drawn tracks, with what's needed to find quickly where a line meets them. A line may pass
 // thousands of tracks and meet none, as inside a nest of rings.
 //
-// `shades[axis][along]` has a row for each track on `axis`, for a search along a line on `along`.
-pub type Layout { pub readonly by_axis: List<List<Drawn>>, shades: List<List<Shadows>> }
-  claim are_by_axis(@by_axis) and @shades.size == 4 and every row in @shades { row.size == 4 }
+// `shadows[axis][along]` has a row for each track on `axis`, for a search along a line on `along`.
+pub type Layout { pub readonly by_axis: List<List<Drawn>>, shadows: List<List<Shadows>> }
+  claim are_by_axis(@by_axis) and @shadows.size == 4 and every row in @shadows { row.size == 4 }
   claim every axis in 0..4 {
-    every along in 0..4 { are_found(@by_axis[axis], along, @shades[axis][along]) }
+    every along in 0..4 { are_found(@by_axis[axis], along, @shadows[axis][along]) }
   }
 
 pub fn Layout.of(lines: [Segment]) -> Layout {
@@ -387,13 +373,13 @@ pub fn Layout.of(lines: [Segment]) -> Layout {
   }
 
   by_axis = drawn_tracks(lines)
-  shades = List.filled_by(4, axis => List.filled_by(4, along => {
+  shadows = List.filled_by(4, axis => List.filled_by(4, along => {
     // A search follows one of the layout's lines, so an axis that has none needs no shadows.
     if along == axis or by_axis[along].is_empty() { return Shadows.of([]) }
     shadows_of(by_axis[axis], along)
   }))
 
-  Layout { by_axis, shades }
+  Layout { by_axis, shadows }
 }
 
 // The positions of the parallel tracks that pass between the span's ends, or through one.
@@ -432,13 +418,13 @@ fn meetings(
   span: Segment,
   axis: Axis,
   parallel: [Drawn],
-  shade: Shadows,
+  shadows: Shadows,
 ) -> List<Point> {
   proved require track.is_within_limit()
     and is_span_of(track, span)
     and axis != track.axis
     and are_parallel(parallel, axis)
-    and are_found(parallel, track.axis, shade)
+    and are_found(parallel, track.axis, shadows)
   claim never panics
   claim every point in result { point.is_within_limit() }
   claim every point: Point {
@@ -448,7 +434,7 @@ fn meetings(
   proof offsets_lie_between(track, span, axis)
   (start, end) = tracks_across(span, axis, parallel)
   var points = List<Point>(), left = end
-  while shade.last_candidate(start, left, track.offset) is some(at) {
+  while shadows.last_candidate(start, left, track.offset) is some(at) {
     invariant left <= end
     invariant every point: Point {
       points.has(point)
@@ -547,7 +533,7 @@ pub fn stops(track: Track, span: Segment, layout: Layout) -> List<Point> {
     }
 
     if axis != track.axis {
-      points += meetings(track, span, axis, parallel, layout.shades[axis][track.axis])
+      points += meetings(track, span, axis, parallel, layout.shadows[axis][track.axis])
     }
   }
 
