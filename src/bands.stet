@@ -1,10 +1,10 @@
 // Gives the ribbons a width, and outlines each strap as it's cut.
 import ./geometry { Point, Segment }
 import ./joints { Joints }
+import ./meetings { Finder }
 import ./shape { Ring, Shape }
 import ./straps { Course }
 import ./too_wide { TooWide }
-import ./tracks
 import ./weave { Ribbon }
 
 // A point of a strap's outline, and the end, bend or crossing that it belongs to.
@@ -66,9 +66,9 @@ fn refuse_touching(rings: [List<Corner>]) {
   }
 
   cuts = rings.flat_map(cuts_around)
-  layout = tracks.Layout.of(cuts.map(cut => cut.segment))
+  finder = Finder.of(cuts.map(cut => cut.segment))
   for cut in cuts {
-    for point in tracks.stops_on(cut.segment, layout) {
+    for point in finder.points_on(cut.segment) {
       joint = joint_at.get(point)
       if joint != cut.joints.0 and joint != cut.joints.1 {
         fail TooWide { trouble: :bands_touch, point }

@@ -1,5 +1,6 @@
 import ./exact { Surd }
 import ./helpers { at, design_of, path, square }
+import ./tracks
 
 pub fn cut_at_width(ribbons: [Ribbon], width: Surd, borders: [Segment] = []) -> List<Shape> {
   cut_straps(ribbons, joints.find_joints(ribbons, width, tracks.drawn_tracks(borders)))

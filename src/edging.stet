@@ -2,7 +2,8 @@
 import ./design { Design }
 import ./exact { Surd }
 import ./geometry { Point, Segment, Track }
-import ./tracks { Drawn }
+import ./spans { Drawn }
+import ./tracks
 import ./joints { Joints }
 import ./too_wide { TooWide }
 

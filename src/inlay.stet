@@ -10,7 +10,8 @@ import ./patches { Patches }
 import ./pieces
 import ./shape { Shape }
 import ./too_wide { TooWide }
-import ./tracks { Drawn }
+import ./spans { Drawn }
+import ./tracks
 import ./weave { Ribbon }
 
 // Every tile as it's cut, where it lies in the panel.

@@ -1,7 +1,8 @@
 // Works out where the edges of a band stop, at an end, a bend or a crossing.
 import ./exact { Surd, Value }
 import ./geometry { Direction, Point }
-import ./tracks { Drawn }
+import ./spans { Drawn }
+import ./tracks
 import ./weave { Ribbon }
 
 // As one looks out along an arm. `sign` is the way to turn, to get to that side.

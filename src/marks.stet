@@ -1,9 +1,11 @@
 // Finds the arms of crossings that a design's marks put on top.
 import ./design { Design, DesignError, Mark }
 import ./geometry { Point, Segment, Track }
+import ./meetings { Finder }
 import ./network { Arm, Network }
+import ./spans { Drawn }
 import ./symmetry { Symmetry }
-import ./tracks { Drawn, Layout }
+import ./tracks
 
 // `is_turned` is false for the stretch as it was typed.
 pub data Top { arm: Arm, line_number: Int, is_turned: Bool }
@@ -44,16 +46,16 @@ pub spec fn leaves_by(stretch: Segment, arm: Arm, lines: Network) -> Bool {
 }
 
 // The arms by which a stretch of ribbon leaves the crossings that it meets.
-fn crossing_arms(stretch: Segment, lines: Network, layout: Layout) -> List<Arm> {
+fn crossing_arms(stretch: Segment, lines: Network, finder: Finder) -> List<Arm> {
   proved require stretch.is_within_limit()
-  proved require meet_at_crossings(layout.by_axis, lines)
+  proved require meet_at_crossings(finder.by_axis, lines)
   claim every arm in result { is_at_crossing(arm, lines) }
   claim every arm: Arm {
     if leaves_by(stretch, arm, lines) { result.has(arm) }
   }
 
   var arms = List<Arm>()
-  points = tracks.stops_on(stretch, layout)
+  points = finder.points_on(stretch)
   for done, point in points {
     invariant every arm: Arm {
       if leaves_by(stretch, arm, lines) and points[..done].has(lines.nodes[arm.node].point) {
@@ -85,15 +87,15 @@ pub spec fn cover_mark(tops: [Top], mark: Mark, symmetry: Symmetry, lines: Netwo
   }
 }
 
-fn tops_of_mark(mark: Mark, symmetry: Symmetry, lines: Network, layout: Layout) -> List<Top> {
-  proved require meet_at_crossings(layout.by_axis, lines)
+fn tops_of_mark(mark: Mark, symmetry: Symmetry, lines: Network, finder: Finder) -> List<Top> {
+  proved require meet_at_crossings(finder.by_axis, lines)
   claim if succeeds { cover_mark(result, mark, symmetry, lines) }
   claim if succeeds {
     every top in result { is_at_crossing(top.arm, lines) }
   }
 
   var tops = List<Top>()
-  copies = symmetry.turned_copies(stretch_of(mark, layout.by_axis))
+  copies = symmetry.turned_copies(stretch_of(mark, finder.by_axis))
   for step, stretch in copies {
     invariant every at in 0..step {
       every arm: Arm {
@@ -103,7 +105,7 @@ fn tops_of_mark(mark: Mark, symmetry: Symmetry, lines: Network, layout: Layout) 
       }
     }
 
-    arms = crossing_arms(stretch, lines, layout)
+    arms = crossing_arms(stretch, lines, finder)
     if arms.is_empty() {
       fail DesignError.on_line(mark.line_number, :mark_meets_no_crossing)
     }
@@ -135,11 +137,11 @@ pub fn find_tops(design: Design, ribbons: [Segment], lines: Network) -> List<Top
 
   if design.marks.is_empty() { return [] }
 
-  layout = Layout.of(ribbons)
-  prove meet_at_crossings(layout.by_axis, lines) by {
+  finder = Finder.of(ribbons)
+  prove meet_at_crossings(finder.by_axis, lines) by {
     prove every track: Track {
       every point: Point {
-        if lines.arm_count(point) == 4 { tracks.is_met(layout.by_axis, track, point) }
+        if lines.arm_count(point) == 4 { tracks.is_met(finder.by_axis, track, point) }
       }
     } by {
       network.crossing_has_another_track(lines, point, track)
@@ -147,7 +149,7 @@ pub fn find_tops(design: Design, ribbons: [Segment], lines: Network) -> List<Top
   }
 
   var tops = List<Top>()
-  for mark in design.marks { tops += tops_of_mark(mark, design.symmetry, lines, layout) }
+  for mark in design.marks { tops += tops_of_mark(mark, design.symmetry, lines, finder) }
 
   tops
 }

@@ -3,7 +3,10 @@ part proofs/network
 
 import ./exact
 import ./geometry { Direction, Point, Segment, Track }
-import ./tracks { Drawn, Layout, cover, covers, is_drawn, is_met }
+import ./meetings { Finder }
+import ./sorting
+import ./spans { Drawn, cover, covers }
+import ./tracks { is_drawn, is_met }
 
 pub type NodeId = index of Network.nodes
 
@@ -132,7 +135,7 @@ fn Network.join(edit self, track: Track, start: NodeId, end: NodeId) {
 
 // Joins each of a track's points to the next.
 fn Network.add_path(edit self, track: Track, points: [Point]) {
-  proved require @is_tidy() and tracks.are_in_order(points) and points.size >= 2
+  proved require @is_tidy() and sorting.are_in_order(points) and points.size >= 2
   proved require every point in points { point.is_within_limit() and track.holds(point) }
   proved require @ends_by(track, points[0])
   claim never panics except [too_many_nodes]
@@ -157,8 +160,8 @@ fn Network.add_path(edit self, track: Track, points: [Point]) {
   }
 }
 
-fn Network.add_span(edit self, track: Track, span: Segment, layout: Layout) {
-  proved require @is_tidy() and track.is_within_limit() and tracks.is_span_of(track, span)
+fn Network.add_span(edit self, track: Track, span: Segment, finder: Finder) {
+  proved require @is_tidy() and track.is_within_limit() and spans.is_span_of(track, span)
   proved require @ends_by(track, span.from)
   claim never panics except [too_many_nodes]
   claim @is_tidy()
@@ -166,7 +169,7 @@ fn Network.add_span(edit self, track: Track, span: Segment, layout: Layout) {
     if (old self).has(edge) {
       @has(edge)
     } else if @has(edge) {
-      edge.track == track and edge.is_in(span) and is_unmet(layout.by_axis, edge)
+      edge.track == track and edge.is_in(span) and is_unmet(finder.by_axis, edge)
     } else {
       true
     }
@@ -176,10 +179,10 @@ fn Network.add_span(edit self, track: Track, span: Segment, layout: Layout) {
     if covers(span, point) { @covers(track, point) }
   }
 
-  points = tracks.stops(track, span, layout)
+  points = finder.points_on_span(track, span)
   prove every point in points { covers(span, point) } by { geometry.points_are_in_order() }
 
-  prove every at in 1..points.size { is_unmet(layout.by_axis, step(track, points, at)) } by {
+  prove every at in 1..points.size { is_unmet(finder.by_axis, step(track, points, at)) } by {
     prove every point: Point {
       if points[at - 1].precedes(point) and point.precedes(points[at]) {
         covers(span, point) and not points.has(point)
@@ -196,7 +199,7 @@ fn Network.add_span(edit self, track: Track, span: Segment, layout: Layout) {
   }
 }
 
-fn Network.add_track(edit self, drawn: Drawn, layout: Layout) {
+fn Network.add_track(edit self, drawn: Drawn, finder: Finder) {
   proved require @is_tidy()
   proved require every edge: Edge {
     if @has(edge) { edge.track != drawn.track }
@@ -209,7 +212,7 @@ fn Network.add_track(edit self, drawn: Drawn, layout: Layout) {
   }
 
   claim every edge: Edge {
-    if @has(edge) and edge.track == drawn.track { is_unmet(layout.by_axis, edge) }
+    if @has(edge) and edge.track == drawn.track { is_unmet(finder.by_axis, edge) }
   }
 
   claim every point: Point { @covers(drawn.track, point) == cover(drawn.spans, point) }
@@ -217,7 +220,7 @@ fn Network.add_track(edit self, drawn: Drawn, layout: Layout) {
   for done, span in drawn.spans {
     invariant every edge: Edge {
       if @has(edge) and edge.track == drawn.track {
-        is_unmet(layout.by_axis, edge) and any at in 0..done { edge.is_in(drawn.spans[at]) }
+        is_unmet(finder.by_axis, edge) and any at in 0..done { edge.is_in(drawn.spans[at]) }
       }
     }
 
@@ -228,7 +231,7 @@ fn Network.add_track(edit self, drawn: Drawn, layout: Layout) {
     }
 
     prove @ends_by(drawn.track, span.from) by { geometry.points_are_in_order() }
-    @add_span(drawn.track, span, layout)
+    @add_span(drawn.track, span, finder)
   }
 
   prove every point: Point {
@@ -269,15 +272,15 @@ pub fn Network.of(lines: [Segment]) -> Network {
     }
   }
 
-  layout = Layout.of(lines)
+  finder = Finder.of(lines)
   var network = Network { nodes: [], ids: Map() }
-  for axis, parallel in layout.by_axis {
+  for axis, parallel in finder.by_axis {
     for done, drawn in parallel {
       invariant network.is_tidy()
       invariant every edge: Edge {
         if network.has(edge) {
           (edge.track.axis < axis or any at in 0..done { parallel[at].track == edge.track })
-            and is_unmet(layout.by_axis, edge)
+            and is_unmet(finder.by_axis, edge)
         }
       }
 
@@ -304,7 +307,7 @@ pub fn Network.of(lines: [Segment]) -> Network {
         )
       }
 
-      network.add_track(drawn, layout)
+      network.add_track(drawn, finder)
     }
   }
 
@@ -315,12 +318,12 @@ pub fn Network.of(lines: [Segment]) -> Network {
             and track.holds(point)
             and other.holds(point)
             and is_drawn(lines, other, point) {
-          is_met(layout.by_axis, track, point)
+          is_met(finder.by_axis, track, point)
         }
       }
     }
   } by {
-    prove tracks.is_on_any(layout.by_axis[other.axis], point)
+    prove tracks.is_on_any(finder.by_axis[other.axis], point)
   }
 
   network
