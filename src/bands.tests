@@ -1,9 +1,9 @@
 import ./exact { Surd }
 import ./helpers { at, design_of, path, square }
-import ./tracks
+import ./tracks { Tracks }
 
 pub fn cut_at_width(ribbons: [Ribbon], width: Surd, borders: [Segment] = []) -> List<Shape> {
-  cut_straps(ribbons, joints.find_joints(ribbons, width, tracks.drawn_tracks(borders)))
+  cut_straps(ribbons, joints.find_joints(ribbons, width, Tracks.of(borders)))
 }
 
 fn cut_fourfold(lines: [Segment], width: Surd) -> List<Shape> {

@@ -1,3 +1,4 @@
+import ./geometry { Point }
 import ./helpers { at, path }
 import ./weave
 
@@ -11,7 +12,7 @@ fn bordered(borders: [Segment], ribbons: [Segment] = path([(30, 10), (40, 10)]))
 const billionth = Surd(768398401, -543339720)
 
 fn check_ends(wedge: Design, width: Surd) {
-  refuse_near_misses(wedge, width, tracks.drawn_tracks(wedge.panel_lines(:border)))
+  refuse_near_misses(wedge, width, Tracks.of(wedge.panel_lines(:border)))
 }
 
 // The design passes at this width, and is refused at this point if it's any wider.
@@ -61,7 +62,7 @@ test "an end that touches any other line isn't loose" {
 }
 
 fn check_cuts(wedge: Design, width: Surd) {
-  borders = tracks.drawn_tracks(wedge.panel_lines(:border))
+  borders = Tracks.of(wedge.panel_lines(:border))
   refuse_overhangs(joints.find_joints(weave.weave(wedge), width, borders), borders)
 }
 

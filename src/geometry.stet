@@ -282,6 +282,20 @@ pub fn Segment.has(self, point: Point) -> Bool {
   @track().has(point) and not point.is_before(from) and not to.is_before(point)
 }
 
+// The point's coordinates, if the segment started at the origin and headed east.
+pub fn Segment.locate(self, point: Point) -> Point {
+  point.minus(@from).turned(turn(0, -@direction()))
+}
+
+// Whether the segment's nearest point is less than `distance` from this one.
+pub fn Segment.comes_within(self, distance: Surd, point: Point) -> Bool {
+  Point { x, y } = @locate(point)
+  beyond = x.minus(@length())
+  overshoot = if x.sign() < 0 { x } else if beyond.sign() > 0 { beyond } else { exact.zero }
+  half_square = exact.half_product(overshoot, overshoot).plus(exact.half_product(y, y))
+  half_square.is_below(exact.half_product(distance, distance))
+}
+
 // The segments from each point to the next.
 pub fn joined(points: [Point]) -> List<Segment> {
   require not points.is_empty()

@@ -10,8 +10,7 @@ import ./patches { Patches }
 import ./pieces
 import ./shape { Shape }
 import ./too_wide { TooWide }
-import ./spans { Drawn }
-import ./tracks
+import ./tracks { Tracks }
 import ./weave { Ribbon }
 
 // Every tile as it's cut, where it lies in the panel.
@@ -23,7 +22,7 @@ pub data Inlay { straps: List<Shape>, pieces: List<Shape> }
 // order of these stages decides the reason: the bands, the pieces, the loose ends and last the
 // flush cuts. The pieces also rely on the bands' having passed.
 pub fn Inlay.of(design: Design, ribbons: [Ribbon], width: Surd) -> Inlay {
-  borders = tracks.drawn_tracks(design.panel_lines(:border))
+  borders = Tracks.of(design.panel_lines(:border))
   joints = find_joints(ribbons, width, borders)
   straps = bands.cut_straps(ribbons, joints)
   cut = cut_pieces(design, ribbons, straps, borders)
@@ -33,12 +32,7 @@ pub fn Inlay.of(design: Design, ribbons: [Ribbon], width: Surd) -> Inlay {
 }
 
 // What the straps leave of each uncut piece, which is one between the center lines.
-fn cut_pieces(
-  design: Design,
-  ribbons: [Ribbon],
-  straps: [Shape],
-  borders: [List<Drawn>],
-) -> List<Shape> {
+fn cut_pieces(design: Design, ribbons: [Ribbon], straps: [Shape], borders: Tracks) -> List<Shape> {
   lines = design.panel_lines(:ribbon) + design.panel_lines(:border)
   background = Background.around(straps, lines, borders)
   cut = pieces.enclosed_by(lines).map(uncut => background.rest_of(uncut, ribbons))
@@ -56,14 +50,14 @@ type Background {
   bare: Map<Size, List<Size>>,
 }
 
-fn Background.around(straps: [Shape], lines: [Segment], borders: [List<Drawn>]) -> Background {
+fn Background.around(straps: [Shape], lines: [Segment], borders: Tracks) -> Background {
   proved require every line in lines { line.is_within_limit() }
 
   sides = straps.flat_map(sides_of)
   patches = Patches.of(lines + sides)
   outlines = patches.arms_along(sides)
   is_covered = patches.covered_by(outlines)
-  new_edges = outlines.filter(arm => not tracks.is_covered(patches.edge(arm), borders))
+  new_edges = outlines.filter(arm => not borders.run_along(patches.edge(arm)))
   groups = patches.joined_across(new_edges)
   var bare = Map<Size, List<Size>>()
   for patch, group in groups {

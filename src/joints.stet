@@ -1,8 +1,7 @@
 // Works out where the edges of a band stop, at an end, a bend or a crossing.
 import ./exact { Surd, Value }
 import ./geometry { Direction, Point }
-import ./spans { Drawn }
-import ./tracks
+import ./tracks { Tracks }
 import ./weave { Ribbon }
 
 // As one looks out along an arm. `sign` is the way to turn, to get to that side.
@@ -26,7 +25,7 @@ pub data Joint {
 
 pub type Joints = Map<Point, Joint>
 
-pub fn find_joints(ribbons: [Ribbon], width: Surd, borders: [List<Drawn>]) -> Joints {
+pub fn find_joints(ribbons: [Ribbon], width: Surd, borders: Tracks) -> Joints {
   var found = Joints()
   for ribbon in ribbons {
     for index, edge in geometry.joined(ribbon.course()) {
@@ -43,7 +42,7 @@ pub fn find_joints(ribbons: [Ribbon], width: Surd, borders: [List<Drawn>]) -> Jo
     }
   }
 
-  for point, edit joint in found { joint.borders = tracks.directions_from(point, borders) }
+  for point, edit joint in found { joint.borders = borders.directions_from(point) }
 
   found
 }

@@ -3,14 +3,13 @@ import ./design { Design, DesignError, Mark }
 import ./geometry { Point, Segment, Track }
 import ./meetings { Finder }
 import ./network { Arm, Network }
-import ./spans { Drawn }
 import ./symmetry { Symmetry }
-import ./tracks
+import ./tracks { Tracks }
 
 // `is_turned` is false for the stretch as it was typed.
 pub data Top { arm: Arm, line_number: Int, is_turned: Bool }
 
-fn stretch_of(mark: Mark, by_axis: [List<Drawn>]) -> Segment {
+fn stretch_of(mark: Mark, ribbons: Tracks) -> Segment {
   claim if succeeds {
     result.from == mark.from and result.to == mark.to and result.is_within_limit()
   }
@@ -20,7 +19,7 @@ fn stretch_of(mark: Mark, by_axis: [List<Drawn>]) -> Segment {
   }
 
   stretch = Segment { from: mark.from, to: mark.to }
-  if not tracks.is_covered(stretch, by_axis) {
+  if not ribbons.run_along(stretch) {
     fail DesignError.on_line(mark.line_number, :mark_off_ribbons)
   }
 
@@ -28,10 +27,10 @@ fn stretch_of(mark: Mark, by_axis: [List<Drawn>]) -> Segment {
 }
 
 // Whether the spans meet every track that goes through one of the network's crossings.
-spec fn meet_at_crossings(by_axis: [List<Drawn>], lines: Network) -> Bool {
+spec fn meet_at_crossings(ribbons: Tracks, lines: Network) -> Bool {
   every track: Track {
     every point: Point {
-      if lines.arm_count(point) == 4 { tracks.is_met(by_axis, track, point) }
+      if lines.arm_count(point) == 4 { ribbons.meet(track, point) }
     }
   }
 }
@@ -48,7 +47,7 @@ pub spec fn leaves_by(stretch: Segment, arm: Arm, lines: Network) -> Bool {
 // The arms by which a stretch of ribbon leaves the crossings that it meets.
 fn crossing_arms(stretch: Segment, lines: Network, finder: Finder) -> List<Arm> {
   proved require stretch.is_within_limit()
-  proved require meet_at_crossings(finder.by_axis, lines)
+  proved require meet_at_crossings(finder.tracks, lines)
   claim every arm in result { is_at_crossing(arm, lines) }
   claim every arm: Arm {
     if leaves_by(stretch, arm, lines) { result.has(arm) }
@@ -88,14 +87,14 @@ pub spec fn cover_mark(tops: [Top], mark: Mark, symmetry: Symmetry, lines: Netwo
 }
 
 fn tops_of_mark(mark: Mark, symmetry: Symmetry, lines: Network, finder: Finder) -> List<Top> {
-  proved require meet_at_crossings(finder.by_axis, lines)
+  proved require meet_at_crossings(finder.tracks, lines)
   claim if succeeds { cover_mark(result, mark, symmetry, lines) }
   claim if succeeds {
     every top in result { is_at_crossing(top.arm, lines) }
   }
 
   var tops = List<Top>()
-  copies = symmetry.turned_copies(stretch_of(mark, finder.by_axis))
+  copies = symmetry.turned_copies(stretch_of(mark, finder.tracks))
   for step, stretch in copies {
     invariant every at in 0..step {
       every arm: Arm {
@@ -138,10 +137,10 @@ pub fn find_tops(design: Design, ribbons: [Segment], lines: Network) -> List<Top
   if design.marks.is_empty() { return [] }
 
   finder = Finder.of(ribbons)
-  prove meet_at_crossings(finder.by_axis, lines) by {
+  prove meet_at_crossings(finder.tracks, lines) by {
     prove every track: Track {
       every point: Point {
-        if lines.arm_count(point) == 4 { tracks.is_met(finder.by_axis, track, point) }
+        if lines.arm_count(point) == 4 { finder.tracks.meet(track, point) }
       }
     } by {
       network.crossing_has_another_track(lines, point, track)

@@ -4,16 +4,18 @@ import ./geometry { Axis, Point, Segment, Track }
 import ./shadows { Interval, Shadows }
 import ./sorting { are_in_order }
 import ./spans { Drawn, cover, covers, is_span_of }
-import ./tracks { are_by_axis, are_parallel, is_drawn, is_met, is_on_any }
+import ./tracks { Tracks, are_parallel, is_drawn, is_on_any }
 
 // An index of where a line meets some tracks. A line may pass thousands of them and meet none, as
 // inside a nest of rings, so the shadows let a search skip them in bundles.
 //
 // `shadows[axis][along]` has a row for each track on `axis`, for a search along a line on `along`.
-pub type Finder { pub readonly by_axis: List<List<Drawn>>, shadows: List<List<Shadows>> }
-  claim are_by_axis(@by_axis) and @shadows.size == 4 and every row in @shadows { row.size == 4 }
+pub type Finder { pub readonly tracks: Tracks, shadows: List<List<Shadows>> }
+  claim @shadows.size == 4 and every row in @shadows { row.size == 4 }
   claim every axis in 0..4 {
-    every along in 0..4 { are_found(@by_axis[axis], along, @shadows[axis][along]) }
+    every along in 0..4 {
+      are_found(@tracks.by_axis[axis], along, @shadows[axis][along])
+    }
   }
 
 pub fn Finder.of(lines: [Segment]) -> Finder {
@@ -21,20 +23,20 @@ pub fn Finder.of(lines: [Segment]) -> Finder {
   claim never panics
   claim every track: Track {
     every point: Point {
-      is_drawn(lines, track, point) == any drawn in result.by_axis[track.axis] {
+      is_drawn(lines, track, point) == any drawn in result.tracks.by_axis[track.axis] {
         drawn.track == track and cover(drawn.spans, point)
       }
     }
   }
 
-  by_axis = tracks.drawn_tracks(lines)
+  tracks = Tracks.of(lines)
   shadows = List.filled_by(4, axis => List.filled_by(4, along => {
     // A search follows one of the finder's own lines, so an axis that has none needs no shadows.
-    if along == axis or by_axis[along].is_empty() { return Shadows.of([]) }
-    shadows_of(by_axis[axis], along)
+    if along == axis or tracks.by_axis[along].is_empty() { return Shadows.of([]) }
+    shadows_of(tracks.by_axis[axis], along)
   }))
 
-  Finder { by_axis, shadows }
+  Finder { tracks, shadows }
 }
 
 // A span's ends and the points where other lines meet it, in order.
@@ -48,19 +50,19 @@ pub fn Finder.points_on_span(self, track: Track, span: Segment) -> List<Point> {
     result.has(point)
       == (point == span.from
         or point == span.to
-        or (track.holds(point) and covers(span, point) and is_met(@by_axis, track, point)))
+        or (track.holds(point) and covers(span, point) and @tracks.meet(track, point)))
   }
 
   var points: List<Point> = [span.from, span.to]
-  for axis, parallel in @by_axis {
+  for axis, parallel in @tracks.by_axis {
     invariant every point in points { point.is_within_limit() }
     invariant every point: Point {
       points.has(point)
         == (point == span.from
           or point == span.to
-          or (track.holds(point)
-            and covers(span, point)
-            and any other in 0..axis { other != track.axis and is_on_any(@by_axis[other], point) }))
+          or (track.holds(point) and covers(span, point) and any other in 0..axis {
+            other != track.axis and is_on_any(@tracks.by_axis[other], point)
+          }))
     }
 
     if axis != track.axis {
@@ -83,7 +85,7 @@ pub fn Finder.points_on(self, line: Segment) -> List<Point> {
       if line.lies_on(track)
           and track.holds(point)
           and line.reaches(point)
-          and is_met(@by_axis, track, point) {
+          and @tracks.meet(track, point) {
         result.has(point)
       }
     }

@@ -6,7 +6,7 @@ import ./geometry { Direction, Point, Segment, Track }
 import ./meetings { Finder }
 import ./sorting
 import ./spans { Drawn, cover, covers }
-import ./tracks { is_drawn, is_met }
+import ./tracks { Tracks, is_drawn }
 
 pub type NodeId = index of Network.nodes
 
@@ -169,7 +169,7 @@ fn Network.add_span(edit self, track: Track, span: Segment, finder: Finder) {
     if (old self).has(edge) {
       @has(edge)
     } else if @has(edge) {
-      edge.track == track and edge.is_in(span) and is_unmet(finder.by_axis, edge)
+      edge.track == track and edge.is_in(span) and is_unmet(finder.tracks, edge)
     } else {
       true
     }
@@ -182,7 +182,7 @@ fn Network.add_span(edit self, track: Track, span: Segment, finder: Finder) {
   points = finder.points_on_span(track, span)
   prove every point in points { covers(span, point) } by { geometry.points_are_in_order() }
 
-  prove every at in 1..points.size { is_unmet(finder.by_axis, step(track, points, at)) } by {
+  prove every at in 1..points.size { is_unmet(finder.tracks, step(track, points, at)) } by {
     prove every point: Point {
       if points[at - 1].precedes(point) and point.precedes(points[at]) {
         covers(span, point) and not points.has(point)
@@ -212,7 +212,7 @@ fn Network.add_track(edit self, drawn: Drawn, finder: Finder) {
   }
 
   claim every edge: Edge {
-    if @has(edge) and edge.track == drawn.track { is_unmet(finder.by_axis, edge) }
+    if @has(edge) and edge.track == drawn.track { is_unmet(finder.tracks, edge) }
   }
 
   claim every point: Point { @covers(drawn.track, point) == cover(drawn.spans, point) }
@@ -220,7 +220,7 @@ fn Network.add_track(edit self, drawn: Drawn, finder: Finder) {
   for done, span in drawn.spans {
     invariant every edge: Edge {
       if @has(edge) and edge.track == drawn.track {
-        is_unmet(finder.by_axis, edge) and any at in 0..done { edge.is_in(drawn.spans[at]) }
+        is_unmet(finder.tracks, edge) and any at in 0..done { edge.is_in(drawn.spans[at]) }
       }
     }
 
@@ -274,13 +274,13 @@ pub fn Network.of(lines: [Segment]) -> Network {
 
   finder = Finder.of(lines)
   var network = Network { nodes: [], ids: Map() }
-  for axis, parallel in finder.by_axis {
+  for axis, parallel in finder.tracks.by_axis {
     for done, drawn in parallel {
       invariant network.is_tidy()
       invariant every edge: Edge {
         if network.has(edge) {
           (edge.track.axis < axis or any at in 0..done { parallel[at].track == edge.track })
-            and is_unmet(finder.by_axis, edge)
+            and is_unmet(finder.tracks, edge)
         }
       }
 
@@ -318,12 +318,12 @@ pub fn Network.of(lines: [Segment]) -> Network {
             and track.holds(point)
             and other.holds(point)
             and is_drawn(lines, other, point) {
-          is_met(finder.by_axis, track, point)
+          finder.tracks.meet(track, point)
         }
       }
     }
   } by {
-    prove tracks.is_on_any(finder.by_axis[other.axis], point)
+    prove tracks.is_on_any(finder.tracks.by_axis[other.axis], point)
   }
 
   network

@@ -1,7 +1,12 @@
 // Arranges lines by the track that they lie on, and looks up what is drawn at a point.
-import ./exact
+import ./exact { Surd }
 import ./geometry { Axis, Direction, Point, Segment, Track }
 import ./spans { Drawn, cover, is_span_of }
+
+// Some lines, merged into spans. There's a list for each axis, in the order of the tracks' offsets.
+pub type Tracks { pub readonly by_axis: List<List<Drawn>> }
+  // No track is there twice, and its spans are apart. So what's drawn is there just once.
+  claim @by_axis.size == 4 and every axis, parallel in @by_axis { are_parallel(parallel, axis) }
 
 // The tracks are in the order of their offsets, so none is there twice.
 pub spec fn are_parallel(parallel: [Drawn], axis: Int) -> Bool {
@@ -12,17 +17,13 @@ pub spec fn are_parallel(parallel: [Drawn], axis: Int) -> Bool {
   }
 }
 
-pub spec fn are_by_axis(by_axis: [List<Drawn>]) -> Bool {
-  by_axis.size == 4 and every axis, parallel in by_axis { are_parallel(parallel, axis) }
-}
-
 pub spec fn is_on_any(parallel: [Drawn], point: Point) -> Bool {
   any drawn in parallel { drawn.track.holds(point) and cover(drawn.spans, point) }
 }
 
 // Whether a span that isn't parallel to the track has this point.
-pub spec fn is_met(by_axis: [List<Drawn>], track: Track, point: Point) -> Bool {
-  any axis, parallel in by_axis { axis != track.axis and is_on_any(parallel, point) }
+pub spec fn Tracks.meet(self, track: Track, point: Point) -> Bool {
+  any axis, parallel in @by_axis { axis != track.axis and is_on_any(parallel, point) }
 }
 
 // Whether one of the lines runs along the track, and through this point of it.
@@ -136,38 +137,39 @@ fn parallel_tracks(by_track: Map<Track, List<Segment>>, axis: Axis) -> List<Draw
   parallel
 }
 
-// Returns a list for each axis, in the order of the tracks' offsets.
-pub fn drawn_tracks(lines: [Segment]) -> List<List<Drawn>> {
+pub fn Tracks.of(lines: [Segment]) -> Tracks {
   proved require every line in lines { line.is_within_limit() }
   claim never panics
-
-  // No track is there twice, and its spans are apart. So what's drawn is there just once.
-  claim are_by_axis(result)
   claim every track: Track {
     every point: Point {
-      is_drawn(lines, track, point)
-        == any drawn in result[track.axis] { drawn.track == track and cover(drawn.spans, point) }
+      is_drawn(lines, track, point) == any drawn in result.by_axis[track.axis] {
+        drawn.track == track and cover(drawn.spans, point)
+      }
     }
   }
 
   by_track = group_by_track(lines)
-  List.filled_by(4, axis => parallel_tracks(by_track, axis))
+  Tracks { by_axis: List.filled_by(4, axis => parallel_tracks(by_track, axis)) }
+}
+
+// The position of the first of the parallel tracks whose offset isn't below this one.
+fn first_from(offset: Surd, parallel: [Drawn]) -> Size {
+  parallel.partition_point(drawn => drawn.track.offset.is_below(offset))
 }
 
 // The span on this axis that has the point.
-fn span_at(point: Point, axis: Axis, by_axis: [List<Drawn>]) -> Segment? {
+fn Tracks.span_at(self, point: Point, axis: Axis) -> Segment? {
   track = Track.through(point, axis)
-  at = by_axis[axis].partition_point(drawn => drawn.track.offset.is_below(track.offset))
-  drawn = try by_axis[axis].get(at)
+  drawn = try @by_axis[axis].get(first_from(track.offset, @by_axis[axis]))
   if drawn.track != track or not drawn.has(point) { return none }
   drawn.spans[drawn.spans.partition_point(span => span.to.is_before(point))]
 }
 
 // The directions that lines take from a point.
-pub fn directions_from(point: Point, by_axis: [List<Drawn>]) -> List<Direction> {
+pub fn Tracks.directions_from(self, point: Point) -> List<Direction> {
   var directions = List<Direction>()
   for axis in 0..4 {
-    span = span_at(point, axis, by_axis) else continue
+    span = @span_at(point, axis) else continue
     if point != span.to { directions.push(span.direction()) }
     if point != span.from { directions.push(geometry.opposite(span.direction())) }
   }
@@ -176,6 +178,31 @@ pub fn directions_from(point: Point, by_axis: [List<Drawn>]) -> List<Direction> 
 }
 
 // Whether lines run along the whole of this one.
-pub fn is_covered(line: Segment, by_axis: [List<Drawn>]) -> Bool {
-  span_at(line.from, line.direction() % 4, by_axis) is some(span) and span.has(line.to)
+pub fn Tracks.run_along(self, line: Segment) -> Bool {
+  @span_at(line.from, line.direction() % 4) is some(span) and span.has(line.to)
+}
+
+// Whether a span that doesn't have the point comes less than `distance` from it.
+pub fn Tracks.pass_near(self, point: Point, distance: Surd) -> Bool {
+  // A diagonal's offset changes by √2 times the distance, so twice that distance is enough.
+  reach = distance.times(2)
+  for axis, parallel in @by_axis {
+    offset = Track.through(point, axis).offset
+    first = first_from(offset.minus(reach), parallel)
+    last = first_from(offset.plus(reach), parallel)
+    for drawn in parallel[first..last] {
+      for span in spans_nearest(point, drawn.spans) {
+        if not span.has(point) and span.comes_within(distance, point) { return true }
+      }
+    }
+  }
+
+  false
+}
+
+// Of one track's spans, the one that's abreast of a point, or else the next one, and its neighbor
+// on each side.
+fn spans_nearest(point: Point, spans: [Segment]) -> [Segment] {
+  at = spans.partition_point(span => span.length().is_below(span.locate(point).x))
+  spans[max(at - 1, 0)..min(at + 2, spans.size)]
 }

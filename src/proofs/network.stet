@@ -85,9 +85,9 @@ spec fn Network.ends_by(self, track: Track, point: Point) -> Bool {
 spec fn Edge.is_in(self, span: Segment) -> Bool { covers(span, @from) and covers(span, @to) }
 
 // Whether no other line meets the edge between its ends.
-spec fn is_unmet(by_axis: [List<Drawn>], edge: Edge) -> Bool {
+spec fn is_unmet(lines: Tracks, edge: Edge) -> Bool {
   every point: Point {
-    if edge.passes(point) { not is_met(by_axis, edge.track, point) }
+    if edge.passes(point) { not lines.meet(edge.track, point) }
   }
 }
 
