@@ -3,7 +3,7 @@ import ./geometry { Point, Segment }
 import ./joints { Joints }
 import ./meetings { Finder }
 import ./shape { Ring, Shape }
-import ./straps { Course }
+import ./straps { PlacedStrap }
 import ./too_wide { TooWide }
 import ./weave { Ribbon }
 
@@ -31,10 +31,10 @@ fn right_edge(joints: Joints, points: [Point]) -> List<Corner> {
 }
 
 // A loop has a ring on each side. Any other strap has one, which goes out and comes back.
-fn rings_around(joints: Joints, course: Course) -> List<List<Corner>> {
-  out = right_edge(joints, course.points)
-  back = right_edge(joints, course.points.reversed())
-  if course.is_loop { [out, back] } else { [out + back] }
+fn rings_around(joints: Joints, strap: PlacedStrap) -> List<List<Corner>> {
+  out = right_edge(joints, strap.points)
+  back = right_edge(joints, strap.points.reversed())
+  if strap.is_loop { [out, back] } else { [out + back] }
 }
 
 // A side of an outline, and the joints that its two ends belong to.
@@ -104,7 +104,7 @@ fn tile_within(rings: [List<Corner>]) -> Shape {
 // Returns each strap where it lies in the panel, or fails with TooWide. It doesn't notice a strap
 // that's wholly inside another, which shows once they're laid.
 pub fn cut_straps(ribbons: [Ribbon], joints: Joints) -> List<Shape> {
-  outlines = ribbons.flat_map(straps.courses).map(course => rings_around(joints, course))
+  outlines = ribbons.flat_map(straps.in_place).map(strap => rings_around(joints, strap))
   refuse_touching(outlines.flat_map(rings => rings))
   outlines.map(tile_within)
 }

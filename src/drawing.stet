@@ -234,12 +234,13 @@ fn View.ring_around(self, point: Point) -> Html {
   "<circle cx='{number(x)}' cy='{number(y)}' r='18' fill='none' stroke='{alarm}' stroke-width='4'/>\n"
 }
 
-// The bare lines of a refused design, with a ring around the junction and a dot on any loose end.
+// The bare lines of a refused design, with a ring around the junction and a dot on any unpaired
+// end.
 pub fn refusal(design: Design, junction: BadJunction) -> Text {
   view = View.of_panel(design)
   var layers: List<Html> = [stroke(view.lines_path(design.panel_lines(:ribbon)), ink, 2.0, "round")]
   layers.push(view.ring_around(junction.point))
-  if junction.fault is :loose_end(end) {
+  if junction.fault is :unpaired_end(end) {
     (end_x, end_y) = view.place(end)
     layers.push("<circle cx='{number(end_x)}' cy='{number(end_y)}' r='6' fill='{alarm}'/>\n")
   }

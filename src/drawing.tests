@@ -1,7 +1,7 @@
 import ./design { Line, Role }
+import ./exact { Surd }
 import ./helpers { Breadth, Sketch, at, design_of, path, samples, square }
 import ./weave
-import ./exact { Surd }
 
 fn draw(design: Design) -> Text {
   ribbons = weave.weave(design) catch BadJunction(junction) { return refusal(design, junction) }
@@ -23,7 +23,7 @@ test "the ribbon that's over is the one that's painted last" {
     == if is_level { "M470.3 500L500 500L529.7 500" } else { "M500 529.7L500 500L500 470.3" }
 }
 
-test "north is up, and a junction and its loose end are marked where they are" {
+test "north is up, and a junction and its unpaired end are marked where they are" {
   box = path([(4, 1), (4, 3), (8, 3), (8, 1), (4, 1)])
   svg = draw(design_of(:fourfold, box + path([(6, 2), (10, 2)])))
   expect svg.contains("<circle cx='868' cy='408' r='18'")

@@ -8,7 +8,7 @@ import ./helpers { Breadth, Sketch, at, can_be_woven, samples, square }
 import ./inlay { Inlay }
 import ./pieces
 import ./shape { Shape }
-import ./straps { Course }
+import ./straps { PlacedStrap }
 import ./tiles { is_inside }
 import ./too_wide { TooWide }
 import ./weave
@@ -100,7 +100,7 @@ fn Model.of(wedge: Design, width: Surd) -> Model {
     }
   }
 
-  for strap, Course { points, .. } in ribbons.flat_map(straps.courses) {
+  for strap, PlacedStrap { points, .. } in ribbons.flat_map(straps.in_place) {
     stops_at = [points[0], points[points.size - 1]].filter(point => under.has(point))
     for edge in geometry.joined(points) {
       ends = [(edge.from, edge.direction()), (edge.to, geometry.opposite(edge.direction()))]

@@ -9,7 +9,7 @@ pub fn turn(direction: Direction, eighths: Int) -> Direction { (direction + eigh
 pub fn opposite(direction: Direction) -> Direction { turn(direction, 4) }
 
 // How far a walker turns left, in eighths. Doubling back is a turn to the right, which is how a
-// walker with the background on the left goes around a loose end.
+// walker with the background on the left goes around the tip of a slit.
 pub fn left_turn(before: Direction, after: Direction) -> Int {
   claim -4 <= result < 4 and turn(before, result) == after
 

@@ -150,7 +150,7 @@ pub fn refusal_text(design: Design, junction: BadJunction) -> Text {
   BadJunction { point, directions, fault } = junction
   reason = match fault {
     :arm_count => "{directions.size} arms meet there, and a crossing needs exactly 4."
-    :loose_end(end) =>
+    :unpaired_end(end) =>
       "A ribbon leaves it and stops at {end}, inside a piece that has an odd number of such ends."
     :marks_disagree(line_number, earlier_line) => "The mark on line {line_number} puts a ribbon on top there, and the mark on line {earlier_line} puts it under."
     :mark_against_itself(line_number) => "The mark on line {line_number} would be on top twice in a row, or on both ribbons of a crossing."

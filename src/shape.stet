@@ -153,8 +153,8 @@ pub fn standard_strap(points: [Point]) -> List<Point> {
     }
 
     for eighths in 0..8 {
-      course = turned(way, eighths)
-      positions.push(measured_from(course[0], course))
+      path = turned(way, eighths)
+      positions.push(measured_from(path[0], path))
     }
   }
 

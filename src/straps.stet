@@ -8,7 +8,7 @@ import ./weave { Ribbon, Stop }
 pub data Strap { points: List<Point>, is_loop: Bool }
 
 // All of a strap's stops, where they lie in the panel. A loop's first point is also its last.
-pub data Course { points: List<Point>, is_loop: Bool }
+pub data PlacedStrap { points: List<Point>, is_loop: Bool }
 
 // Leaves out the crossings that a strap goes straight over.
 fn ends_and_bends(stops: [Point]) -> List<Point> {
@@ -22,28 +22,32 @@ fn ends_and_bends(stops: [Point]) -> List<Point> {
   points
 }
 
-fn cut_at_unders(stops: [Stop]) -> List<Course> {
-  var found = List<Course>(), start = 0
+fn cut_at_unders(stops: [Stop]) -> List<PlacedStrap> {
+  var found = List<PlacedStrap>(), start = 0
   for end in 1..stops.size {
     if stops[end].level != :under and end < stops.size - 1 { continue }
-    found.push(Course { points: stops[start..end + 1].map(stop => stop.point), is_loop: false })
+    found.push(PlacedStrap {
+      points: stops[start..end + 1].map(stop => stop.point),
+      is_loop: false,
+    })
+
     start = end
   }
 
   found
 }
 
-pub fn courses(ribbon: Ribbon) -> List<Course> {
+pub fn in_place(ribbon: Ribbon) -> List<PlacedStrap> {
   stops = ribbon.stops
   if not ribbon.is_closed { return cut_at_unders(stops) }
   if stops.find_where(stop => stop.level == :under) is some(first) {
     return cut_at_unders(stops[first..] + stops[..first + 1])
   }
 
-  [Course { points: ribbon.course(), is_loop: true }]
+  [PlacedStrap { points: ribbon.course(), is_loop: true }]
 }
 
-fn Course.standard(self) -> Strap {
+fn PlacedStrap.standard(self) -> Strap {
   points = if @is_loop {
     shape.closed(shape.standard_loop(@points[..@points.size - 1]))
   } else {
@@ -53,4 +57,4 @@ fn Course.standard(self) -> Strap {
   Strap { points, is_loop: @is_loop }
 }
 
-pub fn cut(ribbon: Ribbon) -> List<Strap> { courses(ribbon).map(course => course.standard()) }
+pub fn cut(ribbon: Ribbon) -> List<Strap> { in_place(ribbon).map(strap => strap.standard()) }

@@ -16,8 +16,8 @@ pub data Stop { point: Point, level: Level? }
 pub data Ribbon { stops: List<Stop>, is_closed: Bool }
 
 pub type Fault =
-  | arm_count              // The junction is neither an end, a bend nor a crossing of two.
-  | loose_end(end: Point)  // A ribbon leaves the junction and stops inside a piece.
+  | arm_count                 // The junction is neither an end, a bend nor a crossing of two.
+  | unpaired_end(end: Point)  // A ribbon leaves it, and is one of an odd number to stop in a piece.
   | marks_disagree(line_number: Int, earlier_line: Int)
   | mark_against_itself(line_number: Int)
   | mark_against_its_turn(line_number: Int)
@@ -30,7 +30,7 @@ spec fn BadJunction.is_real(self, lines: Network) -> Bool {
   arms = lines.arm_count(@point)
   @directions.size == arms and match @fault {
     :arm_count => arms == 3 or arms > 4
-    :loose_end(end) => arms == 4 and lines.arm_count(end) == 1
+    :unpaired_end(end) => arms == 4 and lines.arm_count(end) == 1
     :marks_disagree(_, _) | :mark_against_itself(_) | :mark_against_its_turn(_) => arms == 4
   }
 }
@@ -85,7 +85,7 @@ fn refuse_odd_junctions(lines: Network, symmetry: Symmetry) {
 // Around a piece of an alternating weave, either every side starts over and ends under, or every
 // side does the reverse. A ribbon that stops inside the piece switches from one to the other. So a
 // weave exists exactly when each piece has an even number of those.
-fn refuse_loose_ends(lines: Network, symmetry: Symmetry) {
+fn refuse_unpaired_ends(lines: Network, symmetry: Symmetry) {
   claim if fails junction { junction.is_real(lines) }
 
   for walk in lines.walks() {
@@ -98,7 +98,7 @@ fn refuse_loose_ends(lines: Network, symmetry: Symmetry) {
       arm = onward(lines, arm) else panic("a ribbon that ends in a piece has crossed into it")
     }
 
-    fail bad_junction(lines, arm.node, :loose_end(lines.point(end.node)))
+    fail bad_junction(lines, arm.node, :unpaired_end(lines.point(end.node)))
   }
 }
 
@@ -493,7 +493,7 @@ pub fn weave(design: Design) -> List<Ribbon> {
   drawn = design.panel_lines(:ribbon)
   lines = Network.of(drawn)
   refuse_odd_junctions(lines, design.symmetry)
-  refuse_loose_ends(lines, design.symmetry)
+  refuse_unpaired_ends(lines, design.symmetry)
   tops = marks.find_tops(design, drawn, lines)
   levels = assign_levels(lines, design.symmetry, tops)
   refuse_unmet_marks(lines, levels, tops)

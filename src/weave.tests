@@ -66,7 +66,7 @@ test "a design is refused just when no weave exists, and else each edge is used 
 test "the same holds for a short line laid anywhere on a star" {
   symmetry = each(Symmetry.all)
   star = path([(10, 0), (10, 10)]) + path([(16, 0), (8, 8)])
-  var woven = 0, loose = 0
+  var woven = 0, unpaired = 0
   for x in 7..=15 by 2 {
     for y in 0..=7 {
       for (east, north) in [(4, 0), (0, 4), (2, 2), (2, -2)] {
@@ -74,14 +74,14 @@ test "the same holds for a short line laid anywhere on a star" {
         expect_like_model(design_of(symmetry, ribbons))
         match refusal(symmetry, ribbons)?.fault {
           none => woven += 1
-          some(:loose_end(_)) => loose += 1
+          some(:unpaired_end(_)) => unpaired += 1
           some(fault) => expect fault is :arm_count
         }
       }
     }
   }
 
-  expect woven >= 5 and loose >= 5
+  expect woven >= 5 and unpaired >= 5
 }
 
 // The claims allow ribbons that touch and turn back, or that break off in the middle of a line.
@@ -136,7 +136,7 @@ test "the weave looks the same after a turn, if any weave does" (sketch: Sketch)
     == can_alternate(lines, same_after: design.symmetry.eighths_per_turn)
 }
 
-test "a turn has to swap the levels around a central piece with one loose end on each side" {
+test "a turn has to swap the levels around a central piece with one end on each side" {
   design = design_of(:fourfold, path([(1, 0), (3, 0)]) + path([(2, 0), (2, 3)]))
   expect not looks_the_same_after_a_turn(design)
   expect not can_alternate(Network.of(design.panel_lines(:ribbon)), same_after: 2)
@@ -183,7 +183,7 @@ test "a ribbon that stops inside a piece is refused where it came in" {
   // A box beside the center, and a line on the axis that goes into it or through it.
   box = path([(4, 0), (4, 1), (6, 1), (6, 0)])
   expect refusal(:fourfold, box + path([(5, 0), (7, 0)]))
-    == BadJunction { point: at(6, 0), directions: [0, 2, 4, 6], fault: :loose_end(at(5, 0)) }
+    == BadJunction { point: at(6, 0), directions: [0, 2, 4, 6], fault: :unpaired_end(at(5, 0)) }
   expect refusal(:fourfold, box + path([(3, 0), (7, 0)])) is none
 }
 
