@@ -2,10 +2,10 @@
 import ./geometry { Point, Segment }
 import ./joints { Joints }
 import ./meetings { Finder }
+import ./ribbon { Ribbon }
 import ./shape { Ring, Shape }
 import ./straps { PlacedStrap }
 import ./too_wide { TooWide }
-import ./weave { Ribbon }
 
 // A point of a strap's outline, and the end, bend or crossing that it belongs to.
 data Corner { point: Point, joint: Point }

@@ -1,6 +1,8 @@
 import ./exact { Surd }
 import ./helpers { at, design_of, path, square }
+import ./ribbon { Level, Stop }
 import ./tracks { Tracks }
+import ./weave
 
 pub fn cut_at_width(ribbons: [Ribbon], width: Surd, borders: [Segment] = []) -> List<Shape> {
   cut_straps(ribbons, joints.find_joints(ribbons, width, Tracks.of(borders)))
@@ -40,18 +42,18 @@ test "an edge may not shrink to nothing between two bends" {
   }
 }
 
-fn straight(ends: [(Int, Int)], level: weave.Level) -> Ribbon {
+fn straight(ends: [(Int, Int)], level: Level) -> Ribbon {
   stops = [
-    weave.Stop { point: at(ends[0].0, ends[0].1), level: none },
-    weave.Stop { point: at(0, 0), level },
-    weave.Stop { point: at(ends[1].0, ends[1].1), level: none },
+    Stop { point: at(ends[0].0, ends[0].1), level: none },
+    Stop { point: at(0, 0), level },
+    Stop { point: at(ends[1].0, ends[1].1), level: none },
   ]
 
   Ribbon { stops, is_closed: false }
 }
 
 test "nor between a crossing and an end, whether it's over or under there" {
-  (short, long) = each((weave.Level.over, weave.Level.under), (:under, :over))
+  (short, long) = each((Level.over, Level.under), (:under, :over))
   ribbons = [straight([(-9, 0), (2, 0)], short), straight([(0, -9), (0, 9)], long)]
   expect cut_at_width(ribbons, Surd(1, 2)).size == 3
   expect cut_at_width(ribbons, Surd(4, 0)) fails TooWide { trouble: :edge_shrinks, point }
@@ -59,7 +61,7 @@ test "nor between a crossing and an end, whether it's over or under there" {
 }
 
 fn unwoven(points: [(Int, Int)]) -> Ribbon {
-  stops = points.map(((x, y)) => weave.Stop { point: at(x, y), level: none })
+  stops = points.map(((x, y)) => Stop { point: at(x, y), level: none })
   Ribbon { stops, is_closed: false }
 }
 
@@ -93,8 +95,8 @@ test "nor may a band touch itself" {
 test "a miter may not poke through the end of the strap that's under it" {
   crossing = at(0, 0)
   var (over, under) = (unwoven([(9, 0), (0, 0), (0, 9)]), unwoven([(-1, -1), (0, 0), (9, 9)]))
-  over.stops[1] = weave.Stop { point: crossing, level: :over }
-  under.stops[1] = weave.Stop { point: crossing, level: :under }
+  over.stops[1] = Stop { point: crossing, level: :over }
+  under.stops[1] = Stop { point: crossing, level: :under }
   expect_touch_at([over, under], Surd(2, 0))
 }
 

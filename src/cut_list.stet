@@ -4,9 +4,9 @@ import ./exact { Measure, Surd }
 import ./geometry
 import ./inlay { Inlay }
 import ./pieces
+import ./ribbon { Ribbon }
 import ./shape { Shape }
 import ./straps { Strap }
-import ./weave { Ribbon }
 
 pub data Counted<T> { kind: T, count: Int }
 

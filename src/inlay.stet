@@ -8,10 +8,10 @@ import ./joints { find_joints }
 import ./network { Arm }
 import ./patches { Patches }
 import ./pieces
+import ./ribbon { Ribbon }
 import ./shape { Shape }
 import ./too_wide { TooWide }
 import ./tracks { Tracks }
-import ./weave { Ribbon }
 
 // Every tile as it's cut, where it lies in the panel.
 pub data Inlay { straps: List<Shape>, pieces: List<Shape> }

@@ -1,6 +1,7 @@
 import ./geometry { Point }
 import ./helpers { at, design_of, path }
 import ./too_wide { Trouble }
+import ./weave
 
 fn bordered(ribbons: [Segment], borders: [Segment]) -> Design {
   var wedge = design_of(:fourfold, ribbons)

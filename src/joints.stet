@@ -1,8 +1,8 @@
 // Works out where the edges of a band stop, at an end, a bend or a crossing.
 import ./exact { Surd, Value }
 import ./geometry { Direction, Point }
+import ./ribbon { Ribbon }
 import ./tracks { Tracks }
-import ./weave { Ribbon }
 
 // As one looks out along an arm. `sign` is the way to turn, to get to that side.
 pub table Side | sign: Int {

@@ -3,9 +3,9 @@ import graph
 import ./geometry { Point, Segment }
 import ./network { Arm, NodeId }
 import ./pieces { Regions }
+import ./ribbon { Ribbon }
 import ./shape { Shape }
 import ./too_wide { TooWide }
-import ./weave { Ribbon }
 
 type ByArm<T> = SideTable<NodeId, [T; 8]>
 

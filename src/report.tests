@@ -7,9 +7,10 @@ import ./helpers {
 }
 import ./inlay { Inlay }
 import ./pieces
+import ./ribbon { Ribbon }
 import ./shape { Shape }
 import ./tiles { fits, flipped }
-import ./weave { Ribbon }
+import ./weave
 
 fn printed(design: Design) -> Text { cut_list_text(CutList.of(design, weave.weave(design))) }
 

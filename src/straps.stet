@@ -1,7 +1,7 @@
 // Cuts ribbons into the lengths that show, from one under or end to the next.
 import ./geometry { Point }
+import ./ribbon { Ribbon, Stop }
 import ./shape
-import ./weave { Ribbon, Stop }
 
 // A strap's ends and bends, in its standard position, so that equal straps are the same tile.
 // A loop is a closed ribbon that never goes under. Its first point is also its last.

@@ -1,5 +1,6 @@
 import ./exact
 import ./helpers { Sketch, at, design_of, path }
+import ./weave
 
 fn leg_lengths(strap: Strap) -> Text {
   geometry.joined(strap.points).map(leg => "{leg.length()}").sorted().join(" ")

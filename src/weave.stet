@@ -3,17 +3,11 @@ part proofs/weave
 
 import ./design { Design }
 import ./geometry { Direction, Point, Segment }
+import ./interlacing { is_woven }
 import ./marks { Top }
 import ./network { Arm, Link, Network, NodeId }
+import ./ribbon { Level, Ribbon, Stop, are_neighbors, has_link, interlace, points_of, trace_lines }
 import ./symmetry { Symmetry }
-
-pub type Level = over | under
-
-// An end, a bend or a crossing. Only a crossing has a level.
-pub data Stop { point: Point, level: Level? }
-
-// A closed ribbon goes on from its last stop to its first.
-pub data Ribbon { stops: List<Stop>, is_closed: Bool }
 
 pub type Fault =
   | arm_count                 // The junction is neither an end, a bend nor a crossing of two.
@@ -181,37 +175,6 @@ fn refuse_unmet_marks(lines: Network, levels: Levels, tops: [Top]) {
   }
 }
 
-// Whether the link joins two stops that come one after the other, in either order.
-spec fn runs_along(points: [Point], link: Link) -> Bool {
-  any at in 1..points.size {
-    (points[at - 1] == link.from and points[at] == link.to)
-      or (points[at - 1] == link.to and points[at] == link.from)
-  }
-}
-
-spec fn points_of(stops: [Stop], is_closed: Bool) -> [Point] {
-  points = stops.map(stop => stop.point)
-  if is_closed and points.size > 0 { points + [points[0]] } else { points }
-}
-
-spec fn Ribbon.runs_along(self, link: Link) -> Bool {
-  opaque
-  runs_along(points_of(@stops, @is_closed), link)
-}
-
-spec fn are_neighbors(lines: Network, from: Point, to: Point) -> Bool {
-  any direction: Direction { lines.links(Link { from, direction, to }) }
-}
-
-// The ribbon keeps to the lines, and is over or under just where four arms meet.
-spec fn Ribbon.keeps_to(self, lines: Network) -> Bool {
-  points = points_of(@stops, @is_closed)
-  (every at in 1..points.size { are_neighbors(lines, points[at - 1], points[at]) })
-    and every stop in @stops {
-      (stop.level is not none) == (lines.arm_count(stop.point) == 4)
-    }
-}
-
 // Marks the edge that starts with this arm, and returns the point at its other end.
 fn take_edge(lines: Network, arm: Arm, edit taken: Set<Arm>) -> Point {
   proved require lines.is_tidy()
@@ -287,7 +250,7 @@ fn follow(lines: Network, levels: Levels, start: Arm, edit taken: Set<Arm>) -> R
     prove every other: Arm {
       every link: Link {
         if taken.has(other) and not (old taken).has(other) and lines.starts(other, link) {
-          runs_along(points, link)
+          has_link(points, link)
         }
       }
     }
@@ -304,15 +267,6 @@ fn follow(lines: Network, levels: Levels, start: Arm, edit taken: Set<Arm>) -> R
     }
 
     arm = next
-  }
-}
-
-// The ribbons are just the lines: they keep to them, and leave no edge out.
-spec fn trace_lines(ribbons: [Ribbon], lines: Network) -> Bool {
-  (every ribbon in ribbons { ribbon.keeps_to(lines) }) and every link: Link {
-    if lines.links(link) {
-      any ribbon in ribbons { ribbon.runs_along(link) }
-    }
   }
 }
 
@@ -353,117 +307,6 @@ fn follow_all(lines: Network, levels: Levels) -> List<Ribbon> {
   }
 
   ribbons
-}
-
-// The ribbon's overs and unders, in order.
-pub fn Ribbon.levels(self) -> List<Level> { @stops.filter_map(stop => stop.level) }
-
-spec fn has_no_crossing(stops: [Stop], from: Int, to: Int) -> Bool {
-  every at, stop in stops {
-    if from <= at < to { stop.level is none }
-  }
-}
-
-// Each crossing differs from the next, which for a closed ribbon's last crossing is its first.
-spec fn Ribbon.takes_turns(self) -> Bool {
-  every a, first in @stops {
-    every b, second in @stops {
-      is_next = a < b and has_no_crossing(@stops, a + 1, b)
-      is_next_around =
-        @is_closed and has_no_crossing(@stops, a + 1, @stops.size) and has_no_crossing(@stops, 0, b)
-      if first.level is not none and second.level is not none and (is_next or is_next_around) {
-        first.level != second.level
-      } else {
-        true
-      }
-    }
-  }
-}
-
-fn Ribbon.alternates(self) -> Bool {
-  claim if result { @takes_turns() }
-
-  var first: Level? = none, last: Level? = none
-  spec var first_at = 0
-  spec var last_at = 0
-  for done, stop in @stops {
-    invariant if last is none {
-      first is none and has_no_crossing(@stops, 0, done)
-    } else {
-      0 <= first_at <= last_at < done
-        and first is not none
-        and @stops[first_at].level == first
-        and @stops[last_at].level == last
-        and has_no_crossing(@stops, 0, first_at)
-        and has_no_crossing(@stops, last_at + 1, done)
-    }
-
-    invariant every b in 0..done {
-      every a in 0..b {
-        if @stops[a].level is not none and has_no_crossing(@stops, a + 1, b) {
-          @stops[a].level != @stops[b].level
-        }
-      }
-    }
-
-    if stop.level is none { continue }
-    if stop.level == last { return false }
-    if first is none {
-      first = stop.level
-      spec first_at = done
-    }
-
-    last = stop.level
-    spec last_at = done
-  }
-
-  not @is_closed or first is none or first != last
-}
-
-// How many times the ribbons pass a point at this level.
-spec fn passes(ribbons: [Ribbon], point: Point, level: Level) -> Int {
-  ribbons
-    .flat_map(ribbon => ribbon.stops)
-    .count(stop => stop.point == point and stop.level == level)
-}
-
-// Returns none if a point is passed twice at this level.
-fn points_at(stops: [Stop], level: Level) -> Set<Point>? {
-  claim if result is some(points) {
-    every point: Point {
-      stops.count(stop => stop.point == point and stop.level == level)
-        == if points.has(point) { 1 } else { 0 }
-    }
-  }
-
-  var points = Set<Point>()
-  for done, stop in stops {
-    invariant every point: Point {
-      stops[..done].count(each => each.point == point and each.level == level)
-        == if points.has(point) { 1 } else { 0 }
-    }
-
-    if stop.level == level and not points.add(stop.point) { return none }
-  }
-
-  points
-}
-
-// Every ribbon alternates, and each crossing has one over and one under.
-spec fn interlace(ribbons: [Ribbon]) -> Bool {
-  (every ribbon in ribbons { ribbon.takes_turns() }) and every point: Point {
-    passes(ribbons, point, :over) == passes(ribbons, point, :under)
-      and passes(ribbons, point, :over) <= 1
-  }
-}
-
-fn is_woven(ribbons: [Ribbon]) -> Bool {
-  claim if result { interlace(ribbons) }
-
-  stops = ribbons.flat_map(ribbon => ribbon.stops)
-  overs = points_at(stops, :over) else return false
-  unders = points_at(stops, :under) else return false
-  overs == unders and ribbons.all(ribbon => ribbon.alternates())
 }
 
 // Fails with a BadJunction if the panel's ribbons can't alternate, or can't as they're marked, and
@@ -514,13 +357,6 @@ pub fn weave(design: Design) -> List<Ribbon> {
 
   if not is_woven(ribbons) { panic("a design with no bad junction can be woven") }
   ribbons
-}
-
-// The ribbon's points, with the first one again at the end if it's closed.
-pub fn Ribbon.course(self) -> List<Point> {
-  var points = @stops.map(stop => stop.point)
-  if @is_closed { points.push(points[0]) }
-  points
 }
 
 // A width never changes the crossings, or which ribbon is over.

@@ -187,21 +187,6 @@ test "a ribbon that stops inside a piece is refused where it came in" {
   expect refusal(:fourfold, box + path([(3, 0), (7, 0)])) is none
 }
 
-fn ribbon_of(levels: [Level], is_closed: Bool = false) -> Ribbon {
-  Ribbon {
-    stops: List.filled_by(levels.size, i => Stop { point: at(i, 0), level: levels[i] }),
-    is_closed,
-  }
-}
-
-test "the final check rejects each kind of wrong weave" {
-  (up, down) = (ribbon_of([:over, :under]), ribbon_of([:under, :over]))
-  expect is_woven([up, down])
-  expect not is_woven([up]) and not is_woven([up, up]) and not is_woven([up, down, down])
-  expect not is_woven([ribbon_of([:over, :over]), ribbon_of([:under, :under])])
-  expect not is_woven([ribbon_of([:over], is_closed: true), ribbon_of([:under])])
-}
-
 // Otherwise tidying a design file could mirror every strap that has been cut for it.
 test "the order of the design's lines doesn't change which ribbon is on top" (sketch: Sketch) {
   design = sketch.design()
@@ -228,15 +213,6 @@ test "separate motifs are each woven, and turned copies are woven alike" {
   })
 
   expect is_woven(other) and arms_on_top(other).intersection(arms_on_top(ribbons)).size == 14
-}
-
-test "the final check looks past bends, and around a closed ribbon" {
-  bend = Stop { point: at(9, 9), level: none }
-  [over, under] = ribbon_of([:over, :under]).stops else panic("two stops")
-  expect Ribbon { stops: [bend, over, bend, under, bend], is_closed: true }.alternates()
-  expect not Ribbon { stops: [over, bend, over], is_closed: false }.alternates()
-  expect Ribbon { stops: [bend, over, under, over, bend], is_closed: false }.alternates()
-  expect not Ribbon { stops: [bend, over, under, over, bend], is_closed: true }.alternates()
 }
 
 // The tests from here on are of marks. Their model tries every edge of the panel against each one.

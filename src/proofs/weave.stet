@@ -31,23 +31,6 @@ spec fn Levels.allow(self, lines: Network, ribbon: Ribbon) -> Bool {
       or @allow_step(lines, stops[stops.size - 1], stops[0]))
 }
 
-// Whether an edge joins the stops, and neither is under if the stretch leaves it along that edge.
-spec fn is_step_on_top(stretch: Segment, lines: Network, from: Stop, to: Stop) -> Bool {
-  any direction: Direction {
-    lines.links(Link { from: from.point, direction, to: to.point })
-      and not (from.level == :under and stretch.leaves(from.point, direction))
-      and not (to.level == :under and stretch.leaves(to.point, geometry.opposite(direction)))
-  }
-}
-
-// The ribbon never comes to an under along the stretch, or leaves one along it.
-spec fn Ribbon.is_on_top_along(self, stretch: Segment, lines: Network) -> Bool {
-  (every at in 1..@stops.size { is_step_on_top(stretch, lines, @stops[at - 1], @stops[at]) })
-    and (not @is_closed
-      or @stops.size == 0
-      or is_step_on_top(stretch, lines, @stops[@stops.size - 1], @stops[0]))
-}
-
 // Ribbons that follow the levels are on top along a stretch, if its arms are.
 proof fn arms_keep_ribbon_on_top(levels: Levels, lines: Network, ribbon: Ribbon, stretch: Segment) {
   require levels.allow(lines, ribbon), ribbon.keeps_to(lines)
