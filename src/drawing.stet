@@ -5,10 +5,10 @@ import markup
 import ./cut_list { CutList, TileKind }
 import ./design { Design }
 import ./geometry { Point, Segment }
+import ./junctions { BadJunction }
 import ./ribbon { Ribbon }
 import ./shape { Shape }
 import ./too_wide { TooWide }
-import ./weave { BadJunction }
 
 // Sizes are in the picture's pixels.
 const page_width = 1000.0

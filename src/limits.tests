@@ -5,6 +5,7 @@ import ./drawing
 import ./exact { Surd }
 import ./geometry { Point, Segment }
 import ./helpers { Breadth, Sketch, Tiny, samples }
+import ./junctions { BadJunction }
 import ./report
 import ./symmetry { Symmetry }
 import ./weave
@@ -18,7 +19,7 @@ fn expect_only_numbers(svg: Str) { expect not svg.contains("NaN") and not svg.co
 
 // Returns none for a refusal.
 fn run_all(wedge: Design) -> CutList? {
-  ribbons = weave.weave(wedge) catch weave.BadJunction(junction) {
+  ribbons = weave.weave(wedge) catch BadJunction(junction) {
     expect report.refusal_text(wedge, junction).contains("at the junction {junction.point}")
     expect_only_numbers(drawing.refusal(wedge, junction))
     return none

@@ -9,8 +9,9 @@ import io
 import ./cut_list { CutList }
 import ./design { DesignError }
 import ./drawing
+import ./junctions { BadJunction }
 import ./report
-import ./weave { BadJunction }
+import ./weave
 
 // Mirrors and turns a drawn wedge into a panel, weaves its ribbons, and lists what to cut.
 data Options {

@@ -54,6 +54,39 @@ pub fn Network.far_end(self, arm: Arm) -> Arm {
   Arm { node, direction: geometry.opposite(arm.direction) }
 }
 
+pub fn Network.count_arms(self, node: NodeId) -> Int {
+  claim 0 <= Int(node) < @nodes.size and result == @arm_count(@nodes[node].point)
+
+  @nodes[node].directions().size
+}
+
+// An arm's position among those of its node.
+pub fn Network.rank(self, arm: Arm) -> Int {
+  claim @has_arm(arm) and result == @nodes[arm.node].rank(arm.direction)
+
+  @nodes[arm.node].directions().find(arm.direction) else panic("an arm is at its node")
+}
+
+// The arm that a ribbon takes next, which is halfway around from the one that it arrives by.
+pub fn Network.next_on_ribbon(self, arm: Arm) -> Arm? {
+  claim match result {
+    some(next) => next.node == @far_end(arm).node
+    none => @count_arms(@far_end(arm).node) == 1
+  }
+
+  // At a crossing it's the second arm around.
+  claim if result is some(next) and @count_arms(next.node) == 4 {
+    @nodes[next.node].rank(next.direction) % 2
+      == @nodes[next.node].rank(geometry.opposite(arm.direction)) % 2
+  }
+
+  arrival = @far_end(arm)
+  directions = @nodes[arrival.node].directions()
+  if directions.size == 1 { return none }
+  across = (@rank(arrival) + directions.size / 2) % directions.size
+  Arm { node: arrival.node, direction: directions[across] }
+}
+
 // Four billion nodes would take hundreds of gigabytes.
 fn too_many_nodes() -> never { panic("the panel has too many points") }
 

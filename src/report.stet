@@ -3,10 +3,10 @@ import unicode
 import ./cut_list { Counted, CutList, TileKind }
 import ./design { Design }
 import ./geometry { Direction, Point, Segment }
+import ./junctions { BadJunction }
 import ./shape
 import ./straps { Strap }
 import ./too_wide { TooWide }
-import ./weave { BadJunction }
 
 // The angle between two sides, measured on their left, which is inside a piece.
 fn angle(before: Segment, after: Segment) -> Text {

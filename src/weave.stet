@@ -4,97 +4,11 @@ part proofs/weave
 import ./design { Design }
 import ./geometry { Direction, Point, Segment }
 import ./interlacing { is_woven }
+import ./junctions { BadJunction, Fault }
 import ./marks { Top }
 import ./network { Arm, Link, Network, NodeId }
 import ./ribbon { Level, Ribbon, Stop, are_neighbors, has_link, interlace, points_of, trace_lines }
 import ./symmetry { Symmetry }
-
-pub type Fault =
-  | arm_count                 // The junction is neither an end, a bend nor a crossing of two.
-  | unpaired_end(end: Point)  // A ribbon leaves it, and is one of an odd number to stop in a piece.
-  | marks_disagree(line_number: Int, earlier_line: Int)
-  | mark_against_itself(line_number: Int)
-  | mark_against_its_turn(line_number: Int)
-
-// Where a design can't be woven. It's the copy of that place that's in or nearest to the wedge, or
-// else a crossing where a marked ribbon would be under.
-pub data BadJunction { point: Point, directions: List<Direction>, fault: Fault }
-
-spec fn BadJunction.is_real(self, lines: Network) -> Bool {
-  arms = lines.arm_count(@point)
-  @directions.size == arms and match @fault {
-    :arm_count => arms == 3 or arms > 4
-    :unpaired_end(end) => arms == 4 and lines.arm_count(end) == 1
-    :marks_disagree(_, _) | :mark_against_itself(_) | :mark_against_its_turn(_) => arms == 4
-  }
-}
-
-fn bad_junction(lines: Network, node: NodeId, fault: Fault) -> BadJunction {
-  BadJunction { point: lines.point(node), directions: lines.nodes[node].directions(), fault }
-}
-
-fn arm_count(lines: Network, node: NodeId) -> Int {
-  claim 0 <= Int(node) < lines.nodes.size and result == lines.arm_count(lines.nodes[node].point)
-
-  lines.nodes[node].directions().size
-}
-
-// An arm's position among those of its node.
-fn rank(lines: Network, arm: Arm) -> Int {
-  claim lines.has_arm(arm) and result == lines.nodes[arm.node].rank(arm.direction)
-
-  lines.nodes[arm.node].directions().find(arm.direction) else panic("an arm is at its node")
-}
-
-// The arm that a ribbon takes next, which is halfway around from the one that it arrives by.
-fn onward(lines: Network, arm: Arm) -> Arm? {
-  claim match result {
-    some(next) => next.node == lines.far_end(arm).node
-    none => arm_count(lines, lines.far_end(arm).node) == 1
-  }
-
-  // At a crossing it's the second arm around.
-  claim if result is some(next) and arm_count(lines, next.node) == 4 {
-    lines.nodes[next.node].rank(next.direction) % 2
-      == lines.nodes[next.node].rank(geometry.opposite(arm.direction)) % 2
-  }
-
-  arrival = lines.far_end(arm)
-  directions = lines.nodes[arrival.node].directions()
-  if directions.size == 1 { return none }
-  across = (rank(lines, arrival) + directions.size / 2) % directions.size
-  Arm { node: arrival.node, direction: directions[across] }
-}
-
-fn refuse_odd_junctions(lines: Network, symmetry: Symmetry) {
-  claim if fails junction { junction.is_real(lines) }
-
-  for id: NodeId, node in lines.nodes {
-    if arm_count(lines, id) is 3 | 5..=8 and symmetry.is_in_wedge(node.point) {
-      fail bad_junction(lines, id, :arm_count)
-    }
-  }
-}
-
-// Around a piece of an alternating weave, either every side starts over and ends under, or every
-// side does the reverse. A ribbon that stops inside the piece switches from one to the other. So a
-// weave exists exactly when each piece has an even number of those.
-fn refuse_unpaired_ends(lines: Network, symmetry: Symmetry) {
-  claim if fails junction { junction.is_real(lines) }
-
-  for walk in lines.walks() {
-    ends = walk.arms.filter(arm => arm_count(lines, arm.node) == 1)
-    if ends.size % 2 == 0 or not walk.encloses() { continue }
-    end = ends.first_where(arm => symmetry.is_in_wedge(lines.point(arm.node))) else continue
-
-    var arm: Arm = end
-    while arm_count(lines, arm.node) != 4 {
-      arm = onward(lines, arm) else panic("a ribbon that ends in a piece has crossed into it")
-    }
-
-    fail bad_junction(lines, arm.node, :unpaired_end(lines.point(end.node)))
-  }
-}
 
 // Every arm has a level. The two ends of an edge differ, and so do neighboring arms of a node. At a
 // bend those two changes cancel, which carries the alternation on to the next crossing. So it's
@@ -109,7 +23,7 @@ fn Levels.is_over(self, lines: Network, arm: Arm) -> Bool {
   claim result == @have_on_top(lines, lines.point(arm.node), arm.direction)
 
   first_is_over = @first_is_over[arm.node] else panic("the node has been given its levels")
-  first_is_over == (rank(lines, arm) % 2 == 0)
+  first_is_over == (lines.rank(arm) % 2 == 0)
 }
 
 // Puts an arm on top, unless its level is settled, and then settles all that's connected to it.
@@ -117,7 +31,7 @@ fn Levels.spread_from(edit self, lines: Network, start: Arm) {
   var pending: List<(Arm, Bool)> = [(start, true)]
   while pending.pop() is some((arm, is_over)) {
     if @first_is_over[arm.node] is not none { continue }
-    @first_is_over[arm.node] = is_over == (rank(lines, arm) % 2 == 0)
+    @first_is_over[arm.node] = is_over == (lines.rank(arm) % 2 == 0)
     for direction in lines.nodes[arm.node].directions() {
       next = Arm { node: arm.node, direction }
       pending.push((lines.far_end(next), not @is_over(lines, next)))
@@ -170,7 +84,7 @@ fn refuse_unmet_marks(lines: Network, levels: Levels, tops: [Top]) {
 
   for top in tops {
     if not levels.is_over(lines, top.arm) {
-      fail bad_junction(lines, top.arm.node, blame(lines, tops, top))
+      fail BadJunction.at(lines, top.arm.node, blame(lines, tops, top))
     }
   }
 }
@@ -241,7 +155,7 @@ fn follow(lines: Network, levels: Levels, start: Arm, edit taken: Set<Arm>) -> R
     }
 
     level: Level = if levels.is_over(lines, arm) { :over } else { :under }
-    is_crossing = arm_count(lines, arm.node) == 4
+    is_crossing = lines.count_arms(arm.node) == 4
     stops.push(Stop { point: lines.point(arm.node), level: if is_crossing { level } else { none } })
     arrival = take_edge(lines, arm, edit taken)
     spec points = points + [arrival]
@@ -255,7 +169,7 @@ fn follow(lines: Network, levels: Levels, start: Arm, edit taken: Set<Arm>) -> R
       }
     }
 
-    next = onward(lines, arm) else {
+    next = lines.next_on_ribbon(arm) else {
       stops.push(Stop { point: arrival, level: none })
       prove points_of(stops, false) == points
       return Ribbon { stops, is_closed: false }
@@ -279,7 +193,7 @@ fn follow_all(lines: Network, levels: Levels) -> List<Ribbon> {
   arms = lines.arms()
 
   // Open ribbons are followed first, from an end. What's left is closed.
-  starts = arms.filter(arm => arm_count(lines, arm.node) == 1) + arms
+  starts = arms.filter(arm => lines.count_arms(arm.node) == 1) + arms
   for done, start in starts {
     invariant every at in 0..done { taken.has(starts[at]) }
     invariant every arm: Arm {
@@ -335,8 +249,8 @@ pub fn weave(design: Design) -> List<Ribbon> {
 
   drawn = design.panel_lines(:ribbon)
   lines = Network.of(drawn)
-  refuse_odd_junctions(lines, design.symmetry)
-  refuse_unpaired_ends(lines, design.symmetry)
+  junctions.refuse_odd_junctions(lines, design.symmetry)
+  junctions.refuse_unpaired_ends(lines, design.symmetry)
   tops = marks.find_tops(design, drawn, lines)
   levels = assign_levels(lines, design.symmetry, tops)
   refuse_unmet_marks(lines, levels, tops)
