@@ -1,6 +1,9 @@
-// Finds the arms of crossings that a design's marks put on top.
+// Finds the arms of crossings that a design's marks put on top, and refuses marks that are
+// misplaced or that no weave can meet.
 import ./design { Design, DesignError, Mark }
 import ./geometry { Point, Segment, Track }
+import ./junctions { BadJunction, Fault }
+import ./levels { Levels }
 import ./meetings { Finder }
 import ./network { Arm, Network }
 import ./symmetry { Symmetry }
@@ -151,4 +154,36 @@ pub fn find_tops(design: Design, ribbons: [Segment], lines: Network) -> List<Top
   for mark in design.marks { tops += tops_of_mark(mark, design.symmetry, lines, finder) }
 
   tops
+}
+
+// One arm on top settles its whole motif. So if a marked arm is under, no weave has them all on
+// top.
+pub fn refuse_unmet_marks(lines: Network, levels: Levels, tops: [Top]) {
+  proved require every top in tops { is_at_crossing(top.arm, lines) }
+  claim if fails junction { junction.is_real(lines) }
+  claim if succeeds {
+    every top in tops {
+      levels.have_on_top(lines, lines.point(top.arm.node), top.arm.direction)
+    }
+  }
+
+  for top in tops {
+    if not levels.is_over(lines, top.arm) {
+      fail BadJunction.at(lines, top.arm.node, blame(lines, tops, top))
+    }
+  }
+}
+
+// Why a marked arm is under. Its motif was settled by the first of the marked arms in it.
+fn blame(lines: Network, tops: [Top], under: Top) -> Fault {
+  motif = Levels.of_motif(lines, under.arm)
+  first = tops.first_where(top => motif.is_settled(top.arm.node))
+    else panic("a marked arm is in its own motif")
+  if first.line_number != under.line_number {
+    :marks_disagree(under.line_number, first.line_number)
+  } else if under.is_turned {
+    :mark_against_its_turn(under.line_number)
+  } else {
+    :mark_against_itself(under.line_number)
+  }
 }

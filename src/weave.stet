@@ -4,90 +4,12 @@ part proofs/weave
 import ./design { Design }
 import ./geometry { Direction, Point, Segment }
 import ./interlacing { is_woven }
-import ./junctions { BadJunction, Fault }
-import ./marks { Top }
+import ./junctions { BadJunction }
+import ./levels { Levels }
+import ./marks
 import ./network { Arm, Link, Network, NodeId }
 import ./ribbon { Level, Ribbon, Stop, are_neighbors, has_link, interlace, points_of, trace_lines }
 import ./symmetry { Symmetry }
-
-// Every arm has a level. The two ends of an edge differ, and so do neighboring arms of a node. At a
-// bend those two changes cancel, which carries the alternation on to the next crossing. So it's
-// enough to store whether each node's first arm is over.
-type Levels { first_is_over: SideTable<NodeId, Bool?> }
-
-fn Levels.unsettled(lines: Network) -> Levels {
-  Levels { first_is_over: SideTable<NodeId, Bool?>.filled(lines.nodes, none) }
-}
-
-fn Levels.is_over(self, lines: Network, arm: Arm) -> Bool {
-  claim result == @have_on_top(lines, lines.point(arm.node), arm.direction)
-
-  first_is_over = @first_is_over[arm.node] else panic("the node has been given its levels")
-  first_is_over == (lines.rank(arm) % 2 == 0)
-}
-
-// Puts an arm on top, unless its level is settled, and then settles all that's connected to it.
-fn Levels.spread_from(edit self, lines: Network, start: Arm) {
-  var pending: List<(Arm, Bool)> = [(start, true)]
-  while pending.pop() is some((arm, is_over)) {
-    if @first_is_over[arm.node] is not none { continue }
-    @first_is_over[arm.node] = is_over == (lines.rank(arm) % 2 == 0)
-    for direction in lines.nodes[arm.node].directions() {
-      next = Arm { node: arm.node, direction }
-      pending.push((lines.far_end(next), not @is_over(lines, next)))
-    }
-  }
-}
-
-fn assign_levels(lines: Network, symmetry: Symmetry, tops: [Top]) -> Levels {
-  var levels = Levels.unsettled(lines)
-  for top in tops { levels.spread_from(lines, top.arm) }
-
-  for arm in lines.arms() {
-    if levels.first_is_over[arm.node] is not none { continue }
-
-    // A motif with no mark could be woven either way. Turned copies are woven alike.
-    for eighths in symmetry.rotations() {
-      node = lines.find(lines.point(arm.node).turned(eighths)) else panic("the panel is symmetric")
-      levels.spread_from(lines, Arm { node, direction: geometry.turn(arm.direction, eighths) })
-    }
-  }
-
-  levels
-}
-
-// Why a marked arm is under. Its motif was settled by the first of the marked arms in it.
-fn blame(lines: Network, tops: [Top], under: Top) -> Fault {
-  var motif = Levels.unsettled(lines)
-  motif.spread_from(lines, under.arm)
-  first = tops.first_where(top => motif.first_is_over[top.arm.node] is not none)
-    else panic("a marked arm is in its own motif")
-  if first.line_number != under.line_number {
-    :marks_disagree(under.line_number, first.line_number)
-  } else if under.is_turned {
-    :mark_against_its_turn(under.line_number)
-  } else {
-    :mark_against_itself(under.line_number)
-  }
-}
-
-// One arm on top settles its whole motif. So if a marked arm is under, no weave has them all on
-// top.
-fn refuse_unmet_marks(lines: Network, levels: Levels, tops: [Top]) {
-  proved require every top in tops { marks.is_at_crossing(top.arm, lines) }
-  claim if fails junction { junction.is_real(lines) }
-  claim if succeeds {
-    every top in tops {
-      levels.have_on_top(lines, lines.point(top.arm.node), top.arm.direction)
-    }
-  }
-
-  for top in tops {
-    if not levels.is_over(lines, top.arm) {
-      fail BadJunction.at(lines, top.arm.node, blame(lines, tops, top))
-    }
-  }
-}
 
 // Marks the edge that starts with this arm, and returns the point at its other end.
 fn take_edge(lines: Network, arm: Arm, edit taken: Set<Arm>) -> Point {
@@ -252,8 +174,8 @@ pub fn weave(design: Design) -> List<Ribbon> {
   junctions.refuse_odd_junctions(lines, design.symmetry)
   junctions.refuse_unpaired_ends(lines, design.symmetry)
   tops = marks.find_tops(design, drawn, lines)
-  levels = assign_levels(lines, design.symmetry, tops)
-  refuse_unmet_marks(lines, levels, tops)
+  levels = Levels.assign(lines, design.symmetry, tops.map(top => top.arm))
+  marks.refuse_unmet_marks(lines, levels, tops)
   ribbons = follow_all(lines, levels)
   prove every mark in design.marks {
     every stretch: Segment {

@@ -3,6 +3,7 @@ import ./design { DesignError, Line, Mark }
 import ./exact
 import ./geometry { Segment }
 import ./helpers { Pick, Picks, Sketch, at, design_of, mark, path }
+import ./junctions { Fault }
 
 // A model from the spec's words. It ties "this arm is over" and "this arm is under" to what follows
 // from each, and a weave exists unless that ties an arm's two choices together. It can also ask for
