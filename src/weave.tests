@@ -1,9 +1,11 @@
 import graph
 import ./design { DesignError, Line, Mark }
 import ./exact
-import ./geometry { Segment }
+import ./geometry { Point }
 import ./helpers { Pick, Picks, Sketch, at, design_of, mark, path }
 import ./junctions { Fault }
+import ./ribbon { Level, Stop }
+import ./symmetry { Symmetry }
 
 // A model from the spec's words. It ties "this arm is over" and "this arm is under" to what follows
 // from each, and a weave exists unless that ties an arm's two choices together. It can also ask for
@@ -190,7 +192,8 @@ test "separate motifs are each woven, and turned copies are woven alike" {
     }),
   })
 
-  expect is_woven(other) and arms_on_top(other).intersection(arms_on_top(ribbons)).size == 14
+  expect interlacing.is_woven(other)
+    and arms_on_top(other).intersection(arms_on_top(ribbons)).size == 14
 }
 
 // The tests from here on are of marks. Their model tries every edge of the panel against each one.
