@@ -3,13 +3,12 @@
 // Exits with 1 if the design is refused, 2 if the command line is wrong, the design can't be read
 // or the drawing would destroy a file, and 3 if output was lost.
 import cli
-import error
-import file_details
 import io
 import ./cut_list { CutList }
 import ./design { DesignError }
 import ./drawing
 import ./junctions { BadJunction }
+import ./overwriting
 import ./report
 import ./weave
 
@@ -83,52 +82,12 @@ claim before save_drawing(path, _) {
 
 // An ordinary file was also found not to be the list's, and to be empty or a drawing.
 claim before save_drawing(path, _) {
-  is_ordinary_file(path) returned false
-    or (io.is_same_file(path, standard_output) returned false
-      and is_empty_or_drawing(path) returned true)
+  overwriting.is_ordinary_file(path) returned false
+    or (io.is_same_file(path, overwriting.standard_output) returned false
+      and overwriting.is_empty_or_drawing(path) returned true)
 }
 
 claim never uses files except [files.read, save_drawing]
-
-const standard_output: Path = "/dev/stdout"
-
-const stream_names: List<Text> = [
-  "/dev/stdout", "/dev/fd/1", "/proc/self/fd/1", "/dev/stderr", "/dev/fd/2", "/proc/self/fd/2",
-]
-
-// A standard stream isn't one, even if it's redirected to a file, since it's only added to.
-fn is_ordinary_file(path: Path) -> Bool {
-  if io.stat(path)?.kind != :file or stream_names.has(path.display()) { return false }
-
-  // This fails if the path isn't a link, or is a descriptor's name, such as /dev/fd/3.
-  target = file_details.link_target(path) catch _ { return true }
-  not stream_names.has(target.utf8_lossy())
-}
-
-fn is_empty_or_drawing(path: Path) -> Bool {
-  io.stat(path)?.size == 0 or io.open(path).read_exact(0, 4) == "<svg".bytes
-}
-
-fn refuse_to_destroy(path: Path, design_path: Path) {
-  if io.is_same_file(design_path, path) { fail error.other("the drawing would replace the design") }
-  if not is_ordinary_file(path) { return }
-  if io.is_same_file(path, standard_output) {
-    fail error.other("the drawing would replace the list")
-  }
-
-  may_replace = is_empty_or_drawing(path) catch e {
-    fail error.other("the drawing would replace a file that can't be read: {e}")
-  }
-
-  if not may_replace {
-    fail error.other("the drawing would replace {path}, which isn't a drawing")
-  }
-}
-
-fn read_design(options: Options) -> Text {
-  if options.drawing is some(file) { refuse_to_destroy(file.path(), options.design.path()) }
-  io.read_text(options.design.path())
-}
 
 fn run(options: Options) {
   claim before io.read_text(source, _) { source == options.design.path() }
@@ -139,7 +98,13 @@ fn run(options: Options) {
   claim if succeeds { print_list returned _ }
   claim if succeeds and options.drawing is some(file) { save_drawing(path: file.path()) returned _ }
 
-  text = read_design(options) catch e { fail Failure.cannot_start("{e}") }
+  if options.drawing is some(file) {
+    overwriting.refuse_to_destroy(file.path(), options.design.path()) catch e {
+      fail Failure.cannot_start("{e}")
+    }
+  }
+
+  text = io.read_text(options.design.path()) catch e { fail Failure.cannot_start("{e}") }
   wedge = design.parse(text) catch e { fail Failure.refused(e.message()) }
   ribbons = weave.weave(wedge) catch problem {
     match problem {
