@@ -6,9 +6,9 @@ import ./cut_list { CutList, TileKind }
 import ./design { Design }
 import ./geometry { Point, Segment }
 import ./junctions { BadJunction }
+import ./refusal { Refusal }
 import ./ribbon { Ribbon }
 import ./shape { Shape }
-import ./too_wide { TooWide }
 
 // Sizes are in the picture's pixels.
 const page_width = 1000.0
@@ -235,32 +235,31 @@ fn View.ring_around(self, point: Point) -> Html {
   "<circle cx='{number(x)}' cy='{number(y)}' r='18' fill='none' stroke='{alarm}' stroke-width='4'/>\n"
 }
 
-// The bare lines of a refused design, with a ring around the junction and a dot on any unpaired
-// end.
-pub fn refusal(design: Design, junction: BadJunction) -> Text {
-  view = View.of_panel(design)
-  var layers: List<Html> = [stroke(view.lines_path(design.panel_lines(:ribbon)), ink, 2.0, "round")]
-  layers.push(view.ring_around(junction.point))
-  if junction.fault is :unpaired_end(end) {
-    (end_x, end_y) = view.place(end)
-    layers.push("<circle cx='{number(end_x)}' cy='{number(end_y)}' r='6' fill='{alarm}'/>\n")
-  }
-
-  layers.push(
-    "<text x='500' y='{number(page_width + 10.0)}'>Refused at the junction {junction.point.text()}</text>\n"
-  )
-  page(page_width + margin, layers)
+fn View.dot_on(self, point: Point) -> Html {
+  (x, y) = @place(point)
+  "<circle cx='{number(x)}' cy='{number(y)}' r='6' fill='{alarm}'/>\n"
 }
 
-// The bare lines of a design that's too wide, with a ring around the trouble.
-pub fn too_wide(design: Design, refused: TooWide) -> Text {
-  view = View.of_panel(design, [refused.point])
-  layers: List<Html> = [
-    stroke(view.lines_path(design.panel_lines(:ribbon)), ink, 2.0, "round"),
-    stroke(view.lines_path(design.panel_lines(:border)), ink, 1.0, "round"),
-    view.ring_around(refused.point),
-    "<text x='500' y='{number(page_width + 10.0)}'>Refused as too wide: {refused.trouble.reason}</text>\n",
-  ]
+// The bare lines of a refused design, with a ring around the place and a dot on any unpaired end.
+pub fn refusal(design: Design, refused: Refusal) -> Text {
+  // A junction is on the ribbons. But a width's trouble may be at a border, or outside the panel.
+  is_too_wide = refused is :too_wide(_)
+  view = View.of_panel(design, if is_too_wide { [refused.point()] } else { [] })
+  var layers: List<Html> = [stroke(view.lines_path(design.panel_lines(:ribbon)), ink, 2.0, "round")]
+  if is_too_wide {
+    layers.push(stroke(view.lines_path(design.panel_lines(:border)), ink, 1.0, "round"))
+  }
 
+  layers.push(view.ring_around(refused.point()))
+  if refused is :bad_junction(BadJunction { fault: :unpaired_end(end), .. }) {
+    layers.push(view.dot_on(end))
+  }
+
+  caption = match refused {
+    :bad_junction(junction) => "Refused at the junction {junction.point}"
+    :too_wide(too_wide) => "Refused as too wide: {too_wide.trouble.reason}"
+  }
+
+  layers.push("<text x='500' y='{number(page_width + 10.0)}'>{caption}</text>\n")
   page(page_width + margin, layers)
 }

@@ -4,7 +4,10 @@ import ./helpers { Breadth, Sketch, at, design_of, path, samples, square }
 import ./weave
 
 fn draw(design: Design) -> Text {
-  ribbons = weave.weave(design) catch BadJunction(junction) { return refusal(design, junction) }
+  ribbons = weave.weave(design) catch BadJunction(junction) {
+    return refusal(design, :bad_junction(junction))
+  }
+
   panel(design, ribbons, CutList.of(design, ribbons))
 }
 
@@ -269,7 +272,7 @@ test "colors repeat only after nine kinds" {
 test "a refused design is drawn whole, with the ring on its junction" (sketch: Sketch) {
   for design in sketch.drafts() {
     _ = weave.weave(design) catch BadJunction(junction) {
-      elements = refusal(design, junction).lines().map(line => Text(line))
+      elements = refusal(design, :bad_junction(junction)).lines().map(line => Text(line))
       view = panel_view(design)
       view.expect_lines(elements[2], design.panel_lines(:ribbon))
       ring = (read_number(attribute(elements[3], "cx")), read_number(attribute(elements[3], "cy")))
@@ -392,7 +395,7 @@ fn expect_full_size(svg: Str, straps: [TileKind], pieces: [TileKind]) {
 fn expect_drawn_with_width(design: Design) {
   ribbons = weave.weave(design)
   list = CutList.of(design, ribbons) catch refused {
-    ring = too_wide(design, refused).lines().map(line => Text(line))[4]
+    ring = refusal(design, :too_wide(refused)).lines().map(line => Text(line))[4]
     (x, y) = (read_number(attribute(ring, "cx")), read_number(attribute(ring, "cy")))
     expect 18.0 < x < 982.0 and 18.0 < y < 982.0
     expect View.of_panel(design, [refused.point]).shows(refused.point, (x, y))

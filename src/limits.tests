@@ -20,15 +20,16 @@ fn expect_only_numbers(svg: Str) { expect not svg.contains("NaN") and not svg.co
 // Returns none for a refusal.
 fn run_all(wedge: Design) -> CutList? {
   ribbons = weave.weave(wedge) catch BadJunction(junction) {
-    expect report.refusal_text(wedge, junction).contains("at the junction {junction.point}")
-    expect_only_numbers(drawing.refusal(wedge, junction))
+    expect report.refusal_text(wedge, :bad_junction(junction))
+      .contains("at the junction {junction.point}")
+    expect_only_numbers(drawing.refusal(wedge, :bad_junction(junction)))
     return none
   }
 
   list = CutList.of(wedge, ribbons) catch refused {
     expect wedge.width is not none
-      and report.too_wide_text(refused).contains("near {refused.point}")
-    expect_only_numbers(drawing.too_wide(wedge, refused))
+      and report.refusal_text(wedge, :too_wide(refused)).contains("near {refused.point}")
+    expect_only_numbers(drawing.refusal(wedge, :too_wide(refused)))
     return none
   }
 

@@ -5,10 +5,11 @@
 import cli
 import io
 import ./cut_list { CutList }
-import ./design { DesignError }
+import ./design { Design, DesignError }
 import ./drawing
 import ./junctions { BadJunction }
 import ./overwriting
+import ./refusal { Refusal }
 import ./report
 import ./weave
 
@@ -53,26 +54,24 @@ claim before drawing.panel(wedge, ribbons, list) {
   }
 }
 
-claim before drawing.refusal(wedge, junction) {
-  any weave.weave(source) failed BadJunction(found) { source == wedge and found == junction }
+// A refusal that's worded or drawn is just what a stage failed with, for that design.
+spec fn was_found(wedge: Design, refusal: Refusal) -> Bool {
+  match refusal {
+    :bad_junction(junction) => any weave.weave(source) failed BadJunction(found) {
+      source == wedge and found == junction
+    }
+    :too_wide(too_wide) => any CutList.of(source, _) failed found {
+      source == wedge and found == too_wide
+    }
+  }
 }
 
-claim before report.refusal_text(wedge, junction) {
-  any weave.weave(source) failed BadJunction(found) { source == wedge and found == junction }
-}
-
-claim before drawing.too_wide(wedge, refused) {
-  any CutList.of(source, _) failed found { source == wedge and found == refused }
-}
-
-claim before report.too_wide_text(refused) {
-  any CutList.of(_, _) failed found { found == refused }
-}
+claim before report.refusal_text(wedge, refusal) { was_found(wedge, refusal) }
+claim before drawing.refusal(wedge, refusal) { was_found(wedge, refusal) }
 
 claim before save_drawing(_, svg) {
   any drawing.panel(_, _, _) returned drawn { drawn == svg }
     or any drawing.refusal(_, _) returned drawn { drawn == svg }
-    or any drawing.too_wide(_, _) returned drawn { drawn == svg }
 }
 
 // Nothing is saved but the drawing, and only to a file that was found not to be the design.
@@ -109,26 +108,11 @@ fn run(options: Options) {
   ribbons = weave.weave(wedge) catch problem {
     match problem {
       DesignError(mistake) => fail Failure.refused(mistake.message())
-      BadJunction(junction) => {
-        var message = report.refusal_text(wedge, junction)
-        if options.drawing is some(file) {
-          message += save_refusal(file.path(), drawing.refusal(wedge, junction))
-        }
-
-        fail Failure.refused(message)
-      }
+      BadJunction(junction) => fail refuse(options, wedge, :bad_junction(junction))
     }
   }
 
-  list = CutList.of(wedge, ribbons) catch refused {
-    var message = report.too_wide_text(refused)
-    if options.drawing is some(file) {
-      message += save_refusal(file.path(), drawing.too_wide(wedge, refused))
-    }
-
-    fail Failure.refused(message)
-  }
-
+  list = CutList.of(wedge, ribbons) catch e { fail refuse(options, wedge, :too_wide(e)) }
   if options.drawing is some(file) {
     save_drawing(file.path(), drawing.panel(wedge, ribbons, list)) catch e {
       fail Failure.output_lost("the drawing wasn't saved: {e}")
@@ -139,16 +123,19 @@ fn run(options: Options) {
     fail Failure.output_lost("the list is incomplete: {e}")
   }
 
-  specks = list.too_small()
-  if not specks.is_empty() {
-    io.print_error("strapwork: too small to cut: {specks.join(", ")}")
-  }
+  if report.warning_text(list) is some(warning) { io.print_error("strapwork: {warning}") }
 }
 
-// Returns what to add to the refusal's message.
-fn save_refusal(path: Path, svg: Str) -> Text {
-  save_drawing(path, svg) catch e { return "\nThe drawing of it wasn't saved: {e}" }
-  ""
+// Words a refusal, and saves its drawing if one was asked for.
+fn refuse(options: Options, wedge: Design, refusal: Refusal) -> Failure {
+  message = report.refusal_text(wedge, refusal)
+  if options.drawing is some(file) {
+    save_drawing(file.path(), drawing.refusal(wedge, refusal)) catch e {
+      return :refused("{message}\nThe drawing of it wasn't saved: {e}")
+    }
+  }
+
+  :refused(message)
 }
 
 fn print_list(text: Str) {

@@ -253,7 +253,7 @@ test "a damaged design is listed or refused" (position: u16, new_byte: u8?) {
   if new_byte is some(byte) { input[index] = byte } else { input.truncate(index) }
   wedge = design.parse(input.utf8_lossy()) catch _ { return }
   ribbons = weave.weave(wedge) catch BadJunction(junction) {
-    expect report.refusal_text(wedge, junction).contains("junction")
+    expect report.refusal_text(wedge, :bad_junction(junction)).contains("junction")
     return
   }
 

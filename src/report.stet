@@ -1,9 +1,10 @@
-// Words the cut list, and the reason that a design is refused.
+// Words the cut list, its warning, and the reason that a design is refused.
 import unicode
 import ./cut_list { Counted, CutList, TileKind }
 import ./design { Design }
 import ./geometry { Direction, Point, Segment }
 import ./junctions { BadJunction }
+import ./refusal { Refusal }
 import ./shape
 import ./straps { Strap }
 import ./too_wide { TooWide }
@@ -130,6 +131,12 @@ pub fn cut_list_text(list: CutList) -> Text {
   [top, ribbon_section(list), straps, pieces].join("\n")
 }
 
+// Returns none if every tile is large enough.
+pub fn warning_text(list: CutList) -> Text? {
+  labels = list.too_small()
+  if labels.is_empty() { none } else { "too small to cut: {labels.join(", ")}" }
+}
+
 fn sketch(directions: [Direction]) -> Text {
   strokes = ["--", "/", "|", `\`, "--", "/", "|", `\`]
   arm = List.filled_by(8, d => if directions.has(d) {
@@ -146,7 +153,7 @@ fn decimals(point: Point) -> Text {
   "({point.x.measure().decimal()}, {point.y.measure().decimal()})"
 }
 
-pub fn refusal_text(design: Design, junction: BadJunction) -> Text {
+fn junction_text(design: Design, junction: BadJunction) -> Text {
   BadJunction { point, directions, fault } = junction
   reason = match fault {
     :arm_count => "{directions.size} arms meet there, and a crossing needs exactly 4."
@@ -166,9 +173,16 @@ pub fn refusal_text(design: Design, junction: BadJunction) -> Text {
     """
 }
 
-pub fn too_wide_text(refusal: TooWide) -> Text {
+fn too_wide_text(too_wide: TooWide) -> Text {
   """
-    the ribbons are too wide: {refusal.trouble.reason}
-    The trouble is near {refusal.point}, or about {decimals(refusal.point)}.
+    the ribbons are too wide: {too_wide.trouble.reason}
+    The trouble is near {too_wide.point}, or about {decimals(too_wide.point)}.
     """
+}
+
+pub fn refusal_text(design: Design, refusal: Refusal) -> Text {
+  match refusal {
+    :bad_junction(junction) => junction_text(design, junction)
+    :too_wide(too_wide) => too_wide_text(too_wide)
+  }
 }
