@@ -12,9 +12,10 @@ pub data Counted<T> { kind: T, count: Int }
 
 pub data RibbonKind { length: Surd, is_closed: Bool }
 
-// All the tiles of one shape, and where each lies. `mirror` is the position in the same table of
-// the kind that's its mirror image, if there is one and it isn't its own.
-pub data TileKind { standard: Shape, placed: List<Shape>, mirror: Size? }
+// All the tiles of one shape, and where each lies. `label` names them in the list, the warning and
+// the drawing. `mirror` is the position in the same table of the kind that's its mirror image, if
+// there is one and it isn't its own.
+pub data TileKind { label: Text, standard: Shape, placed: List<Shape>, mirror: Size? }
 
 // Without a width, a strap is only its center line.
 pub type Straps = center_lines(List<Counted<Strap>>) | tiles(width: Surd, kinds: List<TileKind>)
@@ -101,7 +102,7 @@ fn find_mirror(standard: Shape, positions: Map<Shape, Size>) -> Size? {
   if image == standard { none } else { mirror }
 }
 
-fn sort_tiles(placed: [Shape]) -> List<TileKind> {
+fn sort_tiles(placed: [Shape], label: fn(Size) -> Text) -> List<TileKind> {
   // No tile is left out or counted twice, and a tile of its kind's shape can stand in for it.
   claim result.sum(kind => kind.placed.size) == placed.size
   claim every piece in placed {
@@ -116,10 +117,14 @@ fn sort_tiles(placed: [Shape]) -> List<TileKind> {
   var positions = Map<Shape, Size>()
   for index, group in groups { positions[group.1] = index }
 
-  kinds = groups.map(((_, standard, group)) => TileKind {
-    standard,
-    placed: group,
-    mirror: find_mirror(standard, positions),
+  kinds = List.filled_by(groups.size, index => {
+    (_, standard, group) = groups[index]
+    TileKind {
+      label: label(index),
+      standard,
+      placed: group,
+      mirror: find_mirror(standard, positions),
+    }
   })
 
   prove every at, kind in kinds {
@@ -137,7 +142,7 @@ fn kind_of(ribbon: Ribbon) -> RibbonKind {
 fn straps_and_pieces(design: Design, ribbons: [Ribbon]) -> (Straps, List<Shape>) {
   if design.width is some(width) {
     inlay = Inlay.of(design, ribbons, width)
-    return (:tiles(width, sort_tiles(inlay.straps)), take inlay.pieces)
+    return (:tiles(width, sort_tiles(inlay.straps, strap_label)), take inlay.pieces)
   }
 
   rows = longest_first(ribbons.flat_map(straps.cut), strap => geometry.length_along(strap.points))
@@ -156,16 +161,16 @@ pub fn CutList.of(design: Design, ribbons: [Ribbon]) -> CutList {
     crossings: ribbons.sum(ribbon => ribbon.levels().count(level => level is :over)),
     ribbons: longest_first(ribbons.map(kind_of), kind => kind.length),
     straps: strap_rows,
-    pieces: sort_tiles(placed),
+    pieces: sort_tiles(placed, piece_label),
   }
 }
 
-pub fn strap_label(position: Size) -> Text { "S{position + 1}" }
+fn strap_label(position: Size) -> Text { "S{position + 1}" }
 
 // Kinds of piece are named A to Z, and then AA, AB and so on.
-pub fn label(position: Size) -> Text {
+pub fn piece_label(position: Size) -> Text {
   last = Char(u8(Int('A') + position % 26))
-  if position < 26 { "{last}" } else { "{label(position / 26 - 1)}{last}" }
+  if position < 26 { "{last}" } else { "{piece_label(position / 26 - 1)}{last}" }
 }
 
 // Whether a tile's area is less than a quarter of the sum of its sides, in millimeters.
@@ -175,18 +180,13 @@ fn is_too_small(tile: Shape) -> Bool {
   tile.area().times(4).is_below(sides.measure())
 }
 
+fn too_small_among(kinds: [TileKind]) -> List<Text> {
+  kinds.filter_map(kind => if is_too_small(kind.standard) { kind.label } else { none })
+}
+
 // The labels of the straps and pieces that are too small to cut, in the list's order. Without a
 // width, sizes have no unit, so none is.
 pub fn CutList.too_small(self) -> List<Text> {
   :tiles(_, strap_kinds) = @straps else return []
-  var labels = List<Text>()
-  for index, kind in strap_kinds {
-    if is_too_small(kind.standard) { labels.push(strap_label(index)) }
-  }
-
-  for index, kind in @pieces {
-    if is_too_small(kind.standard) { labels.push(label(index)) }
-  }
-
-  labels
+  too_small_among(strap_kinds) + too_small_among(@pieces)
 }

@@ -103,7 +103,7 @@ test "drawing a copy of each line as well changes no count" (sketch: Sketch, whi
     and Set.of(first) == Set.of(second)
 }
 
-expect [label(0), label(25), label(26), label(27), label(702)] == ["A", "Z", "AA", "AB", "AAA"]
+expect [0, 25, 26, 27, 702].map(index => piece_label(index)) == ["A", "Z", "AA", "AB", "AAA"]
 
 test "pieces are in order of area, even where floats can't tell" {
   // 543,339,720√2 is a billionth less than 768,398,401.

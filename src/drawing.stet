@@ -177,6 +177,9 @@ fn ribbon_layers(view: View, ribbons: [Ribbon], width: F64) -> List<Html> {
   ]
 }
 
+// The words under a tile in the key.
+fn caption_of(kind: TileKind) -> Text { "{kind.label} × {kind.placed.size}" }
+
 // The pieces share one scale, except that one that would be a speck is enlarged.
 fn key(kinds: [TileKind], colors: [Text]) -> List<Html> {
   scales = kinds.map(kind => 0.68 * key_cell / extent(kind.standard.outline))
@@ -187,11 +190,12 @@ fn key(kinds: [TileKind], colors: [Text]) -> List<Html> {
     top = page_width + key_cell * F64(index / key_columns)
     scale = max(shared_scale, scales[index] / 4.0)
     view = View.centering(kind.standard.outline, x, top + 0.36 * key_cell, scale)
-    caption = "{cut_list.label(index)} × {kind.placed.size}"
     entries.push(
       "<path d='{view.shape_path(kind.standard)}' fill='{colors[index]}' stroke='{ink}'/>\n"
     )
-    entries.push("<text x='{number(x)}' y='{number(top + 0.86 * key_cell)}'>{caption}</text>\n")
+    entries.push(
+      "<text x='{number(x)}' y='{number(top + 0.86 * key_cell)}'>{caption_of(kind)}</text>\n"
+    )
   }
 
   entries

@@ -155,7 +155,7 @@ fn View.expect_ribbons(self, layers: [Str], ribbons: [Ribbon], warns: Bool) {
 // The key has the piece's own shape, not flipped, above its caption and in a cell of its own.
 // Returns the scale.
 fn expect_in_key(element: Str, caption: Str, index: Size, kind: TileKind) -> F64 {
-  expect caption.ends_with(">{cut_list.label(index)} × {kind.placed.size}</text>")
+  expect caption.ends_with(">{cut_list.piece_label(index)} × {kind.placed.size}</text>")
   places = outlines(element)[0].places
   (west, east) = span(places.map(place => place.0))
   (left, right) = span(kind.standard.outline.map(point => point.x.to_float()))
@@ -378,7 +378,12 @@ fn expect_full_size(svg: Str, straps: [TileKind], pieces: [TileKind]) {
     expect attribute(laid[index], "stroke") == ink and attribute(template, "stroke") == ink
     expect attribute(laid[index], "fill") == attribute(template, "fill")
 
-    label = if index < straps.size { "S{index + 1}" } else { cut_list.label(index - straps.size) }
+    label = if index < straps.size {
+      "S{index + 1}"
+    } else {
+      cut_list.piece_label(index - straps.size)
+    }
+
     expect caption.ends_with(">{label} × {kind.placed.size}</text>")
     (x, y) = (read_number(attribute(caption, "x")), read_number(attribute(caption, "y")))
     expect outlines(template)[0].places.all(place => place.1 < y - 4.0)

@@ -6,18 +6,12 @@ const spacing_mm = 10.0
 const line_mm = 0.2
 const font_mm = 4.0
 
-// A kind of tile, with its color and the words under it in the key.
-data Entry { kind: read TileKind, color: Str, caption: Text }
-
-fn Entry.new(kind: read TileKind, color: Str, label: Str) -> Entry {
-  from kind, color
-
-  Entry { kind, color, caption: "{label} × {kind.placed.size}" }
-}
+// A kind of tile, with its color.
+data Entry { kind: read TileKind, color: Str }
 
 // No letter is wider than the font's size.
 fn Entry.width(self) -> F64 {
-  max(size_of(@kind.standard.outline).0, font_mm * F64(@caption.char_count()))
+  max(size_of(@kind.standard.outline).0, font_mm * F64(caption_of(@kind).char_count()))
 }
 
 fn outlined(path: Str, color: Str) -> Html {
@@ -38,7 +32,7 @@ fn templates(entries: [Entry], top: F64, width: F64) -> (List<Html>, F64) {
     view = View.centering(tile.outline, x, row_top + height / 2.0, 1.0)
     baseline = row_top + height + 1.5 * font_mm
     layers.push(outlined(view.shape_path(tile), entry.color))
-    layers.push("<text x='{number(x)}' y='{number(baseline)}'>{entry.caption}</text>\n")
+    layers.push("<text x='{number(x)}' y='{number(baseline)}'>{caption_of(entry.kind)}</text>\n")
     left += entry.width() + spacing_mm
     bottom = max(bottom, baseline + spacing_mm)
   }
@@ -49,13 +43,8 @@ fn templates(entries: [Entry], top: F64, width: F64) -> (List<Html>, F64) {
 fn full_size(straps: [TileKind], pieces: [TileKind]) -> Text {
   colors = glazes_of(pieces)
   var entries = List<Entry>()
-  for index, kind in straps {
-    entries.push(Entry(kind, ivory, cut_list.strap_label(index)))
-  }
-
-  for index, kind in pieces {
-    entries.push(Entry(kind, colors[index], cut_list.label(index)))
-  }
+  for kind in straps { entries.push(Entry { kind, color: ivory }) }
+  for index, kind in pieces { entries.push(Entry { kind, color: colors[index] }) }
 
   corners = entries.flat_map(entry => entry.kind.placed.flat_map(tile => tile.outline))
   (panel_width, panel_height) = size_of(corners)

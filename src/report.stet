@@ -57,7 +57,8 @@ fn start_of(ring: [Point]) -> Text {
   "from {ring[0]} heading {45 * Segment { from: ring[0], to: ring[1] }.direction()}°"
 }
 
-fn describe_tile(kind: TileKind, label: fn(Size) -> Text) -> Text {
+// `kinds` is the table that the kind is in.
+fn describe_tile(kind: TileKind, kinds: [TileKind]) -> Text {
   // Holes need coordinates, and those of a tile in the panel can be checked against the design.
   shape.Shape { outline, holes } = if kind.standard.holes.is_empty() {
     kind.standard
@@ -71,7 +72,7 @@ fn describe_tile(kind: TileKind, label: fn(Size) -> Text) -> Text {
     text += "; hole {start_of(hole)}: {sides_and_angles(shape.closed(hole))}"
   }
 
-  if kind.mirror is some(other) { text += "; mirror image of {label(other)}" }
+  if kind.mirror is some(other) { text += "; mirror image of {kinds[other].label}" }
   text
 }
 
@@ -107,12 +108,12 @@ fn center_line_section(straps: [Counted<Strap>]) -> Text {
   section("Straps to cut", total, ["count", "length", "about", "legs and angles"], rows)
 }
 
-fn tile_section(title: Str, noun: Str, kinds: [TileKind], label: fn(Size) -> Text) -> Text {
+fn tile_section(title: Str, noun: Str, kinds: [TileKind]) -> Text {
   var rows = List<List<Text>>()
-  for index, kind in kinds {
+  for kind in kinds {
     area = kind.standard.area()
     count = "{kind.placed.size}"
-    rows.push([label(index), count, "{area}", area.decimal(), describe_tile(kind, label)])
+    rows.push([kind.label, count, "{area}", area.decimal(), describe_tile(kind, kinds)])
   }
 
   total = kinds.sum(kind => kind.placed.size)
@@ -124,10 +125,10 @@ pub fn cut_list_text(list: CutList) -> Text {
   if list.straps is :tiles(width, _) { top += "Width: {width} mm\n" }
   straps = match list.straps {
     :center_lines(rows) => center_line_section(rows)
-    :tiles(_, kinds) => tile_section("Straps to cut", "strap", kinds, cut_list.strap_label)
+    :tiles(_, kinds) => tile_section("Straps to cut", "strap", kinds)
   }
 
-  pieces = tile_section("Pieces to cut", "piece", list.pieces, cut_list.label)
+  pieces = tile_section("Pieces to cut", "piece", list.pieces)
   [top, ribbon_section(list), straps, pieces].join("\n")
 }
 

@@ -91,7 +91,8 @@ fn expect_tiles(list: Str, title: Str, gaps: [Shape]) {
   expect gaps.all(gap => made.count(tile => fits(tile, gap)) == 1)
   for index, row in listed {
     tile = made[index]
-    expect row[0] == if title == "Straps to cut" { "S{index + 1}" } else { cut_list.label(index) }
+    expect row[0]
+      == if title == "Straps to cut" { "S{index + 1}" } else { cut_list.piece_label(index) }
     expect read_int(row[1]) == gaps.count(gap => fits(tile, gap))
     expect_size(row[2], row[3], tile.area())
     expect index == 0 or not made[index - 1].area().is_below(tile.area())
