@@ -201,9 +201,20 @@ fn key(kinds: [TileKind], colors: [Text]) -> List<Html> {
   entries
 }
 
-fn page(height: F64, layers: [Html]) -> Text {
+// A page in pixels is scaled to fit wherever it's shown. One in millimeters prints at full size.
+table Unit   | font_size: F64 {
+  pixel      | 20.0
+  millimeter | font_mm
+}
+
+fn page(unit: Unit, width: F64, height: F64, layers: [Html]) -> Text {
+  (across, down) = (number(width), number(height))
+
+  // An attribute that is none is left out.
+  printed_width: Text? = if unit is :millimeter { "{across}mm" } else { none }
+  printed_height: Text? = if unit is :millimeter { "{down}mm" } else { none }
   svg: Html = """
-    <svg xmlns='http://www.w3.org/2000/svg' viewBox='0 0 {number(page_width)} {number(height)}' font-family='serif' font-size='20' text-anchor='middle'>
+    <svg xmlns='http://www.w3.org/2000/svg' width='{printed_width}' height='{printed_height}' viewBox='0 0 {across} {down}' font-family='serif' font-size='{number(unit.font_size)}' text-anchor='middle'>
     <rect width='100%' height='100%' fill='{paper}'/>
     {layers}</svg>
 
@@ -231,7 +242,12 @@ pub fn panel(design: Design, ribbons: [Ribbon], list: CutList) -> Text {
     layers.push("<text x='500' y='26'>Some details are too small to show. See the list.</text>\n")
   }
 
-  page(page_width + key_cell * F64(list.pieces.size.ceil_div(key_columns)), layers)
+  page(
+    :pixel,
+    page_width,
+    page_width + key_cell * F64(list.pieces.size.ceil_div(key_columns)),
+    layers,
+  )
 }
 
 fn View.ring_around(self, point: Point) -> Html {
@@ -265,5 +281,5 @@ pub fn refusal(design: Design, refused: Refusal) -> Text {
   }
 
   layers.push("<text x='500' y='{number(page_width + 10.0)}'>{caption}</text>\n")
-  page(page_width + margin, layers)
+  page(:pixel, page_width, page_width + margin, layers)
 }

@@ -60,12 +60,5 @@ fn full_size(straps: [TileKind], pieces: [TileKind]) -> Text {
   })
 
   (key_layers, height) = templates(entries, panel_height + 3.0 * spacing_mm, width)
-  (across, down) = (number(width), number(height))
-  svg: Html = """
-    <svg xmlns='http://www.w3.org/2000/svg' width='{across}mm' height='{down}mm' viewBox='0 0 {across} {down}' font-family='serif' font-size='{number(font_mm)}' text-anchor='middle'>
-    <rect width='100%' height='100%' fill='{paper}'/>
-    {laid}{key_layers}</svg>
-
-    """
-  svg.xml()
+  page(:millimeter, width, height, laid + key_layers)
 }
