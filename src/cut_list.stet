@@ -58,15 +58,15 @@ fn longest_first<T: Key + Copy + Owned>(items: [T], length: fn(T) -> Surd) -> Li
 fn group_by_shape(placed: [Shape]) -> Map<Shape, List<Shape>> {
   claim result.values().sum(group => group.size) == placed.size
   claim every standard, group in result {
-    every piece in group { placed.has(piece) and piece.is_same_tile(standard) }
+    every tile in group { placed.has(tile) and tile.is_same_tile(standard) }
   }
 
-  claim every piece in placed {
-    any _, group in result { group.has(piece) }
+  claim every tile in placed {
+    any _, group in result { group.has(tile) }
   }
 
   var by_shape = Map<Shape, List<Shape>>()
-  for done, piece in placed {
+  for done, tile in placed {
     invariant by_shape.values().sum(group => group.size) == done
     invariant every standard, group in by_shape {
       every each in group { placed.has(each) and each.is_same_tile(standard) }
@@ -76,13 +76,13 @@ fn group_by_shape(placed: [Shape]) -> Map<Shape, List<Shape>> {
       any _, group in by_shape { group.has(placed[at]) }
     }
 
-    by_shape.get_or_insert(piece.standard(), []).push(piece)
+    by_shape.get_or_insert(tile.standard(), []).push(tile)
   }
 
   by_shape
 }
 
-// Returns each shape with its area and its pieces.
+// Returns each shape with its area and its tiles.
 fn largest_first(by_shape: Map<Shape, List<Shape>>) -> List<(Measure, Shape, List<Shape>)> {
   claim result.sum(group => group.2.size) == by_shape.values().sum(group => group.size)
   claim every group in result { by_shape.get(group.1) == group.2 }
@@ -105,12 +105,12 @@ fn find_mirror(standard: Shape, positions: Map<Shape, Size>) -> Size? {
 fn sort_tiles(placed: [Shape], label: fn(Size) -> Text) -> List<TileKind> {
   // No tile is left out or counted twice, and a tile of its kind's shape can stand in for it.
   claim result.sum(kind => kind.placed.size) == placed.size
-  claim every piece in placed {
-    any kind in result { kind.placed.has(piece) }
+  claim every tile in placed {
+    any kind in result { kind.placed.has(tile) }
   }
 
   claim every kind in result {
-    every piece in kind.placed { placed.has(piece) and piece.is_same_tile(kind.standard) }
+    every tile in kind.placed { placed.has(tile) and tile.is_same_tile(kind.standard) }
   }
 
   groups = largest_first(group_by_shape(placed))

@@ -1,4 +1,4 @@
-// Draws the panel as an SVG picture, with a key to its pieces.
+// Draws the panel as an SVG picture, with a key to its tiles.
 part full_size
 
 import markup
@@ -57,10 +57,10 @@ fn span(values: [F64]) -> (F64, F64) {
   (values.min() else panic("a figure has points"), values.max() else panic("a figure has points"))
 }
 
-// Fits the panel to the page, along with any marks that may lie outside it.
-fn View.of_panel(design: Design, marks: [Point] = []) -> View {
+// Fits the panel to the page, along with any points that may lie outside it.
+fn View.of_panel(design: Design, outliers: [Point] = []) -> View {
   lines = design.panel_lines(:ribbon) + design.panel_lines(:border)
-  ends = lines.flat_map(line => [line.from, line.to]) + marks
+  ends = lines.flat_map(line => [line.from, line.to]) + outliers
   View.centering(
     ends,
     page_width / 2.0,
@@ -83,8 +83,8 @@ fn View.path(self, points: [Point], is_closed: Bool) -> Text {
   path_through(points.map(point => @place(point))) + if is_closed { "Z" } else { "" }
 }
 
-fn View.shape_path(self, piece: Shape) -> Text {
-  ([piece.outline] + piece.holes).map(ring => @path(ring, is_closed: true)).join("")
+fn View.shape_path(self, tile: Shape) -> Text {
+  ([tile.outline] + tile.holes).map(ring => @path(ring, is_closed: true)).join("")
 }
 
 fn View.lines_path(self, lines: [Segment]) -> Text {

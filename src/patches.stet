@@ -41,14 +41,14 @@ pub fn Patches.arms_along(self, lines: [Segment]) -> List<Arm> {
   lines.flat_map(line => @regions.lines.arms_along(line))
 }
 
-// Marks the edges of these arms, from both ends.
-fn Patches.marked(self, arms: [Arm]) -> ByArm<Bool> {
-  var marks = ByArm<Bool>.filled(@regions.lines.nodes, [false; 8])
+// Flags the edges of these arms, from both ends.
+fn Patches.flagged(self, arms: [Arm]) -> ByArm<Bool> {
+  var flags = ByArm<Bool>.filled(@regions.lines.nodes, [false; 8])
   for arm in arms {
-    for end in [arm, @regions.lines.far_end(arm)] { marks[end.node][end.direction] = true }
+    for end in [arm, @regions.lines.far_end(arm)] { flags[end.node][end.direction] = true }
   }
 
-  marks
+  flags
 }
 
 // Gives each patch a number, which it shares with those that it would join if these edges were
@@ -62,7 +62,7 @@ pub fn Patches.joined_across(self, arms: [Arm]) -> List<Size> {
 // Says of each patch whether it's in a strap. The straps' outlines are known not to cross, but one
 // strap may still lie wholly inside another, and then this fails with TooWide.
 pub fn Patches.covered_by(self, outlines: [Arm]) -> List<Bool> {
-  is_outline = @marked(outlines)
+  is_outline = @flagged(outlines)
   groups =
     @joined_across(@regions.lines.arms().filter(arm => not is_outline[arm.node][arm.direction]))
   in_strap = Set.of(outlines.map(arm => groups[@left_of(arm)]))
@@ -102,8 +102,8 @@ fn Patches.next_around(self, arm: Arm, is_new: ByArm<Bool>) -> Arm {
 // where the way around the piece passes from one of its parts to another without following a
 // ribbon.
 pub fn Patches.find_parting(self, parts: Set<Size>, new_edges: [Arm], ribbons: [Ribbon]) -> Point {
-  is_new = @marked(new_edges)
-  is_ribbon = @marked(@arms_along(ribbons.flat_map(ribbon => geometry.joined(ribbon.course()))))
+  is_new = @flagged(new_edges)
+  is_ribbon = @flagged(@arms_along(ribbons.flat_map(ribbon => geometry.joined(ribbon.course()))))
   for start in @regions.lines.arms() {
     if is_new[start.node][start.direction] or not parts.has(@left_of(start)) { continue }
     var arm = @next_around(start, is_new)

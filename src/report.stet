@@ -9,7 +9,7 @@ import ./shape
 import ./straps { Strap }
 import ./too_wide { TooWide }
 
-// The angle between two sides, measured on their left, which is inside a piece.
+// The angle between two sides, measured on their left, which is inside a tile.
 fn angle(before: Segment, after: Segment) -> Text {
   "{180 - 45 * geometry.left_turn(before.direction(), after.direction())}°"
 }

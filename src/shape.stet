@@ -6,7 +6,8 @@ import ./geometry { Point, Segment }
 // The corners of a closed figure. A corner can appear twice, at the foot of a slit.
 pub type Ring = List<Point>
 
-// A background piece. The tile is on the left of each ring, so the outline runs counterclockwise.
+// The shape of a tile, which is a background piece or a strap that has a width. The tile is on the
+// left of each ring, so the outline runs counterclockwise.
 pub data Shape { outline: Ring, holes: List<Ring> }
 
 // A way to move a tile without flipping it: turn it about the origin, and then slide it by (x, y).

@@ -36,9 +36,9 @@ fn flipped_ring(ring: [Point]) -> List<Point> {
 }
 
 // Counts the sides that a ray to the east crosses.
-pub fn is_inside(piece: Shape, x: F64, y: F64) -> Bool {
+pub fn is_inside(tile: Shape, x: F64, y: F64) -> Bool {
   var is_in = false
-  for ring in [piece.outline] + piece.holes {
+  for ring in [tile.outline] + tile.holes {
     points = shape.closed(ring).map(point => (point.x.to_float(), point.y.to_float()))
     for i in 1..points.size {
       ((x0, y0), (x1, y1)) = (points[i - 1], points[i])
