@@ -1,11 +1,13 @@
 // Gives the ribbons a width, and outlines each strap as it's cut.
+import ./exact { Surd }
 import ./geometry { Point, Segment }
-import ./joints { Joints }
+import ./joints { Joints, find_joints }
 import ./meetings { Finder }
 import ./ribbon { Ribbon }
 import ./shape { Ring, Shape }
 import ./straps { PlacedStrap }
 import ./too_wide { TooWide }
+import ./tracks { Tracks }
 
 // A point of a strap's outline, and the end, bend or crossing that it belongs to.
 data Corner { point: Point, joint: Point }
@@ -101,10 +103,27 @@ fn tile_within(rings: [List<Corner>]) -> Shape {
   Shape { outline: outer.outline, holes: [inner.outline] }
 }
 
-// Returns each strap where it lies in the panel, or fails with TooWide. It doesn't notice a strap
-// that's wholly inside another, which shows once they're laid.
-pub fn cut_straps(ribbons: [Ribbon], joints: Joints) -> List<Shape> {
+fn flush_cuts_at(joints: Joints) -> List<Segment> {
+  var cuts = List<Segment>()
+  for from, joint in joints {
+    if joint.borders.is_empty() { continue }
+    for to in joint.flush_tips() { cuts.push(Segment { from, to }) }
+  }
+
+  cuts
+}
+
+// Each strap where it lies in the panel, and each flush cut from its joint to its tip.
+pub data Bands { straps: List<Shape>, flush_cuts: List<Segment> }
+
+// Fails with TooWide. It doesn't notice a strap that's wholly inside another, which shows once
+// they're laid.
+pub fn Bands.of(ribbons: [Ribbon], width: Surd, borders: Tracks) -> Bands {
+  joints = find_joints(ribbons, width, borders)
   outlines = ribbons.flat_map(straps.in_place).map(strap => rings_around(joints, strap))
+
+  // This is the joints' last use, so their memory is free for the larger steps that follow.
+  flush_cuts = flush_cuts_at(joints)
   refuse_touching(outlines.flat_map(rings => rings))
-  outlines.map(tile_within)
+  Bands { straps: outlines.map(tile_within), flush_cuts }
 }

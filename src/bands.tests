@@ -1,15 +1,13 @@
-import ./exact { Surd }
 import ./helpers { at, design_of, path, square }
 import ./ribbon { Level, Stop }
-import ./tracks { Tracks }
 import ./weave
 
-pub fn cut_at_width(ribbons: [Ribbon], width: Surd, borders: [Segment] = []) -> List<Shape> {
-  cut_straps(ribbons, joints.find_joints(ribbons, width, Tracks.of(borders)))
+pub fn cut_straps(ribbons: [Ribbon], width: Surd, borders: [Segment] = []) -> List<Shape> {
+  Bands.of(ribbons, width, Tracks.of(borders)).straps
 }
 
 fn cut_fourfold(lines: [Segment], width: Surd) -> List<Shape> {
-  cut_at_width(weave.weave(design_of(:fourfold, lines)), width)
+  cut_straps(weave.weave(design_of(:fourfold, lines)), width)
 }
 
 // Each kind of strap, by its area and its number of corners.
@@ -20,7 +18,7 @@ fn summary(straps: [Shape]) -> Text {
 
 test "each of a star's straps has a miter and two slanted ends" {
   ribbons = weave.weave(design_of(:eightfold, path([(60, 0), (60, 60)])))
-  straps = cut_at_width(ribbons, Surd(8, 0))
+  straps = cut_straps(ribbons, Surd(8, 0))
   expect straps.size == 8 and summary(straps) == "960-64√2/6"
 }
 
@@ -55,8 +53,8 @@ fn straight(ends: [(Int, Int)], level: Level) -> Ribbon {
 test "nor between a crossing and an end, whether it's over or under there" {
   (short, long) = each((Level.over, Level.under), (:under, :over))
   ribbons = [straight([(-9, 0), (2, 0)], short), straight([(0, -9), (0, 9)], long)]
-  expect cut_at_width(ribbons, Surd(1, 2)).size == 3
-  expect cut_at_width(ribbons, Surd(4, 0)) fails TooWide { trouble: :edge_shrinks, point }
+  expect cut_straps(ribbons, Surd(1, 2)).size == 3
+  expect cut_straps(ribbons, Surd(4, 0)) fails TooWide { trouble: :edge_shrinks, point }
     and point == at(1, 0)
 }
 
@@ -68,9 +66,9 @@ fn unwoven(points: [(Int, Int)]) -> Ribbon {
 // The ribbons can be cut at a hair under this width, but not at it or over it.
 fn expect_touch_at(ribbons: [Ribbon], width: Surd) {
   hair = Surd(99, -70)
-  expect cut_at_width(ribbons, width.minus(hair)).size >= ribbons.size
-  expect cut_at_width(ribbons, width) fails TooWide { trouble: :bands_touch, .. }
-  expect cut_at_width(ribbons, width.plus(hair)) fails TooWide { trouble: :bands_touch, .. }
+  expect cut_straps(ribbons, width.minus(hair)).size >= ribbons.size
+  expect cut_straps(ribbons, width) fails TooWide { trouble: :bands_touch, .. }
+  expect cut_straps(ribbons, width.plus(hair)) fails TooWide { trouble: :bands_touch, .. }
 }
 
 test "bands may not touch side by side, end to side or corner to corner" {
@@ -104,16 +102,16 @@ test "a strap may stop against its own side" {
   var curl = unwoven([(-9, 0), (0, 0), (9, 0), (9, 9), (0, 9), (0, 0), (0, -9)])
   curl.stops[1].level = :over
   curl.stops[5].level = :under
-  expect summary(cut_at_width([curl], Surd(2, 0))) == "16/4 88/10"
+  expect summary(cut_straps([curl], Surd(2, 0))) == "16/4 88/10"
 }
 
 test "a band is cut flush where it ends on a border, and not where it passes one" {
   slanted = [unwoven([(0, 0), (9, 9)])]
   for border in [path([(-5, 0), (5, 0)]), path([(-5, 0), (0, 0)]) + path([(5, 0), (0, 0)])] {
-    expect cut_at_width(slanted, Surd(0, 1), border)[0].outline.has(at(-1, 0))
+    expect cut_straps(slanted, Surd(0, 1), border)[0].outline.has(at(-1, 0))
   }
 
   for border in [path([(-5, 1), (5, 1)]), path([(0, 0), (5, 0)]), path([(-5, 0), (-1, 0)])] {
-    expect cut_at_width(slanted, Surd(0, 1), border) == cut_at_width(slanted, Surd(0, 1))
+    expect cut_straps(slanted, Surd(0, 1), border) == cut_straps(slanted, Surd(0, 1))
   }
 }

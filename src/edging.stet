@@ -2,7 +2,6 @@
 import ./design { Design }
 import ./exact { Surd }
 import ./geometry { Segment }
-import ./joints { Joints }
 import ./too_wide { TooWide }
 import ./tracks { Tracks }
 
@@ -18,14 +17,9 @@ pub fn refuse_near_misses(design: Design, width: Surd, borders: Tracks) {
   }
 }
 
-// A joint knows only the ways that the border leaves it, and not how far it goes.
-pub fn refuse_overhangs(joints: Joints, borders: Tracks) {
-  for from, joint in joints {
-    if joint.borders.is_empty() { continue }
-    for to in joint.flush_tips() {
-      if not borders.run_along(Segment { from, to }) {
-        fail TooWide { trouble: :cut_overhangs, point: to }
-      }
-    }
+// A joint is cut by the ways that the border leaves it, without knowing how far the border goes.
+pub fn refuse_overhangs(flush_cuts: [Segment], borders: Tracks) {
+  for cut in flush_cuts {
+    if not borders.run_along(cut) { fail TooWide { trouble: :cut_overhangs, point: cut.to } }
   }
 }

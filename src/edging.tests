@@ -1,3 +1,4 @@
+import ./bands { Bands }
 import ./geometry { Point }
 import ./helpers { at, path }
 import ./weave
@@ -63,7 +64,7 @@ test "an end that touches any other line isn't loose" {
 
 fn check_cuts(wedge: Design, width: Surd) {
   borders = Tracks.of(wedge.panel_lines(:border))
-  refuse_overhangs(joints.find_joints(weave.weave(wedge), width, borders), borders)
+  refuse_overhangs(Bands.of(weave.weave(wedge), width, borders).flush_cuts, borders)
 }
 
 fn expect_overhang_above(ribbon: [Segment], borders: [Segment], width: Surd) {

@@ -291,7 +291,7 @@ fn Model.has_edge(self, leg: Leg, left: F64) -> Bool {
 fn Model.count_parts(self, wedge: Design, width: Surd) -> (List<Int>, Int) {
   borders = wedge.panel_lines(:border)
   uncut = pieces.enclosed_by(wedge.panel_lines(:ribbon) + borders)
-  sides = bands.cut_at_width(weave.weave(wedge), width, borders).flat_map(strap => strap.sides())
+  sides = bands.cut_straps(weave.weave(wedge), width, borders).flat_map(strap => strap.sides())
   var counts = List.filled(uncut.size, 0), outside = 0
   for part in pieces.enclosed_by(sides + borders) {
     side = part.sides()[0]

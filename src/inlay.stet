@@ -1,10 +1,9 @@
 // Works out every tile of a design that has a width, or refuses it as too wide.
-import ./bands
+import ./bands { Bands }
 import ./design { Design }
 import ./edging
 import ./exact { Surd }
 import ./geometry { Segment }
-import ./joints { find_joints }
 import ./network { Arm }
 import ./patches { Patches }
 import ./pieces
@@ -23,11 +22,10 @@ pub data Inlay { straps: List<Shape>, pieces: List<Shape> }
 // flush cuts. The pieces also rely on the bands' having passed.
 pub fn Inlay.of(design: Design, ribbons: [Ribbon], width: Surd) -> Inlay {
   borders = Tracks.of(design.panel_lines(:border))
-  joints = find_joints(ribbons, width, borders)
-  straps = bands.cut_straps(ribbons, joints)
+  Bands { straps, flush_cuts } = Bands.of(ribbons, width, borders)
   cut = cut_pieces(design, ribbons, straps, borders)
   edging.refuse_near_misses(design, width, borders)
-  edging.refuse_overhangs(joints, borders)
+  edging.refuse_overhangs(flush_cuts, borders)
   Inlay { straps: straps.map(pieces.as_if_alone), pieces: cut.map(pieces.as_if_alone) }
 }
 
