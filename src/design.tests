@@ -1,4 +1,4 @@
-import ./helpers { Stroke, at }
+import ./helpers { Stroke, at, written }
 
 fn complaint(text: Str) -> Text {
   _ = parse(text) catch e { return e.message() }
@@ -12,12 +12,6 @@ test "a design may have comments, blank lines and loose spacing" {
     Line { segment: Segment { from: at(1, 0), to: at(1, 1) }, role: :ribbon, line_number: 3 },
     Line { segment: Segment { from: at(1, 1), to: at(0, 2) }, role: :ribbon, line_number: 3 },
   ]
-}
-
-fn written(segment: Segment) -> Text {
-  [segment.from, segment.to]
-    .map(p => "({p.x.whole / 4} {p.x.root / 4}, {p.y.whole / 4} {p.y.root / 4})")
-    .join(" ")
 }
 
 test "what's written reads back the same" (stroke: Stroke, symmetry: Symmetry) {

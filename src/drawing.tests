@@ -1,6 +1,8 @@
 import ./design { Line, Role }
 import ./exact { Surd }
-import ./helpers { Breadth, Sketch, at, design_of, path, samples, square }
+import ./helpers {
+  Breadth, Sketch, at, bordered, design_of, frame, lines_of, path, samples, square,
+}
 import ./weave
 
 fn draw(design: Design) -> Text {
@@ -304,13 +306,7 @@ test "ribbons can be seen, though some end just past a crossing" {
 test "a panel that's fine all over hides nothing, however thin that makes its ribbons" {
   var grid = List<Segment>()
   for x in 1..20 by 2 { grid += path([(x, 0), (x, 20)]) }
-  var design = design_of(:fourfold, grid)
-  design.lines.push(Line {
-    segment: path([(900, 0), (900, 900)])[0],
-    role: :border,
-    line_number: 1,
-  })
-
+  design = bordered(grid, frame(900))
   expect drawn_width(design) < 0.2 and not draw(design).contains(warning)
   expect_drawn_as_listed(design)
 }
@@ -329,8 +325,7 @@ fn Detail.lines(self, power: Power) -> List<Line> {
   top = if self is :sliver { Surd(2, 0) } else { a.y.plus(size) }
   box = [a, b, Point { x: b.x, y: top }, Point { x: a.x, y: top }, a]
   role: Role = if self is :sliver { :border } else { :ribbon }
-  geometry.joined(if self is :dash { box[..2] } else { box[..] })
-    .map(segment => { Line { segment, role, line_number: 1 } })
+  lines_of(role, geometry.joined(if self is :dash { box[..2] } else { box[..] }))
 }
 
 test "no detail, however small, takes the other ribbons out of sight" (
@@ -339,7 +334,7 @@ test "no detail, however small, takes the other ribbons out of sight" (
   power: Power,
 ) {
   var framed = sketch.design()
-  framed.lines.push(Line { segment: path([(40, 0), (40, 40)])[0], role: :border, line_number: 1 })
+  framed.lines += lines_of(:border, frame(40))
   detailed = Design { ..framed, lines: framed.lines + detail.lines(power) }
   expect drawn_width(detailed) > drawn_width(framed) / 20.0
 }

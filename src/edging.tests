@@ -1,14 +1,10 @@
 import ./bands { Bands }
 import ./geometry { Point }
-import ./helpers { at, path }
+import ./helpers { at, bordered, path }
 import ./weave
 
-// A ribbon that stops at (40, 10), unless it's given, among these borders.
-fn bordered(borders: [Segment], ribbons: [Segment] = path([(30, 10), (40, 10)])) -> Design {
-  var wedge = helpers.design_of(:fourfold, ribbons)
-  wedge.lines += borders.map(segment => design.Line { segment, role: :border, line_number: 1 })
-  wedge
-}
+// A ribbon that stops at (40, 10).
+fn stub() -> List<Segment> { path([(30, 10), (40, 10)]) }
 
 const billionth = Surd(768398401, -543339720)
 
@@ -31,12 +27,12 @@ test "a loose end keeps half the width from a border, whether it's short of it, 
     (path([(36, 16), (48, 4)]), Surd(0, 2)),
     (path([(36, 4), (48, 16)]), Surd(0, 2)),
   )
-  expect_miss_above(bordered(border), width, at(40, 10))
+  expect_miss_above(bordered(stub(), border), width, at(40, 10))
 }
 
 test "the distance is to the run's nearest point, which may be its end" {
   corner = each(path([(43, 25), (43, 14), (55, 14)]), path([(43, -5), (43, 6), (55, 6)]))
-  expect_miss_above(bordered(corner), Surd(10, 0), at(40, 10))
+  expect_miss_above(bordered(stub(), corner), Surd(10, 0), at(40, 10))
 }
 
 test "a border's own run doesn't count, however it's typed, but the next one does" {
@@ -47,17 +43,17 @@ test "a border's own run doesn't count, however it's typed, but the next one doe
     (path([(50, 0), (50, 48)]), at(50, 48)),
   )
   width = if end == at(50, 48) { Surd(0, 4) } else { Surd(4, 0) }
-  expect_miss_above(bordered(border), width, end)
+  expect_miss_above(bordered(stub(), border), width, end)
 }
 
 test "an end that touches any other line isn't loose" {
   near = path([(41, 5), (41, 15)])
   across = path([(40, 2), (40, 20)])
   wedge = each(
-    bordered(path([(36, 6), (40, 10), (36, 14)]) + near),
-    bordered(path([(30, 10), (40, 10)]) + near),
-    bordered(near, path([(30, 10), (40, 10), (30, 20)])),
-    bordered(path([(30, 10), (40, 10)]) + near, across),
+    bordered(stub(), path([(36, 6), (40, 10), (36, 14)]) + near),
+    bordered(stub(), stub() + near),
+    bordered(path([(30, 10), (40, 10), (30, 20)]), near),
+    bordered(across, stub() + near),
   )
   check_ends(wedge, Surd(4, 0))
 }
@@ -68,7 +64,7 @@ fn check_cuts(wedge: Design, width: Surd) {
 }
 
 fn expect_overhang_above(ribbon: [Segment], borders: [Segment], width: Surd) {
-  wedge = bordered(borders, ribbon)
+  wedge = bordered(ribbon, borders)
   check_cuts(wedge, width)
   expect check_cuts(wedge, width.plus(billionth)) fails TooWide { trouble: :cut_overhangs, .. }
 }
@@ -76,7 +72,7 @@ fn expect_overhang_above(ribbon: [Segment], borders: [Segment], width: Surd) {
 test "a flush cut may go as far as the border does, whether that stops or turns either way" {
   after = path(each([(40, 12)], [(40, 12), (50, 12)], [(40, 12), (30, 22)]))
   border = path([(40, 2), (40, 11), (40, 12)]) + after
-  expect_overhang_above(path([(30, 10), (40, 10)]), border, Surd(4, 0))
+  expect_overhang_above(stub(), border, Surd(4, 0))
   expect_overhang_above(path([(35, 5), (40, 10)]), border, Surd(0, 2))
 }
 
@@ -87,6 +83,6 @@ test "it follows a corner at the ribbon's own point, as far as each arm goes" {
 
 test "a branch doesn't stop it, but a gap does" {
   border = path([(40, 2), (40, 12)]) + path([(40, 11), (50, 11)]) + path([(40, 13), (40, 20)])
-  expect_overhang_above(path([(30, 10), (40, 10)]), border, Surd(4, 0))
-  expect check_cuts(bordered(border), Surd(8, 0)) fails TooWide { .. }
+  expect_overhang_above(stub(), border, Surd(4, 0))
+  expect check_cuts(bordered(stub(), border), Surd(8, 0)) fails TooWide { .. }
 }

@@ -4,7 +4,7 @@ import ./bands
 import ./design { Design, Line }
 import ./exact { Surd }
 import ./geometry { Direction, Point, Segment }
-import ./helpers { Breadth, Sketch, at, can_be_woven, samples, square }
+import ./helpers { Breadth, Sketch, at, can_be_woven, lines_of, samples, square, ways_from }
 import ./inlay { Inlay }
 import ./pieces
 import ./shape { Shape }
@@ -198,11 +198,6 @@ fn positions_at(tiles: [Shape], place: Place) -> List<Size> {
   List<Size>.filled_by(tiles.size, at => at).filter(at => is_inside(tiles[at], place.0, place.1))
 }
 
-fn ways_from(point: Point, lines: [Segment]) -> Set<Direction> {
-  ends = lines.filter(line => line.has(point)).flat_map(line => [line.from, line.to])
-  Set.of(ends.filter_map(end => point.direction_to(end)))
-}
-
 // The lines of border that make up the straight run which a point is on.
 fn run_through(point: Point, borders: [Segment]) -> List<Segment> {
   var run = borders.filter(line => line.has(point))
@@ -359,18 +354,14 @@ test "each sample fits" {
 
 // Arms of ribbon and of border from one point, in a frame.
 fn lone_joint(ribbons: [Direction], borders: [Direction]) -> Design {
-  var lines = square(20, 2, 12).map(segment => Line { segment, role: :border, line_number: 1 })
-  for (role, directions) in [
-    (design.Role.ribbon, copy ribbons),
-    (design.Role.border, copy borders),
-  ] {
-    for direction in directions {
-      segment = Segment { from: at(26, 8), to: at(26, 8).plus(at(4, 0).turned(direction)) }
-      lines.push(Line { segment, role, line_number: 1 })
-    }
-  }
-
+  lines = lines_of(:border, square(20, 2, 12))
+    + lines_of(:ribbon, ribbons.map(lone_arm))
+    + lines_of(:border, borders.map(lone_arm))
   Design { symmetry: :fourfold, lines }
+}
+
+fn lone_arm(direction: Direction) -> Segment {
+  Segment { from: at(26, 8), to: at(26, 8).plus(at(4, 0).turned(direction)) }
 }
 
 test "every kind of joint fits, whatever borders meet there" (
@@ -410,10 +401,8 @@ test "a joint is cut flush only as far as its border goes" {
 
   var wedge = lone_joint(ways.map(way => geometry.turn(first, way)), [geometry.turn(first, room)])
   corner = at(26, 8).plus(Point { x: reach, y: exact.zero }.turned(first))
-  for segment in geometry.joined([at(26, 8), corner, corner.plus(at(0, -3).turned(first))]) {
-    wedge.lines.push(Line { segment, role: :border, line_number: 1 })
-  }
-
+  border = geometry.joined([at(26, 8), corner, corner.plus(at(0, -3).turned(first))])
+  wedge.lines += lines_of(:border, border)
   expect_fit_or_refusal(wedge, Surd(2, 0))
 }
 
@@ -430,7 +419,7 @@ fn Scribble.lines(self, role: design.Role) -> List<Line> {
     points.push((x + pace * steps[direction].0, y + pace * steps[direction].1))
   }
 
-  helpers.path(points).map(segment => Line { segment, role, line_number: 1 })
+  lines_of(role, helpers.path(points))
 }
 
 test "a crowded design fits, or is refused for a real trouble" (
@@ -440,9 +429,7 @@ test "a crowded design fits, or is refused for a real trouble" (
   breadth: Breadth,
 ) {
   var lines = borders.flat_map(scribble => scribble.lines(:border))
-  if is_framed {
-    lines += square(40, 14, 5).map(segment => Line { segment, role: :border, line_number: 1 })
-  }
+  if is_framed { lines += lines_of(:border, square(40, 14, 5)) }
 
   for scribble in ribbons {
     lines += scribble.lines(:ribbon)

@@ -1,8 +1,8 @@
-// Points, lines and designs that several modules' tests are built from, and ways to type a
-// design and to read a list.
+// Points, lines and designs that several modules' tests are built from, and ways to type a design
+// and to read a list.
 import ./design { Design, Line, Mark, Role }
 import ./exact { Measure, Surd }
-import ./geometry { Point, Segment }
+import ./geometry { Direction, Point, Segment }
 import ./network { Network }
 import ./symmetry { Symmetry }
 import ./weave
@@ -16,6 +16,23 @@ pub fn path(points: [(Int, Int)]) -> List<Segment> {
 
 pub fn square(x: Int, y: Int, side: Int) -> List<Segment> {
   path([(x, y), (x + side, y), (x + side, y + side), (x, y + side), (x, y)])
+}
+
+// The side of a square frame that's in a fourfold wedge.
+pub fn frame(reach: Int) -> List<Segment> { path([(reach, 0), (reach, reach)]) }
+
+// The segments, as if they were all typed on line 1 of a design.
+pub fn lines_of(role: Role, segments: [Segment]) -> List<Line> {
+  segments.map(segment => Line { segment, role, line_number: 1 })
+}
+
+pub fn design_of(symmetry: Symmetry, ribbons: [Segment]) -> Design {
+  Design { symmetry, lines: lines_of(:ribbon, ribbons) }
+}
+
+// A fourfold design.
+pub fn bordered(ribbons: [Segment], borders: [Segment]) -> Design {
+  Design { symmetry: :fourfold, lines: lines_of(:ribbon, ribbons) + lines_of(:border, borders) }
 }
 
 pub fn mark(from: (Int, Int), to: (Int, Int), line_number: Int = 2) -> Mark {
@@ -38,6 +55,12 @@ pub fn Stroke.segment(self) -> Segment {
 
 pub fn is_near(point: Point, x: F64, y: F64) -> Bool {
   (point.x.to_float() - x).abs() < 1e-9 and (point.y.to_float() - y).abs() < 1e-9
+}
+
+// The directions that the lines take from a point, for slow models. It tries every line.
+pub fn ways_from(point: Point, lines: [Segment]) -> Set<Direction> {
+  ends = lines.filter(line => line.has(point)).flat_map(line => [line.from, line.to])
+  Set.of(ends.filter_map(end => point.direction_to(end)))
 }
 
 // A line, a rectangle with that line as a side, or a zigzag of three legs that starts with it.
@@ -74,10 +97,9 @@ pub type Parts = List<Part> where it.size <= 3
 
 fn Part.lines(self, role: Role) -> List<Line> {
   shift = at(-@spot.east, -@spot.north)
-  @figure.segments().map(line => {
-    segment = Segment { from: line.from.minus(shift), to: line.to.minus(shift) }
-    Line { segment, role, line_number: 1 }
-  })
+  shifted = @figure.segments()
+    .map(line => Segment { from: line.from.minus(shift), to: line.to.minus(shift) })
+  lines_of(role, shifted)
 }
 
 // Up to four figures of ribbon and three of border, and perhaps a frame around them.
@@ -92,9 +114,7 @@ pub fn can_be_woven(design: Design) -> Bool {
 // could be woven.
 pub fn Sketch.drafts(self) -> List<Design> {
   var drafts = List<Design>(), kept = @borders.flat_map(part => part.lines(:border))
-  if @is_framed {
-    kept.push(Line { segment: path([(24, 0), (24, 24)])[0], role: :border, line_number: 1 })
-  }
+  if @is_framed { kept += lines_of(:border, frame(24)) }
 
   for part in [@first] + @others {
     draft = Design { symmetry: @symmetry, lines: kept + part.lines(:ribbon) }
@@ -108,13 +128,6 @@ pub fn Sketch.drafts(self) -> List<Design> {
 // The last draft that can be woven, or else a plain star.
 pub fn Sketch.design(self) -> Design {
   @drafts().last_where(can_be_woven) else design_of(:eightfold, path([(1, 0), (1, 1)]))
-}
-
-pub fn design_of(symmetry: Symmetry, ribbons: [Segment]) -> Design {
-  Design {
-    symmetry,
-    lines: ribbons.map(segment => Line { segment, role: :ribbon, line_number: 1 }),
-  }
 }
 
 const examples = embed "../examples/"
@@ -192,16 +205,16 @@ pub fn Sketch.marked(self, picks: Picks) -> Design {
   marked_drafts(design, picks).last_where(can_be_woven) else design
 }
 
-fn written(point: Point) -> Text {
-  "({point.x.whole / 4} {point.x.root / 4}, {point.y.whole / 4} {point.y.root / 4})"
+// The segment's ends, as they're typed in a design.
+pub fn written(segment: Segment) -> Text {
+  [segment.from, segment.to]
+    .map(p => "({p.x.whole / 4} {p.x.root / 4}, {p.y.whole / 4} {p.y.root / 4})")
+    .join(" ")
 }
 
 // The file for a design that has no marks.
 pub fn typed(wedge: Design) -> Text {
-  rows = wedge.lines.map(line => {
-    "{line.role.name} {written(line.segment.from)} {written(line.segment.to)}\n"
-  })
-
+  rows = wedge.lines.map(line => "{line.role.name} {written(line.segment)}\n")
   width = wedge.width.map(width => "width {width.whole / 4} {width.root / 4}") else ""
   "turns {wedge.symmetry.turns}\n{rows.join("")}{width}"
 }

@@ -1,13 +1,7 @@
 import ./geometry { Point }
-import ./helpers { at, design_of, path }
+import ./helpers { at, bordered, frame, path }
 import ./too_wide { Trouble }
 import ./weave
-
-fn bordered(ribbons: [Segment], borders: [Segment]) -> Design {
-  var wedge = design_of(:fourfold, ribbons)
-  wedge.lines += borders.map(segment => design.Line { segment, role: :border, line_number: 1 })
-  wedge
-}
 
 fn inlay(wedge: Design, width: Surd) -> Inlay { Inlay.of(wedge, weave.weave(wedge), width) }
 
@@ -33,8 +27,6 @@ fn trouble_with(wedge: Design, width: Surd) -> (Trouble, Point)? {
 
   none
 }
-
-fn frame(reach: Int) -> List<Segment> { path([(reach, 0), (reach, reach)]) }
 
 test "a piece loses half a width along a ribbon, and nothing along a border" {
   expect summary(bordered(path([(10, 0), (10, 30)]), frame(30)), Surd(4, 0)) == "256/0 288/0 324/0"

@@ -42,19 +42,19 @@ test "an edge that's on top shows from where the strap beside it leaves" {
   expect joint([0, 2], [1, each(3, 4)]).edge_start(0, :right) == Surd(-1, 0)
 }
 
-fn bordered(top: [Direction], under: [Direction], borders: [Direction]) -> Joint {
+fn joint_on_border(top: [Direction], under: [Direction], borders: [Direction]) -> Joint {
   Joint { ..joint(top, under), borders }
 }
 
 test "an end is cut flush with a border, or pointed to fit its corner" {
-  expect bordered([1], [], [0, 4]).tip(1) == "(-√2, 0) (0, 0) (√2, 0)"
-  expect bordered([1], [], [0, 2, 5]).tip(1) == "(0, √2) (0, 0) (√2, 0)"
-  expect bordered([2], [], [0, 3]).tip(2) == "(-1, 1) (0, 0) (1, 0)"
+  expect joint_on_border([1], [], [0, 4]).tip(1) == "(-√2, 0) (0, 0) (√2, 0)"
+  expect joint_on_border([1], [], [0, 2, 5]).tip(1) == "(0, √2) (0, 0) (√2, 0)"
+  expect joint_on_border([2], [], [0, 3]).tip(2) == "(-1, 1) (0, 0) (1, 0)"
 }
 
 test "a bend that turns back from a border loses its miter" {
-  expect bordered([1, 3], [], [0, 4]).tip(1) == "(0, √2) (0, 0) (√2, 0)"
-  expect bordered([1, 2], [], [0, 4]).tip(2) == "(-1, 0) (0, 0) (1, 1+√2)"
+  expect joint_on_border([1, 3], [], [0, 4]).tip(1) == "(0, √2) (0, 0) (√2, 0)"
+  expect joint_on_border([1, 2], [], [0, 4]).tip(2) == "(-1, 0) (0, 0) (1, 1+√2)"
 }
 
 test "a border trims nothing if it's run along, is passed, stops, or leaves over 180°" {
@@ -71,20 +71,20 @@ test "a border trims nothing if it's run along, is passed, stops, or leaves over
   )
 
   for arm in top {
-    expect bordered(top, [], borders).tip(arm) == joint(top, []).tip(arm)
+    expect joint_on_border(top, [], borders).tip(arm) == joint(top, []).tip(arm)
   }
 }
 
 test "a ribbon that turns back at a crossing is cut flush, whether it's over or under" {
-  over = bordered([1, 3], [2, 6], [0, 4])
+  over = joint_on_border([1, 3], [2, 6], [0, 4])
   expect over.tip(1) == "(0, √2) (0, 0) (√2, 0)" and over.tip(6) == "(1, 0) (-1, 0)"
-  expect bordered([1, 3], [2, 7], [0, 4]).tip(7) == "(√2, 0) (-√2, 0)"
-  expect bordered([2, 6], [1, 3], [0, 4]).tip(1) == "(1, 1+√2) (1, 0) (√2, 0)"
+  expect joint_on_border([1, 3], [2, 7], [0, 4]).tip(7) == "(√2, 0) (-√2, 0)"
+  expect joint_on_border([2, 6], [1, 3], [0, 4]).tip(1) == "(1, 1+√2) (1, 0) (√2, 0)"
 }
 
 test "but it keeps its miter for a strap that leaves along the border" {
   for arm in [0, 1, 2, 3] {
-    expect bordered([1, 3], [0, 2], [0, 4]).tip(arm) == joint([1, 3], [0, 2]).tip(arm)
+    expect joint_on_border([1, 3], [0, 2], [0, 4]).tip(arm) == joint([1, 3], [0, 2]).tip(arm)
   }
 }
 
@@ -98,5 +98,5 @@ test "a flush cut has a tip on each side, unless the band above hides one" {
     ([1, 3], [0, 2], [0, 4], ""),
     ([0], [], [0, 4], ""),
   )
-  expect bordered(top, under, borders).flush_tips().map(tip => "{tip}").join(" ") == tips
+  expect joint_on_border(top, under, borders).flush_tips().map(tip => "{tip}").join(" ") == tips
 }

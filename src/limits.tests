@@ -4,7 +4,7 @@ import ./design { Design, Line }
 import ./drawing
 import ./exact { Surd }
 import ./geometry { Point, Segment }
-import ./helpers { Breadth, Sketch, Tiny, samples }
+import ./helpers { Breadth, Sketch, Tiny, lines_of, samples }
 import ./junctions { BadJunction }
 import ./report
 import ./symmetry { Symmetry }
@@ -137,7 +137,7 @@ fn Wild.corners(self) -> List<Point> {
 fn Wild.lines(self, role: design.Role) -> List<Line> {
   var corners = @corners()
   corners.dedup()
-  geometry.joined(corners).map(segment => Line { segment, role, line_number: 1 })
+  lines_of(role, geometry.joined(corners))
 }
 
 type Wilds = List<Wild> where it.size <= 2
@@ -153,7 +153,7 @@ test "a design of extreme numbers is listed or refused, and its pieces fill its 
   lines += borders.flat_map(wild => wild.lines(:border))
   side = Surd(limit, limit)
   frame = Segment { from: Point { x: side, y: exact.zero }, to: Point { x: side, y: side } }
-  lines.push(Line { segment: frame, role: :border, line_number: 1 })
+  lines += lines_of(:border, [frame])
   list = run_all(entered(Design { symmetry, lines })) else return
 
   var total = exact.zero.measure()

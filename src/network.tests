@@ -1,15 +1,10 @@
 import ./exact { Surd }
-import ./helpers { Stroke, at, path }
+import ./helpers { Stroke, at, path, ways_from }
 import ./symmetry { Symmetry }
 
 fn edges(lines: [Segment]) -> Set<Segment> {
   network = Network.of(lines)
   Set.of(network.arms().map(arm => network.edge(arm)))
-}
-
-fn ways_out(point: Point, lines: [Segment]) -> Set<Direction> {
-  ends = lines.filter(line => line.has(point)).flat_map(line => [line.from, line.to])
-  Set.of(ends.filter_map(end => point.direction_to(end)))
 }
 
 // The slow model: try every pair of lines, and join each point to the nearest one in each way out.
@@ -24,13 +19,13 @@ fn model_edges(lines: [Segment]) -> Set<Segment> {
   }
 
   points = candidates.keys().filter(point => {
-    ways = ways_out(point, lines).keys()
+    ways = ways_from(point, lines).keys()
     ways.size != 2 or (ways[0] - ways[1]).abs() != 4
   })
 
   var found = Set<Segment>()
   for from in points {
-    for way in ways_out(from, lines) {
+    for way in ways_from(from, lines) {
       ahead = points.filter(to => from.direction_to(to) == way).map(to => Segment { from, to })
       found.add(ahead.min_by(edge => edge.length().to_float()) else panic("a line has an end"))
     }
