@@ -50,7 +50,7 @@ fn straight(ends: [(Int, Int)], level: Level) -> Ribbon {
   Ribbon { stops, is_closed: false }
 }
 
-test "nor between a crossing and an end, whether it's over or under there" {
+test "an edge may not shrink to nothing between a crossing and an end, whether over or under" {
   (short, long) = each((Level.over, Level.under), (:under, :over))
   ribbons = [straight([(-9, 0), (2, 0)], short), straight([(0, -9), (0, 9)], long)]
   expect cut_straps(ribbons, Surd(1, 2)).size == 3
@@ -81,12 +81,12 @@ test "bands may not touch side by side, end to side or corner to corner" {
   expect_touch_at([unwoven([(0, 0), (9, 0)]), other], Surd(2, 0))
 }
 
-test "nor may a miter touch another band" {
+test "a miter may not touch another band" {
   ribbons = [unwoven([(-9, 0), (9, 0)]), unwoven([(-5, 6), (0, 1), (5, 6)])]
   expect_touch_at(ribbons, Surd(-2, 2))
 }
 
-test "nor may a band touch itself" {
+test "a band may not touch itself" {
   expect_touch_at([unwoven([(0, 0), (9, 0), (9, 9), (4, 9), (4, 1)])], Surd(2, 0))
 }
 

@@ -72,7 +72,7 @@ test "pieces are counted together just when one can stand in for another" (sketc
 
 // These have the same outline, area and number of holes, so only where the holes lie tells them
 // apart.
-test "the same holds for two squares with a hole anywhere in each" (
+test "two squares with a hole in each are counted together just when their holes match" (
   a: (Inside, Inside),
   b: (Inside, Inside),
 ) {
@@ -136,7 +136,7 @@ test "a hole's sides count, so a loop is too small if it's under half a millimet
   expect list_for(Design { ..ring, width: Surd(2, -1) }).too_small().is_empty()
 }
 
-test "straps are named before pieces, and nothing is too small without a width" {
+test "the warning names straps before pieces, and nothing is too small without a width" {
   star = design_of(:eightfold, path([(1, 0), (1, 1)]))
   expect list_for(Design { ..star, width: Surd(3, -2) }).too_small() == ["S1", "B"]
   expect list_for(star).too_small().is_empty()

@@ -250,7 +250,7 @@ test "the picture shows the weave and the pieces that are listed" (sketch: Sketc
   expect_drawn_as_listed(sketch.design())
 }
 
-test "so does each sample's, with nothing too small to show" {
+test "each sample's picture shows what's listed, with nothing too small to show" {
   design = samples()[each(0..samples().size)]
   expect_drawn_as_listed(design)
   expect not draw(design).contains(warning)
@@ -413,7 +413,7 @@ test "with a width, the picture and its key have just the listed tiles, at full 
   expect_drawn_with_width(Design { ..sketch.design(), width: breadth.width() })
 }
 
-test "so have each sample's" {
+test "with a width, each sample's picture and key have just the listed tiles, at full size" {
   expect_drawn_with_width(Design {
     ..samples()[each(0..samples().size)],
     width: Breadth.hair.width(),

@@ -30,12 +30,12 @@ test "a loose end keeps half the width from a border, whether it's short of it, 
   expect_miss_above(bordered(stub(), border), width, at(40, 10))
 }
 
-test "the distance is to the run's nearest point, which may be its end" {
+test "a loose end's distance is to the border's nearest point, which may be its corner" {
   corner = each(path([(43, 25), (43, 14), (55, 14)]), path([(43, -5), (43, 6), (55, 6)]))
   expect_miss_above(bordered(stub(), corner), Surd(10, 0), at(40, 10))
 }
 
-test "a border's own run doesn't count, however it's typed, but the next one does" {
+test "a border's loose end may be near its own run, however it's typed, but not the next one" {
   (border, end) = each(
     (path([(50, 2), (50, 9), (50, 10)]) + path([(50, 12), (50, 20)]), at(50, 10)),
     (path([(50, 20), (50, 13), (50, 12)]) + path([(50, 10), (50, 2)]), at(50, 12)),
@@ -76,12 +76,12 @@ test "a flush cut may go as far as the border does, whether that stops or turns 
   expect_overhang_above(path([(35, 5), (40, 10)]), border, Surd(0, 2))
 }
 
-test "it follows a corner at the ribbon's own point, as far as each arm goes" {
+test "a flush cut follows a corner at the ribbon's own point, as far as each arm goes" {
   border = each(path([(38, 10), (40, 10), (40, 2)]), path([(30, 10), (40, 10), (40, 8)]))
   expect_overhang_above(path([(35, 5), (40, 10)]), border, Surd(0, 2))
 }
 
-test "a branch doesn't stop it, but a gap does" {
+test "a flush cut may pass a branch in its border, but not a gap" {
   border = path([(40, 2), (40, 12)]) + path([(40, 11), (50, 11)]) + path([(40, 13), (40, 20)])
   expect_overhang_above(stub(), border, Surd(4, 0))
   expect check_cuts(bordered(stub(), border), Surd(8, 0)) fails TooWide { .. }

@@ -1,5 +1,5 @@
 // Checks the tiles against a slow model, which asks of single points which band they're in. It goes
-// by the ticket's words, in floats, and works out no corners.
+// by the rules for bands in README.md and NOTES.md, in floats, and works out no corners.
 import ./bands
 import ./design { Design, Line }
 import ./exact { Surd }
@@ -14,6 +14,14 @@ import ./too_wide { TooWide }
 import ./weave
 
 type Place = (F64, F64)
+
+// Floats can't say which side of a line a point on it is, so the model asks about places nearby. A
+// nudge is far more than the floats' rounding, and far less than any detail of these designs.
+const nudge = 1e-7
+
+// A place that's nudged along a side from its corner also steps this far to the left or right.
+// That's a slant of about 7°, so it's beside that side, and on no line through the corner.
+const sidestep = 1.3e-8
 
 fn place_of(point: Point) -> Place { (point.x.to_float(), point.y.to_float()) }
 
@@ -160,9 +168,9 @@ fn Model.overhangs_at(self, point: Point, borders: [Segment]) -> Bool {
   [@top.get(point), @under.get(point)].any(found => {
     some(pass) = found else return false
     (first, last) = pass.room else return false
-    [(first, 1.3e-8), (last, -1.3e-8)].any(((way, left)) => {
+    [(first, sidestep), (last, -sidestep)].any(((way, left)) => {
       end = straight_on(point, way, borders)
-      List.filled_by(40, step => end + 1e-7 + F64(step) * 0.04 * @half_width).any(along => {
+      List.filled_by(40, step => end + nudge + F64(step) * 0.04 * @half_width).any(along => {
         place = moved(pass.place, way, along, left)
         pass.arms.any(arm => {
           pass.locate(place, arm).1.abs() < @half_width and @reaches(point, arm, place)
@@ -177,9 +185,9 @@ fn Model.overhangs_at(self, point: Point, borders: [Segment]) -> Bool {
 fn Model.probes(self, inlay: Inlay) -> List<Place> {
   var places = List<Place>()
   for side in (inlay.straps + inlay.pieces).flat_map(tile => tile.sides()) {
-    for left in [1.3e-8, -1.3e-8] {
-      places.push(moved(place_of(side.from), side.direction(), 1e-7, left))
-      places.push(moved(place_of(side.to), side.direction(), -1e-7, left))
+    for left in [sidestep, -sidestep] {
+      places.push(moved(place_of(side.from), side.direction(), nudge, left))
+      places.push(moved(place_of(side.to), side.direction(), -nudge, left))
     }
   }
 
@@ -274,9 +282,9 @@ fn Model.has_edge(self, leg: Leg, left: F64) -> Bool {
   length = Segment { from, to: leg.ends[1].0 }.length().to_float()
   List.filled_by(200, step => (F64(step) + 0.513) / 200.0).any(share => {
     along = share * (length + 5.0 * @half_width) - 2.5 * @half_width
-    @legs_at(moved(leg.start, direction, along, left * (@half_width - 1e-7))).has(leg)
+    @legs_at(moved(leg.start, direction, along, left * (@half_width - nudge))).has(leg)
       and not leg.ends.any(((point, arm)) => {
-        beside = moved(leg.start, direction, along, left * (@half_width + 1e-7))
+        beside = moved(leg.start, direction, along, left * (@half_width + nudge))
         @is_in_any_arm(point, beside) or @is_behind_strap(point, arm, beside)
       })
   })
@@ -290,7 +298,7 @@ fn Model.count_parts(self, wedge: Design, width: Surd) -> (List<Int>, Int) {
   var counts = List.filled(uncut.size, 0), outside = 0
   for part in pieces.enclosed_by(sides + borders) {
     side = part.sides()[0]
-    place = moved(place_of(side.from), side.direction(), 1e-7, 1.3e-8)
+    place = moved(place_of(side.from), side.direction(), nudge, sidestep)
     if not @legs_at(place).is_empty() { continue }
     if positions_at(uncut, place) is [at] { counts[at] += 1 } else { outside += 1 }
   }
@@ -303,7 +311,10 @@ fn expect_fit_or_refusal(wedge: Design, width: Surd) {
   expect_fit(wedge, width) catch TooWide(TooWide { trouble, point }) {
     model = Model.of(wedge, width)
     near = List
-      .filled_by(16, i => moved(place_of(point), i % 8, 1e-7, if i < 8 { 1.3e-8 } else { -1.3e-8 }))
+      .filled_by(
+        16,
+        i => moved(place_of(point), i % 8, nudge, if i < 8 { sidestep } else { -sidestep }),
+      )
       .flat_map(place => model.legs_at(place))
     expect match trouble {
       :edge_shrinks => model.legs.any(leg => {
@@ -348,7 +359,7 @@ test "an edge is gone even if a miter's tip shows behind the crossing" {
   expect_fit_or_refusal(wedge, Surd(2, -1))
 }
 
-test "each sample fits" {
+test "each sample's tiles fit together" {
   expect_fit(samples()[each(0..samples().size)], Breadth.hair.width())
 }
 
@@ -374,7 +385,7 @@ test "every kind of joint fits, whatever borders meet there" (
   expect_fit(lone_joint(arms[..2], borders), Surd(1, 0))
 }
 
-test "so does a ribbon that turns back from a border at a crossing" {
+test "a ribbon that turns back from a border at a crossing fits" {
   (eighths, through) = (each(0..8), each(4..=8))
   arms = [1, 2, 3, through].map(arm => geometry.turn(eighths, arm))
   expect_fit(lone_joint(arms, [eighths, geometry.opposite(eighths)]), Surd(1, 0))
@@ -439,7 +450,7 @@ test "a crowded design fits, or is refused for a real trouble" (
 }
 
 // One short ribbon seldom has any other trouble, so these are mostly decided at the borders.
-test "so does one ribbon among borders" (
+test "one ribbon among borders fits, or is refused for a real trouble" (
   start: (OnGrid, OnGrid),
   pace: (Direction, Pace),
   borders: [Scribble; 2],
@@ -451,7 +462,7 @@ test "so does one ribbon among borders" (
   }
 }
 
-test "a marked design fits too, or is refused for a real trouble" (
+test "a marked design fits, or is refused for a real trouble" (
   sketch: Sketch,
   picks: helpers.Picks,
   breadth: Breadth,

@@ -55,7 +55,7 @@ test "a piece may not come apart, even at a single point" {
   expect trouble_with(wedge, Surd(0, 2)) == (:piece_comes_apart, at(10, 1))
 }
 
-test "the place where it parts is named, and not where the ribbon leaves the border" {
+test "a piece that comes apart is refused where it parts, not where the ribbon leaves the border" {
   wedge = bordered(path([(10, 5), (20, 5), (29, 14), (25, 18)]), frame(10) + frame(30))
   expect trouble_with(wedge, Surd(0, 1)) == (:piece_comes_apart, at(30, 14))
 }

@@ -82,7 +82,7 @@ test "a ribbon that turns back at a crossing is cut flush, whether it's over or 
   expect joint_on_border([2, 6], [1, 3], [0, 4]).tip(1) == "(1, 1+√2) (1, 0) (√2, 0)"
 }
 
-test "but it keeps its miter for a strap that leaves along the border" {
+test "a ribbon that turns back at a crossing keeps its miter for a strap along the border" {
   for arm in [0, 1, 2, 3] {
     expect joint_on_border([1, 3], [0, 2], [0, 4]).tip(arm) == joint([1, 3], [0, 2]).tip(arm)
   }

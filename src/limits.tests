@@ -94,11 +94,15 @@ test "a design that's scaled up to the limit has the same counts" (sketch: Sketc
   for draft in sketch.drafts() { expect_same_at_the_limit(draft, factor) }
 }
 
-test "so has each sample" {
+test "each sample has the same counts when it's scaled up to the limit" {
   expect_same_at_the_limit(samples()[each(0..samples().size)], each(Factor.all))
 }
 
-test "so has one whose width is scaled with it" (sketch: Sketch, breadth: Breadth, factor: Factor) {
+test "a design and its width that are scaled up to the limit give the same counts" (
+  sketch: Sketch,
+  breadth: Breadth,
+  factor: Factor,
+) {
   expect_same_at_the_limit(Design { ..sketch.design(), width: breadth.width() }, factor)
 }
 
@@ -167,7 +171,7 @@ test "a design of extreme numbers is listed or refused, and its pieces fill its 
   expect total == exact.half_product(side.times(8), other_side)
 }
 
-test "with an extreme width too, it's listed or refused" (
+test "a design of extreme numbers with an extreme width is listed or refused" (
   symmetry: Symmetry,
   ribbons: (Wild, Wild),
   borders: Wilds,
@@ -179,7 +183,7 @@ test "with an extreme width too, it's listed or refused" (
   _ = run_all(entered(Design { symmetry, lines, width: Surd(width.whole, width.root) }))
 }
 
-test "so is one with a mark between extreme points" (
+test "a design with a mark between extreme points is listed or refused" (
   symmetry: Symmetry,
   ribbons: (Wild, Wild),
   end: (Signed, Signed),

@@ -24,7 +24,7 @@ fn expect_refusal(design: Str, message: Str) {
   })
 }
 
-test "the star's list" with scenarios {
+test "the star is listed as two ribbons, eight straps and nine pieces" with scenarios {
   expect_list(star.utf8_lossy(), """
     Crossings: 8
 
@@ -170,7 +170,7 @@ test "the drawing never replaces the design" with scenarios {
   })
 }
 
-test "nor another design" with scenarios {
+test "the drawing never replaces another design" with scenarios {
   with_design("scale 2\n{star_ribbon}", () => {
     scenarios.write_file("a.txt", star_ribbon)
     expect run_command("-d a.txt design") == CommandResult {
@@ -285,7 +285,7 @@ test "a star with a width lists its straps and pieces as they're cut" with scena
     """)
 }
 
-test "ribbons that end square on a border" with scenarios {
+test "ribbons that end square on a border are cut square" with scenarios {
   design = """
     turns 4
     width 4 0
@@ -342,7 +342,7 @@ test "ribbons that end on a border at a slant are cut flush" with scenarios {
     """)
 }
 
-test "a width in √2, with free ends" with scenarios {
+test "a width may be in √2, and free ends are cut square" with scenarios {
   design = """
     width 0 2
     ribbon (20 0, 0 0) (20 0, 30 0)
@@ -688,7 +688,7 @@ test "marks that disagree are refused with the junction shown" with scenarios {
   )
 }
 
-test "so is a mark through two crossings" with scenarios {
+test "a mark through two crossings is refused with the junction shown" with scenarios {
   expect_refusal(
     "{star_ribbon}\nover (1 0, -1 0) (1 0, 1 0)",
     """
@@ -702,7 +702,8 @@ test "so is a mark through two crossings" with scenarios {
   )
 }
 
-test "and a mark that a turn lays on the other ribbon" with scenarios {
+test "a mark that a turn lays on the other ribbon is refused with the junction shown"
+    with scenarios {
   expect_refusal(
     "turns 4\nribbon (0 0, 0 0) (3 0, 0 0)\nover (0 0, 0 0) (3 0, 0 0)",
     """

@@ -39,13 +39,19 @@ test "any lines give the same edges as the slow model" (strokes: List<Stroke>) {
   expect edges(lines) == model_edges(lines)
 }
 
-test "so does a whole panel" (a: Stroke, b: Stroke, symmetry: Symmetry) {
+test "a whole panel gives the same edges as the slow model" (
+  a: Stroke,
+  b: Stroke,
+  symmetry: Symmetry,
+) {
   lines = symmetry.images(a.segment()) + symmetry.images(b.segment())
   expect edges(lines) == model_edges(lines)
 }
 
 // These lie on enough tracks for some to be skipped in bundles.
-test "and so do many lines that are spread out" (strokes: [(Stroke, helpers.Small); 12]) {
+test "many lines that are spread out give the same edges as the slow model" (
+  strokes: [(Stroke, helpers.Small); 12],
+) {
   lines = strokes.flat_map(((stroke, shift)) => {
     Segment { from, to } = stroke.segment()
     moved = Segment { from: from.plus(at(shift, 0)), to: to.plus(at(shift, 0)) }

@@ -146,7 +146,7 @@ test "a tile with holes starts where it would if it were drawn alone" (
   }
 }
 
-test "even if its first node is the foot of a slit" {
+test "a tile with holes keeps its start if its first node is the foot of a slit" {
   lines = square(-9, -9, 18) + path([(0, 3), (0, -3)]) + path([(0, 0), (2, 0), (0, 2)])
   piece = enclosed_by(lines).first_where(each => not each.holes.is_empty()) else panic("a hole")
   expect as_if_alone(piece) == piece

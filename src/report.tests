@@ -220,15 +220,20 @@ test "tiles that are cut from the list make the panel" (sketch: Sketch) {
   expect_list_makes_panel(sketch.design())
 }
 
-test "so do those of each sample" { expect_list_makes_panel(samples()[each(0..samples().size)]) }
+test "tiles that are cut from each sample's list make its panel" {
+  expect_list_makes_panel(samples()[each(0..samples().size)])
+}
 
-test "so do those with a width, which leaves the weave alone" (sketch: Sketch, breadth: Breadth) {
+test "tiles that are cut to a width make the panel, and the width leaves the weave alone" (
+  sketch: Sketch,
+  breadth: Breadth,
+) {
   design = Design { ..sketch.design(), width: breadth.width() }
   expect weave.weave(design) == weave.weave(sketch.design())
   expect_list_makes_panel(design) catch TooWide(_) {}
 }
 
-test "and those of each sample, with a width" {
+test "tiles that are cut to a width from each sample's list make its panel" {
   expect_list_makes_panel(Design {
     ..samples()[each(0..samples().size)],
     width: Breadth.hair.width(),
@@ -263,7 +268,7 @@ test "each of a piece's holes is listed" {
   }
 }
 
-test "a marked design's tiles make its panel, and its crossings and ribbons are listed as before" (
+test "a marked design's tiles make its panel, and the marks change no crossing or ribbon" (
   sketch: Sketch,
   picks: helpers.Picks,
 ) {

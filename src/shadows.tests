@@ -33,7 +33,7 @@ test "no row that holds the number is skipped" (
   }
 }
 
-test "few others are tried, even if they have stretches on both sides of it" {
+test "few rows that don't hold a number are tried, even with stretches on both sides of it" {
   var rows =
     List<List<Interval>>.filled_by(5000, row => [interval(-row - 9, -1), interval(1, row + 9)])
   holder = each(0, 1234, 4095, 4999)

@@ -66,7 +66,7 @@ test "a design is refused just when no weave exists, and else each edge is used 
 }
 
 // Generated sketches seldom leave an end inside a piece.
-test "the same holds for a short line laid anywhere on a star" {
+test "a star with a short line laid anywhere on it is refused just when no weave exists" {
   symmetry = each(Symmetry.all)
   star = path([(10, 0), (10, 10)]) + path([(16, 0), (8, 8)])
   var woven = 0, unpaired = 0
@@ -309,7 +309,7 @@ test "marks are met if any weave meets them, and they change nothing else" (
 }
 
 // Generated sketches seldom have several motifs with crossings.
-test "the same holds for pairs of marks all over a star and some separate crosses" {
+test "pairs of marks on a star and some separate crosses are met if any weave meets them" {
   star = path([(3, 0), (3, 3)]) + path([(4, 0), (2, 2)])
   design = design_of(:fourfold, star + path([(7, 3), (9, 3)]) + path([(8, 2), (8, 4)]))
   var outcomes = Map<Outcome, Int>()
