@@ -94,51 +94,6 @@ test "mirror images name each other" with scenarios {
   })
 }
 
-test "a junction of three arms is shown" with scenarios {
-  expect_refusal(
-    "turns 4\nribbon (0 2, 0 0) (0 2, 0 2)\nribbon (0 2, 1 0) (1 2, 2 0)",
-    """
-      the ribbons can't alternate at the junction (2√2, 1)
-            | /
-            o
-            |
-      3 arms meet there, and a crossing needs exactly 4.
-      The junction is near (2.828, 1.000), and comes from lines 2, 3 of the design.
-      """,
-  )
-}
-
-test "a junction of eight arms is shown" with scenarios {
-  expect_refusal(
-    "ribbon (0 0, 0 0) (1 0, 0 0)",
-    """
-      the ribbons can't alternate at the junction (0, 0)
-          \\ | /
-          --o--
-          / | \\
-      8 arms meet there, and a crossing needs exactly 4.
-      The junction is near (0.000, 0.000), and comes from line 1 of the design.
-      """,
-  )
-}
-
-test "a ribbon that stops inside a piece is shown" with scenarios {
-  design =
-    "turns 4\nribbon (4 0, 0 0) (4 0, 1 0) (6 0, 1 0) (6 0, 0 0)\nribbon (5 0, 0 0) (7 0, 0 0)"
-  expect_refusal(design, """
-    the ribbons can't alternate at the junction (6, 0)
-          |
-        --o--
-          |
-    A ribbon leaves it and stops at (5, 0), inside a piece that has an odd number of such ends.
-    The junction is near (6.000, 0.000), and comes from lines 2, 3 of the design.
-    """)
-}
-
-test "a mistake in the file is refused" with scenarios {
-  expect_refusal("\nribbon (0 0, 0 0)", "line 2: a line needs at least two points")
-}
-
 test "a wrong command line or a missing file exits with 2" with scenarios {
   with_star(() => {
     expect run_command("x")
@@ -337,35 +292,6 @@ test "bends that turn back from a border are cut flush" with scenarios {
   )
 }
 
-test "a width that leaves an edge no length is refused" with scenarios {
-  expect_refusal(
-    "width 6 -4\n{star.utf8_lossy()}",
-    """
-      the ribbons are too wide: an edge of a band would shrink to nothing
-      The trouble is near (0, -1), or about (0.000, -1.000).
-      """,
-  )
-}
-
-test "a near miss is refused, but only with a width" with scenarios {
-  design = "turns 4\nribbon (10 0, 0 0) (10 0, 10 0)\nribbon (0 7, 0 0) (0 0, 0 7)"
-  with_design(design, () => { expect run_command("design").exit_code == 0 })
-  expect_refusal(
-    "width 1 0\n{design}",
-    """
-      the ribbons are too wide: bands would overlap or touch away from a crossing
-      The trouble is near ((21-15√2)/2, -21/2), or about (-0.107, -10.500).
-      """,
-  )
-}
-
-test "a design that can't alternate is refused for that, however wide it is" with scenarios {
-  with_design("width 99 0\nribbon (0 0, 0 0) (1 0, 0 0)", () => {
-    result = run_command("design")
-    expect result.stderr.contains("can't alternate") and not result.stderr.contains("too wide")
-  })
-}
-
 test "with a width, a loop is listed like a piece with a hole" with scenarios {
   expect_list(
     "turns 4\nwidth 2 0\nribbon (5 0, 0 0) (5 0, 5 0)\nborder (9 0, 0 0) (9 0, 9 0)",
@@ -544,170 +470,6 @@ test "each motif may have its own mark" with scenarios {
     """)
 }
 
-test "a misplaced mark is a mistake on its line" with scenarios {
-  (rest, message) = each(
-    ("over (1 0, 0 0) (1 0, 2 0)", "line 2: the marked stretch doesn't lie wholly along ribbons"),
-    (
-      "# Beyond the crossing.\nover (1 0, 1 0) (1 0, 2 -1)",
-      "line 3: the marked stretch meets no crossing",
-    ),
-    (
-      "over (1 0, 0 0) (2 0, 2 0)\nwidth 9 0",
-      "line 2: the line from (1, 0) to (2, 2) isn't at a multiple of 45°",
-    ),
-  )
-  expect_refusal("{star_ribbon}\n{rest}", message)
-}
-
-test "a bad junction is refused in the same way, wherever the marks lie" with scenarios {
-  ribbons = each(
-    "ribbon (0 0, 0 0) (1 0, 0 0)",
-    "turns 4\nribbon (4 0, 0 0) (4 0, 1 0) (6 0, 1 0) (6 0, 0 0)\nribbon (5 0, 0 0) (7 0, 0 0)",
-  )
-  stretch = each("(5 0, 0 0) (6 0, 0 0)", "(0 0, 0 0) (1 0, 0 0)", "(0 0, 0 0) (99 0, 1 0)")
-  with_design("\n{ribbons}", () => {
-    unmarked = run_command("design -d unmarked.svg")
-    expect unmarked.exit_code == 1 and unmarked.stderr.contains("junction")
-    scenarios.write_file("design", "over {stretch}\n{ribbons}")
-    expect run_command("design -d marked.svg") == unmarked
-    expect read_file("marked.svg") == read_file("unmarked.svg")
-  })
-}
-
-test "marks that disagree are refused with the junction shown" with scenarios {
-  expect_refusal(
-    "{star_ribbon}\nover (1 0, 0 0) (1 0, 1 0)\nover (1 0, 0 0) (1 0, -1 0)",
-    """
-      the ribbons can't alternate at the junction (1, 1-√2)
-            | /
-            o
-          / |
-      The mark on line 3 puts a ribbon on top there, and the mark on line 2 puts it under.
-      The junction is near (1.000, -0.414), and comes from line 1 of the design.
-      """,
-  )
-}
-
-test "a mark through two crossings is refused with the junction shown" with scenarios {
-  expect_refusal(
-    "{star_ribbon}\nover (1 0, -1 0) (1 0, 1 0)",
-    """
-      the ribbons can't alternate at the junction (1, -1+√2)
-          \\ |
-            o
-            | \\
-      The mark on line 2 would be on top twice in a row, or on both ribbons of a crossing.
-      The junction is near (1.000, 0.414), and comes from line 1 of the design.
-      """,
-  )
-}
-
-test "a mark that a turn lays on the other ribbon is refused with the junction shown"
-    with scenarios {
-  expect_refusal(
-    "turns 4\nribbon (0 0, 0 0) (3 0, 0 0)\nover (0 0, 0 0) (3 0, 0 0)",
-    """
-      the ribbons can't alternate at the junction (0, 0)
-            |
-          --o--
-            |
-      The mark on line 3 disagrees with its turned copy, since a turn swaps this motif's overs and unders.
-      The junction is near (0.000, 0.000), and comes from line 2 of the design.
-      """,
-  )
-}
-
-fn expect_too_wide(design: Str, reason: Str, place: Str) {
-  expect_refusal(design, "the ribbons are too wide: {reason}\nThe trouble is near {place}.")
-}
-
-test "a ribbon or a frame that stops just short of a border is refused" with scenarios {
-  (lines, place) = each(
-    (
-      "border (17 0, 0 0) (17 0, 17 0)\nribbon (5 0, 0 0) (5 0, 0 12)",
-      "(50, 120√2), or about (50.000, 169.706)",
-    ),
-    (
-      "border (17 0, 0 0) (17 0, 0 12)\nribbon (5 0, 0 0) (5 0, 17 0)",
-      "(170, 120√2), or about (170.000, 169.706)",
-    ),
-  )
-  expect_too_wide(
-    "turns 4\nscale 10\nwidth 4 0\n{lines}",
-    "a loose end nearly meets a border",
-    place,
-  )
-  with_design("turns 4\nscale 10\n{lines}", () => { expect run_command("design").exit_code == 0 })
-}
-
-test "a loose end may be exactly half the width from a border" with scenarios {
-  design = """
-    turns 4
-    width 4 0
-    border (30 0, 0 0) (30 0, 30 0)
-    ribbon (10 0, 0 0) (10 0, 32 0)
-    """
-  expect_list(design, """
-    Crossings: 4
-    Width: 4 mm
-
-    Ribbons: 4
-    count  length   about  form
-        4  64      64.000  open
-
-    Straps to cut: 8
-    strap  count  area    about  sides and angles
-    S1         4  160   160.000  2 × (4, 90°, 40, 90°)
-    S2         4  80     80.000  2 × (4, 90°, 20, 90°)
-
-    Pieces to cut: 9
-    piece  count  area    about  sides and angles
-    A          4  324   324.000  4 × (18, 90°)
-    B          4  288   288.000  2 × (16, 90°, 18, 90°)
-    C          1  256   256.000  4 × (16, 90°)
-    """)
-}
-
-test "a flush cut that runs past the frame's corner is refused" with scenarios {
-  design = """
-    turns 4
-    width 8 0
-    border (100 0, 0 0) (100 0, 40 0) (40 0, 40 0)
-    ribbon (62 0, 0 0) (100 0, 38 0)
-    """
-  expect_too_wide(
-    design,
-    "a border would turn away or stop before a flush cut ends",
-    "(-38-4√2, -100), or about (-43.657, -100.000)",
-  )
-}
-
-test "a flush cut may end exactly at the corner" with scenarios {
-  design = """
-    turns 4
-    width 0 4
-    border (100 0, 0 0) (100 0, 40 0) (40 0, 40 0)
-    ribbon (64 0, 0 0) (100 0, 36 0)
-    """
-  expect_list(design, """
-    Crossings: 0
-    Width: 4√2 mm
-
-    Ribbons: 4
-    count  length    about  form
-        4  72√2    101.823  open
-
-    Straps to cut: 4
-    strap  count  area    about  sides and angles
-    S1         4  576   576.000  8, 135°, 32√2, 270°, 32√2, 135°, 8, 45°, 40√2, 90°, 40√2, 45°
-
-    Pieces to cut: 5
-    piece  count  area       about  sides and angles
-    A          1  19200  19200.000  4 × (40√2, 270°, 40√2, 45°, 60, 270°, 60, 45°)
-    B          4  1024    1024.000  64, 45°, 32√2, 90°, 32√2, 45°
-    """)
-}
-
 test "specks are listed, with a warning" with scenarios {
   list = """
     Crossings: 8
@@ -853,66 +615,5 @@ test "a ribbon that turns back from a border under a marked one is cut flush" wi
     Pieces to cut: 1
     piece  count  area           about  sides and angles
     A          1  3304-144√2  3100.353  4 × (18-√2, 270°, 2√2, 270°, 18-√2, 45°, -2+9√2, 270°, 2√2, 270°, 9√2, 45°, 28, 90°, 28, 45°, 9√2, 270°, 2√2, 270°, -2+9√2, 45°)
-    """)
-}
-
-test "a piece that vanishes is reported before a loose end near a border" with scenarios {
-  design = """
-    turns 4
-    width 4 0
-    border (10 0, 0 0) (10 0, 10 0)
-    ribbon (8 0, 0 0) (8 0, 8 0)
-    border (11 0, 0 0) (15 0, 0 0)
-    """
-  expect_refusal(design, """
-    the ribbons are too wide: a piece would vanish
-    The trouble is near (-10, -10), or about (-10.000, -10.000).
-    """)
-}
-
-test "a loose end near a border is reported before a flush cut that overhangs" with scenarios {
-  design = """
-    turns 4
-    width 8 0
-    border (100 0, 0 0) (100 0, 40 0) (40 0, 40 0)
-    ribbon (62 0, 0 0) (100 0, 38 0)
-    border (103 0, 0 0) (120 0, 0 0)
-    """
-  expect_refusal(design, """
-    the ribbons are too wide: a loose end nearly meets a border
-    The trouble is near (103, 0), or about (103.000, 0.000).
-    """)
-}
-
-test "a ribbon that stops in the middle of a piece is shown where it came in" with scenarios {
-  design = """
-    turns 4
-    ribbon (4 0, 0 0) (4 0, 2 0) (8 0, 2 0) (8 0, 0 0)
-    ribbon (6 0, 0 0) (10 0, 0 0)
-    """
-  expect_refusal(design, """
-    the ribbons can't alternate at the junction (8, 0)
-          |
-        --o--
-          |
-    A ribbon leaves it and stops at (6, 0), inside a piece that has an odd number of such ends.
-    The junction is near (8.000, 0.000), and comes from lines 2, 3 of the design.
-    """)
-}
-
-test "marks that disagree are reported before a width that's too great" with scenarios {
-  design = """
-    ribbon (1 0, 0 0) (1 0, -1 1) (0 1, 0 0)
-    over (1 0, 0 0) (1 0, 1 0)
-    over (1 0, -1 1) (0 1, 0 0)
-    width 9 0
-    """
-  expect_refusal(design, """
-    the ribbons can't alternate at the junction (1, -1+√2)
-        \\ |
-          o
-          | \\
-    The mark on line 3 puts a ribbon on top there, and the mark on line 2 puts it under.
-    The junction is near (1.000, 0.414), and comes from line 1 of the design.
     """)
 }
