@@ -28,11 +28,15 @@ test "the ribbon that's over is the one that's painted last" {
     == if is_level { "M470.3 500L500 500L529.7 500" } else { "M500 529.7L500 500L500 470.3" }
 }
 
-test "north is up, and a junction and its unpaired end are marked where they are" {
-  box = path([(4, 1), (4, 3), (8, 3), (8, 1), (4, 1)])
-  svg = draw(design_of(:fourfold, box + path([(6, 2), (10, 2)])))
-  expect svg.contains("<circle cx='868' cy='408' r='18'")
-  expect svg.contains("<circle cx='776' cy='408' r='6'")
+test "a marked ribbon is the one that's painted last" {
+  cross = path([(8, 3), (10, 3)]) + path([(9, 2), (9, 4)])
+  (end, overpass) = each(
+    ((10, 3), "M892.265 362L914 362L935.735 362"),
+    ((9, 4), "M914 383.735L914 362L914 340.265"),
+  )
+  svg = draw(Design { ..design_of(:fourfold, cross), marks: [helpers.mark((9, 3), end)] })
+  last = paths_with(svg, ivory).last() else panic("ribbons are drawn")
+  expect last.count("L914 362L") == 1 and last.contains(overpass)
 }
 
 test "every piece and every crossing is drawn once, on the page" (sketch: Sketch) {
@@ -271,18 +275,6 @@ test "colors repeat only after nine kinds" {
   expect colors.size == 11 and Set.of(colors).size == 9
 }
 
-test "a refused design is drawn whole, with the ring on its junction" (sketch: Sketch) {
-  for design in sketch.drafts() {
-    _ = weave.weave(design) catch BadJunction(junction) {
-      elements = refusal(design, :bad_junction(junction)).lines().map(line => Text(line))
-      view = panel_view(design)
-      view.expect_lines(elements[2], design.panel_lines(:ribbon))
-      ring = (read_number(attribute(elements[3], "cx")), read_number(attribute(elements[3], "cy")))
-      expect view.shows(junction.point, ring)
-    }
-  }
-}
-
 // The dark stroke that's under all the ribbons comes second, after the border's.
 fn drawn_width(design: Design) -> F64 {
   strokes =
@@ -420,24 +412,6 @@ test "with a width, each sample's picture and key have just the listed tiles, at
   })
 }
 
-test "trouble that's far outside the panel is still ringed on the page" {
-  expect_drawn_with_width(Design {
-    ..design_of(:fourfold, path([(9, 0), (10, 0)])),
-    width: Surd(99, 0),
-  })
-}
-
-test "a marked ribbon is the one that's painted last" {
-  cross = path([(8, 3), (10, 3)]) + path([(9, 2), (9, 4)])
-  (end, overpass) = each(
-    ((10, 3), "M892.265 362L914 362L935.735 362"),
-    ((9, 4), "M914 383.735L914 362L914 340.265"),
-  )
-  svg = draw(Design { ..design_of(:fourfold, cross), marks: [helpers.mark((9, 3), end)] })
-  last = paths_with(svg, ivory).last() else panic("ribbons are drawn")
-  expect last.count("L914 362L") == 1 and last.contains(overpass)
-}
-
 test "the picture shows a marked weave and nothing more, with or without a width" (
   sketch: Sketch,
   picks: helpers.Picks,
@@ -446,4 +420,30 @@ test "the picture shows a marked weave and nothing more, with or without a width
   design = sketch.marked(picks)
   expect_drawn_as_listed(design)
   expect_drawn_with_width(Design { ..design, width: breadth.width() })
+}
+
+test "north is up, and a junction and its unpaired end are marked where they are" {
+  box = path([(4, 1), (4, 3), (8, 3), (8, 1), (4, 1)])
+  svg = draw(design_of(:fourfold, box + path([(6, 2), (10, 2)])))
+  expect svg.contains("<circle cx='868' cy='408' r='18'")
+  expect svg.contains("<circle cx='776' cy='408' r='6'")
+}
+
+test "a refused design is drawn whole, with the ring on its junction" (sketch: Sketch) {
+  for design in sketch.drafts() {
+    _ = weave.weave(design) catch BadJunction(junction) {
+      elements = refusal(design, :bad_junction(junction)).lines().map(line => Text(line))
+      view = panel_view(design)
+      view.expect_lines(elements[2], design.panel_lines(:ribbon))
+      ring = (read_number(attribute(elements[3], "cx")), read_number(attribute(elements[3], "cy")))
+      expect view.shows(junction.point, ring)
+    }
+  }
+}
+
+test "trouble that's far outside the panel is still ringed on the page" {
+  expect_drawn_with_width(Design {
+    ..design_of(:fourfold, path([(9, 0), (10, 0)])),
+    width: Surd(99, 0),
+  })
 }
