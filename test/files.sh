@@ -13,28 +13,33 @@ ln -s file soft
 ln -s soft softer
 ln file hard
 
-# Runs a command line that has to leave `file` as it was, and say only why.
+# Runs a command line that has to leave `file` as it was, and say only why, in words that
+# end with $2.
 expect_refusal() {
   cp file before
   code=0
   sh -c "$1" > out 2> err || code=$?
   [ "$code" = 2 ] || fail "$1: expected exit code 2, but got $code"
   cmp -s file before || fail "$1: the file was changed"
-  [ ! -s out ] && [ "$(wc -l < err)" = 1 ] && grep -q 'the drawing would replace' err ||
+  [ ! -s out ] && [ "$(wc -l < err)" = 1 ] && grep -q "the drawing would replace.* $2\$" err ||
     fail "$1: printed $(cat out err)"
 }
 
 for name in file ./file "$PWD/file" soft softer hard; do
   for design in star spokes; do
+    # Any name for the design is still the design.
+    cat "$design" > file
+    expect_refusal "'$PROGRAM' file -d '$name'" 'the design'
+
     for contents in star list; do
       cat "$contents" > file
-      expect_refusal "'$PROGRAM' $design -d '$name'"
+      expect_refusal "'$PROGRAM' $design -d '$name'" "which isn't a drawing"
     done
 
     # The list's file is spared even if it could otherwise be replaced.
     for contents in /dev/null star.svg; do
       cat "$contents" > file
-      expect_refusal "'$PROGRAM' $design -d '$name' >> file"
+      expect_refusal "'$PROGRAM' $design -d '$name' >> file" 'the list'
     done
   done
 done

@@ -1,5 +1,6 @@
 #!/bin/sh
 # Tests the output and exit codes of the built program, $PROGRAM. It runs in an empty folder.
+# files.sh tests where the drawing may go.
 set -eu
 
 # Runs a command, saves what it prints in the files out and err, and checks its exit code.
@@ -21,21 +22,6 @@ expect_text() {
 echo 'ribbon (1 0, 0 0) (1 0, -1 1) (0 1, 0 0)' > star
 expect_exit 0 "$PROGRAM" star
 expect_text out 'Pieces to cut: 9'
-
-# A link is another name for the design, so the drawing can't go there either.
-cp star original
-ln -s star soft
-ln star hard
-for link in soft hard; do
-  expect_exit 2 "$PROGRAM" star --drawing "$link"
-  expect_text err 'the drawing would replace the design'
-done
-cmp star original
-
-# expect_exit sends the list to the file out.
-expect_exit 2 "$PROGRAM" star --drawing out
-expect_text err 'the drawing would replace the list'
-[ ! -s out ]
 
 if [ -w /dev/full ]; then
   expect_exit 3 sh -c '"$PROGRAM" star > /dev/full'
